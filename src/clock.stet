@@ -1,0 +1,49 @@
+// Times of the service day, and the lengths of time between them, in whole seconds.
+
+const hour = 3600
+const day = 24 * hour
+
+// Seconds from the midnight that starts the service day. The range holds any two-digit hour, and
+// half a day on either side.
+pub type Time = Int where -12 * hour <= it <= 112 * hour
+pub type WrittenTime = Int where 0 <= it < 100 * hour
+
+// Reads H:MM or H:MM:SS. As in GTFS, the hours go on past 23 for a trip that runs after midnight.
+pub fn parse(text: Str) -> WrittenTime? {
+  (hours, rest) = text.cut(':')
+  (minutes, seconds) = (try rest).cut(':')
+  if hours.size > 2 { return none }
+
+  whole_hours = try hours.parse_digits(10)
+  whole_minutes = try sixtieths(minutes)
+  WrittenTime.of(whole_hours * hour + whole_minutes * 60 + try sixtieths(seconds else "00"))
+}
+
+fn sixtieths(digits: Str) -> Int? {
+  number = try digits.parse_digits(10)
+  if digits.size == 2 and number < 60 { number } else { none }
+}
+
+test parse {
+  "7:05"       => 25500
+  "07:05:09"   => 25509
+  "25:00:00"   => 90000
+  "7"          => none
+  "7:5"        => none
+  "7:60"       => none
+  "7:05:"      => none
+  "-1:00"      => none
+  "100:00"     => none
+  "7:05:09:01" => none
+}
+
+// Writes a time of day as HH:MM:SS.
+pub fn show(time: Time) -> Text {
+  seconds = if time < 0 { time + day } else { time }
+  "{(seconds / hour).zero_pad(2)}:{(seconds / 60 % 60).zero_pad(2)}:{(seconds % 60).zero_pad(2)}"
+}
+
+expect show(25509) == "07:05:09"
+expect show(-60) == "23:59:00"
+
+test "a time reads back as it was written" (time: WrittenTime) { expect parse(show(time)) == time }

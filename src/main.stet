@@ -1,0 +1,35 @@
+// The command: reads the files, and prints the report.
+import cli
+import io
+import system
+import ./sheet { BadLine }
+import ./timetable
+
+// Finds where buses ran nose to tail, and traces each bunch back to where it began.
+data Options {
+  timetable: cli.File,  // CSV with route, trip, stop, arrival and departure
+}
+
+Options is cli.Cli { timetable as "TIMETABLE" }
+
+type BadInput { message: Text }
+
+fn load<T: Owned>(file: cli.File, parse: fn(Str) -> T fails BadLine) -> T {
+  text = io.read_text(file.path()) catch e { fail BadInput { message: "{e}" } }
+  parse(text) catch e { fail BadInput { message: at_line(file, e) } }
+}
+
+fn at_line(file: cli.File, problem: BadLine) -> Text {
+  "{file.text()}:{problem.line}: {problem.message}"
+}
+
+fn run(options: Options) -> u8 {
+  trips = load(options.timetable, text => timetable.parse(text))
+  Console.print(trips.size.with_noun("trip", "trips"))
+  0
+}
+
+fn main() -> u8 {
+  options = cli.read<Options>("bunched") catch e { return cli.report(e) }
+  run(options) catch e { io.report(2, "bunched: {system.unquoted_line(e.message)}") }
+}

@@ -1,0 +1,87 @@
+// The timetable: each trip's stops, and when it's due at them.
+import ./clock { WrittenTime }
+import ./sheet { Sheet }
+
+// Buses are only compared within one direction of one route.
+pub data Line { route: Text, direction: Text }
+
+// Numbers a point on a line. A stop that the line serves twice, as on a loop, is two places.
+pub type Place = Size
+
+pub data Call { stop: Text, arrival: WrittenTime, departure: WrittenTime }
+
+pub data Trip {
+  name: Text,
+  line: Line,
+  calls: List<Call>,
+  places: List<Place> = [],           // the place of each call
+  call_at: Map<Place, Size> = Map(),  // the reverse of `places`
+}
+
+pub type Timetable = Map<Text, Frozen<Trip>>
+
+pub fn parse(text: Str) -> Timetable {
+  var rows = Sheet(text, ["route", "trip", "stop", "arrival", "departure"])
+  var trips = Map<Text, Trip>()
+  while rows.next() {
+    name = rows.name("trip")
+    line = Line { route: rows.name("route"), direction: rows.text("direction") }
+    call = read_call(rows)
+    edit trip = trips.get_or_insert_by(name, () => Trip { name, line, calls: [] })
+    if trip.line != line {
+      fail rows.error("trip {name} changes its route or direction")
+    }
+
+    if trip.calls.last() is some(previous) and call.arrival < previous.departure {
+      fail rows.error(
+        "trip {name} goes back in time. List its stops in order, and {after_midnight}"
+      )
+    }
+
+    trip.calls.push(call)
+  }
+
+  number_places(edit trips)
+  var timetable = Timetable()
+  for name, trip in trips { timetable[name] = Frozen.of(trip) }
+  timetable
+}
+
+const after_midnight = "write ten past midnight as 24:10"
+
+fn read_call(rows: Sheet) -> Call {
+  written_departure = rows.time("departure")
+  arrival = rows.time("arrival") else written_departure else fail rows.error("the stop has no time")
+  departure = written_departure else arrival
+  if departure < arrival { fail rows.error("the departure is before the arrival") }
+  Call { stop: rows.name("stop"), arrival, departure }
+}
+
+// Where a line serves a stop twice, the visits are told apart by the stop that follows. Counting
+// them wouldn't do, since a trip that starts halfway makes only the second one.
+fn number_places(edit trips: Map<Text, Trip>) {
+  var served_twice = Set<(Line, Text)>()
+  for _, trip in trips {
+    var seen = Set<Text>()
+    for call in trip.calls {
+      if not seen.add(call.stop) { served_twice.add((trip.line, call.stop)) }
+    }
+  }
+
+  var places = Map<(Line, Text, Text, Int), Place>()
+  for _, edit trip in trips {
+    var laps = Map<(Text, Text), Int>()
+    for index, call in trip.calls {
+      var next_stop = ""
+      if served_twice.has((trip.line, call.stop)) and trip.calls.get(index + 1) is some(next) {
+        next_stop = next.stop
+      }
+
+      laps.increment((call.stop, next_stop))
+      key = (trip.line, call.stop, next_stop, laps[(call.stop, next_stop)])
+      place = places.get_or_insert(key, places.size)
+      trip.places.push(place)
+      trip.call_at[place] = index
+    }
+  }
+}

@@ -1,0 +1,10 @@
+#!/bin/sh
+# Tries the built program, $PROGRAM. It runs in an empty folder.
+set -eu
+
+"$PROGRAM" --help | grep -q TIMETABLE
+
+code=0
+"$PROGRAM" missing.csv 2> errors || code=$?
+[ "$code" = 2 ]
+grep -q 'no such file' errors
