@@ -37,6 +37,16 @@ test parse {
   "7:05:09:01" => none
 }
 
+// A tracker may write 00:10 where the timetable has 24:10, so a time is taken to be on whichever
+// day puts it nearest to when it was due.
+pub fn on_nearest_day(time: WrittenTime, due: WrittenTime) -> Time {
+  due + (time - due + day / 2).floor_mod(day) - day / 2
+}
+
+expect on_nearest_day(600, 86700) == 87000
+expect on_nearest_day(86340, 120) == -60
+expect on_nearest_day(25500, 25200) == 25500
+
 // Writes a time of day as HH:MM:SS.
 pub fn show(time: Time) -> Text {
   seconds = if time < 0 { time + day } else { time }

@@ -2,15 +2,17 @@
 import cli
 import io
 import system
+import ./records
 import ./sheet { BadLine }
 import ./timetable
 
 // Finds where buses ran nose to tail, and traces each bunch back to where it began.
 data Options {
   timetable: cli.File,  // CSV with route, trip, stop, arrival and departure
+  records: cli.File,    // CSV with trip, bus, stop, arrival and departure
 }
 
-Options is cli.Cli { timetable as "TIMETABLE" }
+Options is cli.Cli { timetable as "TIMETABLE", records as "RECORDS" }
 
 type BadInput { message: Text }
 
@@ -25,8 +27,13 @@ fn at_line(file: cli.File, problem: BadLine) -> Text {
 
 fn run(options: Options) -> u8 {
   trips = load(options.timetable, text => timetable.parse(text))
-  Console.print(trips.size.with_noun("trip", "trips"))
-  0
+  day = load(options.records, text => records.parse(text, trips))
+  for problem in day.set_aside {
+    io.print_error("bunched: {at_line(options.records, problem)}")
+  }
+
+  Console.print(day.runs.size.with_noun("trip", "trips"))
+  if day.set_aside.is_empty() { 0 } else { 1 }
 }
 
 fn main() -> u8 {

@@ -18,6 +18,19 @@ pub data Trip {
   call_at: Map<Place, Size> = Map(),  // the reverse of `places`
 }
 
+// Numbers a trip's arrivals and departures in order: 0 and 1 are those of its first call.
+pub type Mark = Size
+
+pub fn arrival_mark(call: Size) -> Mark { 2 * call }
+pub fn departure_mark(call: Size) -> Mark { 2 * call + 1 }
+pub fn call_of(mark: Mark) -> Size { mark / 2 }
+pub fn is_departure(mark: Mark) -> Bool { mark % 2 == 1 }
+
+pub fn Trip.due(self, mark: Mark) -> WrittenTime {
+  call = @calls[call_of(mark)]
+  if is_departure(mark) { call.departure } else { call.arrival }
+}
+
 pub type Timetable = Map<Text, Frozen<Trip>>
 
 pub fn parse(text: Str) -> Timetable {

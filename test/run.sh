@@ -5,6 +5,6 @@ set -eu
 "$PROGRAM" --help | grep -q TIMETABLE
 
 code=0
-"$PROGRAM" missing.csv 2> errors || code=$?
+"$PROGRAM" missing.csv missing.csv 2> errors || code=$?
 [ "$code" = 2 ]
 grep -q 'no such file' errors

@@ -1,0 +1,109 @@
+// Reads the stop records, and matches each time in them to its place in a trip.
+import ./chain
+import ./clock { Time, WrittenTime }
+import ./runs { Run }
+import ./sheet { BadLine, Sheet }
+import ./timetable { Mark, Timetable, Trip }
+
+pub data Day { runs: List<Run>, set_aside: List<BadLine> }
+
+// A recorded time, and the marks that it could belong to. There are several only on a loop.
+data Reading { line: Int, time: Time, marks: List<Mark> }
+
+// A malformed file fails. A record that's well formed but doesn't fit is set aside.
+pub fn parse(text: Str, trips: Timetable) -> Day {
+  var rows = Sheet(text, ["trip", "bus", "stop", "arrival", "departure"])
+  var readings = Map<(Text, Text), List<Reading>>(), set_aside = List<BadLine>()
+  var date: Text? = none
+  while rows.next() {
+    if date is none { date = rows.text("date") }
+    if date != rows.text("date") { fail rows.error("the date changes. Give one day at a time") }
+
+    name = rows.name("trip")
+    bus = rows.name("bus")
+    stop = rows.name("stop")
+    arrival = rows.time("arrival")
+    departure = rows.time("departure")
+    trip = trips.get(name) else {
+      set_aside.push(rows.error("set aside: trip {name} isn't in the timetable"))
+      continue
+    }
+
+    calls = calls_at(trip, stop)
+    if calls.is_empty() {
+      set_aside.push(rows.error("set aside: trip {name} doesn't call at {stop}"))
+      continue
+    }
+
+    edit found = readings.get_or_insert((name, bus), [])
+    if arrival is some(time) {
+      found.push(reading(trip, rows.line(), time, calls.map(timetable.arrival_mark)))
+    }
+
+    if departure is some(time) {
+      found.push(reading(trip, rows.line(), time, calls.map(timetable.departure_mark)))
+    }
+  }
+
+  var all_runs = List<Run>()
+  for (name, bus), found in readings {
+    trip = trips[name]
+    recorded = place_readings(trip, found, edit set_aside)
+    if recorded.any(time => time is not none) { all_runs.push(Run { trip, bus, recorded }) }
+  }
+
+  // Sorted, so that the report doesn't depend on the order of the rows.
+  all_runs.sort_by(run => (run.trip.due(1), run.trip.name[..], run.bus[..]))
+  set_aside.sort_by(problem => problem.line)
+  Day { runs: all_runs, set_aside }
+}
+
+fn calls_at(trip: Trip, stop: Str) -> List<Size> {
+  var calls = List<Size>()
+  for index, call in trip.calls {
+    if call.stop == stop { calls.push(index) }
+  }
+
+  calls
+}
+
+fn reading(trip: Trip, line: Int, time: WrittenTime, take marks: List<Mark>) -> Reading {
+  Reading { line, time: clock.on_nearest_day(time, trip.due(marks[0])), marks }
+}
+
+fn Reading.likeliest_mark(self, trip: Trip) -> Mark {
+  @marks.min_by(mark => (trip.due(mark) - @time).abs()) else panic("a reading has a mark")
+}
+
+// Returns the time at each mark. In order of time, a trip's marks have to rise. That one rule finds
+// a wrong clock, finds two records that disagree, and tells a loop's visits apart.
+fn place_readings(trip: Trip, found: [Reading], edit set_aside: List<BadLine>) -> List<Time?> {
+  var readings = found.sorted_by(each => (each.time, each.likeliest_mark(trip)))
+  readings.dedup_by(each => (each.time, each.marks[0]))
+
+  // A reading's marks are offered in falling order, so that at most one of them is taken.
+  is_taken =
+    chain.surely_in_order(readings.flat_map(each => each.marks.reversed().map(mark => Int(mark))))
+  var recorded = List<Time?>.filled(2 * trip.calls.size, none), offered = 0
+  for each in readings {
+    taken = is_taken[offered..offered + each.marks.size].find(true)
+    offered += each.marks.size
+    if taken is some(from_end) {
+      recorded[each.marks[each.marks.size - 1 - from_end]] = each.time
+    } else {
+      set_aside.push(misfit(each))
+    }
+  }
+
+  // Time on the stand before and after the trip isn't time in service.
+  recorded[0] = none
+  recorded[recorded.size - 1] = none
+  recorded
+}
+
+fn misfit(rejected: Reading) -> BadLine {
+  event = if timetable.is_departure(rejected.marks[0]) { "departure" } else { "arrival" }
+  time = clock.show(rejected.time)
+  message = "set aside: the {event} at {time} has no sure place among its trip's other times"
+  BadLine { line: rejected.line, message }
+}
