@@ -1,6 +1,6 @@
 // What each bus did on each of its trips.
 import ./clock { Time }
-import ./timetable { Trip }
+import ./timetable { Mark, Trip }
 
 // One bus working one trip. If a bus is replaced on the road, the trip has two runs.
 pub data Run {
@@ -8,3 +8,63 @@ pub data Run {
   bus: Text,
   recorded: List<Time?>,  // by mark, never going back in time, and not all none
 }
+
+pub data Stamp { time: Time, is_recorded: Bool }
+
+// Returns the recorded time, or an estimate if the bus was seen both before and after. Outside its
+// records a bus may have been off the route, so there it has no time at all.
+pub fn Run.stamp(self, mark: Mark) -> Stamp? {
+  require mark < @recorded.size
+
+  // A recorded time is given as it is, and nothing else passes for one.
+  claim if @recorded[mark] is some(time) { result == Stamp { time, is_recorded: true } }
+  claim if result is some(stamp) and stamp.is_recorded { @recorded[mark] == stamp.time }
+
+  // Every stop between two records has a time, and no other does.
+  claim (result is not none)
+    == ((any i in 0..=mark { @recorded[i] is not none })
+      and (any i in mark..@recorded.size { @recorded[i] is not none }))
+
+  // An estimate lies between the records on either side of it.
+  claim if result is some(stamp) and not stamp.is_recorded {
+    every i in 0..mark {
+      every j in mark + 1..@recorded.size {
+        if @recorded[i] is some(from) and @recorded[j] is some(to) and is_blind(@recorded, i, j) {
+          min(from, to) <= stamp.time <= max(from, to)
+        }
+      }
+    }
+  }
+
+  if @recorded[mark] is some(time) { return Stamp { time, is_recorded: true } }
+
+  before = try @recorded[..mark].find_last_where(time => time is not none)
+  after = mark + try @recorded[mark..].find_where(time => time is not none)
+
+  // The delay is shared out by running time, or evenly if the timetable allows none.
+  part = @trip.due(mark) - @trip.due(before)
+  whole = @trip.due(after) - @trip.due(before)
+  time = if whole == 0 {
+    interpolate(@time(before), @time(after), mark - before, after - before)
+  } else {
+    interpolate(@time(before), @time(after), part, whole)
+  }
+
+  Stamp { time, is_recorded: false }
+}
+
+spec fn is_blind(recorded: [Time?], from: Int, to: Int) -> Bool {
+  every mark, time in recorded {
+    if from < mark < to { time is none }
+  }
+}
+
+fn interpolate(from: Time, to: Time, part: Int, whole: Int) -> Time {
+  require 0 <= part <= whole, whole > 0
+  claim min(from, to) <= result <= max(from, to)
+
+  from + (to - from) * part / whole
+}
+
+// The time at a mark that's known to be recorded.
+pub fn Run.time(self, mark: Mark) -> Time { @recorded[mark] else panic("the mark is recorded") }
