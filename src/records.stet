@@ -1,6 +1,7 @@
 // Reads the stop records, and matches each time in them to its place in a trip.
 import ./chain
 import ./clock { Time, WrittenTime }
+import ./duties
 import ./runs { Run }
 import ./sheet { BadLine, Sheet }
 import ./timetable { Mark, Timetable, Trip }
@@ -53,7 +54,8 @@ pub fn parse(text: Str, trips: Timetable) -> Day {
   }
 
   // Sorted, so that the report doesn't depend on the order of the rows.
-  all_runs.sort_by(run => (run.trip.due(1), run.trip.name[..], run.bus[..]))
+  all_runs.sort_by(run => (run.trip.due(timetable.start_mark), run.trip.name[..], run.bus[..]))
+  duties.link(edit all_runs)
   set_aside.sort_by(problem => problem.line)
   Day { runs: all_runs, set_aside }
 }

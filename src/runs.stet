@@ -6,8 +6,27 @@ import ./timetable { Mark, Trip }
 pub data Run {
   trip: Frozen<Trip>,
   bus: Text,
-  recorded: List<Time?>,  // by mark, never going back in time, and not all none
+  recorded: List<Time?>,   // by mark, never going back in time, and not all none
+  previous: Size? = none,  // the run that this bus came from, by its index in the day's runs
+  next: Size? = none,
+  starts_at_turn: Bool = false,  // the bus turned early, and joined this trip partway
+  ends_at_turn: Bool = false,
 }
+
+pub fn Run.is_pullout(self) -> Bool { @previous is none and @trip.may_be_pullout }
+
+pub fn Run.first_mark(self) -> Mark {
+  @recorded.find_where(time => time is not none) else panic("a run has a recorded time")
+}
+
+pub fn Run.last_mark(self) -> Mark {
+  @recorded.find_last_where(time => time is not none) else panic("a run has a recorded time")
+}
+
+pub fn Run.first_time(self) -> Time { @time(@first_mark()) }
+pub fn Run.last_time(self) -> Time { @time(@last_mark()) }
+pub fn Run.starts_short(self) -> Bool { @first_mark() > timetable.start_mark }
+pub fn Run.ends_short(self) -> Bool { @last_mark() < @trip.final_mark() }
 
 pub data Stamp { time: Time, is_recorded: Bool }
 

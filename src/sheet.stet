@@ -32,6 +32,8 @@ pub fn Sheet.line(self) -> Int { @reader.line }
 
 pub fn Sheet.error(self, message: Str) -> BadLine { BadLine { line: @line(), message } }
 
+pub fn Sheet.has(self, column: Str) -> Bool { @reader.get(column) is not none }
+
 // Returns a cell that's safe to print. It's empty if the file has no such column.
 pub fn Sheet.text(self, column: Str) -> Text {
   printf.replace_control_chars((@reader.get(column) else "").trim())
@@ -41,6 +43,14 @@ pub fn Sheet.name(self, column: Str) -> Text {
   name = @text(column)
   if name.is_empty() { fail @error("the {column} is blank") }
   name
+}
+
+pub fn Sheet.is_yes(self, column: Str) -> Bool {
+  match @text(column).lower_ascii() {
+    "yes" => true
+    "no" | "" => false
+    else => fail @error("the {column} should be yes, no or blank")
+  }
 }
 
 // Returns none for a blank cell.

@@ -13,6 +13,7 @@ pub data Call { stop: Text, arrival: WrittenTime, departure: WrittenTime }
 pub data Trip {
   name: Text,
   line: Line,
+  may_be_pullout: Bool,  // false if the timetable marks its pullouts, and this isn't one
   calls: List<Call>,
   places: List<Place> = [],           // the place of each call
   call_at: Map<Place, Size> = Map(),  // the reverse of `places`
@@ -25,6 +26,10 @@ pub fn arrival_mark(call: Size) -> Mark { 2 * call }
 pub fn departure_mark(call: Size) -> Mark { 2 * call + 1 }
 pub fn call_of(mark: Mark) -> Size { mark / 2 }
 pub fn is_departure(mark: Mark) -> Bool { mark % 2 == 1 }
+
+// A trip is in service from its first departure to its last arrival.
+pub const start_mark: Mark = 1
+pub fn Trip.final_mark(self) -> Mark { arrival_mark(@calls.size - 1) }
 
 pub fn Trip.due(self, mark: Mark) -> WrittenTime {
   call = @calls[call_of(mark)]
@@ -40,7 +45,8 @@ pub fn parse(text: Str) -> Timetable {
     name = rows.name("trip")
     line = Line { route: rows.name("route"), direction: rows.text("direction") }
     call = read_call(rows)
-    edit trip = trips.get_or_insert_by(name, () => Trip { name, line, calls: [] })
+    may_be_pullout = not rows.has("pullout") or rows.is_yes("pullout")
+    edit trip = trips.get_or_insert_by(name, () => Trip { name, line, may_be_pullout, calls: [] })
     if trip.line != line {
       fail rows.error("trip {name} changes its route or direction")
     }

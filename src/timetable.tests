@@ -42,5 +42,7 @@ test "a faulty timetable is refused at its line" {
   expect refusal(header + "7,,a,Mill,7:00,\n8,,a,Park,7:05,\n")
     == "3: trip a changes its route or direction"
   expect refusal(header + "7,,a,Mill,23:58,\n7,,a,Park,0:02,\n").starts_with("3: trip a goes back")
+  expect refusal("route,trip,stop,arrival,departure,pullout\n7,a,Mill,7:00,,maybe\n")
+    == "2: the pullout should be yes, no or blank"
   expect refusal(header + "7,,a\n").starts_with("2: ")
 }
