@@ -36,6 +36,19 @@ pub fn Trip.due(self, mark: Mark) -> WrittenTime {
   if is_departure(mark) { call.departure } else { call.arrival }
 }
 
+// A bus passes a stop when it leaves it, or at the end of the trip, when it arrives.
+pub fn Trip.passing_mark(self, call: Size) -> Mark { min(departure_mark(call), @final_mark()) }
+
+// Pairs this trip's calls with the other's at the same places, in this trip's order.
+pub fn Trip.shared_calls(self, other: Trip) -> List<(Size, Size)> {
+  var pairs = List<(Size, Size)>()
+  for call, place in @places {
+    if other.call_at.get(place) is some(other_call) { pairs.push((call, other_call)) }
+  }
+
+  pairs
+}
+
 pub type Timetable = Map<Text, Frozen<Trip>>
 
 pub fn parse(text: Str) -> Timetable {

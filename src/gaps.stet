@@ -1,0 +1,112 @@
+// Measures the gaps between successive buses at each place, and says which have collapsed.
+import ./clock { Time }
+import ./runs { Run }
+import ./timetable { Place, Trip }
+
+// A bus going by one place. `run` is an index in the day's runs, and `call` one in its trip.
+pub data Pass { run: Size, call: Size, time: Time, is_recorded: Bool }
+
+pub data Gap { leader: Pass, follower: Pass }
+
+pub fn Gap.seconds(self) -> Int { @follower.time - @leader.time }
+pub fn Gap.is_recorded(self) -> Bool { @leader.is_recorded and @follower.is_recorded }
+
+pub fn pass_at(day: [Run], run: Size, call: Size) -> Pass? {
+  stamp = try day[run].stamp(day[run].trip.passing_mark(call))
+  Pass { run, call, time: stamp.time, is_recorded: stamp.is_recorded }
+}
+
+// Returns each place's gaps, in order of time.
+pub fn measure(day: [Run]) -> Map<Place, List<Gap>> {
+  var passes = Map<Place, List<Pass>>()
+  for index, run in day {
+    for call, place in run.trip.places {
+      if pass_at(day, index, call) is some(pass) { passes.get_or_insert(place, []).push(pass) }
+    }
+  }
+
+  var gaps = Map<Place, List<Gap>>()
+  for place, here in passes { gaps[place] = between_successive(here) }
+  gaps
+}
+
+fn between_successive(passes: [Pass]) -> List<Gap> {
+  // The gaps run from bus to bus, and leave none out.
+  claim result.size == max(passes.size - 1, 0)
+  claim every i in 1..result.size { result[i].leader == result[i - 1].follower }
+  claim every gap in result { passes.has(gap.leader) and passes.has(gap.follower) }
+  claim if passes.size > 1 {
+    every pass in passes {
+      any gap in result { gap.leader == pass or gap.follower == pass }
+    }
+  }
+
+  // The leader really passed first, and no other bus passed in between.
+  claim every gap in result {
+    gap.leader.time <= gap.follower.time
+      and every pass in passes { not (gap.leader.time < pass.time < gap.follower.time) }
+  }
+
+  order = passes.sorted_by(pass => pass.time)
+  List.filled_by(max(order.size - 1, 0), i => Gap { leader: order[i], follower: order[i + 1] })
+}
+
+// How long after `a` the timetable has `b` pass each place that they share.
+fn timetabled_gaps(a: Trip, b: Trip) -> List<Int> {
+  a.shared_calls(b).map(((i, j)) => b.due(b.passing_mark(j)) - a.due(a.passing_mark(i)))
+}
+
+// Returns the widest gap at which two buses count as bunched, or none if they never can. `near` is
+// how many seconds apart buses may be and still be nose to tail.
+pub fn collapse_limit(a: Run, b: Run, near: Size) -> Int? {
+  // A tracker that's signed on to two trips is still one bus.
+  if a.bus == b.bus { return none }
+  limit_for(timetabled_gaps(a.trip, b.trip), near)
+}
+
+fn limit_for(timetabled: [Int], near: Size) -> Int? {
+  // There's a limit just when the timetable keeps the same bus ahead by more than `near`
+  // throughout.
+  claim (result is not none)
+    == (timetabled.size > 0
+      and (timetabled.all(gap => gap > near) or timetabled.all(gap => gap < -near)))
+
+  // It's `near` or a quarter of the least timetabled gap, whichever is less.
+  claim if result is some(limit) {
+    0 <= limit <= near
+      and (every gap in timetabled { 4 * limit <= gap.abs() })
+      and (limit == near or any gap in timetabled { 4 * (limit + 1) > gap.abs() })
+  }
+
+  // Buses that keep to the timetable, or to half of the gap that it gives them, are never bunched.
+  claim if result is some(limit) {
+    every gap in timetabled { 2 * limit < gap.abs() }
+  }
+
+  closest = max(try timetabled.min(), -(try timetabled.max()))
+  if closest > near { min(near, closest / 4) } else { none }
+}
+
+pub type Closeness =
+  | open
+  | planned  // nose to tail, but meant to be
+  | collapsed
+
+pub fn Gap.closeness(self, day: [Run], near: Size) -> Closeness {
+  require @leader.run < day.size, @follower.run < day.size
+
+  // Buses that the timetable brings together anywhere are never bunched.
+  claim if result is :collapsed {
+    every gap in timetabled_gaps(day[@leader.run].trip, day[@follower.run].trip) {
+      gap.abs() > near and 4 * @seconds() <= gap.abs()
+    }
+  }
+
+  claim (result is :collapsed)
+    == (collapse_limit(day[@leader.run], day[@follower.run], near) is some(limit)
+      and @seconds() <= limit)
+
+  if @seconds() > near { return :open }
+  limit = collapse_limit(day[@leader.run], day[@follower.run], near) else return :planned
+  if @seconds() <= limit { :collapsed } else { :open }
+}
