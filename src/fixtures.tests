@@ -1,5 +1,6 @@
 // Builds small mornings for the tests. Every trip serves S0 to S7, five minutes apart, outbound,
 // or S7 to S0 inbound, and has no waiting in its timetable.
+import random
 import ./clock { Time }
 import ./records
 import ./runs { Run }
@@ -78,3 +79,23 @@ pub fn runs_from(timetable_text: Str, records_text: Str) -> List<Run> {
 }
 
 pub fn runs_of(buses: [Bus]) -> List<Run> { runs_from(timetable_csv(buses), records_csv(buses)) }
+
+// A morning on which up to six buses are disturbed in sizes that often make them meet.
+pub fn busy_morning(seed: u32) -> List<Bus> {
+  var rng = random.new(seed), buses = List<Bus>(), minute = 0
+  for index in 0..rng.between(2, 6) {
+    var next = bus("b{index}", minute)
+    if rng.chance(0.5) { next = next.starts_late(rng.between(-4, 20) * 30) }
+    for mark in 2..2 * stop_count {
+      if rng.chance(0.2) { next = next.loses(mark, rng.between(0, 12) * 20) }
+      if mark % 2 == 0 and rng.chance(0.15) { next = next.loses(mark, rng.between(-10, 0) * 20) }
+    }
+
+    if rng.chance(0.2) { next = next.unseen_at(0, rng.between(0, 2)) }
+    if rng.chance(0.2) { next = next.unseen_at(rng.between(5, 7), 7) }
+    buses.push(next)
+    minute += [0, 2, 3, 4, 5, 6, 8, 10][rng.below(8)]
+  }
+
+  buses
+}

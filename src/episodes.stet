@@ -1,0 +1,124 @@
+// Groups collapsed gaps into episodes, so that one bunch counts once.
+import graph
+import ./gaps { Gap, Pass }
+import ./runs { Run }
+
+// The part of an episode that the buses spent on one trip each. Its gaps are in order of time.
+pub data Stretch { gaps: List<Gap> } where gaps.size > 0
+
+// An episode has several stretches if its buses stayed together round a terminal.
+pub data Episode { stretches: List<Stretch> } where stretches.size > 0
+
+pub fn Episode.first_gap(self) -> Gap { @stretches[0].gaps[0] }
+pub fn Episode.gaps(self) -> List<Gap> { @stretches.flat_map(stretch => stretch.gaps) }
+
+// Buses that went by one place nose to tail, and the collapsed gaps among them.
+data Bunch { passes: List<Pass> = [], collapsed: List<Gap> = [] }
+
+// A gap has to open well past its limit to end a bunch, or one that hovers would count many times.
+pub fn has_opened(seconds: Int, limit: Int) -> Bool { seconds.abs() > 2 * limit }
+
+// Returns the episodes in the order that they began.
+pub fn find(day: [Run], near: Size) -> List<Episode> {
+  var bunches = List<Bunch>()
+  for _, here in gaps.measure(day) { bunches.append(bunches_among(here, day, near)) }
+
+  var links = Links(bunches, near)
+  for index, bunch in bunches {
+    for position, first in bunch.passes {
+      for second in bunch.passes[position + 1..] { links.follow(day, index, first, second) }
+    }
+  }
+
+  var in_time_order = List<(Size, Gap)>()
+  for index, bunch in bunches {
+    for gap in bunch.collapsed { in_time_order.push((index, gap)) }
+  }
+
+  in_time_order.sort_by(
+    ((_, gap)) => (gap.follower.time, gap.leader.time, gap.leader.run, gap.leader.call)
+  )
+  var grouped = Map<Size, Map<Size, List<Gap>>>()
+  for (bunch, gap) in in_time_order {
+    edit stretches = grouped.get_or_insert(links.episodes.find(bunch), Map())
+    stretches.get_or_insert(links.stretches.find(bunch), []).push(gap)
+  }
+
+  grouped.map((_, stretches) => Episode {
+    stretches: stretches.map((_, found) => Stretch { gaps: found }),
+  })
+}
+
+// A planned pair makes no bunch by itself, but it doesn't split the bunch that it's caught in.
+fn bunches_among(successive: [Gap], day: [Run], near: Size) -> List<Bunch> {
+  var bunches = List<Bunch>(), is_unbroken = false
+  for gap in successive {
+    closeness = gap.closeness(day, near)
+    if closeness is :open {
+      is_unbroken = false
+      continue
+    }
+
+    if not is_unbroken { bunches.push(Bunch { passes: [gap.leader] }) }
+    is_unbroken = true
+    edit bunch = bunches[bunches.size - 1]
+    bunch.passes.push(gap.follower)
+    if closeness is :collapsed { bunch.collapsed.push(gap) }
+  }
+
+  bunches.filter(bunch => not bunch.collapsed.is_empty())
+}
+
+// Which bunches, by index, have been found to be the same one at different places.
+type Links {
+  near: Size,
+  bunch_at: Map<(Size, Size), Size>,        // by run and call
+  limits: Map<(Size, Size), Int?> = Map(),  // remembered for each pair of runs
+  stretches: graph.UnionFind = graph.UnionFind.new(),
+  episodes: graph.UnionFind = graph.UnionFind.new(),
+}
+
+fn Links.new(bunches: [Bunch], near: Size) -> Links {
+  var bunch_at = Map<(Size, Size), Size>()
+  for index, bunch in bunches {
+    for pass in bunch.passes { bunch_at[(pass.run, pass.call)] = index }
+  }
+
+  Links { near, bunch_at }
+}
+
+// Follows two buses on from a bunch. Until they're recorded apart, any bunch that either is in
+// while the other is close by is still the same one. It stops at the next bunch that has both,
+// since they're followed on from there.
+fn Links.follow(edit self, day: [Run], from: Size, first: Pass, second: Pass) {
+  var a = first.run, b = second.run, next_call = first.call + 1
+  loop {
+    limit =
+      @limits.get_or_insert_by((a, b), () => gaps.collapse_limit(day[a], day[b], @near)) else return
+    for call in next_call..day[a].trip.places.size {
+      other_call = day[b].trip.call_at.get(day[a].trip.places[call]) else continue
+      pass = gaps.pass_at(day, a, call) else continue
+      other = gaps.pass_at(day, b, other_call) else continue
+      bunch: Size? = @bunch_at.get((a, call))
+      other_bunch: Size? = @bunch_at.get((b, other_call))
+      is_shared = bunch is not none and bunch == other_bunch
+      if is_shared or not has_opened(other.time - pass.time, limit) {
+        @join(from, bunch, is_same_trip: a == first.run)
+        @join(from, other_bunch, is_same_trip: a == first.run)
+        if is_shared { return }
+      } else if pass.is_recorded and other.is_recorded {
+        return
+      }
+    }
+
+    a = day[a].next else return
+    b = day[b].next else return
+    next_call = 0
+  }
+}
+
+fn Links.join(edit self, from: Size, bunch: Size?, is_same_trip: Bool) {
+  to = bunch else return
+  _ = @episodes.union(from, to)
+  if is_same_trip { _ = @stretches.union(from, to) }
+}
