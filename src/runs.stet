@@ -87,3 +87,6 @@ fn interpolate(from: Time, to: Time, part: Int, whole: Int) -> Time {
 
 // The time at a mark that's known to be recorded.
 pub fn Run.time(self, mark: Mark) -> Time { @recorded[mark] else panic("the mark is recorded") }
+
+// How many seconds late the bus was at a mark that's known to be recorded.
+pub fn Run.delay(self, mark: Mark) -> Int { @time(mark) - @trip.due(mark) }
