@@ -29,6 +29,12 @@ pub data Leg {
   seconds: Int,  // lost by a leader, or gained by a follower
 }
 
+// The seconds that a leader lost, or a follower gained, between two recorded marks.
+pub fn harm(run: Run, from: Mark?, to: Mark, role: Role) -> Int {
+  lost = run.delay(to) - if from is some(start) { run.delay(start) } else { 0 }
+  if role is :leader { lost } else { -lost }
+}
+
 // Returns the legs that left the bus more than `slack` seconds worse off at `to` than at `from`,
 // or else just the last leg. Time that it had made good again on the way is left out.
 pub fn legs(day: [Run], run: Size, from: Mark?, to: Mark, role: Role, slack: Int) -> List<Leg> {
@@ -36,8 +42,7 @@ pub fn legs(day: [Run], run: Size, from: Mark?, to: Mark, role: Role, slack: Int
   for mark in (from else 0) + 1..=to {
     if day[run].recorded[mark] is none { continue }
 
-    lost = day[run].delay(mark) - if previous is some(start) { day[run].delay(start) } else { 0 }
-    seconds = if role is :leader { lost } else { -lost }
+    seconds = harm(day[run], previous, mark, role)
     found.push(Leg { run, from: previous, to: mark, role, seconds })
     total += seconds
     if total <= slack and mark < to { found.clear() }

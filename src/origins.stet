@@ -1,0 +1,158 @@
+// Traces a collapsed gap back to the place where it first began closing.
+import ./causes { Cause, Leg, Role }
+import ./episodes
+import ./gaps { Gap }
+import ./runs { Run }
+import ./timetable { Mark }
+
+// Buses wander by this many seconds with nothing wrong.
+const usual_slack = 60
+
+pub data Incident { leg: Leg, cause: Cause }
+
+pub data Origin {
+  began: Incident,
+  gap_before: Int,  // seconds between the two buses, on either side of that incident
+  gap_after: Int,
+  larger: Incident?,  // a later incident that closed the gap by more
+}
+
+// The two buses at a point where both have a recorded time. The first reading of any pair has no
+// marks, and stands for the timetable.
+data Reading {
+  a: Mark?,
+  b: Mark?,
+  gap: Int,          // how long after a, b came. It's negative if b was ahead
+  expected: Int,     // the gap that would count as normal here
+  is_passing: Bool,  // false for an arrival at a stop that the buses go on to leave
+}
+
+fn Reading.shortfall(self) -> Int { @expected - @gap.abs() }
+
+// A leg during which the gap was closing, and by how much it had closed before and on that leg.
+data Suspect { leg: Leg, before: Reading, after: Reading, closed_before: Int, closed: Int }
+
+// `gap` has to be a collapsed one.
+pub fn trace_back(gap: Gap, day: [Run], near: Size) -> Origin {
+  require gap.is_recorded()
+
+  // No time is estimated on the way.
+  claim Run.stamp never called
+
+  a = gap.leader.run
+  b = gap.follower.run
+  limit = gaps.collapse_limit(day[a], day[b], near) else panic("the gap has collapsed")
+  slack = min(usual_slack, limit)
+  closing = since_last_normal(since_last_bunch(readings_up_to(gap, day), limit), slack)
+
+  var suspects = List<Suspect>()
+  for step in 1..closing.size {
+    suspects.append(suspects_between(closing[step - 1], closing[step], a, b, day, slack))
+  }
+
+  // The first real incident is the origin, unless the gap had crept more than half shut by then.
+  total = closing[closing.size - 1].shortfall()
+  incident = suspects.first_where(each => each.closed > slack and 2 * each.closed_before <= total)
+  first = incident else suspects[0]
+  cause = if incident is none { Cause.gradual } else { causes.cause_of(first.leg, day) }
+  largest = suspects.max_by(each => each.closed) else panic("each step has a leg")
+  is_larger = largest.closed > max(first.closed, slack)
+  Origin {
+    began: Incident { leg: first.leg, cause },
+    gap_before: first.before.gap.abs(),
+    gap_after: first.after.gap.abs(),
+    larger: if is_larger { explain(largest.leg, day) } else { none },
+  }
+}
+
+fn explain(leg: Leg, day: [Run]) -> Incident { Incident { leg, cause: causes.cause_of(leg, day) } }
+
+// Returns the timetable's gap, each recorded gap since, and lastly the collapsed one.
+fn readings_up_to(gap: Gap, day: [Run]) -> List<Reading> {
+  a = day[gap.leader.run]
+  b = day[gap.follower.run]
+  last_a = a.trip.passing_mark(gap.leader.call)
+  last_b = b.trip.passing_mark(gap.follower.call)
+
+  var marks = List<(Mark, Mark)>()
+  for (call_a, call_b) in a.trip.shared_calls(b.trip) {
+    arrivals = (timetable.arrival_mark(call_a), timetable.arrival_mark(call_b))
+    departures = (timetable.departure_mark(call_a), timetable.departure_mark(call_b))
+    for (mark_a, mark_b) in [arrivals, departures] {
+      if mark_a >= last_a or mark_b >= last_b { continue }
+      if a.recorded[mark_a] is none or b.recorded[mark_b] is none { continue }
+
+      // Two trips may serve some of their stops in opposite orders.
+      if marks.last() is some((_, reached)) and mark_b < reached { continue }
+      marks.push((mark_a, mark_b))
+    }
+  }
+
+  marks.push((last_a, last_b))
+  due = b.trip.due(marks[0].1) - a.trip.due(marks[0].0)
+  var readings: List<Reading> = [
+    Reading { a: none, b: none, gap: due, expected: due.abs(), is_passing: true },
+  ]
+  for (mark_a, mark_b) in marks {
+    readings.push(Reading {
+      a: mark_a,
+      b: mark_b,
+      gap: b.time(mark_b) - a.time(mark_a),
+      expected: (b.trip.due(mark_b) - a.trip.due(mark_a)).abs(),
+      is_passing: timetable.is_departure(mark_a),
+    })
+  }
+
+  readings
+}
+
+// If the buses had bunched and parted before, this bunch began after that. They may never have got
+// their whole gap back, so the widest that they did get counts as normal.
+fn since_last_bunch(readings: [Reading], limit: Int) -> List<Reading> {
+  apart = readings.find_last_where(each => each.is_passing and episodes.has_opened(each.gap, limit))
+    else return copy readings
+  together = readings[..apart].find_last_where(each => each.is_passing and each.gap.abs() <= limit)
+    else return copy readings
+
+  since = readings[together + 1..]
+  widest = since.map(each => each.gap.abs()).max() else panic("the buses parted")
+  since.map(each => Reading { ..each, expected: min(each.expected, widest) })
+}
+
+// Returns the last reading at which the gap was still normal, and those after it.
+fn since_last_normal(readings: [Reading], slack: Int) -> List<Reading> {
+  normal = readings[..readings.size - 1].find_last_where(each => each.shortfall() <= slack)
+    else panic("the timetable's gap, or the widest since a bunch, is normal")
+  copy readings[normal..]
+}
+
+// Between two readings, the gap's closing is put down to the bus that did more of it.
+fn suspects_between(
+  before: Reading,
+  after: Reading,
+  a: Size,
+  b: Size,
+  day: [Run],
+  slack: Int,
+) -> List<Suspect> {
+  to_a = after.a else panic("only the first reading has no marks")
+  to_b = after.b else panic("only the first reading has no marks")
+  role_a: Role = if before.gap >= 0 { :leader } else { :follower }
+  role_b: Role = if before.gap >= 0 { :follower } else { :leader }
+  is_a = causes.harm(day[a], before.a, to_a, role_a) >= causes.harm(day[b], before.b, to_b, role_b)
+  legs = if is_a {
+    causes.legs(day, a, before.a, to_a, role_a, slack)
+  } else {
+    causes.legs(day, b, before.b, to_b, role_b, slack)
+  }
+
+  // A delay that both buses met, as at roadworks, closes nothing.
+  step = after.shortfall() - before.shortfall()
+  var suspects = List<Suspect>(), closed_before = max(before.shortfall(), 0)
+  for leg in legs {
+    suspects.push(Suspect { leg, before, after, closed_before, closed: min(leg.seconds, step) })
+    closed_before += leg.seconds
+  }
+
+  suspects
+}

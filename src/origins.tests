@@ -1,0 +1,84 @@
+import ./fixtures { Bus, bus, runs_of }
+
+// For each episode, who began it, how, and at which call, as in "a long_stop 3".
+fn origins(buses: [Bus]) -> List<Text> {
+  day = runs_of(buses)
+  episodes.find(day, 120).map(episode => {
+    origin = trace_back(episode.first_gap(), day, 120)
+    later = if origin.larger is some(larger) { ", then {label(larger, day)}" } else { "" }
+    "{label(origin.began, day)}{later}"
+  })
+}
+
+fn label(incident: Incident, day: [Run]) -> Text {
+  "{day[incident.leg.run].bus} {incident.cause.name} {incident.leg.to / 2}"
+}
+
+fn creeping(start: Bus, seconds: Int) -> Bus {
+  var slowed = copy start
+  for mark in 2..15 { slowed = slowed.loses(mark, seconds) }
+  slowed
+}
+
+test "one incident that closes the whole gap" {
+  (a, b) = (bus("a", 0), bus("b", 10))
+  expect origins([a.starts_late(540), b]) == ["a late_pullout 0"]
+  expect origins([a.waits_at(3, 540), b]) == ["a long_stop 3"]
+  expect origins([a.slow_to(7, 540), b]) == ["a slow_run 7"]
+  expect origins([a, b.starts_late(-540)]) == ["b early_pullout 0"]
+  expect origins([a, b.slow_to(2, -250).slow_to(3, -250)]) == ["b early_follower 2"]
+}
+
+test "the origin is where the gap began closing, and not where it collapsed" {
+  b = bus("b", 10)
+  expect origins([creeping(bus("a", 0).starts_late(120), 40), b]) == ["a late_pullout 0"]
+  expect origins([bus("a", 0).starts_late(120).waits_at(5, 400), b])
+    == ["a late_pullout 0, then a long_stop 5"]
+}
+
+test "a late pullout that was made good, or is within a minute, isn't the origin" {
+  b = bus("b", 10)
+  expect origins([bus("a", 0).starts_late(200).slow_to(2, -200).waits_at(5, 540), b])
+    == ["a long_stop 5"]
+  expect origins([bus("a", 0).starts_late(60).waits_at(5, 500), b]) == ["a long_stop 5"]
+  expect origins([bus("a", 0).starts_late(200).waits_at(5, 540), b.starts_late(200)])
+    == ["a long_stop 5"]
+}
+
+test "a little drift doesn't hide an incident, but a lot is the origin" {
+  b = bus("b", 10)
+  expect origins([creeping(bus("a", 0), 15).waits_at(5, 400), b]) == ["a long_stop 5"]
+  expect origins([creeping(bus("a", 0), 45), b]) == ["a gradual 1"]
+  expect origins([creeping(bus("a", 0), 40).waits_at(6, 100), b])
+    == ["a gradual 1, then a long_stop 6"]
+}
+
+test "a delay that both buses met isn't the origin" {
+  a = creeping(bus("a", 0), 20).slow_to(3, 600).waits_at(5, 350)
+  expect origins([a, bus("b", 10).slow_to(3, 600)]) == ["a long_stop 5"]
+}
+
+test "the bus that was overtaken is still the one that closed the gap" {
+  expect origins([bus("a", 0).waits_at(3, 660), bus("b", 10)]) == ["a long_stop 3"]
+  expect origins([bus("a", 0).starts_late(1140), bus("b", 10), bus("c", 20)])
+    == ["a late_pullout 0"]
+}
+
+test "a second bunch of the same buses has its own origin" {
+  a = bus("a", 0).starts_late(540).waits_at(5, 240)
+  expect origins([a, bus("b", 10).waits_at(2, 240)]) == ["a late_pullout 0", "a long_stop 5"]
+}
+
+test "a bus that turned early and came in just ahead of another" {
+  turned = [bus("t", -25).inbound().unseen_at(5, 7), bus("t", 15).unseen_at(0, 2).starts_late(-960)]
+  expect origins(turned + [bus("a", 0)]) == ["t early_turnaround 3"]
+}
+
+test "a hole in the delayed bus's records hides the cause, and one in the other's doesn't" {
+  (a, b) = (bus("a", 0), bus("b", 10))
+  expect origins([a.starts_late(540).unseen_at(0, 0), b]) == ["a unknown 1"]
+  expect origins([a.starts_late(200).unseen_at(0, 0).waits_at(4, 340), b])
+    == ["a unknown 1, then a long_stop 4"]
+  expect origins([a.waits_at(3, 540).unseen_at(3, 3), b]) == ["a unknown 4"]
+  expect origins([a.starts_late(540), b.unseen_at(0, 2)]) == ["a late_pullout 0"]
+}
