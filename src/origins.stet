@@ -14,7 +14,8 @@ pub data Origin {
   began: Incident,
   gap_before: Int,  // seconds between the two buses, on either side of that incident
   gap_after: Int,
-  larger: Incident?,  // a later incident that closed the gap by more
+  larger: Incident?,     // a later incident that closed the gap by more
+  inherited: Incident?,  // if the bus began it by being late from its last trip, what made it late
 }
 
 // The two buses at a point where both have a recorded time. The first reading of any pair has no
@@ -62,6 +63,21 @@ pub fn trace_back(gap: Gap, day: [Run], near: Size) -> Origin {
     gap_before: first.before.gap.abs(),
     gap_after: first.after.gap.abs(),
     larger: if is_larger { explain(largest.leg, day) } else { none },
+    inherited: if cause is :late_inbound { earlier_delay(first.leg.run, day) } else { none },
+  }
+}
+
+// Returns the largest delay that a bus carried into this run, from however many trips back.
+fn earlier_delay(run: Size, day: [Run]) -> Incident? {
+  var current = run
+  loop {
+    current = day[current].previous else panic("a bus that's late from its last trip had one")
+    legs = causes.legs(day, current, none, day[current].last_mark(), :leader, usual_slack)
+    largest = try legs.max_by(leg => leg.seconds)
+    if largest.seconds <= usual_slack { return none }
+
+    incident = explain(largest, day)
+    if incident.cause is not :late_inbound { return incident }
   }
 }
 

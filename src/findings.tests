@@ -1,0 +1,83 @@
+import random
+import ./fixtures { Bus, bus, busy_morning, runs_of, stop_count }
+
+fn verdicts(buses: [Bus]) -> List<Verdict> {
+  investigate(runs_of(buses), 120).map(finding => finding.first.depot())
+}
+
+test "the depot is blamed, cleared, or left in doubt" {
+  (a, b) = (bus("a", 0), bus("b", 10))
+  expect verdicts([a.starts_late(540), b]) == [:at_fault]
+  expect verdicts([a, b.starts_late(-540)]) == [:at_fault]
+  expect verdicts([a.waits_at(3, 540), b]) == [:not_at_fault]
+  expect verdicts([a.waits_at(3, 540).unseen_at(3, 3), b]) == [:not_at_fault]
+  expect verdicts([a.starts_late(540).unseen_at(0, 0), b]) == [:unclear]
+}
+
+test "a late start is followed back through the bus's earlier trips" {
+  (first, second) = (bus("a", -80), bus("a", -40).inbound().starts_late(840))
+  last = [second, bus("a", 0).starts_late(540), bus("b", 10)]
+  expect verdicts([first.starts_late(1140)] + last) == [:at_fault]
+  expect verdicts([first.waits_at(2, 1140)] + last) == [:not_at_fault]
+  expect verdicts([first.starts_late(1140).unseen_at(0, 0)] + last) == [:unclear]
+  expect verdicts([first] + last) == [:not_at_fault]
+}
+
+test "a bunch that's seen only in estimates has no origin" {
+  a = bus("a", 0).starts_late(300).waits_at(3, 600).unseen_at(1, 6)
+  found = investigate(runs_of([a, bus("b", 10)]), 120)
+  expect found.size == 1 and found[0].first.origin is none and found[0].first.depot() is :unclear
+}
+
+test "a third bus has a cause of its own" {
+  c = bus("c", 20).slow_to(5, -270).slow_to(6, -270)
+  found = investigate(runs_of([bus("a", 0).starts_late(540), bus("b", 10), c]), 120)
+  expect found.size == 1 and found[0].buses == ["a", "b", "c"]
+  expect found[0].first.origin?.began.cause == :late_pullout
+  expect found[0].joins.size == 1 and found[0].joins[0].origin?.began.cause == :early_follower
+}
+
+test "whatever is missing, a cause that's named really happened there, and was recorded" (
+  seed: u32,
+) {
+  var rng = random.new(seed), buses = busy_morning(seed)
+  for edit each in buses {
+    for mark in 0..2 * stop_count {
+      if rng.chance(0.15) { each.missing.push(mark) }
+    }
+  }
+
+  day = runs_of(buses)
+  for finding in investigate(day, 120) {
+    for origin in ([finding.first] + finding.joins).filter_map(each => each.origin) {
+      if origin.began.cause is :unknown | :gradual { continue }
+
+      mark = origin.began.leg.to
+      culprit =
+        buses.first_where(each => each.name == day[origin.began.leg.run].bus) else panic("it ran")
+      is_start = mark == 1
+      lost = culprit.delays.sum(((at, seconds)) => if at == (if is_start { 0 } else { mark }) {
+        seconds
+      } else {
+        0
+      })
+
+      expect not culprit.missing.has(mark) and (is_start or not culprit.missing.has(mark - 1))
+      expect match origin.began.cause {
+        :late_pullout => is_start and lost > 30
+        :early_pullout => is_start and lost < -30
+        :long_stop => not is_start and mark % 2 == 1 and lost > 30
+        :slow_run => mark % 2 == 0 and lost > 30
+        :early_follower | :fast_follower => not is_start and lost < -30
+        else => false
+      }
+    }
+  }
+}
+
+test "buses that keep to the timetable make no episode, whatever is missing" (seed: u32) {
+  var rng = random.new(seed)
+  buses =
+    busy_morning(seed).map(each => Bus { ..each, delays: [] }.unseen_at(rng.below(8), rng.below(8)))
+  expect investigate(runs_of(buses), 120).is_empty()
+}
