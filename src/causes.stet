@@ -11,7 +11,7 @@ pub table Cause    | title: Str {
   late_start       | "late start"
   long_stop        | "long stop"
   slow_run         | "slow running"
-  early_pullout    | "early follower, out of the depot"
+  early_pullout    | "early follower from the depot"
   early_follower   | "early follower"
   fast_follower    | "follower making up time"
   early_turnaround | "early turnaround"

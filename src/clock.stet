@@ -56,4 +56,11 @@ pub fn show(time: Time) -> Text {
 expect show(25509) == "07:05:09"
 expect show(-60) == "23:59:00"
 
+// Writes a length of time as 45s or 8m05s, so that it can't be taken for a time of day.
+pub fn show_length(seconds: Size) -> Text {
+  if seconds < 60 { "{seconds}s" } else { "{seconds / 60}m{(seconds % 60).zero_pad(2)}s" }
+}
+
+expect show_length(45) == "45s" and show_length(485) == "8m05s"
+
 test "a time reads back as it was written" (time: WrittenTime) { expect parse(show(time)) == time }

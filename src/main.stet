@@ -2,7 +2,9 @@
 import cli
 import io
 import system
+import ./findings
 import ./records
+import ./report
 import ./sheet { BadLine }
 import ./timetable
 
@@ -32,7 +34,13 @@ fn run(options: Options) -> u8 {
     io.print_error("bunched: {at_line(options.records, problem)}")
   }
 
-  Console.print(day.runs.size.with_noun("trip", "trips"))
+  found = findings.investigate(day.runs, 120)
+  recorded = Set.of(day.runs.map(each => each.trip.name)).size
+  Console.print(report.summary(found, day.runs, recorded, trips.size).trim_end())
+  for index, finding in found {
+    Console.print("\n{report.account(index + 1, finding, day.runs).trim_end()}")
+  }
+
   if day.set_aside.is_empty() { 0 } else { 1 }
 }
 

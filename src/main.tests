@@ -1,5 +1,6 @@
 // These tests run the real main on a simulated machine.
 import server/scenarios { CommandResult, run_command, write_file }
+import ./fixtures { Bus, bus }
 
 const small_timetable = "route,trip,stop,arrival,departure\n7,a,Mill,,7:00\n7,a,Park,7:05,\n"
 const small_records = "trip,bus,stop,arrival,departure\na,1,Mill,,7:01\n"
@@ -12,9 +13,10 @@ fn with_tool(scene: fn()) {
   })
 }
 
-test "both files are read" with scenarios {
+test "a quiet morning says so" with scenarios {
   with_tool(() => {
-    expect run_command("timetable.csv records.csv") == CommandResult { stdout: "1 trip\n" }
+    expect run_command("timetable.csv records.csv")
+      == CommandResult { stdout: "No bunching found (1 of 1 timetabled trip recorded).\n" }
   })
 }
 
@@ -32,7 +34,46 @@ test "a record that's set aside is named, and the run goes on to exit with 1" wi
   with_tool(() => {
     write_file("records.csv", small_records + "z,1,Mill,,7:01\n")
     result = run_command("timetable.csv records.csv")
-    expect result.exit_code == 1 and result.stdout.contains("1 trip")
+    expect result.exit_code == 1 and result.stdout.starts_with("No bunching")
     expect result.stderr == "bunched: records.csv:3: set aside: trip z isn't in the timetable\n"
+  })
+}
+
+fn report_on(buses: [Bus], options: Str = "") -> Text {
+  write_file("timetable.csv", fixtures.timetable_csv(buses))
+  write_file("records.csv", fixtures.records_csv(buses))
+  result = run_command("timetable.csv records.csv {options}")
+  expect result.exit_code == 0 and result.stderr == ""
+  result.stdout
+}
+
+test "three buses at once are one episode, with the cause of each meeting" with scenarios {
+  with_tool(() => {
+    buses = [
+      bus("a", 0).waits_at(5, 540),
+      bus("b", 10),
+      bus("c", 20).starts_late(-90).slow_to(6, -200).slow_to(7, -250),
+    ]
+    expect report_on(buses).starts_with("""
+      1 episode of bunching (3 of 3 timetabled trips recorded).
+      The depot started none.
+
+      #  Route       Bunched   Buses  Stops  Depot?  Origin
+      1  7 outbound  07:35:00      3      3  no      long stop at S5
+
+      Episode 1: route 7 outbound, 07:35:00 to 07:46:00
+
+        Bunched   bus b was 1m00s behind bus a at S5
+        Origin    long stop at S5
+                  Bus a on trip a0 stood from 07:25:00 to 07:34:00, 9m00s longer than timetabled.
+                  The gap went from 10m00s to 1m00s.
+        Joined    bus c was 1m00s behind bus b at S7
+          due to  early follower from the depot at S0
+                  Bus c on trip c20 left at 07:18:30, 1m30s early.
+                  The gap went from 10m00s to 8m30s.
+                  More was lost later: early follower between S6 and S7.
+                  Bus c on trip c20 gained 4m10s from 07:45:10 to 07:46:00.
+        Depot?    no, but a pullout did bring in another bus
+      """)
   })
 }

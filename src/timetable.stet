@@ -5,6 +5,10 @@ import ./sheet { Sheet }
 // Buses are only compared within one direction of one route.
 pub data Line { route: Text, direction: Text }
 
+pub fn Line.title(self) -> Text {
+  if @direction.is_empty() { @route } else { "{@route} {@direction}" }
+}
+
 // Numbers a point on a line. A stop that the line serves twice, as on a loop, is two places.
 pub type Place = Size
 

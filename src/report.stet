@@ -1,0 +1,115 @@
+// Writes the report: the answer about the depot, a list of the episodes, and an account of each.
+import unicode
+import ./clock
+import ./episodes { Episode }
+import ./findings { Finding, Meeting }
+import ./gaps { Gap }
+import ./runs { Run }
+import ./timetable { Line }
+import ./wording
+
+// `recorded` of the timetable's `timetabled` trips have records.
+pub fn summary(found: [Finding], day: [Run], recorded: Int, timetabled: Int) -> Text {
+  coverage = "{recorded} of {timetabled.with_noun("timetabled trip", "timetabled trips")} recorded"
+  if found.is_empty() { return "No bunching found ({coverage}).\n" }
+
+  var rows: List<List<Text>> = [["#", "Route", "Bunched", "Buses", "Stops", "Depot?", "Origin"]]
+  for index, finding in found {
+    gap = finding.episode.first_gap()
+    rows.push([
+      "{index + 1}",
+      line_of(gap, day).title(),
+      clock.show(gap.follower.time),
+      "{finding.buses.size}",
+      "{stop_count(finding.episode, day)}",
+      finding.first.depot().answer,
+      headline(finding.first, day),
+    ])
+  }
+
+  count = found.size.with_noun("episode", "episodes")
+  listing = unicode.format_table(rows, [:right, :left, :left, :right, :right])
+  "{count} of bunching ({coverage}).\n{depot_tally(found)}\n\n{listing}"
+}
+
+fn depot_tally(found: [Finding]) -> Text {
+  at_fault = found.count(finding => finding.first.depot() is :at_fault)
+  unclear = found.count(finding => finding.first.depot() is :unclear)
+  doubt = if unclear == 0 { "" } else { " For {unclear}, the records can't tell." }
+  "The depot started {if at_fault == 0 { "none" } else { "{at_fault}" }}.{doubt}"
+}
+
+fn line_of(gap: Gap, day: [Run]) -> Line { day[gap.leader.run].trip.line }
+
+fn stop_count(episode: Episode, day: [Run]) -> Int {
+  episode.stretches.sum(stretch => {
+    Set.of(stretch.gaps.map(gap => day[gap.leader.run].trip.places[gap.leader.call])).size
+  })
+}
+
+fn headline(meeting: Meeting, day: [Run]) -> Text {
+  origin = meeting.origin else return "cause not established (seen only in estimated times)"
+  wording.headline(origin.began, day)
+}
+
+pub fn account(number: Int, finding: Finding, day: [Run]) -> Text {
+  first = finding.episode.first_gap()
+  end = finding.episode.gaps().map(gap => gap.follower.time).max() else panic("it has a gap")
+  when = "{clock.show(first.follower.time)} to {clock.show(end)}"
+  var text = "Episode {number}: route {line_of(first, day).title()}, {when}\n\n"
+  text.add(labeled("Bunched", [came_together(first, day)]))
+  text.add(labeled("Origin", story(finding.first, day)))
+  for join in finding.joins {
+    text.add(labeled("Joined", [came_together(join.gap, day)]))
+    text.add(labeled("  due to", story(join, day)))
+  }
+
+  text + labeled("Depot?", [depot_answer(finding)])
+}
+
+fn came_together(gap: Gap, day: [Run]) -> Text {
+  stop = day[gap.leader.run].trip.calls[gap.leader.call].stop
+  behind = "{clock.show_length(gap.seconds())} behind bus {day[gap.leader.run].bus}"
+  basis = if gap.is_recorded() { "" } else { " (estimated)" }
+  "bus {day[gap.follower.run].bus} was {behind} at {stop}{basis}"
+}
+
+fn story(meeting: Meeting, day: [Run]) -> List<Text> {
+  var lines: List<Text> = [headline(meeting, day)]
+  origin = meeting.origin else return lines
+  lines.push(wording.evidence(origin.began, day))
+  if origin.began.cause is not :gradual {
+    before = clock.show_length(origin.gap_before)
+    lines.push("The gap went from {before} to {clock.show_length(origin.gap_after)}.")
+  }
+
+  for (lead_in, other) in [
+    ("Behind that", origin.inherited),
+    ("More was lost later", origin.larger),
+  ] {
+    incident = other else continue
+    lines.push("{lead_in}: {wording.headline(incident, day)}.")
+    lines.push(wording.evidence(incident, day))
+  }
+
+  lines
+}
+
+fn depot_answer(finding: Finding) -> Text {
+  verdict = finding.first.depot()
+  is_involved = verdict is not :at_fault and finding.joins.any(join => join.depot() is :at_fault)
+  if is_involved {
+    "{verdict.answer}, but a pullout did bring in another bus"
+  } else {
+    verdict.answer
+  }
+}
+
+fn labeled(label: Str, lines: [Text]) -> Text {
+  var text = ""
+  for index, line in lines {
+    text.add("  {(if index == 0 { label } else { "" }).pad_end(10)}{line}\n")
+  }
+
+  text
+}

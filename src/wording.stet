@@ -1,0 +1,63 @@
+// Puts an incident into words.
+import ./clock
+import ./origins { Incident }
+import ./runs { Run }
+import ./timetable { Mark, call_of }
+
+// Such as "long stop at Mill Road".
+pub fn headline(incident: Incident, day: [Run]) -> Text {
+  run = day[incident.leg.run]
+  to = incident.leg.to
+  place = match incident.leg.from {
+    some(from) if call_of(from) != call_of(to) => "between {stop(run, from)} and {stop(run, to)}"
+    some(_) => "at {stop(run, to)}"
+    none if to == timetable.start_mark or run.starts_at_turn => "at {stop(run, to)}"
+    none => "before {stop(run, to)}"
+  }
+
+  match incident.cause {
+    :unknown => "{incident.cause.title} ({place})"
+    :gradual => "{incident.cause.title}, beginning {place}"
+    else => "{incident.cause.title} {place}"
+  }
+}
+
+// A sentence that gives the recorded times behind the headline.
+pub fn evidence(incident: Incident, day: [Run]) -> Text {
+  if incident.cause is :gradual { return "No one delay stood out until the gap was half gone." }
+
+  leg = incident.leg
+  run = day[leg.run]
+  who = "Bus {run.bus} on trip {run.trip.name}"
+  end = clock.show(run.time(leg.to))
+  from = leg.from else {
+    when = "{end}, {lateness(run.delay(leg.to))}"
+    if leg.to == timetable.start_mark { return "{who} left at {when}." }
+    if run.starts_at_turn {
+      return "{who} had turned short, and joined the route at {when}."
+    }
+
+    return "{who} wasn't recorded until {when}."
+  }
+
+  start = clock.show(run.time(from))
+  amount = clock.show_length(leg.seconds)
+  is_leader = leg.role is :leader
+  if call_of(from) == call_of(leg.to) {
+    comparison = if is_leader { "longer" } else { "less" }
+    return "{who} stood from {start} to {end}, {amount} {comparison} than timetabled."
+  }
+
+  change = "{who} {if is_leader { "lost" } else { "gained" }} {amount} from {start} to {end}"
+  if incident.cause is :unknown {
+    "{change}, and times are missing in between."
+  } else {
+    "{change}."
+  }
+}
+
+fn stop(run: Run, mark: Mark) -> Text { run.trip.calls[call_of(mark)].stop }
+
+fn lateness(delay: Int) -> Text {
+  "{clock.show_length(delay.abs())} {if delay < 0 { "early" } else { "late" }}"
+}
