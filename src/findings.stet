@@ -14,6 +14,8 @@ pub data Finding {
   joins: List<Meeting>,  // each brought in another bus
 }
 
+pub fn Finding.meetings(self) -> List<Meeting> { [@first] + @joins }
+
 pub fn investigate(day: [Run], near: Size) -> List<Finding> {
   episodes.find(day, near).map(episode => explain(episode, day, near))
 }

@@ -2,7 +2,9 @@
 import cli
 import io
 import system
+import ./chart
 import ./findings
+import ./gaps
 import ./records
 import ./report
 import ./sheet { BadLine }
@@ -37,8 +39,11 @@ fn run(options: Options) -> u8 {
   found = findings.investigate(day.runs, 120)
   recorded = Set.of(day.runs.map(each => each.trip.name)).size
   Console.print(report.summary(found, day.runs, recorded, trips.size).trim_end())
+  measured = gaps.measure(day.runs)
+  if not found.is_empty() { Console.print("\n{chart.key}") }
   for index, finding in found {
-    Console.print("\n{report.account(index + 1, finding, day.runs).trim_end()}")
+    Console.print("\n{report.account(index + 1, finding, day.runs)}")
+    Console.print(chart.draw(finding, day.runs, measured).trim_end())
   }
 
   if day.set_aside.is_empty() { 0 } else { 1 }

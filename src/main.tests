@@ -61,6 +61,9 @@ test "three buses at once are one episode, with the cause of each meeting" with 
       #  Route       Bunched   Buses  Stops  Depot?  Origin
       1  7 outbound  07:35:00      3      3  no      long stop at S5
 
+      In a chart, the first bus to pass is on the left. = is a collapsed gap, + is a bus outside the
+      episode, and a small letter or ~ is an estimate.
+
       Episode 1: route 7 outbound, 07:35:00 to 07:46:00
 
         Bunched   bus b was 1m00s behind bus a at S5
