@@ -4,6 +4,7 @@ import ./clock
 import ./episodes { Stretch }
 import ./findings { Finding }
 import ./gaps { Gap, Pass }
+import ./remarks
 import ./runs { Run }
 import ./timetable { Place }
 
@@ -56,6 +57,7 @@ fn draw_stretch(
   widest = rows.map(row => span(row.passes)).max() else panic("a stretch has a stop")
   scale = max(widest.ceil_div(strip_width * 5), 1) * 5
   collapsed = Set.of(stretch.gaps.map(gap => gap.leader))
+  beside = remarks.collect(finding, names, day)
   var cells: List<List<Text>> = [
     ["Stop", "First bus", "Spacing ({clock.show_length(scale)} a column)", "Gaps"],
   ]
@@ -65,6 +67,7 @@ fn draw_stretch(
       first_time(row.passes),
       strip(row.passes, names, collapsed, scale),
       gap_list(row.passes, names),
+      (beside.get(row.place) else []).join("; "),
     ])
   }
 

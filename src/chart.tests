@@ -15,10 +15,10 @@ test "a chart runs from before the origin to after the bunch, and marks estimate
 
     Stop  First bus  Spacing (25s a column)     Gaps
     S1    07:05:00   A.......................B  A 10m00s B
-    S2    07:15:00   A...........B              A 5m00s B
+    S2    07:15:00   A...........B              A 5m00s B   ORIGIN A: long stop
     S3    07:20:00   A...........b              A ~5m00s b
     S4    07:29:00   A=B                        A 1m00s B
-    S5    07:35:00   B=A                        B 1m00s A
+    S5    07:35:00   B=A                        B 1m00s A   B passes A
     S6    07:35:20   B.............A            B 5m40s A
     """
 }
@@ -32,7 +32,7 @@ test "a bus that passed in between is shown, so that each gap is a real one" {
 
     Stop  First bus  Spacing (45s a column)        Gaps
     S1    07:05:00   A............+.............B  A 10m00s + 10m00s B
-    S2    07:29:00   A=B                           A 1m00s B
+    S2    07:29:00   A=B                           A 1m00s B            ORIGIN A: long stop
     S3    07:34:00   A..............B              A 11m00s B
     """
 }
@@ -48,7 +48,7 @@ test "trips with different stops share one chart" {
     B is bus 2 on trip b
 
     Stop  First bus  Spacing (15s a column)  Gaps
-    P     07:05:00   A...................B   A 5m00s B
+    P     07:05:00   A...................B   A 5m00s B  ORIGIN A: late pullout
     Q     07:15:00   B                       B
     R     07:19:00   A===B                   A 1m00s B
     S     07:24:00   A===B                   A 1m00s B
