@@ -7,16 +7,26 @@ import ./findings
 import ./gaps
 import ./records
 import ./report
+import ./runs { Run }
 import ./sheet { BadLine }
-import ./timetable
+import ./timetable { Trip }
 
 // Finds where buses ran nose to tail, and traces each bunch back to where it began.
 data Options {
   timetable: cli.File,  // CSV with route, trip, stop, arrival and departure
   records: cli.File,    // CSV with trip, bus, stop, arrival and departure
+  route: Text?,         // show only this route's episodes
+  gap: Nearness = 2m,   // buses this close are nose to tail
+  brief: Bool,          // list the episodes, without their accounts and charts
 }
 
-Options is cli.Cli { timetable as "TIMETABLE", records as "RECORDS" }
+type Nearness = Duration where it >= 0s, "can't be negative"
+
+Options is cli.Cli {
+  timetable as "TIMETABLE", records as "RECORDS", route as "--route NAME"
+}
+
+fn Options.covers(self, trip: Trip) -> Bool { @route is none or @route == trip.line.route }
 
 type BadInput { message: Text }
 
@@ -31,22 +41,34 @@ fn at_line(file: cli.File, problem: BadLine) -> Text {
 
 fn run(options: Options) -> u8 {
   trips = load(options.timetable, text => timetable.parse(text))
+  timetabled = trips.count((_, trip) => options.covers(trip))
+  if options.route is some(route) and timetabled == 0 {
+    fail BadInput { message: "route {route} isn't in the timetable" }
+  }
+
   day = load(options.records, text => records.parse(text, trips))
   for problem in day.set_aside {
     io.print_error("bunched: {at_line(options.records, problem)}")
   }
 
-  found = findings.investigate(day.runs, 120)
-  recorded = Set.of(day.runs.map(each => each.trip.name)).size
-  Console.print(report.summary(found, day.runs, recorded, trips.size).trim_end())
-  measured = gaps.measure(day.runs)
-  if not found.is_empty() { Console.print("\n{chart.key}") }
-  for index, finding in found {
-    Console.print("\n{report.account(index + 1, finding, day.runs)}")
-    Console.print(chart.draw(finding, day.runs, measured).trim_end())
-  }
-
+  print_report(day.runs, timetabled, options)
   if day.set_aside.is_empty() { 0 } else { 1 }
+}
+
+// Every route is worked out even if only one is shown, since a bus may bring a delay from another.
+fn print_report(day: [Run], timetabled: Int, options: Options) {
+  found = findings.investigate(day, options.gap.seconds())
+    .filter(finding => finding.episode.gaps().any(gap => options.covers(day[gap.leader.run].trip)))
+  recorded = Set.of(day.filter(each => options.covers(each.trip)).map(each => each.trip.name)).size
+  Console.print(report.summary(found, day, recorded, timetabled).trim_end())
+  if options.brief or found.is_empty() { return }
+
+  Console.print("\n{chart.key}")
+  measured = gaps.measure(day)
+  for index, finding in found {
+    Console.print("\n{report.account(index + 1, finding, day)}")
+    Console.print(chart.draw(finding, day, measured).trim_end())
+  }
 }
 
 fn main() -> u8 {

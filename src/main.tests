@@ -80,3 +80,31 @@ test "three buses at once are one episode, with the cause of each meeting" with 
       """)
   })
 }
+
+test "--brief stops after the list, and --gap says how close is bunched" with scenarios {
+  with_tool(() => {
+    buses = [bus("a", 0).starts_late(1020).unseen_at(0, 0), bus("b", 20)]
+    expect report_on(buses).starts_with("No bunching")
+    expect report_on(buses, "--brief --gap 3m") == """
+      1 episode of bunching (2 of 2 timetabled trips recorded).
+      The depot started none. For 1, the records can't tell.
+
+      #  Route       Bunched   Buses  Stops  Depot?      Origin
+      1  7 outbound  07:25:00      2      7  can't tell  cause not established (before S1)
+
+      """
+    expect run_command("timetable.csv records.csv --gap=-1s").exit_code == 2
+  })
+}
+
+test "--route shows one route, and refuses one that doesn't exist" with scenarios {
+  with_tool(() => {
+    buses = [bus("a", 0).starts_late(540), bus("b", 10)]
+    expect report_on(buses, "--route 7").contains("The depot started 1.")
+    write_file("timetable.csv", fixtures.timetable_csv(buses) + "8,,z,S0,,7:00\n")
+    expect run_command("timetable.csv records.csv --route 8")
+      == CommandResult { stdout: "No bunching found (0 of 1 timetabled trip recorded).\n" }
+    expect run_command("timetable.csv records.csv --route 9")
+      == CommandResult { exit_code: 2, stderr: "bunched: route 9 isn't in the timetable\n" }
+  })
+}
