@@ -67,7 +67,7 @@ fn draw_stretch(
       first_time(row.passes),
       strip(row.passes, names, collapsed, scale),
       gap_list(row.passes, names),
-      (beside.get(row.place) else []).join("; "),
+      (beside.get(row.place) else Set()).keys().join("; "),
     ])
   }
 

@@ -4,7 +4,7 @@ import ./gaps
 import ./runs { Run }
 import ./timetable { Mark, Place }
 
-pub type Remarks = Map<Place, List<Text>>
+pub type Remarks = Map<Place, Set<Text>>
 
 // `names` has the letter of each run that's on the chart.
 pub fn collect(finding: Finding, names: Map<Size, Text>, day: [Run]) -> Remarks {
@@ -41,7 +41,7 @@ pub fn collect(finding: Finding, names: Map<Size, Text>, day: [Run]) -> Remarks 
 }
 
 fn add(edit remarks: Remarks, run: Run, mark: Mark, remark: Text) {
-  remarks.get_or_insert(run.trip.places[timetable.call_of(mark)], []).push_unique(remark)
+  remarks.get_or_insert(run.trip.places[timetable.call_of(mark)], Set()).add(remark)
 }
 
 // The calls at which `run` is newly ahead of `other`, and whether both were recorded there.

@@ -6,7 +6,9 @@ fn remarks_on(buses: [Bus]) -> List<Text> {
   finding = findings.investigate(day, 120)[0]
   members = finding.episode.gaps().flat_map(gap => [gap.leader.run, gap.follower.run])
   names = Map.of(members, run => (run, day[run].bus))
-  collect(finding, names, day).map((place, remarks) => "{place}: {remarks.join("; ")}").sorted()
+  collect(finding, names, day)
+    .map((place, remarks) => "{place}: {remarks.keys().join("; ")}")
+    .sorted()
 }
 
 test "drawing level isn't an overtake, and going on from there is" {

@@ -10,7 +10,7 @@ import ./wording
 
 // `recorded` of the timetable's `timetabled` trips have records.
 pub fn summary(found: [Finding], day: [Run], recorded: Int, timetabled: Int) -> Text {
-  coverage = "{recorded} of {timetabled.with_noun("timetabled trip", "timetabled trips")} recorded"
+  coverage = "{recorded.with_commas()} of {timetabled.with_noun("timetabled trip", "timetabled trips")} recorded"
   if found.is_empty() { return "No bunching found ({coverage}).\n" }
 
   var rows: List<List<Text>> = [["#", "Route", "Bunched", "Buses", "Stops", "Depot?", "Origin"]]
@@ -35,8 +35,8 @@ pub fn summary(found: [Finding], day: [Run], recorded: Int, timetabled: Int) -> 
 fn depot_tally(found: [Finding]) -> Text {
   at_fault = found.count(finding => finding.first.depot() is :at_fault)
   unclear = found.count(finding => finding.first.depot() is :unclear)
-  doubt = if unclear == 0 { "" } else { " For {unclear}, the records can't tell." }
-  "The depot started {if at_fault == 0 { "none" } else { "{at_fault}" }}.{doubt}"
+  doubt = if unclear == 0 { "" } else { " For {unclear.with_commas()}, the records can't tell." }
+  "The depot started {if at_fault == 0 { "none" } else { at_fault.with_commas() }}.{doubt}"
 }
 
 fn line_of(gap: Gap, day: [Run]) -> Line { day[gap.leader.run].trip.line }

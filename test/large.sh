@@ -1,0 +1,26 @@
+#!/bin/sh
+# A big city's day: 100 routes, 200 trips on each and 50 stops on a trip, or a million records.
+# Every tenth bus pulls out four minutes late on a five-minute headway, and
+# every seventh stop is missed.
+set -eu
+
+awk 'function clock(t) { return sprintf("%d:%02d:%02d", t / 3600, t / 60 % 60, t % 60) }
+BEGIN {
+  print "route,trip,stop,arrival,departure" > "timetable.csv"
+  print "trip,bus,stop,arrival,departure" > "records.csv"
+  for (route = 0; route < 100; route++)
+    for (trip = 0; trip < 200; trip++)
+      for (stop = 0; stop < 50; stop++) {
+        name = route "-" trip
+        due = 18000 + trip * 300 + stop * 90
+        seen = due + (trip % 10 == 0 ? 240 : 0)
+        print route "," name ",stop " stop "," clock(due) "," clock(due) > "timetable.csv"
+        times = stop % 7 == 3 ? "," : clock(seen) "," clock(seen)
+        print name "," name ",stop " stop "," times > "records.csv"
+      }
+}'
+
+"$PROGRAM" timetable.csv records.csv > report.txt
+[ "$(head -n 2 report.txt)" = "2,000 episodes of bunching (20,000 of 20,000 timetabled trips recorded).
+The depot started 2,000." ]
+[ "$(grep -c 'ORIGIN A: late pullout' report.txt)" = 2000 ]
