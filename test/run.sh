@@ -8,3 +8,7 @@ code=0
 "$PROGRAM" missing.csv missing.csv 2> errors || code=$?
 [ "$code" = 2 ]
 grep -q 'no such file' errors
+
+example=$(dirname "$0")/../example
+"$PROGRAM" "$example/timetable.csv" "$example/records.csv" > report.txt
+diff "$example/report.txt" report.txt
