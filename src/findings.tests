@@ -81,3 +81,11 @@ test "buses that keep to the timetable make no episode, whatever is missing" (se
     busy_morning(seed).map(each => Bus { ..each, delays: [] }.unseen_at(rng.below(8), rng.below(8)))
   expect investigate(runs_of(buses), 120).is_empty()
 }
+
+test "a first trip that the timetable doesn't start from the depot isn't the depot's fault" {
+  trips = "route,trip,stop,arrival,departure,pullout\n7,a,P,,7:00,no\n7,a,Q,7:05,,\n"
+    + "7,b,P,,7:10,yes\n7,b,Q,7:15,,\n"
+  seen = "trip,bus,stop,arrival,departure\na,1,P,,7:09\nb,2,P,,7:10\n"
+  first = investigate(fixtures.runs_from(trips, seen), 120)[0].first
+  expect first.origin?.began.cause == :late_start and first.depot() is :not_at_fault
+}

@@ -98,7 +98,7 @@ pub fn Gap.closeness(self, day: [Run], near: Size) -> Closeness {
   // Buses that the timetable brings together anywhere are never bunched.
   claim if result is :collapsed {
     every gap in timetabled_gaps(day[@leader.run].trip, day[@follower.run].trip) {
-      gap.abs() > near and 4 * @seconds() <= gap.abs()
+      gap.abs() > near and 4 * (@follower.time - @leader.time) <= gap.abs()
     }
   }
 

@@ -10,7 +10,8 @@ import ./wording
 
 // `recorded` of the timetable's `timetabled` trips have records.
 pub fn summary(found: [Finding], day: [Run], recorded: Int, timetabled: Int) -> Text {
-  coverage = "{recorded.with_commas()} of {timetabled.with_noun("timetabled trip", "timetabled trips")} recorded"
+  trips = timetabled.with_noun("timetabled trip", "timetabled trips")
+  coverage = "{recorded.with_commas()} of {trips} recorded"
   if found.is_empty() { return "No bunching found ({coverage}).\n" }
 
   var rows: List<List<Text>> = [["#", "Route", "Bunched", "Buses", "Stops", "Depot?", "Origin"]]

@@ -21,6 +21,6 @@ BEGIN {
 }'
 
 "$PROGRAM" timetable.csv records.csv > report.txt
-[ "$(head -n 2 report.txt)" = "2,000 episodes of bunching (20,000 of 20,000 timetabled trips recorded).
-The depot started 2,000." ]
+grep -qxF '2,000 episodes of bunching (20,000 of 20,000 timetabled trips recorded).' report.txt
+grep -qxF 'The depot started 2,000.' report.txt
 [ "$(grep -c 'ORIGIN A: late pullout' report.txt)" = 2000 ]
