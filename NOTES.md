@@ -17,6 +17,37 @@
    keep to the timetable.
 3. One bunch counts once, however many stops it lasts and whoever overtakes, joins or leaves.
 4. An estimated time never establishes a cause.
-5. Filling in a missed stop never changes a recorded time, and never puts a bus on a part of the
-   route that it may not have run.
+5. Filling in a missed stop never changes a recorded time, and never carries a bus on past its
+   first or last record, where it may have been off the route.
 6. The depot is blamed only for a recorded pullout that was off its time.
+
+## Other rules
+- Buses are compared only within one route and direction, and a bus is never bunched with itself.
+- A bus passes a stop when it leaves, or at the end of its trip when it arrives. An arrival at a
+  trip's first stop, and a departure from its last, are time on the stand and aren't used.
+- Buses that pass in the same second are listed in the order that their trips were due to start.
+- A missed time is estimated by sharing the delay out over the timetable's running times.
+- A trip with no records is left out, and the report's first line counts those that have some.
+- An episode may be one stop long. It lasts, even round a terminal, until the buses are recorded
+  more than twice their collapse limit apart. Until then, any bunch that either is in is the same
+  one.
+- A pair that's scheduled together may be in an episode if another bus bunches with it, but its own
+  gap is never marked as collapsed.
+- An episode's origin is that of its first gap to collapse. Each bus that joins has a cause too.
+- A gap is normal while it's within a minute of the timetable's, or within the collapse limit if
+  that's less. After an earlier bunch of the same buses, the widest gap since counts as normal, if
+  that's less than the timetable's.
+- The origin is the first delay that closed the gap by more than that margin, after it was last
+  normal. It's put down to whichever of the two buses did more of the closing.
+- A stop's arrival and departure both have to be recorded to show a long stop. Records that have
+  only departures can show a late or early start, but no cause along the road.
+- A bus that's unrecorded for over an hour is taken to have come from the depot again.
+- A late start is put down to the last trip if the bus was still on it for half of the delay or
+  more.
+- A bus turned early if its records stop short, and resume partway along its next trip in under
+  three quarters of the time that the missing parts take. Otherwise they're just said to stop.
+- Two buses that are recorded on one trip are followed separately, and count as scheduled together.
+- A recorded time is taken to be within twelve hours of when it was due, so 00:10 may mean 24:10.
+- A record is set aside if its trip or stop isn't in the timetable, or its time is out of order in
+  the trip. As few times as possible go, but if either of two could be the wrong one, both do. So
+  does a time that could be either visit to a stop on a loop. An exact repeat is ignored.
