@@ -1,5 +1,6 @@
 // These tests run the real main on a simulated machine.
 import server/scenarios { CommandResult, run_command, write_file }
+import ./clock
 import ./fixtures { Bus, bus }
 
 const small_timetable = "route,trip,stop,arrival,departure\n7,a,Mill,,7:00\n7,a,Park,7:05,\n"
@@ -106,5 +107,115 @@ test "--route shows one route, and refuses one that doesn't exist" with scenario
       == CommandResult { stdout: "No bunching found (0 of 1 timetabled trip recorded).\n" }
     expect run_command("timetable.csv records.csv --route 9")
       == CommandResult { exit_code: 2, stderr: "bunched: route 9 isn't in the timetable\n" }
+  })
+}
+
+// Bus 1 works trip a1 from P to S, a2 back again and perhaps a3. Bus 2 is due ten minutes behind it
+// on b2 or b3, and keeps to time. Each trip's stops are five minutes apart.
+fn shuttle_trip(name: Str, direction: Str, minute: Int) -> Text {
+  stops = if direction == "out" { ["P", "Q", "R", "S"] } else { ["S", "R", "Q", "P"] }
+  var rows = ""
+  for call, stop in stops {
+    due = clock.show(7 * 3600 + (minute + 5 * call) * 60)
+    rows.add("7,{direction},{name},{stop},{due},{due}\n")
+  }
+
+  rows
+}
+
+fn shuttle_report(later_trips: Str, seen: Str, options: Str) -> Text {
+  trips = shuttle_trip("a1", "out", 0) + shuttle_trip("a2", "in", 20) + later_trips
+  write_file("timetable.csv", "route,direction,trip,stop,arrival,departure\n{trips}")
+  write_file("records.csv", "trip,bus,stop,arrival,departure\n{seen}")
+  result = run_command("timetable.csv records.csv {options}")
+  expect result.exit_code == 0 and result.stderr == ""
+  result.stdout
+}
+
+// After these records of a1, bus 1 leaves S nine minutes late, just ahead of bus 2.
+fn bunch_at_terminal(first_trip: Str, options: Str = "--brief") -> Text {
+  seen = "a2,1,S,,7:29\na2,1,R,7:34,7:34\na2,1,Q,7:39,7:39\na2,1,P,7:44,\n"
+    + "b2,2,S,,7:30\nb2,2,R,7:35,7:35\nb2,2,Q,7:40,7:40\nb2,2,P,7:45,\n"
+  shuttle_report(shuttle_trip("b2", "in", 30), first_trip + seen, options)
+}
+
+// The same, but bus 1 runs a2 alone, and bunches as it leaves P on a3.
+fn bunch_a_trip_later(first_trip: Str, options: Str = "--brief") -> Text {
+  seen = "a2,1,S,,7:29\na2,1,R,7:35,7:35\na2,1,Q,7:41,7:41\na2,1,P,7:47,\n"
+    + "a3,1,P,,7:49\na3,1,Q,7:54,7:54\na3,1,R,7:59,7:59\na3,1,S,8:04,\n"
+    + "b3,2,P,,7:50\nb3,2,Q,7:55,7:55\nb3,2,R,8:00,8:00\nb3,2,S,8:05,\n"
+  trips = shuttle_trip("a3", "out", 40) + shuttle_trip("b3", "out", 50)
+  shuttle_report(trips, first_trip + seen, options)
+}
+
+const late_as_far_as_r = "a1,1,P,,7:13\na1,1,Q,7:18,7:18\na1,1,R,7:23,7:23\n"
+const on_time_as_far_as_r = "a1,1,P,,7:00\na1,1,Q,7:05,7:05\na1,1,R,7:10,7:10\n"
+
+test "a missed arrival at the terminal doesn't clear the depot" with scenarios {
+  with_tool(() => {
+    unseen_pullout = "a1,1,Q,7:18,7:18\na1,1,R,7:23,7:23\n"
+    expect bunch_at_terminal(each(late_as_far_as_r, unseen_pullout)) == """
+      1 episode of bunching (3 of 3 timetabled trips recorded).
+      The depot started none. For 1, the records can't tell.
+
+      #  Route  Bunched   Buses  Stops  Depot?      Origin
+      1  7 in   07:30:00      2      4  can't tell  cause not established (at S)
+
+      """
+  })
+}
+
+test "nor does one that's found by tracing back" with scenarios {
+  with_tool(() => {
+    expect bunch_a_trip_later(late_as_far_as_r) == """
+      1 episode of bunching (4 of 4 timetabled trips recorded).
+      The depot started none. For 1, the records can't tell.
+
+      #  Route  Bunched   Buses  Stops  Depot?      Origin
+      1  7 out  07:50:00      2      4  can't tell  late from its last trip at P
+
+      """
+  })
+}
+
+test "a missed arrival hides the cause, but a pullout on time clears the depot" with scenarios {
+  with_tool(() => {
+    long_stop = "a1,1,P,,7:00\na1,1,Q,7:05,7:18\na1,1,R,7:23,7:23\n"
+    expect bunch_at_terminal(each(on_time_as_far_as_r, long_stop)) == """
+      1 episode of bunching (3 of 3 timetabled trips recorded).
+      The depot started none.
+
+      #  Route  Bunched   Buses  Stops  Depot?  Origin
+      1  7 in   07:30:00      2      4  no      cause not established (at S)
+
+      """
+  })
+}
+
+test "a bus that's recorded on its last trip for half the delay is late from it" with scenarios {
+  with_tool(() => {
+    came_in = late_as_far_as_r + "a1,1,S,7:28,\n"
+    just_half = "a1,1,P,,7:14:30\na1,1,Q,7:19:30,7:19:30\na1,1,R,7:24:30,7:24:30\n"
+    expect bunch_at_terminal(each(came_in, just_half)) == """
+      1 episode of bunching (3 of 3 timetabled trips recorded).
+      The depot started 1.
+
+      #  Route  Bunched   Buses  Stops  Depot?  Origin
+      1  7 in   07:30:00      2      4  yes     late from its last trip at S
+
+      """
+  })
+}
+
+test "a bus that's recorded coming in with time enough made a late start" with scenarios {
+  with_tool(() => {
+    expect bunch_at_terminal(on_time_as_far_as_r + "a1,1,S,7:15,\n") == """
+      1 episode of bunching (3 of 3 timetabled trips recorded).
+      The depot started none.
+
+      #  Route  Bunched   Buses  Stops  Depot?  Origin
+      1  7 in   07:30:00      2      4  no      late start at S
+
+      """
   })
 }
