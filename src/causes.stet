@@ -86,6 +86,11 @@ pub fn cause_of(leg: Leg, day: [Run]) -> Cause {
     result is :late_pullout
   }
 
+  // A bus that came from another trip made a late start only if it was recorded coming in.
+  claim if result is :late_start and day[leg.run].previous is some(previous) {
+    day[previous].recorded[day[previous].trip.final_mark()] is not none
+  }
+
   run = day[leg.run]
   if run.recorded[leg.to] is none { return :unknown }
 

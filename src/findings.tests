@@ -23,6 +23,39 @@ test "a late start is followed back through the bus's earlier trips" {
   expect verdicts([first] + last) == [:not_at_fault]
 }
 
+// Bus a is delayed once, on its first trip, and never has time to spare again. It makes up five
+// minutes at each terminal, and starts its last trip nine minutes late, just ahead of bus b.
+test "records that stop short never clear a late pullout, or blame one on time" (seed: u32) {
+  var rng = random.new(seed), trips = List<Bus>()
+  earlier_trips = rng.between(1, 4)
+  is_late_pullout = rng.chance(0.5)
+  var is_each_handover_shown = true
+  for trips_left in reverse 1..=earlier_trips {
+    late = 540 + 300 * trips_left
+    is_delayed_on_road = trips.is_empty() and not is_late_pullout
+    delayed_at = if is_delayed_on_road { rng.between(2, 14) } else { 0 }
+    var trip = bus("a", -40 * trips_left).loses(delayed_at, late)
+    trip.is_inbound = trips_left % 2 == 1
+
+    last_seen = if rng.chance(0.4) { 14 } else { rng.between(8, 13) }
+    for mark in last_seen + 1..2 * stop_count { trip.missing.push(mark) }
+    overrun = trip.time_at(last_seen) - (trip.due_at(0) + 40 * 60)
+    if 2 * overrun < late - 300 { is_each_handover_shown = false }
+    trips.push(trip)
+  }
+
+  found = investigate(runs_of(trips + [bus("a", 0).starts_late(540), bus("b", 10)]), 120)
+  expect found.size == 1
+  expect found[0].first.depot() == match (is_late_pullout, is_each_handover_shown) {
+    (true, true) => :at_fault
+    (true, false) => :unclear
+    (false, _) => :not_at_fault
+  }
+
+  origin = found[0].first.origin else panic("the bunch is recorded")
+  expect origin.began.cause != :late_start and origin.inherited?.cause != :late_start
+}
+
 test "a bunch that's seen only in estimates has no origin" {
   a = bus("a", 0).starts_late(300).waits_at(3, 600).unseen_at(1, 6)
   found = investigate(runs_of([a, bus("b", 10)]), 120)
