@@ -16,10 +16,12 @@
 2. Buses that are scheduled to run together are never reported as bunched, and nor are buses that
    keep to the timetable.
 3. One bunch counts once, however many stops it lasts and whoever overtakes, joins or leaves.
-4. An estimated time never establishes a cause.
+4. An estimated time never establishes a cause, and never blames the depot.
 5. Filling in a missed stop never changes a recorded time, and never carries a bus on past its
    first or last record, where it may have been off the route.
 6. The depot is blamed only for a recorded pullout that was off its time.
+7. A bus that came from a recorded trip is said to have made a late start only if its arrival from
+   that trip was recorded.
 
 ## Other rules
 - Buses are compared only within one route and direction, and a bus is never bunched with itself.
@@ -42,8 +44,12 @@
 - A stop's arrival and departure both have to be recorded to show a long stop. Records that have
   only departures can show a late or early start, but no cause along the road.
 - A bus that's unrecorded for over an hour is taken to have come from the depot again.
-- A late start is put down to the last trip if the bus was still on it for half of the delay or
-  more.
+- A bus that leaves late is late from its last trip if its last recorded time shows that it was
+  still on that trip for half of the delay or more. If it doesn't, and the final arrival is missing,
+  the cause isn't established. That goes for a bus that joins, and for an earlier trip, too.
+- The depot is then never blamed. The lateness that the bus had when last recorded is traced back,
+  and the answer is "can't tell" if that gives "yes" or "can't tell". Otherwise, or if the bus
+  wasn't late then, it's "no".
 - A bus turned early if its records stop short, and resume partway along its next trip in under
   three quarters of the time that the missing parts take. Otherwise they're just said to stop.
 - Two buses that are recorded on one trip are followed separately, and count as scheduled together.

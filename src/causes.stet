@@ -16,6 +16,7 @@ pub table Cause    | title: Str {
   fast_follower    | "follower making up time"
   early_turnaround | "early turnaround"
   gradual          | "gradual drift"
+  unseen_inbound   | "cause not established"  // it left late, and wasn't recorded coming in
   unknown          | "cause not established"
 }
 
@@ -119,5 +120,6 @@ fn cause_at_start(run: Run, role: Role, day: [Run]) -> Cause {
   // It was held up by its last trip if that took at least half of the delay.
   previous = run.previous else return :late_start
   overrun = day[previous].last_time() - run.trip.due(start_mark)
-  if 2 * overrun >= delay { :late_inbound } else { :late_start }
+  if 2 * overrun >= delay { return :late_inbound }
+  if day[previous].ends_short() { :unseen_inbound } else { :late_start }
 }

@@ -58,8 +58,17 @@ pub table Verdict | answer: Str {
 }
 
 pub fn Meeting.depot(self) -> Verdict {
+  // The depot is blamed only for a pullout, and never across an arrival that hides the cause.
+  claim (result is :at_fault)
+    == (@origin is some(traced)
+      and (traced.inherited else traced.began).cause is :late_pullout | :early_pullout)
+
   origin = @origin else return :unclear
-  depot_part(origin.inherited else origin.began)
+  verdict = depot_part(origin.inherited else origin.began)
+
+  // Lateness from before an unrecorded arrival can only leave the depot in doubt.
+  is_suspected = origin.suspected is some(earlier) and depot_part(earlier) is not :not_at_fault
+  if verdict is :not_at_fault and is_suspected { :unclear } else { verdict }
 }
 
 fn depot_part(incident: Incident) -> Verdict {
@@ -67,6 +76,6 @@ fn depot_part(incident: Incident) -> Verdict {
     :late_pullout | :early_pullout => :at_fault
     :unknown => if incident.leg.from is none { :unclear } else { :not_at_fault }
     :late_inbound | :late_start | :long_stop | :slow_run | :gradual => :not_at_fault
-    :early_follower | :fast_follower | :early_turnaround => :not_at_fault
+    :early_follower | :fast_follower | :early_turnaround | :unseen_inbound => :not_at_fault
   }
 }

@@ -23,6 +23,29 @@ test "a late start is followed back through the bus's earlier trips" {
   expect verdicts([first] + last) == [:not_at_fault]
 }
 
+test "a bus that wasn't recorded coming in leaves only the doubt that its lateness did" {
+  (came, b) = (bus("a", -40).inbound().unseen_at(7, 7), bus("b", 10))
+  last = [bus("a", 0).starts_late(540), b]
+  expect verdicts([came.starts_late(300)] + last) == [:unclear]
+  expect verdicts([came.starts_late(300).unseen_at(0, 0)] + last) == [:unclear]
+  expect verdicts([came.starts_late(120).waits_at(3, 300)] + last) == [:not_at_fault]
+  expect verdicts([came.starts_late(each(-120, 0, 60))] + last) == [:not_at_fault]
+
+  // A late pullout that was made good, even at the last recorded moment, left no lateness.
+  expect verdicts([came.starts_late(200).slow_to(3, -200)] + last) == [:not_at_fault]
+  just_arrived = Bus { ..came.starts_late(200).slow_to(6, -200), missing: [13, 14, 15] }
+  expect verdicts([just_arrived] + last) == [:not_at_fault]
+}
+
+test "a bus that joins without being recorded coming in has no cause established" {
+  came = bus("a", -40).inbound().starts_late(600).unseen_at(7, 7)
+  buses = [came, bus("a", 0).starts_late(1230), bus("b", 10).starts_late(540), bus("c", 20)]
+  found = investigate(runs_of(buses), 120)
+  expect found.size == 1 and found[0].buses == ["b", "c", "a"]
+  join = found[0].joins[0]
+  expect join.origin?.began.cause == :unseen_inbound and join.depot() is :unclear
+}
+
 // Bus a is delayed once, on its first trip, and never has time to spare again. It makes up five
 // minutes at each terminal, and starts its last trip nine minutes late, just ahead of bus b.
 test "records that stop short never clear a late pullout, or blame one on time" (seed: u32) {

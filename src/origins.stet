@@ -16,6 +16,7 @@ pub data Origin {
   gap_after: Int,
   larger: Incident?,     // a later incident that closed the gap by more
   inherited: Incident?,  // if the bus began it by being late from its last trip, what made it late
+  suspected: Incident?,  // if the trail ends at an unrecorded arrival, what had made it late before
 }
 
 // The two buses at a point where both have a recorded time. The first reading of any pair has no
@@ -58,12 +59,15 @@ pub fn trace_back(gap: Gap, day: [Run], near: Size) -> Origin {
   cause = if incident is none { Cause.gradual } else { causes.cause_of(first.leg, day) }
   largest = suspects.max_by(each => each.closed) else panic("each step has a leg")
   is_larger = largest.closed > max(first.closed, slack)
+  began = Incident { leg: first.leg, cause }
+  inherited = if cause is :late_inbound { earlier_delay(first.leg.run, day) } else { none }
   Origin {
-    began: Incident { leg: first.leg, cause },
+    began,
     gap_before: first.before.gap.abs(),
     gap_after: first.after.gap.abs(),
     larger: if is_larger { explain(largest.leg, day) } else { none },
-    inherited: if cause is :late_inbound { earlier_delay(first.leg.run, day) } else { none },
+    inherited,
+    suspected: delay_before_unseen_arrivals(inherited else began, day),
   }
 }
 
@@ -79,6 +83,21 @@ fn earlier_delay(run: Size, day: [Run]) -> Incident? {
     incident = explain(largest, day)
     if incident.cause is not :late_inbound { return incident }
   }
+}
+
+// If the bus wasn't recorded coming in before this incident, returns what had made it late when it
+// was last recorded, from however many such arrivals back.
+fn delay_before_unseen_arrivals(incident: Incident, day: [Run]) -> Incident? {
+  if incident.cause is not :unseen_inbound { return none }
+
+  var current = incident
+  while current.cause is :unseen_inbound {
+    previous = day[current.leg.run].previous else panic("the bus came in from a trip")
+    if day[previous].last_delay() <= 0 { return none }
+    current = try earlier_delay(current.leg.run, day)
+  }
+
+  current
 }
 
 fn explain(leg: Leg, day: [Run]) -> Incident { Incident { leg, cause: causes.cause_of(leg, day) } }

@@ -25,8 +25,9 @@ pub fn Run.last_mark(self) -> Mark {
 
 pub fn Run.first_time(self) -> Time { @time(@first_mark()) }
 pub fn Run.last_time(self) -> Time { @time(@last_mark()) }
+pub fn Run.last_delay(self) -> Int { @delay(@last_mark()) }
 pub fn Run.starts_short(self) -> Bool { @first_mark() > timetable.start_mark }
-pub fn Run.ends_short(self) -> Bool { @last_mark() < @trip.final_mark() }
+pub fn Run.ends_short(self) -> Bool { @recorded[@trip.final_mark()] is none }
 
 pub data Stamp { time: Time, is_recorded: Bool }
 

@@ -16,7 +16,7 @@ pub fn headline(incident: Incident, day: [Run]) -> Text {
   }
 
   match incident.cause {
-    :unknown => "{incident.cause.title} ({place})"
+    :unknown | :unseen_inbound => "{incident.cause.title} ({place})"
     :gradual => "{incident.cause.title}, beginning {place}"
     else => "{incident.cause.title} {place}"
   }
