@@ -219,3 +219,34 @@ test "a bus that's recorded coming in with time enough made a late start" with s
       """
   })
 }
+
+test "the account of a missed arrival says what was recorded on either side of it" with scenarios {
+  with_tool(() => {
+    at_terminal = bunch_at_terminal(late_as_far_as_r, "")
+    expect at_terminal.contains("ORIGIN A: cause not established\n")
+    expect at_terminal.contains("""
+      Episode 1: route 7 in, 07:30:00 to 07:45:00
+
+        Bunched   bus 2 was 1m00s behind bus 1 at S
+        Origin    cause not established (at S)
+                  Bus 1 on trip a2 left at 07:29:00, 9m00s late.
+                  It wasn't recorded coming in.
+                  It was last recorded at R on trip a1, at 07:23:00, 13m00s late.
+                  The gap went from 10m00s to 1m00s.
+        Depot?    can't tell
+      """)
+    expect bunch_a_trip_later(late_as_far_as_r, "").contains("""
+      Episode 1: route 7 out, 07:50:00 to 08:05:00
+
+        Bunched   bus 2 was 1m00s behind bus 1 at P
+        Origin    late from its last trip at P
+                  Bus 1 on trip a3 left at 07:49:00, 9m00s late.
+                  The gap went from 10m00s to 1m00s.
+                  Behind that: cause not established (at S).
+                  Bus 1 on trip a2 left at 07:29:00, 9m00s late.
+                  It wasn't recorded coming in.
+                  It was last recorded at R on trip a1, at 07:23:00, 13m00s late.
+        Depot?    can't tell
+      """)
+  })
+}

@@ -78,7 +78,7 @@ fn came_together(gap: Gap, day: [Run]) -> Text {
 fn story(meeting: Meeting, day: [Run]) -> List<Text> {
   var lines: List<Text> = [headline(meeting, day)]
   origin = meeting.origin else return lines
-  lines.push(wording.evidence(origin.began, day))
+  lines.append(wording.evidence(origin.began, day))
   if origin.began.cause is not :gradual {
     before = clock.show_length(origin.gap_before)
     lines.push("The gap went from {before} to {clock.show_length(origin.gap_after)}.")
@@ -90,7 +90,7 @@ fn story(meeting: Meeting, day: [Run]) -> List<Text> {
   ] {
     incident = other else continue
     lines.push("{lead_in}: {wording.headline(incident, day)}.")
-    lines.push(wording.evidence(incident, day))
+    lines.append(wording.evidence(incident, day))
   }
 
   lines

@@ -22,8 +22,19 @@ pub fn headline(incident: Incident, day: [Run]) -> Text {
   }
 }
 
-// A sentence that gives the recorded times behind the headline.
-pub fn evidence(incident: Incident, day: [Run]) -> Text {
+// Sentences that give the recorded times behind the headline.
+pub fn evidence(incident: Incident, day: [Run]) -> List<Text> {
+  what_happened = recorded_times(incident, day)
+  if incident.cause is not :unseen_inbound { return [what_happened] }
+
+  previous = day[incident.leg.run].previous else panic("the bus came in from a trip")
+  run = day[previous]
+  when = "{clock.show(run.last_time())}, {lateness(run.last_delay())}"
+  last_seen = "{stop(run, run.last_mark())} on trip {run.trip.name}, at {when}"
+  [what_happened, "It wasn't recorded coming in.", "It was last recorded at {last_seen}."]
+}
+
+fn recorded_times(incident: Incident, day: [Run]) -> Text {
   if incident.cause is :gradual { return "No one delay stood out until the gap was half gone." }
 
   leg = incident.leg
@@ -59,5 +70,6 @@ pub fn evidence(incident: Incident, day: [Run]) -> Text {
 fn stop(run: Run, mark: Mark) -> Text { run.trip.calls[call_of(mark)].stop }
 
 fn lateness(delay: Int) -> Text {
+  if delay == 0 { return "on time" }
   "{clock.show_length(delay.abs())} {if delay < 0 { "early" } else { "late" }}"
 }

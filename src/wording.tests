@@ -4,7 +4,7 @@ import ./fixtures { Bus, bus, runs_of }
 fn told(buses: [Bus]) -> Text {
   day = runs_of(buses)
   origin = findings.investigate(day, 120)[0].first.origin else panic("the bunch is recorded")
-  "{headline(origin.began, day)}: {evidence(origin.began, day)}"
+  "{headline(origin.began, day)}: {evidence(origin.began, day).join(" ")}"
 }
 
 test "each kind of incident gives its place and its recorded times" {
@@ -31,4 +31,13 @@ test "a hole in the records is owned up to" {
   expect told([a.waits_at(3, 540).unseen_at(3, 3), b])
     == "cause not established (between S2 and S4): Bus a on trip a0 lost 9m00s from 07:10:00 to "
       + "07:29:00, and times are missing in between."
+}
+
+test "a bus that wasn't recorded coming in is given where and how late it was last recorded" {
+  (seconds, when) =
+    each((200, "06:48:20, 3m20s late"), (0, "06:45:00, on time"), (-30, "06:44:30, 30s early"))
+  came = bus("a", -40).inbound().starts_late(seconds).unseen_at(6, 7)
+  expect told([came, bus("a", 0).starts_late(540), bus("b", 10)])
+    == "cause not established (at S0): Bus a on trip a0 left at 07:09:00, 9m00s late. It wasn't "
+      + "recorded coming in. It was last recorded at S2 on trip a-40, at {when}."
 }
