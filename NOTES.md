@@ -1,15 +1,7 @@
 # Notes
 
 ## Open questions about the spec
-- **How close is nose to tail?** The spec gives no number. A gap has collapsed when it's at most two
-  minutes (`--gap`), and at most a quarter of the least gap that the timetable gives the two buses.
-- **Which buses are scheduled to run together?** Two trips that the timetable brings within `--gap`
-  of each other at any stop, or has pass each other. They're then let off at every stop, since a
-  planned meeting that comes a few stops early isn't a bunch.
-- **What if a small delay starts the closing and a large one finishes it?** The spec asks where the
-  gap first began closing, so the small one is the origin. The report names the large one too.
-- **Is a trip that starts late the depot's fault?** Only if the bus came from the depot, and not
-  from another trip.
+None.
 
 ## Rules that must always hold
 1. A gap is measured to the bus that really came next, whatever the timetable's order.
@@ -25,6 +17,10 @@
 
 ## Other rules
 - Buses are compared only within one route and direction, and a bus is never bunched with itself.
+- A gap has collapsed when it's at most two minutes (`--gap`), and at most a quarter of the least
+  gap that the timetable gives the two buses.
+- Two trips are scheduled together if the timetable brings them within `--gap` of each other at any
+  stop, or has them pass each other. They're then let off at every stop.
 - A bus passes a stop when it leaves, or at the end of its trip when it arrives. An arrival at a
   trip's first stop, and a departure from its last, are time on the stand and aren't used.
 - Buses that pass in the same second are listed in the order that their trips were due to start.
@@ -41,6 +37,10 @@
   that's less than the timetable's.
 - The origin is the first delay that closed the gap by more than that margin, after it was last
   normal. It's put down to whichever of the two buses did more of the closing.
+- If a small delay starts the closing and a large one finishes it, the small one is the origin. The
+  report names the large one too.
+- A trip that starts late is the depot's fault only if the bus came from the depot, and not from
+  another trip. A delay that it brought from another trip is traced back, and may be the depot's.
 - A stop's arrival and departure both have to be recorded to show a long stop. Records that have
   only departures can show a late or early start, but no cause along the road.
 - A bus that's unrecorded for over an hour is taken to have come from the depot again.
