@@ -59,13 +59,22 @@ trip is taken for a pullout, unless the timetable's `pullout` column says otherw
 |-|-|
 | late pullout | The bus ahead left its first stop late, coming from the depot |
 | late from its last trip | It left late because it came in late. That delay is traced back too, and may be the depot's |
-| late start | It left late, though it had come in with time enough, or wasn't due from the depot |
+| late start | It left late, though it was recorded coming in with time enough. Or no earlier trip was found, and it wasn't due from the depot |
 | long stop, slow running | It lost time at a stop, or between two |
 | early follower | The bus behind got ahead of its time. That's the depot's fault if it pulled out early |
 | follower making up time | The bus behind gained time, but wasn't early |
 | early turnaround | A bus cut its last trip short, and joined this one off its time |
 | gradual drift | The gap was half gone before any one delay stood out |
-| cause not established | The gap began closing where times are missing, or collapsed only in estimates |
+| cause not established | The gap began closing where times are missing, or collapsed only in estimates. Or the bus left late, and wasn't recorded coming in |
+
+A bus that wasn't recorded coming in is late from its last trip only if its last recorded time
+already shows that. Otherwise the depot gets "can't tell" if the lateness that the bus had then may
+go back to a pullout, and "no" if not.
+
+This has a limit: a missed arrival is only noticed on an earlier trip that's found. None is found if
+the bus has no earlier records, or went unrecorded for over an hour. Leaving late is then a late
+pullout, or a late start if the `pullout` column rules that out, even if the bus really came in late
+from a trip. A trip with no records at all is passed over, and the one before it counts as the last.
 
 [NOTES.md](NOTES.md) has the exact thresholds.
 
@@ -84,12 +93,18 @@ Proved, for every call that returns:
   where it was recorded starting the trip. It's called a late or early pullout only if the departure
   from the first stop was recorded late or early, and no earlier trip was found for the bus. Finding
   earlier trips is only tested.
+- Where an earlier trip was found, a bus is said to have made a late start only if its final arrival
+  on that trip was recorded.
+- The depot gets a "yes" just when the origin, or the delay that it was traced back to, is a late or
+  early pullout.
 
 Only tested:
 - That one bunch counts once. Episodes are compared with a slow model on random mornings, and
   examples cover missed stops and terminals.
-- Which delay is the origin, gradual drift, and the verdict on the depot. On random mornings with
-  holes in the records, each delay that's named has to be one that was really planted there.
+- Which delay is the origin, gradual drift, tracing back through earlier trips, and the choice
+  between "no" and "can't tell". On random mornings with holes in the records, each delay that's
+  named has to be one that was really planted there. With a bus that stays late over several trips,
+  records that stop short must never clear its late pullout, or blame one that was on time.
 - Reading the files, matching records to stops, spotting turnarounds, and the report's words and
   charts. Random tangled networks and damaged files are run from end to end.
 - Size. A million records take about two seconds and 320 MB.
