@@ -44,6 +44,8 @@ None.
 - A stop's arrival and departure both have to be recorded to show a long stop. Records that have
   only departures can show a late or early start, but no cause along the road.
 - A bus that's unrecorded for over an hour is taken to have come from the depot again.
+- A bus's last trip is the one on which it was recorded latest, of those that it had begun. So a
+  stray record under another trip, made partway through a trip, doesn't take that trip's place.
 - A bus that leaves late is late from its last trip if its last recorded time shows that it was
   still on that trip for half of the delay or more. If it doesn't, and the final arrival is missing,
   the cause isn't established. That goes for a bus that joins, and for an earlier trip, too.

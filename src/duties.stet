@@ -7,13 +7,7 @@ import ./timetable { is_departure }
 const longest_layover = 3600
 
 pub fn link(edit all_runs: [Run]) {
-  var order = List.filled_by(all_runs.size, index => Size(index))
-  order.sort_by(index => (all_runs[index].bus[..], all_runs[index].first_time()))
-  for position in 1..order.size {
-    earlier = order[position - 1]
-    later = order[position]
-    if not is_carrying_on(all_runs[earlier], all_runs[later]) { continue }
-
+  for (earlier, later) in handovers(all_runs) {
     all_runs[earlier].next = later
     all_runs[later].previous = earlier
     if is_early_turnaround(all_runs[earlier], all_runs[later]) {
@@ -23,8 +17,28 @@ pub fn link(edit all_runs: [Run]) {
   }
 }
 
-fn is_carrying_on(earlier: Run, later: Run) -> Bool {
-  earlier.bus == later.bus and later.first_time() - earlier.last_time() <= longest_layover
+// Pairs each run with the one that its bus came from, which comes first in the pair. That's the one
+// that was recorded last, and not the one that started last, since a stray record makes a short run
+// in the middle of another.
+fn handovers(all_runs: [Run]) -> List<(Size, Size)> {
+  var order = List.filled_by(all_runs.size, index => Size(index))
+  order.sort_by(index => (all_runs[index].bus[..], all_runs[index].first_time()))
+
+  var found = List<(Size, Size)>(), latest: Size? = none
+  for later in order {
+    if latest is some(earlier) and all_runs[earlier].bus == all_runs[later].bus {
+      last_seen = all_runs[earlier].last_time()
+      if all_runs[later].first_time() - last_seen <= longest_layover {
+        found.push((earlier, later))
+      }
+
+      if all_runs[later].last_time() < last_seen { continue }
+    }
+
+    latest = later
+  }
+
+  found
 }
 
 // Records that stop short and resume partway may just be a silent tracker. It was a turnaround if

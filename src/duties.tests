@@ -6,6 +6,19 @@ test "a bus's first trip is a pullout, and so is one after a long break" {
   expect day[0].next == 1 and day[1].previous == 0 and day[1].next is none
 }
 
+test "a break of an hour is a layover, and a second more is a visit to the depot" {
+  is_from_depot = each(false, true)
+  back = bus("a", 95).inbound().starts_late(if is_from_depot { 1 } else { 0 })
+  expect runs_of([bus("a", 0), back])[1].is_pullout() == is_from_depot
+}
+
+test "a stray record on another trip doesn't hide the trip that the bus came from" {
+  stray = bus("a", 1).unseen_at(1, 7)
+  day = runs_of([bus("a", 0), stray, bus("a", each(40, 70)).inbound()])
+  expect day.map(run => run.is_pullout()) == [true, false, false]
+  expect day[2].previous == 0 and day[0].next == 2
+}
+
 test "a timetable that marks its pullouts rules out the other trips" {
   trips = "route,trip,stop,arrival,departure,pullout\n7,a,P,,7:00,Yes\n7,a,Q,7:05,,\n"
     + "7,b,P,,7:10,\n7,b,Q,7:15,,\n"
