@@ -1,13 +1,72 @@
 // Follows each bus from one trip to its next, to tell pullouts and early turnarounds from other
 // starts.
 import ./runs { Run }
-import ./timetable { is_departure }
+import ./timetable { is_departure, start_mark }
 
 // A bus that's out of sight for longer than this is taken to have gone back to the depot.
 const longest_layover = 3600
 
+// What the rest of the program relies on. A bus comes only from a trip of its own, and from none
+// only if it had been out of sight. It turned early only if its records stop short and resume
+// partway.
+pub spec fn is_linked(day: [Run]) -> Bool {
+  every run in day {
+    match run.previous {
+      some(earlier) => earlier < day.size
+        and day[earlier].bus == run.bus
+        and if run.starts_at_turn { is_cut_short(day[earlier], run) }
+      none => not run.starts_at_turn
+        and if run.recorded[start_mark] is some(left) {
+          is_unseen_in_hour_before(run.bus, left, day)
+        }
+    }
+  }
+}
+
+spec fn is_cut_short(earlier: Run, later: Run) -> Bool {
+  earlier.ends_at_turn
+    and not earlier.is_recorded_coming_in()
+    and later.recorded[start_mark] is none
+}
+
+pub spec fn is_unseen_in_hour_before(bus: Str, time: Int, day: [Run]) -> Bool {
+  every run in day {
+    every each in run.recorded {
+      if run.bus == bus and each is some(seen) { not (time - 3600 <= seen < time) }
+    }
+  }
+}
+
 pub fn link(edit all_runs: [Run]) {
-  for (earlier, later) in handovers(all_runs) {
+  proved require every run in all_runs {
+    run.previous is none and not run.starts_at_turn and not run.ends_at_turn
+  }
+
+  claim is_linked(all_runs)
+  claim every index, run in all_runs {
+    match run.previous {
+      some(earlier) => came_from(old all_runs, earlier, index)
+      none => is_back_from_break((old all_runs)[index], old all_runs)
+    }
+  }
+
+  claim every index, run in all_runs { has_records_of(run, (old all_runs)[index]) }
+
+  pairs = handovers(all_runs)
+  for done, (earlier, later) in pairs {
+    invariant all_runs.size == (old all_runs).size
+    invariant every index, run in all_runs { has_records_of(run, (old all_runs)[index]) }
+    invariant every index, run in all_runs {
+      match run.previous {
+        some(from) => came_from(old all_runs, from, index)
+          and if run.starts_at_turn { is_cut_short(all_runs[from], run) }
+        none => not run.starts_at_turn
+      }
+    }
+
+    invariant every i in 0..done { all_runs[pairs[i].1].previous is not none }
+    invariant every i in done..pairs.size { not all_runs[pairs[i].1].starts_at_turn }
+
     all_runs[earlier].next = later
     all_runs[later].previous = earlier
     if is_early_turnaround(all_runs[earlier], all_runs[later]) {
@@ -15,20 +74,121 @@ pub fn link(edit all_runs: [Run]) {
       start_at_turn(edit all_runs[later])
     }
   }
+
+  prove every index, run in all_runs {
+    if run.previous is none { is_back_from_break((old all_runs)[index], old all_runs) }
+  }
+
+  prove every index, run in all_runs {
+    if run.previous is none and run.recorded[start_mark] is some(left) {
+      is_unseen_in_hour_before(run.bus, left, all_runs)
+    }
+  } by {
+    unfold (old all_runs)[index].start()
+    prove run.recorded[start_mark] == (old all_runs)[index].start()
+  }
+}
+
+// No time is added or changed. Where a bus turns, only the departure that ends one run, or the
+// arrival that begins the other, may be dropped.
+spec fn has_records_of(run: Run, original: Run) -> Bool {
+  run.bus == original.bus
+    and identical(run.trip, original.trip)
+    and run.recorded.size == original.recorded.size
+    and every mark, time in run.recorded {
+      time == original.recorded[mark] or (time is none and is_across_turn(run, mark))
+    }
+}
+
+spec fn is_across_turn(run: Run, mark: Int) -> Bool {
+  if mark % 2 == 1 {
+    run.ends_at_turn
+      and run.recorded.get(mark - 1) is some(some(_))
+      and every later, time in run.recorded { later < mark or time is none }
+  } else {
+    run.starts_at_turn
+      and run.recorded.get(mark + 1) is some(some(_))
+      and every earlier, time in run.recorded { earlier > mark or time is none }
+  }
+}
+
+spec fn is_back_from_break(run: Run, day: [Run]) -> Bool {
+  every other in day {
+    if other.bus == run.bus and other.start() < run.start() { other.end() + 3600 < run.start() }
+  }
+}
+
+spec fn came_from(day: [Run], earlier: Int, later: Int) -> Bool {
+  0 <= earlier < day.size
+    and 0 <= later < day.size
+    and earlier != later
+    and day[earlier].bus == day[later].bus
+    and day[earlier].start() <= day[later].start() <= day[earlier].end() + 3600
+    and every other in day {
+      if other.bus == day[later].bus and other.start() < day[later].start() {
+        other.end() <= day[earlier].end()
+      }
+    }
 }
 
 // Pairs each run with the one that its bus came from, which comes first in the pair. That's the one
 // that was recorded last, and not the one that started last, since a stray record makes a short run
 // in the middle of another.
 fn handovers(all_runs: [Run]) -> List<(Size, Size)> {
-  var order = List.filled_by(all_runs.size, index => Size(index))
-  order.sort_by(index => (all_runs[index].bus[..], all_runs[index].first_time()))
+  claim every pair in result { came_from(all_runs, pair.0, pair.1) }
+  claim every j in 0..result.size {
+    every i in 0..j { result[i].1 != result[j].1 }
+  }
 
+  claim every index, run in all_runs {
+    is_back_from_break(run, all_runs) or any pair in result { pair.1 == index }
+  }
+
+  order = by_bus_and_start(all_runs)
   var found = List<(Size, Size)>(), latest: Size? = none
-  for later in order {
+  for done, later in order {
+    invariant (latest is none) == (done == 0)
+    invariant if latest is some(earlier) {
+      (any i in 0..done { order[i] == earlier })
+        and all_runs[earlier].bus == all_runs[order[done - 1]].bus
+        and every i in 0..done {
+          if all_runs[order[i]].bus == all_runs[earlier].bus {
+            all_runs[order[i]].end() <= all_runs[earlier].end()
+          }
+        }
+    }
+
+    invariant every pair in found { came_from(all_runs, pair.0, pair.1) }
+    invariant every pair in found {
+      every i in done..order.size { pair.1 != order[i] }
+    }
+
+    invariant every j in 0..found.size {
+      every i in 0..j { found[i].1 != found[j].1 }
+    }
+
+    invariant every i in 0..done {
+      is_back_from_break(all_runs[order[i]], all_runs) or any pair in found { pair.1 == order[i] }
+    }
+
+    prove every index, other in all_runs {
+      if other.bus == all_runs[later].bus and other.start() < all_runs[later].start() {
+        any i in 0..done { order[i] == index }
+      }
+    }
+
+    prove every other in all_runs {
+      if other.bus == all_runs[later].bus and other.start() < all_runs[later].start() {
+        latest is some(earlier)
+          and all_runs[earlier].bus == other.bus
+          and other.end() <= all_runs[earlier].end()
+      }
+    }
+
     if latest is some(earlier) and all_runs[earlier].bus == all_runs[later].bus {
       last_seen = all_runs[earlier].last_time()
       if all_runs[later].first_time() - last_seen <= longest_layover {
+        prove came_from(all_runs, earlier, later)
         found.push((earlier, later))
       }
 
@@ -41,25 +201,54 @@ fn handovers(all_runs: [Run]) -> List<(Size, Size)> {
   found
 }
 
+// Returns each run's index once, with each bus's together and in the order that it started them.
+fn by_bus_and_start(all_runs: [Run]) -> List<Size> {
+  claim every index in result { index < all_runs.size }
+  claim every index in 0..all_runs.size {
+    any i in 0..result.size { result[i] == index }
+  }
+
+  claim every j in 0..result.size {
+    every i in 0..j {
+      result[i] != result[j]
+        and if all_runs[result[i]].bus == all_runs[result[j]].bus {
+          all_runs[result[i]].start() <= all_runs[result[j]].start()
+            and all_runs[result[j - 1]].bus == all_runs[result[j]].bus
+        }
+    }
+  }
+
+  keys = all_runs.map(run => (run.bus[..], run.first_time()))
+  var order = List.filled_by(all_runs.size, index => Size(index))
+  order.sort_by(index => keys[index])
+  order
+}
+
 // Records that stop short and resume partway may just be a silent tracker. It was a turnaround if
 // the bus was back well before it could have run the part that's missing.
 fn is_early_turnaround(earlier: Run, later: Run) -> Bool {
   if not earlier.ends_short() or not later.starts_short() { return false }
 
   rest_of_trip = earlier.trip.due(earlier.trip.final_mark()) - earlier.trip.due(earlier.last_mark())
-  start_of_trip = later.trip.due(later.first_mark()) - later.trip.due(timetable.start_mark)
+  start_of_trip = later.trip.due(later.first_mark()) - later.trip.due(start_mark)
   away = later.first_time() - earlier.last_time()
   away >= 0 and 4 * away < 3 * (rest_of_trip + start_of_trip)
 }
 
 // Where a bus turns, it leaves in the other direction, so that departure isn't part of this run.
 fn end_at_turn(edit run: Run) {
+  claim has_records_of(run, old run)
+  claim identical(run, Run { ..old run, recorded: run.recorded, ends_at_turn: true })
+
   run.ends_at_turn = true
   last = run.last_mark()
   if is_departure(last) and run.recorded[last - 1] is not none { run.recorded[last] = none }
 }
 
 fn start_at_turn(edit run: Run) {
+  claim has_records_of(run, old run)
+  claim identical(run, Run { ..old run, recorded: run.recorded, starts_at_turn: true })
+
   run.starts_at_turn = true
   first = run.first_mark()
   if not is_departure(first) and run.recorded[first + 1] is not none { run.recorded[first] = none }

@@ -13,6 +13,8 @@ data Reading { line: Int, time: Time, marks: List<Mark> }
 
 // A malformed file fails. A record that's well formed but doesn't fit is set aside.
 pub fn parse(text: Str, trips: Timetable) -> Day {
+  claim if succeeds { duties.is_linked(result.runs) }
+
   var rows = Sheet(text, ["trip", "bus", "stop", "arrival", "departure"])
   var readings = Map<(Text, Text), List<Reading>>(), set_aside = List<BadLine>()
   var date: Text? = none

@@ -2,16 +2,52 @@
 import ./clock { Time }
 import ./timetable { Mark, Trip }
 
+// A run's times, by mark. They never go back, and those on the stand at either end are left out.
+pub type Times = List<Time?>
+  where it.size >= 2, it[0] is none, it[it.size - 1] is none, is_in_order(it)
+
+fn is_in_order(times: [Time?]) -> Bool {
+  claim result == never_go_back(times)
+
+  var reached: Time? = none
+  for done, time in times {
+    invariant never_go_back(times[..done])
+    invariant if reached is some(latest) {
+      any i in 0..done { times[i] == latest }
+    }
+
+    invariant every i in 0..done {
+      if times[i] is some(earlier) { reached is some(latest) and earlier <= latest }
+    }
+
+    known = time else continue
+    if reached is some(latest) and known < latest { return false }
+    reached = known
+  }
+
+  true
+}
+
+spec fn never_go_back(times: [Time?]) -> Bool {
+  every j in 0..times.size {
+    every i in 0..j {
+      if times[i] is some(earlier) and times[j] is some(later) { earlier <= later }
+    }
+  }
+}
+
 // One bus working one trip. If a bus is replaced on the road, the trip has two runs.
 pub data Run {
   trip: Frozen<Trip>,
   bus: Text,
-  recorded: List<Time?>,   // by mark, never going back in time, and not all none
+  recorded: Times,         // not all none
   previous: Size? = none,  // the run that this bus came from, by its index in the day's runs
   next: Size? = none,
   starts_at_turn: Bool = false,  // the bus turned early, and joined this trip partway
   ends_at_turn: Bool = false,
-}
+} where recorded.size == 2 * trip.calls.size
+
+pub spec fn Run.is_recorded_coming_in(self) -> Bool { @recorded[@recorded.size - 2] is not none }
 
 pub fn Run.is_pullout(self) -> Bool { @previous is none and @trip.may_be_pullout }
 
@@ -23,8 +59,41 @@ pub fn Run.last_mark(self) -> Mark {
   @recorded.find_last_where(time => time is not none) else panic("a run has a recorded time")
 }
 
-pub fn Run.first_time(self) -> Time { @time(@first_mark()) }
-pub fn Run.last_time(self) -> Time { @time(@last_mark()) }
+// The times of a run's first and last records, for claims.
+pub spec fn Run.start(self) -> Int {
+  opaque
+
+  claim every each in @recorded {
+    if each is some(time) { result <= time }
+  }
+
+  mark = @recorded.find_where(time => time is not none) else return 0
+  @recorded[mark] else 0
+}
+
+pub spec fn Run.end(self) -> Int {
+  opaque
+
+  claim every each in @recorded {
+    if each is some(time) { time <= result }
+  }
+
+  mark = @recorded.find_last_where(time => time is not none) else return 0
+  @recorded[mark] else 0
+}
+
+pub fn Run.first_time(self) -> Time {
+  claim result == @start()
+
+  @time(@first_mark())
+}
+
+pub fn Run.last_time(self) -> Time {
+  claim result == @end()
+
+  @time(@last_mark())
+}
+
 pub fn Run.last_delay(self) -> Int { @delay(@last_mark()) }
 pub fn Run.starts_short(self) -> Bool { @first_mark() > timetable.start_mark }
 pub fn Run.ends_short(self) -> Bool { @recorded[@trip.final_mark()] is none }
