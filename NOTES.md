@@ -51,7 +51,9 @@ None.
   the cause isn't established. That goes for a bus that joins, and for an earlier trip, too.
 - The depot is then never blamed. The lateness that the bus had when last recorded is traced back,
   and the answer is "can't tell" if that gives "yes" or "can't tell". Otherwise, or if the bus
-  wasn't late then, it's "no".
+  wasn't over a minute late then, it's "no".
+- A delay is passed on only if it was over a minute, and the bus was over a minute late at each
+  record from there to the end of the trip.
 - A bus turned early if its records stop short, and resume partway along its next trip in under
   three quarters of the time that the missing parts take. Otherwise they're just said to stop.
 - Two buses that are recorded on one trip are followed separately, and count as scheduled together.

@@ -36,8 +36,8 @@ pub fn harm(run: Run, from: Mark?, to: Mark, role: Role) -> Int {
   if role is :leader { lost } else { -lost }
 }
 
-// Returns the legs that left the bus more than `slack` seconds worse off at `to` than at `from`,
-// or else just the last leg. Time that it had made good again on the way is left out.
+// Returns the legs up to `to`, since the bus was last within `slack` seconds of how it stood at
+// `from`. So time that it had made good before the last leg is left out, but that leg never is.
 pub fn legs(day: [Run], run: Size, from: Mark?, to: Mark, role: Role, slack: Int) -> List<Leg> {
   var found = List<Leg>(), previous = from, total = 0
   for mark in (from else 0) + 1..=to {

@@ -23,6 +23,20 @@ test "a late start is followed back through the bus's earlier trips" {
   expect verdicts([first] + last) == [:not_at_fault]
 }
 
+test "a late pullout that was down to a minute when the trip ended isn't passed on" {
+  last = [bus("a", 0).starts_late(540), bus("b", 10)]
+
+  // This trip is due to end five minutes into the next, so even on time it holds the bus up.
+  came = bus("a", -30).inbound().starts_late(200)
+  call = each(6, 7)
+  expect verdicts([came.slow_to(call, -139)] + last) == [:at_fault]
+  expect verdicts([came.slow_to(call, -140)] + last) == [:not_at_fault]
+
+  unseen = Bus { ..bus("a", -40).inbound().starts_late(200), missing: [13, 14, 15] }
+  expect verdicts([unseen.slow_to(call - 1, -139)] + last) == [:unclear]
+  expect verdicts([unseen.slow_to(call - 1, -140)] + last) == [:not_at_fault]
+}
+
 test "a bus that wasn't recorded coming in leaves only the doubt that its lateness did" {
   (came, b) = (bus("a", -40).inbound().unseen_at(7, 7), bus("b", 10))
   last = [bus("a", 0).starts_late(540), b]

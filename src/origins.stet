@@ -76,6 +76,8 @@ fn earlier_delay(run: Size, day: [Run]) -> Incident? {
   var current = run
   loop {
     current = day[current].previous else panic("a bus that's late from its last trip had one")
+    if day[current].last_delay() <= usual_slack { return none }
+
     legs = causes.legs(day, current, none, day[current].last_mark(), :leader, usual_slack)
     largest = try legs.max_by(leg => leg.seconds)
     if largest.seconds <= usual_slack { return none }
@@ -91,12 +93,7 @@ fn delay_before_unseen_arrivals(incident: Incident, day: [Run]) -> Incident? {
   if incident.cause is not :unseen_inbound { return none }
 
   var current = incident
-  while current.cause is :unseen_inbound {
-    previous = day[current.leg.run].previous else panic("the bus came in from a trip")
-    if day[previous].last_delay() <= 0 { return none }
-    current = try earlier_delay(current.leg.run, day)
-  }
-
+  while current.cause is :unseen_inbound { current = try earlier_delay(current.leg.run, day) }
   current
 }
 
