@@ -30,6 +30,72 @@ pub data Leg {
   seconds: Int,  // lost by a leader, or gained by a follower
 }
 
+// Whether a leg runs between neighbouring records of its run, and has the seconds that they give.
+pub spec fn Leg.is_recorded(self, day: [Run]) -> Bool {
+  run = day.get(@run) else return false
+  after = run.lateness(@to) else return false
+  at_from: Int? = if @from is some(from) { run.lateness(from) } else { 0 }
+  before = at_from else return false
+  (@from else 0) < @to
+    and (every mark in (@from else 0) + 1..@to { run.recorded[mark] is none })
+    and @seconds == if @role is :leader { after - before } else { before - after }
+}
+
+// What the records have to show before a cause is named. A leg fits at most one cause, and it's
+// unknown just when a time is missing that an estimate would have to fill.
+pub spec fn is_borne_out(cause: Cause, leg: Leg, day: [Run]) -> Bool {
+  if not leg.is_recorded(day) { return false }
+
+  run = day[leg.run]
+  late = run.lateness(leg.to) else return false
+  from = leg.from else {
+    if leg.to == start_mark { return is_start_borne_out(cause, run, late, day) }
+    return late != 0 and cause == if run.starts_at_turn { :early_turnaround } else { :unknown }
+  }
+
+  late_before = run.lateness(from) else return false
+  if from + 1 < leg.to { return cause is :unknown }
+  match cause {
+    :long_stop => leg.to % 2 == 1 and late > late_before
+    :slow_run => leg.to % 2 == 0 and late > late_before
+    :early_follower => late < late_before and late < 0
+    :fast_follower => late < late_before and late >= 0
+    else => false
+  }
+}
+
+// The same, for a bus that was recorded leaving its first stop `late` seconds after it was due.
+spec fn is_start_borne_out(cause: Cause, run: Run, late: Int, day: [Run]) -> Bool {
+  is_from_depot = run.previous is none and run.trip.may_be_pullout
+  match cause {
+    :late_pullout => late > 0 and is_from_depot
+    :early_pullout => late < 0 and is_from_depot
+    :early_follower => late < 0 and not is_from_depot
+    :late_inbound => is_held_up_by_last_trip(run, day)
+    :late_start => late > 0
+      and not is_from_depot
+      and not is_held_up_by_last_trip(run, day)
+      and not came_in_unseen(run, day)
+    :unseen_inbound =>
+      late > 0 and not is_held_up_by_last_trip(run, day) and came_in_unseen(run, day)
+    else => false
+  }
+}
+
+// Whether the bus left late, and was recorded on its last trip until half of that delay had passed.
+pub spec fn is_held_up_by_last_trip(run: Run, day: [Run]) -> Bool {
+  index = run.previous else return false
+  earlier = day.get(index) else return false
+  late = run.lateness(start_mark) else return false
+  late > 0 and 2 * (earlier.end() - run.trip.calls[0].departure) >= late
+}
+
+spec fn came_in_unseen(run: Run, day: [Run]) -> Bool {
+  run.previous is some(index)
+    and day.get(index) is some(earlier)
+    and not earlier.is_recorded_coming_in()
+}
+
 // The seconds that a leader lost, or a follower gained, between two recorded marks.
 pub fn harm(run: Run, from: Mark?, to: Mark, role: Role) -> Int {
   lost = run.delay(to) - if from is some(start) { run.delay(start) } else { 0 }
@@ -39,8 +105,18 @@ pub fn harm(run: Run, from: Mark?, to: Mark, role: Role) -> Int {
 // Returns the legs up to `to`, since the bus was last within `slack` seconds of how it stood at
 // `from`. So time that it had made good before the last leg is left out, but that leg never is.
 pub fn legs(day: [Run], run: Size, from: Mark?, to: Mark, role: Role, slack: Int) -> List<Leg> {
+  claim every leg in result {
+    leg.is_recorded(day) and leg.run == run and leg.role == role and leg.to <= to
+  }
+
   var found = List<Leg>(), previous = from, total = 0
   for mark in (from else 0) + 1..=to {
+    invariant (previous else 0) < mark
+    invariant every between in (previous else 0) + 1..mark { day[run].recorded[between] is none }
+    invariant every leg in found {
+      leg.is_recorded(day) and leg.run == run and leg.role == role and leg.to <= to
+    }
+
     if day[run].recorded[mark] is none { continue }
 
     seconds = harm(day[run], previous, mark, role)
@@ -55,6 +131,9 @@ pub fn legs(day: [Run], run: Size, from: Mark?, to: Mark, role: Role, slack: Int
 
 pub fn cause_of(leg: Leg, day: [Run]) -> Cause {
   require leg.run < day.size, leg.to < day[leg.run].recorded.size
+
+  // Time that a bus lost or gained gets the one cause that its records show.
+  claim if leg.is_recorded(day) and leg.seconds > 0 { is_borne_out(result, leg, day) }
 
   // A cause is named only where the records have no hole for an estimate to fill.
   claim if result != :unknown {

@@ -10,6 +10,11 @@ const usual_slack = 60
 
 pub data Incident { leg: Leg, cause: Cause }
 
+pub spec fn Incident.is_borne_out(self, day: [Run]) -> Bool {
+  opaque
+  causes.is_borne_out(@cause, @leg, day)
+}
+
 pub data Origin {
   began: Incident,
   gap_before: Int,  // seconds between the two buses, on either side of that incident
@@ -17,6 +22,22 @@ pub data Origin {
   larger: Incident?,     // a later incident that closed the gap by more
   inherited: Incident?,  // if the bus began it by being late from its last trip, what made it late
   suspected: Incident?,  // if the trail ends at an unrecorded arrival, what had made it late before
+}
+
+// Whether an origin says only what the records of these two buses show.
+pub spec fn Origin.explains(self, gap: Gap, day: [Run]) -> Bool {
+  leads_up_to(@began.leg, gap, day)
+    and (@began.cause is :gradual or @began.is_borne_out(day))
+    and (if @larger is some(larger) {
+      leads_up_to(larger.leg, gap, day) and larger.is_borne_out(day)
+    })
+}
+
+// Whether a leg is a recorded one of either bus, that was over when it left the stop with this gap.
+spec fn leads_up_to(leg: Leg, gap: Gap, day: [Run]) -> Bool {
+  leg.is_recorded(day)
+    and ((leg.run == gap.leader.run and leg.to / 2 <= gap.leader.call)
+      or (leg.run == gap.follower.run and leg.to / 2 <= gap.follower.call))
 }
 
 // The two buses at a point where both have a recorded time. The first reading of any pair has no
@@ -31,12 +52,18 @@ data Reading {
 
 fn Reading.shortfall(self) -> Int { @expected - @gap.abs() }
 
+spec fn Reading.is_no_later_than(self, gap: Gap) -> Bool {
+  (@a else 0) / 2 <= gap.leader.call and (@b else 0) / 2 <= gap.follower.call
+}
+
 // A leg during which the gap was closing, and by how much it had closed before and on that leg.
 data Suspect { leg: Leg, before: Reading, after: Reading, closed_before: Int, closed: Int }
 
 // `gap` has to be a collapsed one.
 pub fn trace_back(gap: Gap, day: [Run], near: Size) -> Origin {
   require gap.is_recorded()
+
+  claim result.explains(gap, day)
 
   // No time is estimated on the way.
   claim Run.stamp never called
@@ -49,6 +76,10 @@ pub fn trace_back(gap: Gap, day: [Run], near: Size) -> Origin {
 
   var suspects = List<Suspect>()
   for step in 1..closing.size {
+    invariant every each in suspects {
+      leads_up_to(each.leg, gap, day) and each.closed <= each.leg.seconds
+    }
+
     suspects.append(suspects_between(closing[step - 1], closing[step], a, b, day, slack))
   }
 
@@ -97,10 +128,17 @@ fn delay_before_unseen_arrivals(incident: Incident, day: [Run]) -> Incident? {
   current
 }
 
-fn explain(leg: Leg, day: [Run]) -> Incident { Incident { leg, cause: causes.cause_of(leg, day) } }
+fn explain(leg: Leg, day: [Run]) -> Incident {
+  claim result.leg == leg
+  claim if leg.is_recorded(day) and leg.seconds > 0 { result.is_borne_out(day) }
+
+  Incident { leg, cause: causes.cause_of(leg, day) }
+}
 
 // Returns the timetable's gap, each recorded gap since, and lastly the collapsed one.
 fn readings_up_to(gap: Gap, day: [Run]) -> List<Reading> {
+  claim every reading in result { reading.is_no_later_than(gap) }
+
   a = day[gap.leader.run]
   b = day[gap.follower.run]
   last_a = a.trip.passing_mark(gap.leader.call)
@@ -167,6 +205,13 @@ fn suspects_between(
   day: [Run],
   slack: Int,
 ) -> List<Suspect> {
+  claim every each in result {
+    each.leg.is_recorded(day)
+      and each.closed <= each.leg.seconds
+      and ((each.leg.run == a and each.leg.to <= (after.a else 0))
+        or (each.leg.run == b and each.leg.to <= (after.b else 0)))
+  }
+
   to_a = after.a else panic("only the first reading has no marks")
   to_b = after.b else panic("only the first reading has no marks")
   role_a: Role = if before.gap >= 0 { :leader } else { :follower }

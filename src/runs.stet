@@ -98,6 +98,14 @@ pub fn Run.last_delay(self) -> Int { @delay(@last_mark()) }
 pub fn Run.starts_short(self) -> Bool { @first_mark() > timetable.start_mark }
 pub fn Run.ends_short(self) -> Bool { @recorded[@trip.final_mark()] is none }
 
+// How late the bus was recorded at a mark, for claims. It reads the records and the timetable
+// itself, so that it shares no slip with the code.
+pub spec fn Run.lateness(self, mark: Int) -> Int? {
+  time = try try @recorded.get(mark)
+  call = try @trip.calls.get(mark / 2)
+  time - if mark % 2 == 1 { call.departure } else { call.arrival }
+}
+
 pub data Stamp { time: Time, is_recorded: Bool }
 
 // Returns the recorded time, or an estimate if the bus was seen both before and after. Outside its
