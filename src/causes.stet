@@ -109,12 +109,30 @@ pub fn legs(day: [Run], run: Size, from: Mark?, to: Mark, role: Role, slack: Int
     leg.is_recorded(day) and leg.run == run and leg.role == role and leg.to <= to
   }
 
+  // A leader that's followed from its start had made none of this time good before the last leg.
+  claim if from is none and role is :leader {
+    every leg in result {
+      every mark in leg.to..to {
+        if day[run].lateness(mark) is some(late) { late > slack }
+      }
+    }
+  }
+
   var found = List<Leg>(), previous = from, total = 0
   for mark in (from else 0) + 1..=to {
     invariant (previous else 0) < mark
     invariant every between in (previous else 0) + 1..mark { day[run].recorded[between] is none }
     invariant every leg in found {
       leg.is_recorded(day) and leg.run == run and leg.role == role and leg.to <= to
+    }
+
+    invariant if from is none and role is :leader {
+      (if previous is some(last) { day[run].lateness(last) == total } else { total == 0 })
+        and every leg in found {
+          leg.to < mark and every since in leg.to..min(mark, to) {
+            if day[run].lateness(since) is some(late) { late > slack }
+          }
+        }
     }
 
     if day[run].recorded[mark] is none { continue }

@@ -1,9 +1,10 @@
 // Traces a collapsed gap back to the place where it first began closing.
 import ./causes { Cause, Leg, Role }
+import ./duties
 import ./episodes
 import ./gaps { Gap }
 import ./runs { Run }
-import ./timetable { Mark }
+import ./timetable { Mark, start_mark }
 
 // Buses wander by this many seconds with nothing wrong.
 const usual_slack = 60
@@ -31,6 +32,50 @@ pub spec fn Origin.explains(self, gap: Gap, day: [Run]) -> Bool {
     and (if @larger is some(larger) {
       leads_up_to(larger.leg, gap, day) and larger.is_borne_out(day)
     })
+    and (if @inherited is some(inherited) {
+      @began.cause is :late_inbound
+        and inherited.cause is not :late_inbound
+        and inherited.is_carried_into(@began.leg.run, day)
+    })
+    and (if @suspected is some(suspected) {
+      (@inherited else @began).cause is :unseen_inbound and suspected.is_borne_out(day)
+    })
+}
+
+// Whether an incident is on one of the trips before `run`, and its bus was late from there on.
+pub spec fn Incident.is_carried_into(self, run: Int, day: [Run]) -> Bool {
+  @is_borne_out(day)
+    and @leg.role is :leader
+    and @leg.seconds > 60
+    and day.get(@leg.run) is some(source)
+    and stays_late(source, @leg.to)
+    and any trips: Count { late_from(run, trips.count, day) == @leg.run }
+}
+
+spec data Count { count: Int }
+
+// The run that's so many trips before this one, if the bus was held up by its last trip and stayed
+// late on each of those in between.
+spec fn late_from(run: Int, trips_between: Int, day: [Run]) -> Int? {
+  claim if duties.is_linked(day) and result is some(source) {
+    0 <= run < day.size and 0 <= source < day.size and day[source].bus == day[run].bus
+  }
+
+  if trips_between <= 0 { return (try day.get(run)).previous }
+
+  index = try late_from(run, trips_between - 1, day)
+  between = try day.get(index)
+  if causes.is_held_up_by_last_trip(between, day) and stays_late(between, start_mark) {
+    between.previous
+  } else {
+    none
+  }
+}
+
+spec fn stays_late(run: Run, from: Int) -> Bool {
+  every mark in from..run.recorded.size {
+    if run.lateness(mark) is some(late) { late > 60 }
+  }
 }
 
 // Whether a leg is a recorded one of either bus, that was over when it left the stop with this gap.
@@ -104,8 +149,19 @@ pub fn trace_back(gap: Gap, day: [Run], near: Size) -> Origin {
 
 // Returns the largest delay that a bus carried into this run, from however many trips back.
 fn earlier_delay(run: Size, day: [Run]) -> Incident? {
+  claim if result is some(incident) {
+    incident.cause is not :late_inbound and incident.is_carried_into(run, day)
+  }
+
   var current = run
+  spec var trips_between = 0
   loop {
+    invariant trips_between >= 0
+    invariant current < day.size or trips_between == 0
+    invariant if day.get(current) is some(later) {
+      late_from(run, trips_between, day) == later.previous
+    }
+
     current = day[current].previous else panic("a bus that's late from its last trip had one")
     if day[current].last_delay() <= usual_slack { return none }
 
@@ -114,17 +170,31 @@ fn earlier_delay(run: Size, day: [Run]) -> Incident? {
     if largest.seconds <= usual_slack { return none }
 
     incident = explain(largest, day)
+    prove stays_late(day[current], largest.to)
+    spec trips = Count { count: trips_between }
+    prove late_from(run, trips.count, day) == current
     if incident.cause is not :late_inbound { return incident }
+
+    spec trips_between += 1
   }
 }
 
 // If the bus wasn't recorded coming in before this incident, returns what had made it late when it
 // was last recorded, from however many such arrivals back.
 fn delay_before_unseen_arrivals(incident: Incident, day: [Run]) -> Incident? {
+  claim if result is some(earlier) {
+    incident.cause is :unseen_inbound and earlier.is_borne_out(day)
+  }
+
   if incident.cause is not :unseen_inbound { return none }
 
   var current = incident
-  while current.cause is :unseen_inbound { current = try earlier_delay(current.leg.run, day) }
+  while current.cause is :unseen_inbound {
+    invariant current.cause is :unseen_inbound or current.is_borne_out(day)
+
+    current = try earlier_delay(current.leg.run, day)
+  }
+
   current
 }
 
