@@ -1,7 +1,9 @@
 # Notes
 
 ## Open questions about the spec
-None.
+- On a loop, should two trips be compared at a stop that the line serves twice, if they go on from it
+  to different stops? Today they aren't, since the next stop is what tells the visits apart. So an
+  express that leaves the hub beside the stopping bus isn't scheduled together with it for that.
 
 ## Rules that must always hold
 1. A gap is measured to the bus that really came next, whatever the timetable's order.
@@ -17,6 +19,8 @@ None.
 
 ## Other rules
 - Buses are compared only within one route and direction, and a bus is never bunched with itself.
+- Where a line serves a stop twice in a trip, each visit is a stop of its own. Two trips make the
+  same visit if they go on to the same stop, or both end there, and on the same lap.
 - A gap has collapsed when it's at most two minutes (`--gap`), and at most a quarter of the least
   gap that the timetable gives the two buses.
 - Two trips are scheduled together if the timetable brings them within `--gap` of each other at any

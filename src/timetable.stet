@@ -14,13 +14,27 @@ pub type Place = Size
 
 pub data Call { stop: Text, arrival: WrittenTime, departure: WrittenTime }
 
-pub data Trip {
-  name: Text,
-  line: Line,
-  may_be_pullout: Bool,  // false if the timetable marks its pullouts, and this isn't one
-  calls: List<Call>,
-  places: List<Place> = [],           // the place of each call
-  call_at: Map<Place, Size> = Map(),  // the reverse of `places`
+pub type Trip {
+  pub readonly name: Text,
+  pub readonly line: Line,
+  // false if the timetable marks its pullouts, and this isn't one
+  pub readonly may_be_pullout: Bool,
+  pub readonly calls: List<Call>,
+  pub readonly places: List<Place>,        // the place of each call
+  pub readonly call_at: Map<Place, Size>,  // the reverse of `places`
+}
+  claim run_forward(@calls) and @places.size == @calls.size
+  claim are_inverse(@places, @call_at)
+
+spec fn run_forward(calls: [Call]) -> Bool {
+  calls.size > 0 and every j, call in calls {
+    call.arrival <= call.departure and every i in 0..j { calls[i].departure <= call.arrival }
+  }
+}
+
+spec fn are_inverse(places: [Place], call_at: Map<Place, Size>) -> Bool {
+  (every call, place in places { call_at.get(place) == call })
+    and every place, call in call_at { places.get(call) == place }
 }
 
 // Numbers a trip's arrivals and departures in order: 0 and 1 are those of its first call.
@@ -43,10 +57,38 @@ pub fn Trip.due(self, mark: Mark) -> WrittenTime {
 // A bus passes a stop when it leaves it, or at the end of the trip, when it arrives.
 pub fn Trip.passing_mark(self, call: Size) -> Mark { min(departure_mark(call), @final_mark()) }
 
+// When the timetable has a trip pass a call, for claims.
+pub spec fn Trip.due_to_pass(self, call: Int) -> Int {
+  due = @calls.get(call) else return 0
+  if call == @calls.size - 1 { due.arrival } else { due.departure }
+}
+
 // Pairs this trip's calls with the other's at the same places, in this trip's order.
 pub fn Trip.shared_calls(self, other: Trip) -> List<(Size, Size)> {
+  claim every pair in result {
+    pair.0 < @places.size and other.places.get(pair.1) == @places[pair.0]
+  }
+
+  claim every i, place in @places {
+    every j, other_place in other.places {
+      if place == other_place {
+        any pair in result { pair.0 == i and pair.1 == j }
+      }
+    }
+  }
+
   var pairs = List<(Size, Size)>()
   for call, place in @places {
+    invariant every pair in pairs {
+      pair.0 < @places.size and other.places.get(pair.1) == @places[pair.0]
+    }
+
+    invariant every i in 0..call {
+      if other.call_at.get(@places[i]) is some(j) {
+        any pair in pairs { pair.0 == i and pair.1 == j }
+      }
+    }
+
     if other.call_at.get(place) is some(other_call) { pairs.push((call, other_call)) }
   }
 
@@ -55,31 +97,35 @@ pub fn Trip.shared_calls(self, other: Trip) -> List<(Size, Size)> {
 
 pub type Timetable = Map<Text, Frozen<Trip>>
 
+// A trip as it's written, before its places are numbered.
+data Draft { line: Line, may_be_pullout: Bool, calls: List<Call> }
+
 pub fn parse(text: Str) -> Timetable {
   var rows = Sheet(text, ["route", "trip", "stop", "arrival", "departure"])
-  var trips = Map<Text, Trip>()
+  var drafts = Map<Text, Draft>()
   while rows.next() {
+    invariant every _, draft in drafts { run_forward(draft.calls) }
+
     name = rows.name("trip")
     line = Line { route: rows.name("route"), direction: rows.text("direction") }
     call = read_call(rows)
     may_be_pullout = not rows.has("pullout") or rows.is_yes("pullout")
-    edit trip = trips.get_or_insert_by(name, () => Trip { name, line, may_be_pullout, calls: [] })
-    if trip.line != line {
+    edit draft = drafts.get_or_insert_by(name, () => Draft { line, may_be_pullout, calls: [] })
+    if draft.line != line {
       fail rows.error("trip {name} changes its route or direction")
     }
 
-    if trip.calls.last() is some(previous) and call.arrival < previous.departure {
+    if draft.calls.last() is some(previous) and call.arrival < previous.departure {
       fail rows.error(
         "trip {name} goes back in time. List its stops in order, and {after_midnight}"
       )
     }
 
-    trip.calls.push(call)
+    draft.calls.push(call)
   }
 
-  number_places(edit trips)
-  var timetable = Timetable()
-  for name, trip in trips { timetable[name] = Frozen.of(trip) }
+  var numbering = Numbering { served_twice: served_twice(drafts) }, timetable = Timetable()
+  for name, draft in drafts { timetable[name] = Frozen.of(numbering.trip(name, draft)) }
   timetable
 }
 
@@ -93,31 +139,68 @@ fn read_call(rows: Sheet) -> Call {
   Call { stop: rows.name("stop"), arrival, departure }
 }
 
-// Where a line serves a stop twice, the visits are told apart by the stop that follows. Counting
-// them wouldn't do, since a trip that starts halfway makes only the second one.
-fn number_places(edit trips: Map<Text, Trip>) {
-  var served_twice = Set<(Line, Text)>()
-  for _, trip in trips {
+fn served_twice(drafts: Map<Text, Draft>) -> Set<(Line, Text)> {
+  var found = Set<(Line, Text)>()
+  for _, draft in drafts {
     var seen = Set<Text>()
-    for call in trip.calls {
-      if not seen.add(call.stop) { served_twice.add((trip.line, call.stop)) }
+    for call in draft.calls {
+      if not seen.add(call.stop) { found.add((draft.line, call.stop)) }
     }
   }
 
-  var places = Map<(Line, Text, Text, Int), Place>()
-  for _, edit trip in trips {
-    var laps = Map<(Text, Text), Int>()
-    for index, call in trip.calls {
-      var next_stop = ""
-      if served_twice.has((trip.line, call.stop)) and trip.calls.get(index + 1) is some(next) {
-        next_stop = next.stop
-      }
+  found
+}
 
-      laps.increment((call.stop, next_stop))
-      key = (trip.line, call.stop, next_stop, laps[(call.stop, next_stop)])
-      place = places.get_or_insert(key, places.size)
-      trip.places.push(place)
-      trip.call_at[place] = index
+// Where a line serves a stop twice, the visits are told apart by the stop that follows. Counting
+// them wouldn't do, since a trip that starts halfway makes only the second one.
+data Visit { line: Line, stop: Text, next_stop: Text, lap: Int }
+
+type Numbering { served_twice: Set<(Line, Text)>, places: Map<Visit, Place> = Map() }
+  claim every visit, place in @places {
+    place < @places.size
+      and every other, other_place in @places { place != other_place or visit == other }
+  }
+
+fn Numbering.trip(edit self, name: Str, draft: Draft) -> Trip {
+  proved require run_forward(draft.calls)
+
+  var places = List<Place>(), call_at = Map<Place, Size>(), laps = Map<(Text, Text), Int>()
+  for index, call in draft.calls {
+    invariant places.size == index and are_inverse(places, call_at)
+    invariant every _, count in laps { 0 <= count <= index }
+    invariant every place, _ in call_at { place < @places.size }
+
+    // No place comes twice in a trip, since each that it has had is of a lap that's been counted.
+    invariant every visit, place in @places {
+      if call_at.has(place) {
+        visit.lap <= (laps.get((visit.stop, visit.next_stop)) else 0)
+      }
     }
+
+    var next_stop = ""
+    if @served_twice.has((draft.line, call.stop)) and draft.calls.get(index + 1) is some(next) {
+      next_stop = next.stop
+    }
+
+    laps.increment((call.stop, next_stop))
+    visit = Visit {
+      line: draft.line,
+      stop: call.stop,
+      next_stop,
+      lap: laps[(call.stop, next_stop)],
+    }
+
+    place = @places.get_or_insert(visit, @places.size)
+    places.push(place)
+    call_at[place] = index
+  }
+
+  Trip {
+    name,
+    line: draft.line,
+    may_be_pullout: draft.may_be_pullout,
+    calls: draft.calls,
+    places,
+    call_at,
   }
 }

@@ -33,6 +33,51 @@ test "each lap of a loop has its own places" {
   expect trips["a"].places == [0, 1, 2, 3]
 }
 
+type Stop = hub | mill | park | pier
+type Stops = List<Stop> where 1 <= it.size <= 6
+data Working { is_route_7: Bool, is_inbound: Bool, stops: Stops }
+type Workings = List<Working> where it.size <= 5
+
+fn Working.is_on_line_of(self, other: Working) -> Bool {
+  @is_route_7 == other.is_route_7 and @is_inbound == other.is_inbound
+}
+
+test "trips share a place just where they serve the same stop of one line" (workings: Workings) {
+  var text = copy header
+  for name, working in workings {
+    for stop in working.stops {
+      text.add("{working.is_route_7},{working.is_inbound},{name},{stop.name},7:00,\n")
+    }
+  }
+
+  trips = parse(text)
+  for name, a in workings {
+    for other_name, b in workings {
+      shared = trips["{name}"].shared_calls(trips["{other_name}"])
+      for i, stop in a.stops {
+        is_served_twice = workings.any(working => {
+          working.is_on_line_of(a) and working.stops.count(served => served == stop) > 1
+        })
+
+        for j, other_stop in b.stops {
+          is_same_visit = a.stops.get(i + 1) == b.stops.get(j + 1) and a.lap(i) == b.lap(j)
+          expect shared.has((i, j))
+            == (a.is_on_line_of(b)
+              and stop == other_stop
+              and (not is_served_twice or is_same_visit))
+        }
+      }
+    }
+  }
+}
+
+// How often it had already gone from this call's stop to the same next one.
+fn Working.lap(self, call: Int) -> Int {
+  List
+    .filled_by(call, i => i)
+    .count(i => @stops[i] == @stops[call] and @stops.get(i + 1) == @stops.get(call + 1))
+}
+
 test "a faulty timetable is refused at its line" {
   expect refusal("route,trip,stop,arrival\n") == "1: there's no column named departure"
   expect refusal(header + "7,,a,,7:00,\n") == "2: the stop is blank"
