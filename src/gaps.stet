@@ -12,22 +12,128 @@ pub fn Gap.seconds(self) -> Int { @follower.time - @leader.time }
 pub fn Gap.is_recorded(self) -> Bool { @leader.is_recorded and @follower.is_recorded }
 
 pub fn pass_at(day: [Run], run: Size, call: Size) -> Pass? {
+  require run < day.size, call < day[run].trip.calls.size
+  claim never panics
+  claim if result is some(pass) {
+    pass.run == run and pass.call == call and pass.fits_records(day)
+  }
+
+  // A bus passes each stop from its first record to its last, and no other.
+  claim (result is not none) == day[run].is_in_service_at(day[run].trip.passing_mark(call))
+
   stamp = try day[run].stamp(day[run].trip.passing_mark(call))
   Pass { run, call, time: stamp.time, is_recorded: stamp.is_recorded }
 }
 
+// Whether a pass is called recorded just if its departure was, or at the last stop its arrival, and
+// then has that time. An estimate doesn't put a punctual bus off its time.
+pub spec fn Pass.fits_records(self, day: [Run]) -> Bool {
+  run = day.get(@run) else return false
+  if @call >= run.trip.calls.size { return false }
+
+  recorded = run.recorded[if @call == run.trip.calls.size - 1 { 2 * @call } else { 2 * @call + 1 }]
+  (if @is_recorded { recorded == @time } else { recorded is none })
+    and if run.keeps_to_timetable() { @time == run.trip.due_to_pass(@call) }
+}
+
+// Whether this is how one of the day's buses went by that place.
+spec fn Pass.is_at(self, place: Place, day: [Run]) -> Bool {
+  @run < day.size
+    and day[@run].trip.places.get(@call) == place
+    and pass_at(day, @run, @call) == self
+}
+
+// Whether two buses went by a place in this order, and none of the day's went by in between.
+pub spec fn Gap.is_measured_at(self, place: Place, day: [Run]) -> Bool {
+  @leader.is_at(place, day)
+    and @follower.is_at(place, day)
+    and @leader.time <= @follower.time
+    and every other: Pass {
+      if other.is_at(place, day) { not (@leader.time < other.time < @follower.time) }
+    }
+}
+
 // Returns each place's gaps, in order of time.
 pub fn measure(day: [Run]) -> Map<Place, List<Gap>> {
+  claim every place, here in result {
+    every gap in here { gap.is_measured_at(place, day) }
+  }
+
+  // Wherever two buses went by, each is in a gap, and the gaps run from one bus to the next.
+  claim every place: Place {
+    every pass: Pass {
+      every other: Pass {
+        if pass.is_at(place, day) and other.is_at(place, day) and pass != other {
+          result.get(place) is some(here)
+            and any gap in here { gap.leader == pass or gap.follower == pass }
+        }
+      }
+    }
+  }
+
+  claim every _, here in result {
+    every i in 1..here.size { here[i].leader == here[i - 1].follower }
+  }
+
+  var gaps = Map<Place, List<Gap>>()
+  passes = passes_by_place(day)
+  for place, here in passes { gaps[place] = between_successive(here) }
+  prove every place, here in passes {
+    gaps.get(place) is some(found)
+      and if here.size > 1 {
+        every pass in here {
+          any gap in found { gap.leader == pass or gap.follower == pass }
+        }
+      }
+  }
+
+  gaps
+}
+
+fn passes_by_place(day: [Run]) -> Map<Place, List<Pass>> {
+  claim every place, here in result {
+    every pass in here { pass.is_at(place, day) }
+  }
+
+  claim every place: Place {
+    every pass: Pass {
+      if pass.is_at(place, day) { result.get(place) is some(here) and here.has(pass) }
+    }
+  }
+
   var passes = Map<Place, List<Pass>>()
   for index, run in day {
+    invariant every place, here in passes {
+      every pass in here { pass.is_at(place, day) }
+    }
+
+    invariant every place: Place {
+      every pass: Pass {
+        if pass.is_at(place, day) and pass.run < index {
+          passes.get(place) is some(here) and here.has(pass)
+        }
+      }
+    }
+
     for call, place in run.trip.places {
+      invariant every where_at, here in passes {
+        every pass in here { pass.is_at(where_at, day) }
+      }
+
+      invariant every where_at: Place {
+        every pass: Pass {
+          if pass.is_at(where_at, day)
+              and (pass.run < index or (pass.run == index and pass.call < call)) {
+            passes.get(where_at) is some(here) and here.has(pass)
+          }
+        }
+      }
+
       if pass_at(day, index, call) is some(pass) { passes.get_or_insert(place, []).push(pass) }
     }
   }
 
-  var gaps = Map<Place, List<Gap>>()
-  for place, here in passes { gaps[place] = between_successive(here) }
-  gaps
+  passes
 }
 
 fn between_successive(passes: [Pass]) -> List<Gap> {

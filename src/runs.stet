@@ -106,16 +106,29 @@ pub spec fn Run.lateness(self, mark: Int) -> Int? {
   time - if mark % 2 == 1 { call.departure } else { call.arrival }
 }
 
+pub spec fn Run.is_in_service_at(self, mark: Int) -> Bool {
+  (any i, time in @recorded { i <= mark and time is not none })
+    and any i, time in @recorded { i >= mark and time is not none }
+}
+
+pub spec fn Run.keeps_to_timetable(self) -> Bool {
+  every mark in 0..@recorded.size { (@lateness(mark) else 0) == 0 }
+}
+
 pub data Stamp { time: Time, is_recorded: Bool }
 
 // Returns the recorded time, or an estimate if the bus was seen both before and after. Outside its
 // records a bus may have been off the route, so there it has no time at all.
 pub fn Run.stamp(self, mark: Mark) -> Stamp? {
   require mark < @recorded.size
+  claim never panics
 
   // A recorded time is given as it is, and nothing else passes for one.
   claim if @recorded[mark] is some(time) { result == Stamp { time, is_recorded: true } }
   claim if result is some(stamp) and stamp.is_recorded { @recorded[mark] == stamp.time }
+
+  // A bus that was on time at each record is on time between them.
+  claim if @keeps_to_timetable() and result is some(stamp) { stamp.time == @trip.due(mark) }
 
   // Every stop between two records has a time, and no other does.
   claim (result is not none)
@@ -159,12 +172,17 @@ spec fn is_blind(recorded: [Time?], from: Int, to: Int) -> Bool {
 fn interpolate(from: Time, to: Time, part: Int, whole: Int) -> Time {
   require 0 <= part <= whole, whole > 0
   claim min(from, to) <= result <= max(from, to)
+  claim if to - from == whole { result == from + part }
 
-  from + (to - from) * part / whole
+  from + Int(i128(to - from) * part / whole)
 }
 
 // The time at a mark that's known to be recorded.
-pub fn Run.time(self, mark: Mark) -> Time { @recorded[mark] else panic("the mark is recorded") }
+pub fn Run.time(self, mark: Mark) -> Time {
+  require mark < @recorded.size, @recorded[mark] is not none
+
+  @recorded[mark] else panic("the mark is recorded")
+}
 
 // How many seconds late the bus was at a mark that's known to be recorded.
 pub fn Run.delay(self, mark: Mark) -> Int { @time(mark) - @trip.due(mark) }

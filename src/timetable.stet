@@ -50,6 +50,8 @@ pub const start_mark: Mark = 1
 pub fn Trip.final_mark(self) -> Mark { arrival_mark(@calls.size - 1) }
 
 pub fn Trip.due(self, mark: Mark) -> WrittenTime {
+  require mark < 2 * @calls.size
+
   call = @calls[call_of(mark)]
   if is_departure(mark) { call.departure } else { call.arrival }
 }
