@@ -2,6 +2,7 @@
 import graph
 import ./gaps { Gap, Pass }
 import ./runs { Run }
+import ./timetable { Place }
 
 // The part of an episode that the buses spent on one trip each. Its gaps are in order of time.
 pub data Stretch { gaps: List<Gap> } where gaps.size > 0
@@ -12,6 +13,12 @@ pub data Episode { stretches: List<Stretch> } where stretches.size > 0
 pub fn Episode.first_gap(self) -> Gap { @stretches[0].gaps[0] }
 pub fn Episode.gaps(self) -> List<Gap> { @stretches.flat_map(stretch => stretch.gaps) }
 
+pub spec fn Episode.has_only_bunches(self, day: [Run], near: Int) -> Bool {
+  every stretch in @stretches {
+    every gap in stretch.gaps { gap.is_bunch(day, near) }
+  }
+}
+
 // Buses that went by one place nose to tail, and the collapsed gaps among them.
 data Bunch { passes: List<Pass> = [], collapsed: List<Gap> = [] }
 
@@ -20,8 +27,17 @@ pub fn has_opened(seconds: Int, limit: Int) -> Bool { seconds.abs() > 2 * limit 
 
 // Returns the episodes in the order that they began.
 pub fn find(day: [Run], near: Size) -> List<Episode> {
+  claim every episode in result { episode.has_only_bunches(day, near) }
+
   var bunches = List<Bunch>()
-  for _, here in gaps.measure(day) { bunches.append(bunches_among(here, day, near)) }
+  for place, here in gaps.measure(day) {
+    invariant every bunch in bunches {
+      every gap in bunch.collapsed { gap.is_bunch(day, near) }
+    }
+
+    prove every gap in here { gap.is_measured_at(place, day) }
+    bunches.append(bunches_among(here, day, near))
+  }
 
   var links = Links(bunches, near)
   for index, bunch in bunches {
@@ -35,11 +51,18 @@ pub fn find(day: [Run], near: Size) -> List<Episode> {
     for gap in bunch.collapsed { in_time_order.push((index, gap)) }
   }
 
+  prove every entry in in_time_order { entry.1.is_bunch(day, near) }
   in_time_order.sort_by(
     ((_, gap)) => (gap.follower.time, gap.leader.time, gap.leader.run, gap.leader.call)
   )
   var grouped = Map<Size, Map<Size, List<Gap>>>()
   for (bunch, gap) in in_time_order {
+    invariant every _, by_stretch in grouped {
+      every _, found in by_stretch {
+        every each in found { each.is_bunch(day, near) }
+      }
+    }
+
     edit stretches = grouped.get_or_insert(links.episodes.find(bunch), Map())
     stretches.get_or_insert(links.stretches.find(bunch), []).push(gap)
   }
@@ -51,8 +74,20 @@ pub fn find(day: [Run], near: Size) -> List<Episode> {
 
 // A planned pair makes no bunch by itself, but it doesn't split the bunch that it's caught in.
 fn bunches_among(successive: [Gap], day: [Run], near: Size) -> List<Bunch> {
+  proved require every gap in successive {
+    any place: Place { gap.is_measured_at(place, day) }
+  }
+
+  claim every bunch in result {
+    every gap in bunch.collapsed { gap.is_bunch(day, near) }
+  }
+
   var bunches = List<Bunch>(), is_unbroken = false
   for gap in successive {
+    invariant every bunch in bunches {
+      every each in bunch.collapsed { each.is_bunch(day, near) }
+    }
+
     closeness = gap.closeness(day, near)
     if closeness is :open {
       is_unbroken = false

@@ -157,8 +157,36 @@ fn between_successive(passes: [Pass]) -> List<Gap> {
   List.filled_by(max(order.size - 1, 0), i => Gap { leader: order[i], follower: order[i + 1] })
 }
 
+// Whether the timetable has the same trip ahead, by over `margin`, at every place that they share.
+// Two trips of which that isn't so are scheduled to run together.
+pub spec fn are_due_apart(a: Trip, b: Trip, margin: Int) -> Bool {
+  is_due_ahead(a, b, margin) or is_due_ahead(b, a, margin)
+}
+
+spec fn is_due_ahead(a: Trip, b: Trip, margin: Int) -> Bool {
+  every i, place in a.places {
+    every j, other in b.places {
+      if place == other { b.due_to_pass(j) - a.due_to_pass(i) > margin }
+    }
+  }
+}
+
 // How long after `a` the timetable has `b` pass each place that they share.
 fn timetabled_gaps(a: Trip, b: Trip) -> List<Int> {
+  claim every gap in result {
+    any i, place in a.places {
+      any j, other in b.places {
+        place == other and gap == b.due_to_pass(j) - a.due_to_pass(i)
+      }
+    }
+  }
+
+  claim every i, place in a.places {
+    every j, other in b.places {
+      if place == other { result.has(b.due_to_pass(j) - a.due_to_pass(i)) }
+    }
+  }
+
   a.shared_calls(b).map(((i, j)) => b.due(b.passing_mark(j)) - a.due(a.passing_mark(i)))
 }
 
@@ -198,6 +226,28 @@ pub type Closeness =
   | planned  // nose to tail, but meant to be
   | collapsed
 
+// Whether two buses are nose to tail, and have lost three quarters of the least gap that the
+// timetable gives them.
+pub spec fn Gap.is_collapsed(self, day: [Run], near: Int) -> Bool {
+  a = day.get(@leader.run) else return false
+  b = day.get(@follower.run) else return false
+  seconds = @follower.time - @leader.time
+  a.bus != b.bus and seconds <= near and are_due_apart(a.trip, b.trip, max(near, 4 * seconds - 1))
+}
+
+// Whether this is a real gap of the day's, that has collapsed.
+pub spec fn Gap.is_bunch(self, day: [Run], near: Int) -> Bool {
+  opaque
+  @is_collapsed(day, near) and any place: Place { @is_measured_at(place, day) }
+}
+
+// Whatever the thresholds are, a bunch needs a bus that was recorded off its time.
+pub proof fn punctual_buses_never_bunch(gap: Gap, day: [Run], near: Size) {
+  require gap.is_bunch(day, near)
+  claim not (day[gap.leader.run].keeps_to_timetable()
+    and day[gap.follower.run].keeps_to_timetable())
+}
+
 pub fn Gap.closeness(self, day: [Run], near: Size) -> Closeness {
   require @leader.run < day.size, @follower.run < day.size
 
@@ -211,6 +261,12 @@ pub fn Gap.closeness(self, day: [Run], near: Size) -> Closeness {
   claim (result is :collapsed)
     == (collapse_limit(day[@leader.run], day[@follower.run], near) is some(limit)
       and @seconds() <= limit)
+
+  // The same, in the timetable's own terms.
+  claim if day[@leader.run].trip.places.get(@leader.call) is some(place)
+      and day[@follower.run].trip.places.get(@follower.call) == place {
+    (result is :collapsed) == @is_collapsed(day, near)
+  }
 
   if @seconds() > near { return :open }
   limit = collapse_limit(day[@leader.run], day[@follower.run], near) else return :planned
