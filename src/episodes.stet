@@ -11,7 +11,16 @@ pub data Stretch { gaps: List<Gap> } where gaps.size > 0
 pub data Episode { stretches: List<Stretch> } where stretches.size > 0
 
 pub fn Episode.first_gap(self) -> Gap { @stretches[0].gaps[0] }
-pub fn Episode.gaps(self) -> List<Gap> { @stretches.flat_map(stretch => stretch.gaps) }
+
+pub fn Episode.gaps(self) -> List<Gap> {
+  claim every gap in result { @has(gap) }
+
+  @stretches.flat_map(stretch => stretch.gaps)
+}
+
+pub spec fn Episode.has(self, gap: Gap) -> Bool {
+  any stretch in @stretches { stretch.gaps.has(gap) }
+}
 
 pub spec fn Episode.has_only_bunches(self, day: [Run], near: Int) -> Bool {
   every stretch in @stretches {

@@ -1,4 +1,5 @@
 // Gives each episode its origin, and answers whether the depot was at fault.
+import ./duties
 import ./episodes { Episode }
 import ./gaps { Gap }
 import ./origins { Incident, Origin }
@@ -16,14 +17,49 @@ pub data Finding {
 
 pub fn Finding.meetings(self) -> List<Meeting> { [@first] + @joins }
 
+// Whether a finding's gaps are all real bunches, and its origins say only what the records show.
+pub spec fn Finding.is_borne_out(self, day: [Run], near: Int) -> Bool {
+  @episode.has_only_bunches(day, near)
+    and @first.is_borne_out(@episode, day)
+    and every join in @joins { join.is_borne_out(@episode, day) }
+}
+
+spec fn Meeting.is_borne_out(self, episode: Episode, day: [Run]) -> Bool {
+  episode.has(@gap)
+    and if @origin is some(origin) {
+      any seen: Gap {
+        episode.has(seen) and is_record_of_pair(seen, @gap) and origin.explains(seen, day)
+      }
+    }
+}
+
+// Whether `seen` is between the same two runs as `gap`, in either order, and has no estimate.
+spec fn is_record_of_pair(seen: Gap, gap: Gap) -> Bool {
+  seen.leader.is_recorded
+    and seen.follower.is_recorded
+    and min(seen.leader.run, seen.follower.run) == min(gap.leader.run, gap.follower.run)
+    and max(seen.leader.run, seen.follower.run) == max(gap.leader.run, gap.follower.run)
+}
+
 pub fn investigate(day: [Run], near: Size) -> List<Finding> {
+  claim every finding in result { finding.is_borne_out(day, near) }
+  claim if duties.is_linked(day) {
+    every finding in result { finding.is_fair_to_depot(day) }
+  }
+
   episodes.find(day, near).map(episode => explain(episode, day, near))
 }
 
 fn explain(episode: Episode, day: [Run], near: Size) -> Finding {
+  claim result.episode == episode
+  claim result.first.is_borne_out(episode, day)
+  claim every join in result.joins { join.is_borne_out(episode, day) }
+
   collapsed = episode.gaps()
   var buses = Set<Text>(), meetings = List<Meeting>()
   for index, gap in collapsed {
+    invariant every each in meetings { each.is_borne_out(episode, day) }
+
     is_new_leader = buses.add(day[gap.leader.run].bus)
     is_new_follower = buses.add(day[gap.follower.run].bus)
     if is_new_leader or is_new_follower {
@@ -36,9 +72,12 @@ fn explain(episode: Episode, day: [Run], near: Size) -> Finding {
 }
 
 fn meeting(gap: Gap, collapsed: [Gap], day: [Run], near: Size) -> Meeting {
-  // Estimated times alone give no origin.
-  claim if result.origin is not none {
-    any each in collapsed { each.is_recorded() }
+  claim result.gap == gap
+
+  // Estimated times alone give no origin, and nor does a recorded gap between other buses.
+  claim (result.origin is not none) == any each in collapsed { is_record_of_pair(each, gap) }
+  claim if result.origin is some(origin) {
+    any each in collapsed { is_record_of_pair(each, gap) and origin.explains(each, day) }
   }
 
   recorded = collapsed.first_where(each => each.is_recorded() and is_same_pair(each, gap))
@@ -69,6 +108,34 @@ pub fn Meeting.depot(self) -> Verdict {
   // Lateness from before an unrecorded arrival can only leave the depot in doubt.
   is_suspected = origin.suspected is some(earlier) and depot_part(earlier) is not :not_at_fault
   if verdict is :not_at_fault and is_suspected { :unclear } else { verdict }
+}
+
+pub spec fn Finding.is_fair_to_depot(self, day: [Run]) -> Bool {
+  @first.is_fair_to_depot(day) and every join in @joins { join.is_fair_to_depot(day) }
+}
+
+// The harm to rule out is a "yes" that the depot could disprove from the records. So whatever the
+// trace did, one of the two buses was recorded leaving a first stop off its time, on a trip that
+// may start from the depot, after an hour in which it was recorded nowhere.
+spec fn Meeting.is_fair_to_depot(self, day: [Run]) -> Bool {
+  if @origin is some(origin)
+      and (origin.inherited else origin.began).cause is :late_pullout | :early_pullout {
+    any run in day {
+      (day.get(@gap.leader.run)?.bus == run.bus or day.get(@gap.follower.run)?.bus == run.bus)
+        and run.trip.may_be_pullout
+        and run.recorded[1] is some(left)
+        and left != run.trip.calls[0].departure
+        and duties.is_unseen_in_hour_before(run.bus, left, day)
+    }
+  }
+}
+
+proof fn borne_out_is_fair(meeting: Meeting, episode: Episode, day: [Run]) {
+  about meeting.is_borne_out(episode, day)
+
+  require duties.is_linked(day), meeting.is_borne_out(episode, day)
+
+  claim meeting.is_fair_to_depot(day)
 }
 
 fn depot_part(incident: Incident) -> Verdict {

@@ -3,7 +3,8 @@ import cli
 import io
 import system
 import ./chart
-import ./findings
+import ./duties
+import ./findings { Finding }
 import ./gaps
 import ./records
 import ./report
@@ -57,6 +58,16 @@ fn run(options: Options) -> u8 {
 
 // Every route is worked out even if only one is shown, since a bus may bring a delay from another.
 fn print_report(day: [Run], timetabled: Int, options: Options) {
+  proved require duties.is_linked(day)
+
+  // What's proved of findings holds of each one that's reported, and of the day that it's read
+  // with.
+  claim before report.summary(listed, runs, _, _) {
+    every finding in listed { is_fit_to_print(finding, runs, options) }
+  }
+
+  claim before report.account(_, finding, runs) { is_fit_to_print(finding, runs, options) }
+
   found = findings.investigate(day, options.gap.seconds())
     .filter(finding => finding.episode.gaps().any(gap => options.covers(day[gap.leader.run].trip)))
   recorded = Set.of(day.filter(each => options.covers(each.trip)).map(each => each.trip.name)).size
@@ -69,6 +80,10 @@ fn print_report(day: [Run], timetabled: Int, options: Options) {
     Console.print("\n{report.account(index + 1, finding, day)}")
     Console.print(chart.draw(finding, day, measured).trim_end())
   }
+}
+
+spec fn is_fit_to_print(finding: Finding, day: [Run], options: Options) -> Bool {
+  finding.is_borne_out(day, options.gap.seconds()) and finding.is_fair_to_depot(day)
 }
 
 fn main() -> u8 {
