@@ -32,7 +32,7 @@
 - A trip with no records is left out, and the report's first line counts those that have some.
 - An episode may be one stop long. It lasts, even round a terminal, until the buses are recorded
   more than twice their collapse limit apart. Until then, any bunch that either is in is the same
-  one.
+  one, at a stop where their recorded or estimated times are within that distance.
 - A pair that's scheduled together may be in an episode if another bus bunches with it, but its own
   gap is never marked as collapsed.
 - An episode's origin is that of its first gap to collapse. Each bus that joins has a cause too.

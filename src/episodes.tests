@@ -1,4 +1,4 @@
-import ./fixtures { Bus, bus, busy_morning, runs_of, stop_count }
+import ./fixtures { Bus, bus, busy_day, busy_morning, runs_of, stop_count }
 
 // Each episode's collapsed gaps, as in "ab2 ab3" for a ahead of b at calls 2 and 3.
 fn outline(buses: [Bus]) -> List<Text> {
@@ -60,22 +60,38 @@ test "a bunch that goes round the terminal is one episode, unless the layover pa
 
 // The rest is a slow model of NOTES.md's rules, which works from the buses and not from their runs.
 
-fn model_time(each: Bus, stop: Int) -> Int? {
+data ModelPass { time: Int, is_recorded: Bool }
+
+fn model_pass(each: Bus, stop: Int) -> ModelPass? {
   mark = if stop == stop_count - 1 { 2 * stop } else { 2 * stop + 1 }
-  if each.missing.has(mark) { none } else { each.time_at(mark) }
+  marks = each.marks()
+  if marks.has(mark) {
+    return ModelPass { time: each.time_at(mark), is_recorded: true }
+  }
+
+  before = try marks.last_where(other => other < mark)
+  after = try marks.first_where(other => other > mark)
+  share =
+    (each.time_at(after) - each.time_at(before)) * (stop - before / 2) / (after / 2 - before / 2)
+  ModelPass { time: each.time_at(before) + share, is_recorded: false }
 }
 
 fn model_limit(a: Bus, b: Bus) -> Int? {
   headway = (a.due - b.due).abs()
-  if headway <= 120 { none } else { min(120, headway / 4) }
+  if a.name == b.name or a.is_inbound != b.is_inbound or headway <= 120 { return none }
+  min(120, headway / 4)
+}
+
+fn model_next(each: Bus, buses: [Bus]) -> Bus? {
+  buses.filter(other => other.name == each.name and other.due > each.due).min_by(other => other.due)
 }
 
 data ModelBunch { stop: Int, buses: List<Bus>, labels: List<Text> }
 
 fn model_bunches(buses: [Bus], stop: Int) -> List<ModelBunch> {
   order = buses
-    .filter_map(each => model_time(each, stop).map(time => (time, each)))
-    .sorted_by(pass => pass.0)
+    .filter_map(each => model_pass(each, stop).map(pass => (pass.time, each)))
+    .sorted_by(((time, each)) => (time, each.due, each.name[..]))
   var found = List<ModelBunch>()
   for i, (time, each) in order {
     if i > 0 {
@@ -84,7 +100,7 @@ fn model_bunches(buses: [Bus], stop: Int) -> List<ModelBunch> {
       if time - time_ahead <= (limit else 120) {
         edit bunch = found[found.size - 1]
         bunch.buses.push(each)
-        if limit is not none { bunch.labels.push("{ahead.name}{each.name}{stop}") }
+        if limit is not none { bunch.labels.push("{ahead.trip()} {each.trip()} {stop}") }
         continue
       }
     }
@@ -95,42 +111,93 @@ fn model_bunches(buses: [Bus], stop: Int) -> List<ModelBunch> {
   found.filter(bunch => bunch.labels.size > 0)
 }
 
-fn model_carries_on(earlier: ModelBunch, later: ModelBunch, all: [ModelBunch]) -> Bool {
-  earlier.stop < later.stop
-    and later.buses.any(
-      a => earlier.buses.has(a) and earlier.buses.any(b => {
-        limit = model_limit(a, b) else return false
-        for stop in earlier.stop + 1..=later.stop {
-          gap = (model_time(a, stop) else return false) - (model_time(b, stop) else return false)
-          is_bunched =
-            all.any(bunch => bunch.stop == stop and bunch.buses.has(a) and bunch.buses.has(b))
-          if gap.abs() > 2 * limit and not is_bunched { return false }
-        }
-
-        true
-      })
-    )
-}
-
-fn model_episodes(buses: [Bus]) -> List<List<Text>> {
-  all = List.filled_by(stop_count, stop => stop).flat_map(stop => model_bunches(buses, stop))
-  var groups = List<List<ModelBunch>>()
-  for bunch in all {
-    var merged: List<ModelBunch> = [bunch], others = List<List<ModelBunch>>()
-    for group in groups {
-      is_same = group.any(earlier => model_carries_on(earlier, bunch, all))
-      if is_same { merged.extend(group) } else { others.push(group) }
-    }
-
-    groups = others + [merged]
+// The bunches, by index, that two buses carry theirs on into after `stop`. Given no `buses`, it
+// doesn't follow them round the terminal.
+fn model_carried_on(a: Bus, b: Bus, stop: Int, all: [ModelBunch], buses: [Bus]) -> List<Int> {
+  limit = model_limit(a, b) else return []
+  if stop == stop_count - 1 {
+    next_a = model_next(a, buses) else return []
+    next_b = model_next(b, buses) else return []
+    return model_carried_on(next_a, next_b, -1, all, buses)
   }
 
-  groups.map(group => group.flat_map(bunch => bunch.labels).sorted()).sorted()
+  later = model_carried_on(a, b, stop + 1, all, buses)
+  pass = model_pass(a, stop + 1) else return later
+  other = model_pass(b, stop + 1) else return later
+  bunch = all.find_where(each => each.stop == stop + 1 and each.buses.has(a))
+  other_bunch = all.find_where(each => each.stop == stop + 1 and each.buses.has(b))
+  if (pass.time - other.time).abs() <= 2 * limit or (bunch is not none and bunch == other_bunch) {
+    return later + [bunch, other_bunch].filter_map(index => index.map(found => Int(found)))
+  }
+
+  if pass.is_recorded and other.is_recorded { [] } else { later }
 }
 
-test "episodes agree with the model" (seed: u32) {
-  buses = busy_morning(seed)
+// The collapsed gaps of each episode, or if terminals part them, of each stretch.
+fn model_groups(buses: [Bus], do_terminals_part: Bool) -> List<List<Text>> {
+  var all = List<ModelBunch>()
+  for is_inbound in [false, true] {
+    for stop in 0..stop_count {
+      all.append(model_bunches(buses.filter(each => each.is_inbound == is_inbound), stop))
+    }
+  }
+
+  followed = if do_terminals_part { buses[..0] } else { buses }
+  var group_of = List.filled_by(all.size, index => index)
+  for index, bunch in all {
+    for position, a in bunch.buses {
+      for b in bunch.buses[..position] {
+        for later in model_carried_on(a, b, bunch.stop, all, followed) {
+          group_of =
+            group_of.map(group => if group == group_of[later] { group_of[index] } else { group })
+        }
+      }
+    }
+  }
+
+  var groups = Map<Int, List<Text>>()
+  for index, bunch in all {
+    groups.get_or_insert(group_of[index], []).extend(bunch.labels)
+  }
+
+  groups.map((_, labels) => labels.sorted()).sorted()
+}
+
+fn model_labels(collapsed: [Gap], day: [Run]) -> List<Text> {
+  collapsed
+    .map(
+      gap => "{day[gap.leader.run].trip.name} {day[gap.follower.run].trip.name} {gap.leader.call}"
+    )
+    .sorted()
+}
+
+fn expect_model_agrees(buses: [Bus]) {
   day = runs_of(buses)
-  found = find(day, 120).map(episode => episode.gaps().map(gap => label(day, gap)).sorted())
-  expect found.sorted() == model_episodes(buses)
+  found = find(day, 120)
+  expect found.map(episode => model_labels(episode.gaps(), day)).sorted()
+    == model_groups(buses, do_terminals_part: false)
+
+  stretches = found.flat_map(episode => episode.stretches)
+  expect stretches.map(stretch => model_labels(stretch.gaps, day)).sorted()
+    == model_groups(buses, do_terminals_part: true)
+}
+
+test "episodes agree with the model" (seed: u32) { expect_model_agrees(busy_morning(seed)) }
+
+test "they agree through missed stops, terminals and turnarounds too" (seed: u32) {
+  expect_model_agrees(busy_day(seed))
+}
+
+test "the drawn days often have those" {
+  var estimated = 0, round_terminal = 0, turned = 0
+  for seed in 0..100 {
+    day = runs_of(busy_day(u32(seed)))
+    for episode in find(day, 120) {
+      if episode.gaps().any(gap => not gap.is_recorded()) { estimated += 1 }
+      if episode.stretches.size > 1 { round_terminal += 1 }
+      if episode.gaps().any(gap => day[gap.leader.run].starts_at_turn) { turned += 1 }
+    }
+  }
+
+  expect estimated >= 50 and round_terminal >= 10 and turned >= 10
 }

@@ -33,13 +33,29 @@ pub fn Bus.unseen_at(self, first_call: Int, last_call: Int) -> Bus {
   Bus { ..self, missing }
 }
 
+pub fn Bus.seen_from(self, first_mark: Int) -> Bus {
+  Bus { ..self, missing: @missing + List.filled_by(first_mark, mark => mark) }
+}
+
+pub fn Bus.seen_until(self, last_mark: Int) -> Bus {
+  Bus {
+    ..self,
+    missing: @missing + List.filled_by(2 * stop_count - 1 - last_mark, i => last_mark + 1 + i),
+  }
+}
+
+// The same bus's next trip, which is due five minutes after this one should end.
+pub fn Bus.trip_back(self) -> Bus {
+  Bus { name: @name, due: @due + 40 * 60, is_inbound: not @is_inbound }
+}
+
 pub fn Bus.due_at(self, mark: Int) -> Time { 7 * 3600 + @due + mark / 2 * 300 }
 
 pub fn Bus.time_at(self, mark: Int) -> Time {
   @due_at(mark) + @delays.sum(((from, seconds)) => if from <= mark { seconds } else { 0 })
 }
 
-fn Bus.trip(self) -> Text { "{@name}{@due / 60}" }
+pub fn Bus.trip(self) -> Text { "{@name}{@due / 60}" }
 
 fn Bus.stop(self, call: Int) -> Text { "S{if @is_inbound { stop_count - 1 - call } else { call }}" }
 
@@ -86,11 +102,7 @@ pub fn busy_morning(seed: u32) -> List<Bus> {
   for index in 0..rng.between(2, 6) {
     var next = bus("b{index}", minute)
     if rng.chance(0.5) { next = next.starts_late(rng.between(-4, 20) * 30) }
-    for mark in 2..2 * stop_count {
-      if rng.chance(0.2) { next = next.loses(mark, rng.between(0, 12) * 20) }
-      if mark % 2 == 0 and rng.chance(0.15) { next = next.loses(mark, rng.between(-10, 0) * 20) }
-    }
-
+    next = next.disturbed(edit rng)
     if rng.chance(0.2) { next = next.unseen_at(0, rng.between(0, 2)) }
     if rng.chance(0.2) { next = next.unseen_at(rng.between(5, 7), 7) }
     buses.push(next)
@@ -98,4 +110,63 @@ pub fn busy_morning(seed: u32) -> List<Bus> {
   }
 
   buses
+}
+
+fn Bus.disturbed(self, edit rng: random.Rng) -> Bus {
+  var next = copy self
+  for mark in 2..2 * stop_count {
+    if rng.chance(0.2) { next = next.loses(mark, rng.between(0, 12) * 20) }
+    if mark % 2 == 0 and rng.chance(0.15) { next = next.loses(mark, rng.between(-10, 0) * 20) }
+  }
+
+  next
+}
+
+// A busy morning on which each bus works up to three trips, with holes in the middle of their
+// records. At a terminal a bus may turn early, or its tracker may be silent.
+pub fn busy_day(seed: u32) -> List<Bus> {
+  var rng = random.new(seed), trips = List<Bus>()
+  for first in busy_morning(seed) {
+    var trip = copy first
+    for _ in 0..[0, 1, 1, 2, 2][rng.below(5)] {
+      var back = trip.trip_back().disturbed(edit rng)
+      if rng.chance(0.25) {
+        call = rng.between(4, 6)
+        joins = 2 * (stop_count - 1 - call) + 1
+        trip = trip.seen_until(2 * call)
+        back = back.seen_from(joins).starts_late(trip.time_at(2 * call) + 60 - back.time_at(joins))
+      } else {
+        back = back.starts_late(max(trip.time_at(14) + rng.below(3) * 30 - back.due_at(1), 0))
+        if rng.chance(0.2) { back = back.seen_from(2 * rng.between(1, 3) + 1) }
+      }
+
+      trips.push(trip.ending_on_arrival().with_holes(edit rng))
+      trip = back
+    }
+
+    trips.push(trip.with_holes(edit rng))
+  }
+
+  trips
+}
+
+// The marks at which the bus was recorded in service.
+pub fn Bus.marks(self) -> List<Int> {
+  List.filled_by(2 * stop_count - 2, i => i + 1).filter(mark => not @missing.has(mark))
+}
+
+// A bus that seems to turn after a departure loses that record, which a model would have to know.
+fn Bus.ending_on_arrival(self) -> Bus {
+  @seen_until((@marks().last() else panic("it's recorded")) / 2 * 2)
+}
+
+fn Bus.with_holes(self, edit rng: random.Rng) -> Bus {
+  marks = @marks()
+  var holed = copy self, is_silent = false
+  for i in 1..marks.size - 1 {
+    is_silent = rng.chance(if is_silent { 0.7 } else { 0.15 })
+    if is_silent { holed.missing.push(marks[i]) }
+  }
+
+  holed
 }
