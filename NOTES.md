@@ -59,7 +59,8 @@
 - A delay is passed on only if it was over a minute, and the bus was over a minute late at each
   record from there to the end of the trip.
 - A bus turned early if its records stop short, and resume partway along its next trip in under
-  three quarters of the time that the missing parts take. Otherwise they're just said to stop.
+  three quarters of the time that the missing parts take. Otherwise, or if the two trips' records
+  overlap in time, they're just said to stop.
 - Two buses that are recorded on one trip are followed separately, and count as scheduled together.
 - A recorded time is taken to be within twelve hours of when it was due, so 00:10 may mean 24:10.
 - A record is set aside if its trip or stop isn't in the timetable, or its time is out of order in

@@ -1,4 +1,5 @@
-import ./fixtures { bus, runs_from, runs_of }
+import random
+import ./fixtures { Bus, bus, runs_from, runs_of }
 
 test "a bus's first trip is a pullout, and so is one after a long break" {
   day = runs_of([bus("a", 0), bus("a", 40).inbound(), bus("a", 200), bus("b", 210)])
@@ -38,4 +39,74 @@ test "a bus that's back too soon to have finished its trip turned early" {
 test "a tracker that's silent round the terminal isn't a turnaround" {
   day = runs_of([bus("a", 0).unseen_at(6, 7), bus("a", 35).inbound().unseen_at(0, 1)])
   expect not day[0].ends_at_turn and not day[1].starts_at_turn
+}
+
+// What a bus really did between two trips. Its tracker may be silent on either side of the
+// terminal.
+type Handover = went_round | turned_early | went_to_depot
+
+data Worked { trip: Bus, began: Handover, ended: Handover }
+
+// One bus's day. The times between its trips are often at the edge of what each handover allows.
+fn drawn_duty(name: Str, edit rng: random.Rng) -> List<Worked> {
+  var duty = List<Worked>(), trip = bus(name, rng.below(3) * 5), began = Handover.went_to_depot
+  for _ in 0..4 {
+    ended = Handover.all[rng.below(3)]
+    is_turn = ended is :turned_early
+    last = if is_turn or rng.chance(0.6) { rng.between(9, 13) } else { 14 }
+    first = if is_turn or rng.chance(0.6) { rng.between(2, 6) } else { 1 }
+    skipped = (7 - last / 2 + first / 2) * 300
+    is_partway = last < 14 and first > 1
+    (least, most) = match ended {
+      :turned_early => (0, skipped * 3 / 4 - 1)
+      :went_round => (if is_partway { skipped * 3 / 4 } else { 0 }, 3600)
+      :went_to_depot => (3601, 5000)
+    }
+
+    trip = trip.seen_until(last)
+    away = [least, most, rng.between(least, most)][rng.below(3)]
+    back = trip.trip_back().seen_from(first)
+    duty.push(Worked { trip, began, ended })
+    trip = back.starts_late(trip.time_at(last) + away - back.time_at(first))
+    began = ended
+  }
+
+  duty + [Worked { trip, began, ended: :went_to_depot }]
+}
+
+// A bus that turns arrives on one trip, and leaves on the other.
+fn Worked.marks_in_service(self) -> List<Int> {
+  var marks = @trip.marks()
+  if @began is :turned_early and marks[0] % 2 == 0 { marks.remove(0) }
+  if @ended is :turned_early and marks[marks.size - 1] % 2 == 1 { _ = marks.pop() }
+  marks
+}
+
+test "each bus is followed through the turnarounds and breaks that it really made" (seed: u32) {
+  var rng = random.new(seed)
+  duties = [drawn_duty("a", edit rng), drawn_duty("b", edit rng)]
+  day = runs_of((duties[0] + duties[1]).map(worked => worked.trip))
+  for duty in duties {
+    indexes = duty.map(worked => {
+      day.find_where(run => run.trip.name == worked.trip.trip()) else panic("it was recorded")
+    })
+
+    for position, worked in duty {
+      run = day[indexes[position]]
+      expect run.is_pullout() == (worked.began is :went_to_depot)
+      expect run.previous
+        == if worked.began is :went_to_depot { none } else { indexes[position - 1] }
+      expect run.next == if worked.ended is :went_to_depot { none } else { indexes[position + 1] }
+      expect run.starts_at_turn == (worked.began is :turned_early)
+      expect run.ends_at_turn == (worked.ended is :turned_early)
+      expect run.recorded.filter_map(time => time)
+        == worked.marks_in_service().map(mark => worked.trip.time_at(mark))
+    }
+  }
+}
+
+test "records that overlap in time are no turnaround" {
+  back = bus("a", 40).inbound().unseen_at(0, 1).starts_late(-25 * 60 - 1)
+  day = runs_of([bus("a", 0).unseen_at(6, 7), back])
+  expect day[1].previous == 0 and not day[0].ends_at_turn and not day[1].starts_at_turn
 }

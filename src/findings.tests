@@ -159,3 +159,27 @@ test "a first trip that the timetable doesn't start from the depot isn't the dep
   first = investigate(fixtures.runs_from(trips, seen), 120)[0].first
   expect first.origin?.began.cause == :late_start and first.depot() is :not_at_fault
 }
+
+// Bus t is due well behind bus a, but comes in beside it, partway along the route.
+test "a bus that really turned early is the origin, and one that went round unseen isn't said to" (
+  seed: u32,
+) {
+  var rng = random.new(seed)
+  call = rng.between(4, 6)
+  joins = 2 * (stop_count - 1 - call) + 1
+  went_round = rng.chance(0.5)
+  a = bus("a", 0)
+  back = bus("t", 5 * rng.between(2, 6)).seen_from(joins - rng.below(2))
+  joined = back.starts_late(rng.between(-120, 120) - back.due)
+
+  away = if went_round { 2 * (stop_count - 1 - call) * 300 } else { rng.below(300) }
+  came = bus("t", -40).inbound().seen_until(2 * call + rng.below(2))
+  left = came.starts_late(joined.time_at(joins) - away - came.time_at(2 * call))
+
+  found = investigate(runs_of([left, joined, a]), 120)
+  expect found.size == 1 and found[0].buses.size == 2
+  began = found[0].first.origin?.began else panic("the bunch is recorded")
+  expect began.cause == if went_round { :unknown } else { :early_turnaround }
+  expect began.leg.to / 2 == joins / 2
+  expect found[0].first.depot() == if went_round { :unclear } else { :not_at_fault }
+}
