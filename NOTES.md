@@ -56,6 +56,10 @@
 - The depot is then never blamed. The lateness that the bus had when last recorded is traced back,
   and the answer is "can't tell" if that gives "yes" or "can't tell". Otherwise, or if the bus
   wasn't over a minute late then, it's "no".
+- Tracing through earlier trips takes the largest delay, where an origin takes the first. It's the
+  largest on the last trip, or the earlier of two that tie, and the trace goes back another trip
+  only if that delay was itself from the trip before. So a late pullout and then a longer stop can
+  be the depot's fault if the bus bunches on that trip, and isn't if it bunches on its next.
 - A delay is passed on only if it was over a minute, and the bus was over a minute late at each
   record from there to the end of the trip.
 - A bus turned early if its records stop short, and resume partway along its next trip in under

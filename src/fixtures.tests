@@ -55,9 +55,13 @@ pub fn Bus.time_at(self, mark: Int) -> Time {
   @due_at(mark) + @delays.sum(((from, seconds)) => if from <= mark { seconds } else { 0 })
 }
 
+pub fn Bus.late_at(self, mark: Int) -> Int { @time_at(mark) - @due_at(mark) }
+
 pub fn Bus.trip(self) -> Text { "{@name}{@due / 60}" }
 
-fn Bus.stop(self, call: Int) -> Text { "S{if @is_inbound { stop_count - 1 - call } else { call }}" }
+pub fn Bus.stop(self, call: Int) -> Text {
+  "S{if @is_inbound { stop_count - 1 - call } else { call }}"
+}
 
 fn Bus.cell(self, mark: Int) -> Text {
   if @missing.has(mark) { "" } else { clock.show(@time_at(mark)) }

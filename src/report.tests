@@ -1,6 +1,8 @@
-// Runs everything from the files to the charts on networks that no planner would draw.
+// Runs everything from the files to the report: on networks that no planner would draw, and on
+// mornings whose delays are known.
 import random
 import ./chart
+import ./fixtures { Bus, bus, runs_of }
 import ./gaps
 import ./records
 import ./timetable
@@ -81,5 +83,103 @@ test "a damaged file is read or refused" (seed: u32, position: u16, byte: u8) {
   files.timetable = text.utf8_lossy()
   _ = whole_report(files, 120) catch problem {
     expect problem.line >= 1 and not problem.message.is_empty()
+  }
+}
+
+// The summary and the account of a morning that has one episode.
+fn only_episode(buses: [Bus]) -> Text {
+  day = runs_of(buses)
+  found = findings.investigate(day, 120)
+  expect found.size == 1
+  summary(found, day, 0, 0) + account(1, found[0], day)
+}
+
+fn expect_answer(text: Str, is_depot: Bool, origin: Str) {
+  expect text.contains(
+    if is_depot { "The depot started 1.\n" } else { "The depot started none.\n" }
+  )
+  expect text.contains("  {if is_depot { "yes" } else { "no " }}     {origin}\n")
+  expect text.contains("  Origin    {origin}\n")
+  expect text.ends_with("  Depot?    {if is_depot { "yes" } else { "no" }}\n")
+}
+
+// What to call the time that a bus lost on the way to a mark, on its first trip.
+fn planted(trip: Bus, mark: Int) -> Text {
+  stop = trip.stop(mark / 2)
+  if mark == 1 { return "late pullout at {stop}" }
+  if mark % 2 == 1 {
+    "long stop at {stop}"
+  } else {
+    "slow running between {trip.stop(mark / 2 - 1)} and {stop}"
+  }
+}
+
+test "on the trip that bunches, the first delay is blamed, and a larger one is named" (seed: u32) {
+  var rng = random.new(seed)
+  first = if rng.chance(0.3) { 1 } else { rng.between(2, 13) }
+  second = rng.between(first + 1, 14)
+  lost = [61, 270, rng.between(61, 479)][rng.below(3)]
+  a = bus("a", 0).loses(first, lost).loses(second, 540 - lost)
+
+  text = only_episode([a, bus("b", 10)])
+  expect_answer(text, is_depot: first == 1, origin: planted(a, first))
+  expect text.contains("More was lost later: {planted(a, second)}.") == (lost < 270)
+}
+
+// The delay behind a bus's lateness at the end of these trips, by NOTES.md's rules.
+fn model_inherited(trips: [Bus]) -> Text? {
+  trip = try trips.last()
+  marks = trip.marks()
+  made_good = marks.last_where(mark => trip.late_at(mark) <= 60) else 0
+  losses = marks
+    .filter(mark => mark > made_good)
+    .map(mark => (trip.late_at(mark) - if mark == 1 { 0 } else { trip.late_at(mark - 1) }, -mark))
+  (lost, at) = try losses.max()
+  if lost <= 60 { return none }
+  if -at > 1 or trips.size == 1 { return planted(trip, -at) }
+
+  earlier = trips[..trips.size - 1]
+  if is_held_up(trip, earlier[earlier.size - 1]) {
+    model_inherited(earlier)
+  } else {
+    "late start at {trip.stop(0)}"
+  }
+}
+
+fn is_held_up(trip: Bus, earlier: Bus) -> Bool {
+  2 * (earlier.time_at(14) - trip.due_at(1)) >= trip.late_at(1)
+}
+
+// Bus a loses and makes up time on up to three trips, and leaves on its next just ahead of bus b.
+test "through earlier trips, the largest delay that wasn't made good is blamed" (seed: u32) {
+  var rng = random.new(seed), trips = List<Bus>()
+  var trip = bus("a", 0).starts_late([0, 300, 600, 1200][rng.below(4)])
+  for _ in 0..rng.between(1, 3) {
+    for _ in 0..rng.below(4) {
+      trip = trip.loses(rng.between(2, 14), rng.between(1, 10) * 60)
+    }
+
+    for call in 1..8 {
+      if rng.chance(0.15) { trip = trip.slow_to(call, -rng.between(1, 4) * 60) }
+    }
+
+    trips.push(trip)
+    back = trip.trip_back()
+    trip =
+      back.starts_late(max(trip.time_at(14) - back.due_at(1), 0) + [0, 0, 0, 300][rng.below(4)])
+  }
+
+  last = trip.starts_late(max(180 - trip.late_at(1), 0))
+  b = Bus { name: "b", due: last.due + last.late_at(1) + 30, is_inbound: last.is_inbound }
+  text = only_episode(trips + [last, b])
+
+  is_inherited = is_held_up(last, trips[trips.size - 1])
+  behind = if is_inherited { model_inherited(trips) } else { none }
+  origin = "{if is_inherited { "late from its last trip" } else { "late start" }} at {last.stop(0)}"
+  expect_answer(text, is_depot: behind == "late pullout at S0", origin)
+  expect if behind is some(delay) {
+    text.contains("Behind that: {delay}.")
+  } else {
+    not text.contains("Behind that")
   }
 }
