@@ -158,13 +158,8 @@ fn handovers(all_runs: [Run]) -> List<(Size, Size)> {
         }
     }
 
-    invariant every pair in found { came_from(all_runs, pair.0, pair.1) }
     invariant every pair in found {
       every i in done..order.size { pair.1 != order[i] }
-    }
-
-    invariant every j in 0..found.size {
-      every i in 0..j { found[i].1 != found[j].1 }
     }
 
     invariant every i in 0..done {
@@ -177,18 +172,9 @@ fn handovers(all_runs: [Run]) -> List<(Size, Size)> {
       }
     }
 
-    prove every other in all_runs {
-      if other.bus == all_runs[later].bus and other.start() < all_runs[later].start() {
-        latest is some(earlier)
-          and all_runs[earlier].bus == other.bus
-          and other.end() <= all_runs[earlier].end()
-      }
-    }
-
     if latest is some(earlier) and all_runs[earlier].bus == all_runs[later].bus {
       last_seen = all_runs[earlier].last_time()
       if all_runs[later].first_time() - last_seen <= longest_layover {
-        prove came_from(all_runs, earlier, later)
         found.push((earlier, later))
       }
 

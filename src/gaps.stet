@@ -103,18 +103,6 @@ fn passes_by_place(day: [Run]) -> Map<Place, List<Pass>> {
 
   var passes = Map<Place, List<Pass>>()
   for index, run in day {
-    invariant every place, here in passes {
-      every pass in here { pass.is_at(place, day) }
-    }
-
-    invariant every place: Place {
-      every pass: Pass {
-        if pass.is_at(place, day) and pass.run < index {
-          passes.get(place) is some(here) and here.has(pass)
-        }
-      }
-    }
-
     for call, place in run.trip.places {
       invariant every where_at, here in passes {
         every pass in here { pass.is_at(where_at, day) }

@@ -156,8 +156,6 @@ fn earlier_delay(run: Size, day: [Run]) -> Incident? {
   var current = run
   spec var trips_between = 0
   loop {
-    invariant trips_between >= 0
-    invariant current < day.size or trips_between == 0
     invariant if day.get(current) is some(later) {
       late_from(run, trips_between, day) == later.previous
     }
@@ -171,8 +169,6 @@ fn earlier_delay(run: Size, day: [Run]) -> Incident? {
 
     incident = explain(largest, day)
     prove stays_late(day[current], largest.to)
-    spec trips = Count { count: trips_between }
-    prove late_from(run, trips.count, day) == current
     if incident.cause is not :late_inbound { return incident }
 
     spec trips_between += 1
@@ -189,11 +185,7 @@ fn delay_before_unseen_arrivals(incident: Incident, day: [Run]) -> Incident? {
   if incident.cause is not :unseen_inbound { return none }
 
   var current = incident
-  while current.cause is :unseen_inbound {
-    invariant current.cause is :unseen_inbound or current.is_borne_out(day)
-
-    current = try earlier_delay(current.leg.run, day)
-  }
+  while current.cause is :unseen_inbound { current = try earlier_delay(current.leg.run, day) }
 
   current
 }

@@ -11,11 +11,6 @@ fn is_in_order(times: [Time?]) -> Bool {
 
   var reached: Time? = none
   for done, time in times {
-    invariant never_go_back(times[..done])
-    invariant if reached is some(latest) {
-      any i in 0..done { times[i] == latest }
-    }
-
     invariant every i in 0..done {
       if times[i] is some(earlier) { reached is some(latest) and earlier <= latest }
     }

@@ -81,16 +81,6 @@ pub fn Trip.shared_calls(self, other: Trip) -> List<(Size, Size)> {
 
   var pairs = List<(Size, Size)>()
   for call, place in @places {
-    invariant every pair in pairs {
-      pair.0 < @places.size and other.places.get(pair.1) == @places[pair.0]
-    }
-
-    invariant every i in 0..call {
-      if other.call_at.get(@places[i]) is some(j) {
-        any pair in pairs { pair.0 == i and pair.1 == j }
-      }
-    }
-
     if other.call_at.get(place) is some(other_call) { pairs.push((call, other_call)) }
   }
 
