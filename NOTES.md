@@ -40,7 +40,8 @@
   that's less. After an earlier bunch of the same buses, the widest gap since counts as normal, if
   that's less than the timetable's.
 - The origin is the first delay that closed the gap by more than that margin, after it was last
-  normal. It's put down to whichever of the two buses did more of the closing.
+  normal. It's put down to whichever of the two buses did more of the closing, or in a tie to
+  the one that's ahead where they bunch.
 - If a small delay starts the closing and a large one finishes it, the small one is the origin. The
   report names the large one too.
 - A trip that starts late is the depot's fault only if the bus came from the depot, and not from

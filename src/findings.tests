@@ -99,6 +99,18 @@ test "a bunch that's seen only in estimates has no origin" {
   expect found.size == 1 and found[0].first.origin is none and found[0].first.depot() is :unclear
 }
 
+test "one that's estimated at first gets its origin from where it's recorded" {
+  first =
+    investigate(runs_of([bus("a", 0).waits_at(3, 540), bus("b", 10).unseen_at(3, 3)]), 120)[0].first
+  expect not first.gap.is_recorded() and first.origin?.began.cause == :long_stop
+}
+
+test "a bus that a bunch catches up with has a cause of its own" {
+  buses = [bus("z", 0).waits_at(5, 1080), bus("a", 10).starts_late(540), bus("b", 20)]
+  found = investigate(runs_of(buses), 120)
+  expect found.size == 1 and found[0].buses == ["a", "b", "z"] and found[0].joins.size == 1
+}
+
 test "a third bus has a cause of its own" {
   c = bus("c", 20).slow_to(5, -270).slow_to(6, -270)
   found = investigate(runs_of([bus("a", 0).starts_late(540), bus("b", 10), c]), 120)

@@ -110,6 +110,17 @@ test "--route shows one route, and refuses one that doesn't exist" with scenario
   })
 }
 
+test "a bunch that goes on to another route is counted whole, and shown for both" with scenarios {
+  with_tool(() => {
+    (a, b) = (bus("a", 0).waits_at(6, 540), bus("b", 10))
+    buses = [a, b, a.trip_back().starts_late(540), b.trip_back()]
+    write_file("timetable.csv", fixtures.timetable_csv(buses).replace("7,inbound", "8,inbound"))
+    write_file("records.csv", fixtures.records_csv(buses))
+    expect run_command("timetable.csv records.csv --brief --route {each(7, 8)}").stdout
+      .ends_with("\n1  7 outbound  07:40:00      2     10  no      long stop at S6\n")
+  })
+}
+
 // Bus 1 works trip a1 from P to S, a2 back again and perhaps a3. Bus 2 is due ten minutes behind it
 // on b2 or b3, and keeps to time. Each trip's stops are five minutes apart.
 fn shuttle_trip(name: Str, direction: Str, minute: Int) -> Text {

@@ -53,6 +53,30 @@ test "a little drift doesn't hide an incident, but a lot is the origin" {
     == ["a gradual 1, then a long_stop 6"]
 }
 
+test "drift is the origin once it has closed more than half of what closed" {
+  b = bus("b", 10)
+  var a = bus("a", 0).starts_late(60)
+  for call in 1..5 { a = a.slow_to(call, 60) }
+  expect origins([a.waits_at(5, 300), b]) == ["a long_stop 5"]
+  expect origins([a.waits_at(5, 299), b]) == ["a gradual 1, then a long_stop 5"]
+  expect origins([a.waits_at(5, 200).slow_to(5, 30), b.unseen_at(0, 5)])
+    == ["a gradual 1, then a long_stop 5"]
+}
+
+test "on a short headway, a delay stands out once it's over the collapse limit" {
+  b = bus("b", 3)
+  expect origins([bus("a", 0).starts_late(45).waits_at(5, 100), b]) == ["a long_stop 5"]
+  expect origins([bus("a", 0).starts_late(46).waits_at(5, 100), b])
+    == ["a late_pullout 0, then a long_stop 5"]
+}
+
+test "the bus that did more of the closing is named, or in a tie the one ahead" {
+  expect origins([bus("a", 0).starts_late(270), bus("b", 10).starts_late(-271)])
+    == ["b early_pullout 0"]
+  expect origins([bus("a", 0).starts_late(270), bus("b", 10).starts_late(-270)])
+    == ["a late_pullout 0"]
+}
+
 test "a delay that both buses met isn't the origin" {
   a = creeping(bus("a", 0), 20).slow_to(3, 600).waits_at(5, 350)
   expect origins([a, bus("b", 10).slow_to(3, 600)]) == ["a long_stop 5"]
@@ -67,6 +91,16 @@ test "the bus that was overtaken is still the one that closed the gap" {
 test "a second bunch of the same buses has its own origin" {
   a = bus("a", 0).starts_late(540).waits_at(5, 240)
   expect origins([a, bus("b", 10).waits_at(2, 240)]) == ["a late_pullout 0", "a long_stop 5"]
+}
+
+test "a gap that reopened past the timetable's is normal until it's back under that" {
+  a = bus("a", 0).starts_late(540).waits_at(2, 300).waits_at(5, 600)
+  expect origins([a, bus("b", 10).waits_at(1, 900)]) == ["a late_pullout 0", "a long_stop 5"]
+}
+
+test "buses that arrive together but leave apart haven't had an earlier bunch" {
+  a = bus("a", 0).starts_late(300).slow_to(3, 200).waits_at(5, 250)
+  expect origins([a, bus("b", 10).waits_at(3, 200)]) == ["a late_pullout 0"]
 }
 
 test "a bus that turned early and came in just ahead of another" {

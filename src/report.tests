@@ -183,3 +183,13 @@ test "through earlier trips, the largest delay that wasn't made good is blamed" 
     not text.contains("Behind that")
   }
 }
+
+test "the account gives the gap as it was recorded, and not as it was due" {
+  text = only_episode([bus("a", 0).starts_late(30).waits_at(3, 510), bus("b", 10)])
+  expect text.contains("The gap went from 9m30s to 1m00s.")
+}
+
+test "two pullouts in one bunch are one plain yes" {
+  text = only_episode([bus("a", 0).starts_late(540), bus("b", 10), bus("c", 20).starts_late(-540)])
+  expect_answer(text, is_depot: true, origin: "late pullout at S0")
+}
