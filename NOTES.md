@@ -1,9 +1,9 @@
 # Notes
 
 ## Open questions about the spec
-- On a loop, should two trips be compared at a stop that the line serves twice, if they go on from it
-  to different stops? Today they aren't, since the next stop is what tells the visits apart. So an
-  express that leaves the hub beside the stopping bus isn't scheduled together with it for that.
+- On a loop, should two trips be compared at a stop that the line serves twice, if they go on from
+  it to different stops? Today they aren't, since the next stop is what tells the visits apart. So
+  an express that leaves the hub beside the stopping bus isn't scheduled together with it for that.
 
 ## Rules that must always hold
 1. A gap is measured to the bus that really came next, whatever the timetable's order.

@@ -67,6 +67,9 @@ trip is taken for a pullout, unless the timetable's `pullout` column says otherw
 | gradual drift | The gap was half gone before any one delay stood out |
 | cause not established | The gap began closing where times are missing, or collapsed only in estimates. Or the bus left late, and wasn't recorded coming in |
 
+An origin is the first delay that began closing the gap. A delay that's traced back through earlier
+trips is the largest one that the bus hadn't made good.
+
 A bus that wasn't recorded coming in is late from its last trip only if its last recorded time
 already shows that. Otherwise the depot gets "can't tell" if the lateness that the bus had then may
 go back to a pullout, and "no" if not.
@@ -80,31 +83,55 @@ from a trip. A trip with no records at all is passed over, and the one before it
 
 ## What's proved and what's tested
 
-Proved, for every call that returns:
-- Given the buses that passed a stop, the gaps run from each to the next in order of time. None is
-  left out, and no bus passed inside a gap. Collecting those buses is only tested.
-- A gap is never called collapsed if the timetable has the two buses within `--gap` at a stop that
-  they share, or if it's more than a quarter of their timetabled gap at any such stop. Finding the
-  shared stops and their times is only tested.
-- Filling in keeps each recorded time, never passes an estimate off as a record, puts it between the
-  records on either side, and gives no time before a bus's first record or after its last.
-- Tracing a gap back never makes an estimate, and a bunch that has no recorded gap gets no origin.
-- A bus's delay is given a cause only between two recorded times with none missing between them, or
-  where it was recorded starting the trip. It's called a late or early pullout only if the departure
-  from the first stop was recorded late or early, and no earlier trip was found for the bus. Finding
-  earlier trips is only tested.
-- Where an earlier trip was found, a bus is said to have made a late start only if its final arrival
-  on that trip was recorded.
-- The depot gets a "yes" just when the origin, or the delay that it was traced back to, is a late or
-  early pullout.
+The proofs start from the times that were kept, once each has been matched to its trip and stop.
+They end at the findings that the report is given, and cover every call that returns.
+
+Proved of gaps:
+- A bus passes every stop from its first record to its last, and no other. Filling in keeps each
+  recorded time, never passes an estimate off as a record, and puts it between the records on either
+  side.
+- A gap is between two buses that passed the same stop, in that order, and none of the day's buses
+  passed in between. Where two or more passed, the gaps run from each to the next and leave none
+  out.
+- Every gap in an episode is such a gap, between two different buses. It's within `--gap`, and at
+  most a quarter of their timetabled gap at each stop that they share. The timetable never brings
+  the two within `--gap` there, or has them pass each other. Any gap like that is judged collapsed.
+- Two buses that were on time at every record are never bunched with each other, whatever is
+  missing.
+
+Proved of a bus's earlier trip:
+- It's the same bus's, and was still being recorded an hour or less before this one began. No trip
+  that the bus began before this one has a later record. A trip has none only if the bus was
+  recorded nowhere in the hour before it.
+- A bus is said to have turned early only if its records stop short on one trip and resume partway
+  along the next. Only there is a time dropped: the last departure, or the first arrival.
+
+Proved of each origin that's reported, for an episode or for a bus that joins it:
+- It's traced from a gap of that episode, between those two buses, that has no estimate. Tracing
+  never makes an estimate.
+- It's something that one of the two did, no later than the stop with that gap. Unless it's gradual
+  drift, its cause is the one that the recorded times show, as in the table above, and so is that of
+  any other delay that's named. A delay gets no cause if a time within it is missing.
+- Where an earlier trip was found, a late start needs a recorded arrival from that trip.
+- A delay is inherited only by a bus that was late from its last trip. It's a delay of over a minute
+  on one of that bus's earlier trips. The bus was over a minute late at every record from there to
+  the end of its last trip, and late from the trip before at every terminal in between.
+- The depot gets a "yes" just when the origin, or the delay that it inherited, is a late or early
+  pullout. One of the two buses was then recorded leaving a first stop off its time, on a trip that
+  may start from the depot, after an hour in which it was recorded nowhere.
+
+Checked as it runs: that the times kept for a bus's trip never go back.
 
 Only tested:
-- That one bunch counts once. Episodes are compared with a slow model on random mornings, and
-  examples cover missed stops and terminals.
-- Which delay is the origin, gradual drift, tracing back through earlier trips, and the choice
-  between "no" and "can't tell". On random mornings with holes in the records, each delay that's
-  named has to be one that was really planted there. With a bus that stays late over several trips,
-  records that stop short must never clear its late pullout, or blame one that was on time.
-- Reading the files, matching records to stops, spotting turnarounds, and the report's words and
-  charts. Random tangled networks and damaged files are run from end to end.
-- Size. A million records take about two seconds and 320 MB.
+- That one bunch counts once, and that no collapsed gap is left out. Episodes are compared with a
+  slow model on random days with missed stops, terminals and turnarounds.
+- Which delay is the origin, that there is one whenever the pair has a recorded gap, which delay is
+  inherited and whether any is, gradual drift, and the choice between "no" and "can't tell". Random
+  mornings have delays planted in them, and the report has to name the right ones. Records that stop
+  short must never clear a late pullout, or blame one that was on time.
+- Telling a turnaround from a silent tracker, on random duties whose real moves are known.
+- Which calls of two trips are at the same stop, on random timetables with loops.
+- Where an estimate falls between its two records.
+- Reading the files, matching records to stops, and the report's words, counts and charts. Random
+  tangled networks and damaged files are run from end to end.
+- Size. A million records take about two seconds and 325 MB.

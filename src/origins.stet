@@ -186,7 +186,6 @@ fn delay_before_unseen_arrivals(incident: Incident, day: [Run]) -> Incident? {
 
   var current = incident
   while current.cause is :unseen_inbound { current = try earlier_delay(current.leg.run, day) }
-
   current
 }
 
