@@ -103,15 +103,16 @@ Proved of a bus's earlier trip:
 - It's the same bus's, and was still being recorded an hour or less before this one began. No trip
   that the bus began before this one has a later record. A trip has none only if the bus was
   recorded nowhere in the hour before it.
-- A bus is said to have turned early only if its records stop short on one trip and resume partway
-  along the next. Only there is a time dropped: the last departure, or the first arrival.
+- A bus is said to have joined a trip by turning early only if its records stop short on the last
+  one, and resume partway along this one. Following a bus changes no time. It drops one only where
+  it marks a turn: the last departure before it, or the first arrival after it.
 
 Proved of each origin that's reported, for an episode or for a bus that joins it:
 - It's traced from a gap of that episode, between those two buses, that has no estimate. Tracing
   never makes an estimate.
 - It's something that one of the two did, no later than the stop with that gap. Unless it's gradual
   drift, its cause is the one that the recorded times show, as in the table above, and so is that of
-  any other delay that's named. A delay gets no cause if a time within it is missing.
+  any other delay that's named. So no such cause spans a missing time between two records of a trip.
 - Where an earlier trip was found, a late start needs a recorded arrival from that trip.
 - A delay is inherited only by a bus that was late from its last trip. It's a delay of over a minute
   on one of that bus's earlier trips. The bus was over a minute late at every record from there to
