@@ -195,3 +195,16 @@ test "a bus that really turned early is the origin, and one that went round unse
   expect began.leg.to / 2 == joins / 2
   expect found[0].first.depot() == if went_round { :unclear } else { :not_at_fault }
 }
+
+test "a hole in the other bus's records doesn't blame the depot" {
+  // Both pull out five minutes late, which closes no gap.
+  (a, b) = (bus("a", 0).starts_late(300).waits_at(2, 540), bus("b", 10).starts_late(300))
+  expect verdicts([a, b]) == [:not_at_fault]
+  expect verdicts([a, b.unseen_at(0, 2)]) == [:unclear]
+}
+
+test "nor does it clear the depot" {
+  (a, b) = (bus("a", 0).starts_late(240), bus("b", 10).slow_to(1, -270))
+  expect verdicts([a, b]) == [:at_fault]
+  expect verdicts([a.unseen_at(0, 0), b]) == [:unclear]
+}
