@@ -208,3 +208,56 @@ test "nor does it clear the depot" {
   expect verdicts([a, b]) == [:at_fault]
   expect verdicts([a.unseen_at(0, 0), b]) == [:unclear]
 }
+
+// Two buses lose and gain time, and bunch only at the last stop. One of them also has a hole, in
+// which it loses or gains time once, or if `is_steady` not at all. Returns how they met, by whole
+// records and then with the hole.
+fn with_and_without_hole(edit rng: random.Rng, is_steady: Bool) -> (Meeting, Meeting) {
+  var buses = [bus("a", 0), bus("b", 20)]
+  holed = rng.below(2)
+  first = if rng.chance(0.5) { 1 } else { rng.between(2, 11) }
+  last = rng.between(first, 12)
+  changes_at = if is_steady { 0 } else { rng.between(first, last + 1) }
+  largest = [3, 12][rng.below(2)]
+  for mark in 1..14 {
+    for index in 0..2 {
+      is_hidden = index == holed and first <= mark <= last + 1
+      if not (if is_hidden { mark == changes_at } else { rng.chance(0.6) }) { continue }
+
+      closing = 20 * rng.between(if rng.chance(0.3) { -largest } else { 1 }, largest)
+      lost = [closing, -closing][index]
+      is_possible = lost >= 0 or mark == 1 or mark % 2 == 0
+      if is_possible and buses[1].time_at(mark) - buses[0].time_at(mark) - closing > 400 {
+        buses[index] = buses[index].loses(if mark == 1 { 0 } else { mark }, lost)
+      }
+    }
+  }
+
+  buses[0] = buses[0].slow_to(7, buses[1].time_at(14) - buses[0].time_at(14) - 60)
+  whole = only_meeting(buses)
+  for mark in first..=last { buses[holed].missing.push(mark) }
+  (whole, only_meeting(buses))
+}
+
+fn only_meeting(buses: [Bus]) -> Meeting {
+  found = investigate(runs_of(buses), 120)
+  expect found.size == 1
+  found[0].first
+}
+
+test "a hole may leave the depot in doubt, but never reverses the answer" (seed: u32) {
+  var rng = random.new(seed)
+  for _ in 0..10 {
+    (whole, holed) = with_and_without_hole(edit rng, is_steady: false)
+    expect holed.depot() == whole.depot() or holed.depot() is :unclear
+  }
+}
+
+test "a hole in which a bus lost and gained nothing changes no origin" (seed: u32) {
+  var rng = random.new(seed)
+  for _ in 0..10 {
+    (whole, holed) = with_and_without_hole(edit rng, is_steady: true)
+    expect holed.origin?.began == whole.origin?.began and holed.depot() == whole.depot()
+    expect holed.origin?.larger == whole.origin?.larger
+  }
+}
