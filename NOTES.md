@@ -42,7 +42,10 @@
 - The origin is the first delay that closed the gap by more than that margin, after it was last
   normal. It's put down to whichever of the two buses did more of the closing, or in a tie to
   the one that's ahead where they bunch.
-- If a small delay starts the closing and a large one finishes it, the small one is the origin. The
+- Time that a bus lost or gained in a hole in its records may have gone at either end of the hole.
+  If that changes the origin, its cause isn't established. The depot then gets "no" if both
+  possible origins would give "no", and otherwise "can't tell".
+ the closing and a large one finishes it, the small one is the origin. The
   report names the large one too.
 - A trip that starts late is the depot's fault only if the bus came from the depot, and not from
   another trip. A delay that it brought from another trip is traced back, and may be the depot's.

@@ -65,7 +65,7 @@ trip is taken for a pullout, unless the timetable's `pullout` column says otherw
 | follower making up time | The bus behind gained time, but wasn't early |
 | early turnaround | A bus cut its last trip short, and joined this one off its time |
 | gradual drift | The gap was half gone before any one delay stood out |
-| cause not established | The gap began closing where times are missing, or collapsed only in estimates. Or the bus left late, and wasn't recorded coming in |
+| cause not established | The gap began closing where times are missing, or the origin depends on missing times, or the gap collapsed only in estimates. Or the bus left late, and wasn't recorded coming in |
 
 An origin is the first delay that began closing the gap. A delay that's traced back through earlier
 trips is the largest one that the bus hadn't made good.

@@ -17,6 +17,7 @@ pub table Cause    | title: Str {
   early_turnaround | "early turnaround"
   gradual          | "gradual drift"
   unseen_inbound   | "cause not established"  // it left late, and wasn't recorded coming in
+  in_doubt         | "cause not established"  // it depends on when time was lost in a hole
   unknown          | "cause not established"
 }
 
@@ -96,9 +97,10 @@ spec fn came_in_unseen(run: Run, day: [Run]) -> Bool {
     and not earlier.is_recorded_coming_in()
 }
 
-// The seconds that a leader lost, or a follower gained, between two recorded marks.
-pub fn harm(run: Run, from: Mark?, to: Mark, role: Role) -> Int {
-  lost = run.delay(to) - if from is some(start) { run.delay(start) } else { 0 }
+// The seconds that a leader lost, or a follower gained, between two recorded marks. With no mark,
+// it counts as on time.
+pub fn harm(run: Run, from: Mark?, to: Mark?, role: Role) -> Int {
+  lost = (to.map(mark => run.delay(mark)) else 0) - (from.map(mark => run.delay(mark)) else 0)
   if role is :leader { lost } else { -lost }
 }
 

@@ -105,8 +105,8 @@ pub fn Meeting.depot(self) -> Verdict {
   origin = @origin else return :unclear
   verdict = depot_part(origin.inherited else origin.began)
 
-  // Lateness from before an unrecorded arrival can only leave the depot in doubt.
-  is_suspected = origin.suspected is some(earlier) and depot_part(earlier) is not :not_at_fault
+  // What missing times may be hiding can only leave the depot in doubt.
+  is_suspected = origin.suspected.any(incident => depot_part(incident) is not :not_at_fault)
   if verdict is :not_at_fault and is_suspected { :unclear } else { verdict }
 }
 
@@ -142,7 +142,7 @@ fn depot_part(incident: Incident) -> Verdict {
   match incident.cause {
     :late_pullout | :early_pullout => :at_fault
     :unknown => if incident.leg.from is none { :unclear } else { :not_at_fault }
-    :late_inbound | :late_start | :long_stop | :slow_run | :gradual => :not_at_fault
+    :late_inbound | :late_start | :long_stop | :slow_run | :gradual | :in_doubt => :not_at_fault
     :early_follower | :fast_follower | :early_turnaround | :unseen_inbound => :not_at_fault
   }
 }

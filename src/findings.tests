@@ -132,7 +132,7 @@ test "whatever is missing, a cause that's named really happened there, and was r
   day = runs_of(buses)
   for finding in investigate(day, 120) {
     for origin in finding.meetings().filter_map(each => each.origin) {
-      if origin.began.cause is :unknown | :gradual { continue }
+      if origin.began.cause is :unknown | :in_doubt | :gradual { continue }
 
       mark = origin.began.leg.to
       culprit =

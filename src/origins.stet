@@ -1,5 +1,6 @@
 // Traces a collapsed gap back to the place where it first began closing.
 import ./causes { Cause, Leg, Role }
+import ./clock { Time }
 import ./duties
 import ./episodes
 import ./gaps { Gap }
@@ -22,13 +23,14 @@ pub data Origin {
   gap_after: Int,
   larger: Incident?,     // a later incident that closed the gap by more
   inherited: Incident?,  // if the bus began it by being late from its last trip, what made it late
-  suspected: Incident?,  // if the trail ends at an unrecorded arrival, what had made it late before
+  // if missing times hide the cause, the other incidents that may be behind it
+  suspected: List<Incident>,
 }
 
 // Whether an origin says only what the records of these two buses show.
 pub spec fn Origin.explains(self, gap: Gap, day: [Run]) -> Bool {
   leads_up_to(@began.leg, gap, day)
-    and (@began.cause is :gradual or @began.is_borne_out(day))
+    and (@began.cause is :gradual | :in_doubt or @began.is_borne_out(day))
     and (if @larger is some(larger) {
       leads_up_to(larger.leg, gap, day) and larger.is_borne_out(day)
     })
@@ -37,9 +39,10 @@ pub spec fn Origin.explains(self, gap: Gap, day: [Run]) -> Bool {
         and inherited.cause is not :late_inbound
         and inherited.is_carried_into(@began.leg.run, day)
     })
-    and (if @suspected is some(suspected) {
-      (@inherited else @began).cause is :unseen_inbound and suspected.is_borne_out(day)
-    })
+    and every suspected in @suspected {
+      (@inherited else @began).cause is :unseen_inbound | :unknown | :in_doubt
+        and (suspected.cause is :gradual or suspected.is_borne_out(day))
+    }
 }
 
 // Whether an incident is on one of the trips before `run`, and its bus was late from there on.
@@ -85,14 +88,18 @@ spec fn leads_up_to(leg: Leg, gap: Gap, day: [Run]) -> Bool {
       or (leg.run == gap.follower.run and leg.to / 2 <= gap.follower.call))
 }
 
-// The two buses at a point where both have a recorded time. The first reading of any pair has no
-// marks, and stands for the timetable.
+// The records show how much time a bus lost or gained in a hole, but not when.
+type Timing = at_start | at_end
+
+// The two buses at a point where either has a recorded time. `a` and `b` are the records that say
+// how late each was there, or none for the timetable, which is the first reading of any pair.
 data Reading {
   a: Mark?,
   b: Mark?,
   gap: Int,          // how long after a, b came. It's negative if b was ahead
   expected: Int,     // the gap that would count as normal here
   is_passing: Bool,  // false for an arrival at a stop that the buses go on to leave
+  is_in_hole: Bool = false,
 }
 
 fn Reading.shortfall(self) -> Int { @expected - @gap.abs() }
@@ -102,9 +109,11 @@ spec fn Reading.is_no_later_than(self, gap: Gap) -> Bool {
 }
 
 // A leg during which the gap was closing, and by how much it had closed before and on that leg.
-data Suspect { leg: Leg, before: Reading, after: Reading, closed_before: Int, closed: Int }
+// It's over by the reading at `step`.
+data Suspect { leg: Leg, step: Size, closed_before: Int, closed: Int }
 
-// `gap` has to be a collapsed one.
+// `gap` has to be a collapsed one. A cause is established only if it's the same whichever end of a
+// hole the time was lost or gained at.
 pub fn trace_back(gap: Gap, day: [Run], near: Size) -> Origin {
   require gap.is_recorded()
 
@@ -113,11 +122,40 @@ pub fn trace_back(gap: Gap, day: [Run], near: Size) -> Origin {
   // No time is estimated on the way.
   claim Run.stamp never called
 
+  one = trace_with(:at_start, gap, day, near)
+  other = trace_with(:at_end, gap, day, near)
+  if one.began == other.began or (one.began.cause is :gradual and other.began.cause is :gradual) {
+    return Origin { ..one, larger: if one.larger == other.larger { one.larger } else { none } }
+  }
+
+  shown = if one.began.rank(day) <= other.began.rank(day) { one } else { other }
+  cause: Cause = if shown.began.cause is :unknown { :unknown } else { :in_doubt }
+  Origin {
+    ..shown,
+    began: Incident { leg: shown.began.leg, cause },
+    inherited: none,
+    suspected: one.roots() + other.roots(),
+  }
+}
+
+// Of two possible origins the earlier is shown, except that drift has no times to show, and a hole
+// says why there's doubt.
+fn Incident.rank(self, day: [Run]) -> (Bool, Bool, Time) {
+  (@cause is :gradual, @cause is not :unknown, day[@leg.run].time(@leg.to))
+}
+
+// The incidents that the bunch may go back to.
+fn Origin.roots(self) -> List<Incident> { [@inherited else @began] + @suspected }
+
+fn trace_with(timing: Timing, gap: Gap, day: [Run], near: Size) -> Origin {
+  claim result.explains(gap, day) and result.began.cause is not :in_doubt
+
   a = gap.leader.run
   b = gap.follower.run
   limit = gaps.collapse_limit(day[a], day[b], near) else panic("the gap has collapsed")
   slack = min(usual_slack, limit)
-  closing = since_last_normal(since_last_bunch(readings_up_to(gap, day), limit), slack)
+  readings = readings_up_to(gap, day, timing)
+  closing = since_last_normal(since_last_bunch(readings, limit), slack)
 
   var suspects = List<Suspect>()
   for step in 1..closing.size {
@@ -125,7 +163,7 @@ pub fn trace_back(gap: Gap, day: [Run], near: Size) -> Origin {
       leads_up_to(each.leg, gap, day) and each.closed <= each.leg.seconds
     }
 
-    suspects.append(suspects_between(closing[step - 1], closing[step], a, b, day, slack))
+    suspects.append(suspects_at(step, closing, a, b, day, slack))
   }
 
   // The first real incident is the origin, unless the gap had crept more than half shut by then.
@@ -137,14 +175,25 @@ pub fn trace_back(gap: Gap, day: [Run], near: Size) -> Origin {
   is_larger = largest.closed > max(first.closed, slack)
   began = Incident { leg: first.leg, cause }
   inherited = if cause is :late_inbound { earlier_delay(first.leg.run, day) } else { none }
+  (gap_before, gap_after) = known_gaps_around(readings.size - closing.size + first.step, readings)
   Origin {
     began,
-    gap_before: first.before.gap.abs(),
-    gap_after: first.after.gap.abs(),
+    gap_before,
+    gap_after,
     larger: if is_larger { explain(largest.leg, day) } else { none },
     inherited,
-    suspected: delay_before_unseen_arrivals(inherited else began, day),
+    suspected: match delay_before_unseen_arrivals(inherited else began, day) {
+      some(earlier) => [earlier]
+      none => []
+    },
   }
+}
+
+// The nearest gaps on either side of a step that don't depend on a missing time.
+fn known_gaps_around(step: Int, readings: [Reading]) -> (Int, Int) {
+  before = readings[..step].last_where(each => not each.is_in_hole) else panic("one is timetabled")
+  after = readings[step..].first_where(each => not each.is_in_hole) else panic("one is recorded")
+  (before.gap.abs(), after.gap.abs())
 }
 
 // Returns the largest delay that a bus carried into this run, from however many trips back.
@@ -196,8 +245,8 @@ fn explain(leg: Leg, day: [Run]) -> Incident {
   Incident { leg, cause: causes.cause_of(leg, day) }
 }
 
-// Returns the timetable's gap, each recorded gap since, and lastly the collapsed one.
-fn readings_up_to(gap: Gap, day: [Run]) -> List<Reading> {
+// Returns the timetable's gap, the gap at each record since, and lastly the collapsed one.
+fn readings_up_to(gap: Gap, day: [Run], timing: Timing) -> List<Reading> {
   claim every reading in result { reading.is_no_later_than(gap) }
 
   a = day[gap.leader.run]
@@ -210,8 +259,8 @@ fn readings_up_to(gap: Gap, day: [Run]) -> List<Reading> {
     arrivals = (timetable.arrival_mark(call_a), timetable.arrival_mark(call_b))
     departures = (timetable.departure_mark(call_a), timetable.departure_mark(call_b))
     for (mark_a, mark_b) in [arrivals, departures] {
-      if mark_a >= last_a or mark_b >= last_b { continue }
-      if a.recorded[mark_a] is none or b.recorded[mark_b] is none { continue }
+      if not (joins_at(a) <= mark_a < last_a and joins_at(b) <= mark_b < last_b) { continue }
+      if a.recorded[mark_a] is none and b.recorded[mark_b] is none { continue }
 
       // Two trips may serve some of their stops in opposite orders.
       if marks.last() is some((_, reached)) and mark_b < reached { continue }
@@ -220,21 +269,42 @@ fn readings_up_to(gap: Gap, day: [Run]) -> List<Reading> {
   }
 
   marks.push((last_a, last_b))
-  due = b.trip.due(marks[0].1) - a.trip.due(marks[0].0)
+  first_due = b.trip.due(marks[0].1) - a.trip.due(marks[0].0)
   var readings: List<Reading> = [
-    Reading { a: none, b: none, gap: due, expected: due.abs(), is_passing: true },
+    Reading { a: none, b: none, gap: first_due, expected: first_due.abs(), is_passing: true },
   ]
   for (mark_a, mark_b) in marks {
+    record_a = record_for(mark_a, a.recorded[..last_a + 1], timing)
+    record_b = record_for(mark_b, b.recorded[..last_b + 1], timing)
+    due = b.trip.due(mark_b) - a.trip.due(mark_a)
     readings.push(Reading {
-      a: mark_a,
-      b: mark_b,
-      gap: b.time(mark_b) - a.time(mark_a),
-      expected: (b.trip.due(mark_b) - a.trip.due(mark_a)).abs(),
+      a: record_a,
+      b: record_b,
+      gap: due
+        - causes.harm(a, none, record_a, :leader)
+        - causes.harm(b, none, record_b, :follower),
+      expected: due.abs(),
       is_passing: timetable.is_departure(mark_a),
+      is_in_hole: record_a != mark_a or record_b != mark_b,
     })
   }
 
   readings
+}
+
+// A bus that turned early wasn't on the route before its first record, so that isn't a hole.
+fn joins_at(run: Run) -> Mark {
+  if run.starts_at_turn { run.first_mark() } else { start_mark }
+}
+
+// Which record says how late a bus was at a mark: its own, or in a hole the one at either end.
+fn record_for(mark: Mark, recorded: [Time?], timing: Timing) -> Mark? {
+  claim if result is some(found) { found < recorded.size }
+
+  match timing {
+    :at_start => mark + try recorded[mark..].find_where(time => time is not none)
+    :at_end => recorded[..mark + 1].find_last_where(time => time is not none)
+  }
 }
 
 // If the buses had bunched and parted before, this bunch began after that. They may never have got
@@ -257,38 +327,41 @@ fn since_last_normal(readings: [Reading], slack: Int) -> List<Reading> {
   copy readings[normal..]
 }
 
-// Between two readings, the gap's closing is put down to the bus that did more of it.
-fn suspects_between(
-  before: Reading,
-  after: Reading,
+// From one reading to the next, the gap's closing is put down to the bus that did more of it.
+fn suspects_at(
+  step: Size,
+  readings: [Reading],
   a: Size,
   b: Size,
   day: [Run],
   slack: Int,
 ) -> List<Suspect> {
+  require 0 < step < readings.size
+
   claim every each in result {
     each.leg.is_recorded(day)
       and each.closed <= each.leg.seconds
-      and ((each.leg.run == a and each.leg.to <= (after.a else 0))
-        or (each.leg.run == b and each.leg.to <= (after.b else 0)))
+      and ((each.leg.run == a and each.leg.to <= (readings[step].a else 0))
+        or (each.leg.run == b and each.leg.to <= (readings[step].b else 0)))
   }
 
-  to_a = after.a else panic("only the first reading has no marks")
-  to_b = after.b else panic("only the first reading has no marks")
+  before = readings[step - 1]
+  after = readings[step]
   role_a: Role = if before.gap >= 0 { :leader } else { :follower }
   role_b: Role = if before.gap >= 0 { :follower } else { :leader }
-  is_a = causes.harm(day[a], before.a, to_a, role_a) >= causes.harm(day[b], before.b, to_b, role_b)
-  legs = if is_a {
-    causes.legs(day, a, before.a, to_a, role_a, slack)
-  } else {
-    causes.legs(day, b, before.b, to_b, role_b, slack)
-  }
+  legs_a = causes.legs(day, a, before.a, after.a else 0, role_a, slack)
+  legs_b = causes.legs(day, b, before.b, after.b else 0, role_b, slack)
+
+  // Partway through a hole, a bus has no leg.
+  did_a_more =
+    causes.harm(day[a], before.a, after.a, role_a) >= causes.harm(day[b], before.b, after.b, role_b)
+  legs = if legs_b.is_empty() or (did_a_more and not legs_a.is_empty()) { legs_a } else { legs_b }
 
   // A delay that both buses met, as at roadworks, closes nothing.
-  step = after.shortfall() - before.shortfall()
+  closed = after.shortfall() - before.shortfall()
   var suspects = List<Suspect>(), closed_before = max(before.shortfall(), 0)
   for leg in legs {
-    suspects.push(Suspect { leg, before, after, closed_before, closed: min(leg.seconds, step) })
+    suspects.push(Suspect { leg, step, closed_before, closed: min(leg.seconds, closed) })
     closed_before += leg.seconds
   }
 

@@ -189,6 +189,11 @@ test "the account gives the gap as it was recorded, and not as it was due" {
   expect text.contains("The gap went from 9m30s to 1m00s.")
 }
 
+test "nor as it might have been in a hole" {
+  a = bus("a", 0).slow_to(2, 30).waits_at(3, 480).slow_to(4, 30)
+  expect only_episode([a, bus("b", 10).unseen_at(2, 4)]).contains("went from 10m00s to 1m00s.")
+}
+
 test "two pullouts in one bunch are one plain yes" {
   text = only_episode([bus("a", 0).starts_late(540), bus("b", 10), bus("c", 20).starts_late(-540)])
   expect_answer(text, is_depot: true, origin: "late pullout at S0")

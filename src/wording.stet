@@ -16,7 +16,7 @@ pub fn headline(incident: Incident, day: [Run]) -> Text {
   }
 
   match incident.cause {
-    :unknown | :unseen_inbound => "{incident.cause.title} ({place})"
+    :unknown | :unseen_inbound | :in_doubt => "{incident.cause.title} ({place})"
     :gradual => "{incident.cause.title}, beginning {place}"
     else => "{incident.cause.title} {place}"
   }
@@ -25,6 +25,10 @@ pub fn headline(incident: Incident, day: [Run]) -> Text {
 // Sentences that give the recorded times behind the headline.
 pub fn evidence(incident: Incident, day: [Run]) -> List<Text> {
   what_happened = recorded_times(incident, day)
+  if incident.cause is :in_doubt {
+    return [what_happened, "Times are missing that would show whether that began it."]
+  }
+
   if incident.cause is not :unseen_inbound { return [what_happened] }
 
   previous = day[incident.leg.run].previous else panic("the bus came in from a trip")

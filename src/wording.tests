@@ -31,6 +31,9 @@ test "a hole in the records is owned up to" {
   expect told([a.waits_at(3, 540).unseen_at(3, 3), b])
     == "cause not established (between S2 and S4): Bus a on trip a0 lost 9m00s from 07:10:00 to "
       + "07:29:00, and times are missing in between."
+  expect told([a.starts_late(300).waits_at(2, 540), b.starts_late(300).unseen_at(0, 2)])
+    == "cause not established (at S0): Bus a on trip a0 left at 07:05:00, 5m00s late. Times are "
+      + "missing that would show whether that began it."
 }
 
 test "a bus that wasn't recorded coming in is given where and how late it was last recorded" {
