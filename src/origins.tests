@@ -116,3 +116,34 @@ test "a hole in the delayed bus's records hides the cause, and one in the other'
   expect origins([a.waits_at(3, 540).unseen_at(3, 3), b]) == ["a unknown 4"]
   expect origins([a.starts_late(540), b.unseen_at(0, 2)]) == ["a late_pullout 0"]
 }
+
+test "a second delay isn't the origin when drift came before the first" {
+  var a = bus("a", 0).starts_late(60)
+  for mark in 2..6 { a = a.loses(mark, 60) }
+  a = a.slow_to(3, 170).waits_at(4, 100).slow_to(5, 100).waits_at(5, 100).slow_to(6, 60)
+  expect origins([a, bus("b", 10).waits_at(3, 300)]) == ["a gradual 1, then a slow_run 3"]
+}
+
+// The trip's rows for S1 to S6 are taken out of a file.
+fn as_express(file: Str, express: Bus) -> Text {
+  file.lines().filter(row => not (any call in 1..7 { is_row_of(row, express, call) })).join("\n")
+}
+
+fn is_row_of(row: Str, each: Bus, call: Int) -> Bool {
+  row.contains("{each.trip()},") and row.contains(",{each.stop(call)},")
+}
+
+fn origin_beside_express(stopping: Bus, express: Bus) -> Origin {
+  buses = [stopping, express]
+  day = fixtures.runs_from(
+    as_express(fixtures.timetable_csv(buses), express),
+    as_express(fixtures.records_csv(buses), express),
+  )
+  trace_back(episodes.find(day, 120)[0].first_gap(), day, 120)
+}
+
+test "all of the drift counts, where the other bus doesn't call" {
+  var a = bus("a", 0)
+  for call in 1..6 { a = a.slow_to(call, 60) }
+  expect origin_beside_express(a.waits_at(5, 240), bus("b", 10)).began.cause is :gradual
+}
