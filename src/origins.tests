@@ -1,3 +1,4 @@
+import random
 import ./fixtures { Bus, bus, runs_of }
 
 // For each episode, who began it, how, and at which call, as in "a long_stop 3".
@@ -146,4 +147,30 @@ test "all of the drift counts, where the other bus doesn't call" {
   var a = bus("a", 0)
   for call in 1..6 { a = a.slow_to(call, 60) }
   expect origin_beside_express(a.waits_at(5, 240), bus("b", 10)).began.cause is :gradual
+}
+
+// Bus a loses time, makes some up but never all of it, and is nine minutes late at the last stop.
+test "the origin is the first delay to stand out, or drift if half had gone by then" (seed: u32) {
+  var rng = random.new(seed), first_delay: Int? = none
+  var a = bus("a", 0).starts_late(rng.between(-120, 60))
+  for mark in 2..=14 {
+    late = a.late_at(mark - 1)
+    var lost = [rng.between(0, 60), 60, 60, 60, rng.between(61, 200)][rng.below(5)]
+    if first_delay is not none and mark % 2 == 0 and rng.chance(0.5) {
+      lost = -min(rng.between(0, 300), late - 61)
+    }
+
+    lost = if mark == 14 { 540 - late } else { min(lost, 479 - late) }
+    a = a.loses(mark, lost)
+    if lost > 60 and late + lost > 60 and first_delay is none { first_delay = mark }
+  }
+
+  stood_out = first_delay else panic("the last leg loses over a minute")
+  day = runs_of([a, bus("b", 10)])
+  beside_stopping = trace_back(episodes.find(day, 120)[0].first_gap(), day, 120)
+  for origin in [beside_stopping, origin_beside_express(a, bus("b", 10))] {
+    expect (origin.began.cause is :gradual) == (a.late_at(stood_out - 1) > 270)
+    expect origin.began.cause is :gradual or origin.began.leg.to == stood_out
+    if origin.larger is some(larger) { expect larger.leg.to > origin.began.leg.to }
+  }
 }
