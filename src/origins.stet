@@ -168,7 +168,11 @@ fn trace_with(timing: Timing, gap: Gap, day: [Run], near: Size) -> Origin {
 
   // The first real incident is the origin, unless the gap had crept more than half shut by then.
   total = closing[closing.size - 1].shortfall()
-  incident = suspects.first_where(each => each.closed > slack and 2 * each.closed_before <= total)
+  incident: Suspect? = match suspects.first_where(each => each.closed > slack) {
+    some(found) if 2 * found.closed_before <= total => found
+    else => none
+  }
+
   first = incident else suspects[0]
   cause = if incident is none { Cause.gradual } else { causes.cause_of(first.leg, day) }
   largest = suspects.max_by(each => each.closed) else panic("each step has a leg")
@@ -349,17 +353,22 @@ fn suspects_at(
   after = readings[step]
   role_a: Role = if before.gap >= 0 { :leader } else { :follower }
   role_b: Role = if before.gap >= 0 { :follower } else { :leader }
-  legs_a = causes.legs(day, a, before.a, after.a else 0, role_a, slack)
-  legs_b = causes.legs(day, b, before.b, after.b else 0, role_b, slack)
+  slack_left = slack - before.shortfall()
+  legs_a = causes.legs(day, a, before.a, after.a else 0, role_a, slack_left)
+  legs_b = causes.legs(day, b, before.b, after.b else 0, role_b, slack_left)
+  harm_a = causes.harm(day[a], before.a, after.a, role_a)
+  harm_b = causes.harm(day[b], before.b, after.b, role_b)
 
   // Partway through a hole, a bus has no leg.
-  did_a_more =
-    causes.harm(day[a], before.a, after.a, role_a) >= causes.harm(day[b], before.b, after.b, role_b)
-  legs = if legs_b.is_empty() or (did_a_more and not legs_a.is_empty()) { legs_a } else { legs_b }
+  is_a = legs_b.is_empty() or (harm_a >= harm_b and not legs_a.is_empty())
+  (legs, harm) = if is_a { (legs_a, harm_a) } else { (legs_b, harm_b) }
+
+  // The legs leave out any drift from while the gap was still normal.
+  var closed_before = before.shortfall() + harm - legs.sum(leg => leg.seconds)
 
   // A delay that both buses met, as at roadworks, closes nothing.
   closed = after.shortfall() - before.shortfall()
-  var suspects = List<Suspect>(), closed_before = max(before.shortfall(), 0)
+  var suspects = List<Suspect>()
   for leg in legs {
     suspects.push(Suspect { leg, step, closed_before, closed: min(leg.seconds, closed) })
     closed_before += leg.seconds
