@@ -261,3 +261,18 @@ test "a hole in which a bus lost and gained nothing changes no origin" (seed: u3
     expect holed.origin?.larger == whole.origin?.larger
   }
 }
+
+test "an estimate doesn't blame the depot by choosing which two buses met first" {
+  a = bus("a", 0).starts_late(440).waits_at(5, 200)
+  behind = [bus("b", 10), bus("c", 20).slow_to(3, -250).slow_to(4, -250)]
+  expect verdicts([a] + behind) == [:not_at_fault]
+  expect verdicts([a.unseen_at(1, 5)] + behind) == [:unclear]
+}
+
+test "it doesn't matter which met first, if one delay brought both pairs together" {
+  a = bus("a", 0).starts_late(1140)
+  b = Bus { ..bus("b", 10).starts_late(60).slow_to(1, 450), missing: [3, 5, 7] }
+  found = investigate(runs_of([a, b, bus("c", 20).starts_late(90).slow_to(3, -90)]), 120)
+  expect found.size == 1 and not found[0].first.gap.is_recorded()
+  expect found[0].first.depot() is :at_fault
+}
