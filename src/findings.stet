@@ -21,7 +21,24 @@ pub fn Finding.meetings(self) -> List<Meeting> { [@first] + @joins }
 pub spec fn Finding.is_borne_out(self, day: [Run], near: Int) -> Bool {
   @episode.has_only_bunches(day, near)
     and @first.is_borne_out(@episode, day)
+    and @first.may_stand_for(@episode, day)
     and every join in @joins { join.is_borne_out(@episode, day) }
+}
+
+// Whatever the estimates say, a delay that's named as an episode's cause is one by the first two
+// buses that were recorded in it.
+spec fn Meeting.may_stand_for(self, episode: Episode, day: [Run]) -> Bool {
+  if @origin is some(origin) and origin.began.cause is not :unknown | :in_doubt | :gradual {
+    any seen: Gap {
+      is_first_recorded(seen, episode) and origins.leads_up_to(origin.began.leg, seen, day)
+    }
+  }
+}
+
+spec fn is_first_recorded(seen: Gap, episode: Episode) -> Bool {
+  episode.has(seen) and seen.is_recorded() and every other: Gap {
+    if episode.has(other) and other.is_recorded() { seen.follower.time <= other.follower.time }
+  }
 }
 
 spec fn Meeting.is_borne_out(self, episode: Episode, day: [Run]) -> Bool {
@@ -53,6 +70,7 @@ pub fn investigate(day: [Run], near: Size) -> List<Finding> {
 fn explain(episode: Episode, day: [Run], near: Size) -> Finding {
   claim result.episode == episode
   claim result.first.is_borne_out(episode, day)
+  claim result.first.may_stand_for(episode, day)
   claim every join in result.joins { join.is_borne_out(episode, day) }
 
   collapsed = episode.gaps()

@@ -82,7 +82,7 @@ spec fn stays_late(run: Run, from: Int) -> Bool {
 }
 
 // Whether a leg is a recorded one of either bus, that was over when it left the stop with this gap.
-spec fn leads_up_to(leg: Leg, gap: Gap, day: [Run]) -> Bool {
+pub spec fn leads_up_to(leg: Leg, gap: Gap, day: [Run]) -> Bool {
   leg.is_recorded(day)
     and ((leg.run == gap.leader.run and leg.to / 2 <= gap.leader.call)
       or (leg.run == gap.follower.run and leg.to / 2 <= gap.follower.call))
