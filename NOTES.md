@@ -35,7 +35,9 @@
   one, at a stop where their recorded or estimated times are within that distance.
 - A pair that's scheduled together may be in an episode if another bus bunches with it, but its own
   gap is never marked as collapsed.
-- An episode's origin is that of its first gap to collapse. Each bus that joins has a cause too.
+- An episode's origin is that of its first gap to collapse. Each bus that joins has a cause too. If
+  that first gap is estimated, and the first recorded one has another origin, the cause isn't
+  established.
 - A gap is normal while it's within a minute of the timetable's, or within the collapse limit if
   that's less. After an earlier bunch of the same buses, the widest gap since counts as normal, if
   that's less than the timetable's.
@@ -43,8 +45,9 @@
   normal. It's put down to whichever of the two buses did more of the closing, or in a tie to
   the one that's ahead where they bunch.
 - Time that a bus lost or gained in a hole in its records may have gone at either end of the hole.
-  If that changes the origin, its cause isn't established. The depot then gets "no" if both
-  possible origins would give "no", and otherwise "can't tell".
+  If that changes the origin, its cause isn't established.
+- Where missing times leave two possible origins, the depot gets "no" if both would give "no", and
+  otherwise "can't tell".
  the closing and a large one finishes it, the small one is the origin. The
   report names the large one too.
 - A trip that starts late is the depot's fault only if the bus came from the depot, and not from

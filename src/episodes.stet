@@ -14,6 +14,9 @@ pub fn Episode.first_gap(self) -> Gap { @stretches[0].gaps[0] }
 
 pub fn Episode.gaps(self) -> List<Gap> {
   claim every gap in result { @has(gap) }
+  claim every gap: Gap {
+    if @has(gap) { result.has(gap) }
+  }
 
   @stretches.flat_map(stretch => stretch.gaps)
 }

@@ -85,8 +85,23 @@ fn explain(episode: Episode, day: [Run], near: Size) -> Finding {
     }
   }
 
-  first = meetings.remove(0)
+  first = as_start_of(episode, meetings.remove(0), day, near)
   Finding { episode, buses: buses.keys(), first, joins: meetings }
+}
+
+// It may be only an estimate that has these buses meet first. So their origin is in doubt, unless
+// the episode's first recorded gap has the same one.
+fn as_start_of(episode: Episode, first: Meeting, day: [Run], near: Size) -> Meeting {
+  proved require first.is_borne_out(episode, day)
+
+  claim result.is_borne_out(episode, day) and result.may_stand_for(episode, day)
+
+  origin = first.origin else return first
+  seen = episode.gaps().filter(gap => gap.is_recorded()).min_by(gap => gap.follower.time)
+    else panic("an origin is traced from a recorded gap")
+  rival = origins.trace_back(seen, day, near)
+  if rival.began == origin.began and rival.suspected == origin.suspected { return first }
+  Meeting { gap: first.gap, origin: origin.in_doubt_with(rival) }
 }
 
 fn meeting(gap: Gap, collapsed: [Gap], day: [Run], near: Size) -> Meeting {

@@ -41,7 +41,7 @@ pub spec fn Origin.explains(self, gap: Gap, day: [Run]) -> Bool {
     })
     and every suspected in @suspected {
       (@inherited else @began).cause is :unseen_inbound | :unknown | :in_doubt
-        and (suspected.cause is :gradual or suspected.is_borne_out(day))
+        and (suspected.cause is :gradual | :in_doubt or suspected.is_borne_out(day))
     }
 }
 
@@ -128,13 +128,21 @@ pub fn trace_back(gap: Gap, day: [Run], near: Size) -> Origin {
     return Origin { ..one, larger: if one.larger == other.larger { one.larger } else { none } }
   }
 
-  shown = if one.began.rank(day) <= other.began.rank(day) { one } else { other }
-  cause: Cause = if shown.began.cause is :unknown { :unknown } else { :in_doubt }
+  if one.began.rank(day) <= other.began.rank(day) {
+    one.in_doubt_with(other)
+  } else {
+    other.in_doubt_with(one)
+  }
+}
+
+// This origin, when missing times leave it open whether the real one was `rival`.
+pub fn Origin.in_doubt_with(self, rival: Origin) -> Origin {
+  cause: Cause = if @began.cause is :unknown { :unknown } else { :in_doubt }
   Origin {
-    ..shown,
-    began: Incident { leg: shown.began.leg, cause },
+    ..self,
+    began: Incident { leg: @began.leg, cause },
     inherited: none,
-    suspected: one.roots() + other.roots(),
+    suspected: @roots() + rival.roots(),
   }
 }
 

@@ -56,14 +56,14 @@ fn recorded_times(incident: Incident, day: [Run]) -> Text {
   }
 
   start = clock.show(run.time(from))
-  amount = clock.show_length(leg.seconds)
-  is_leader = leg.role is :leader
+  lost = run.delay(leg.to) - run.delay(from)
+  amount = clock.show_length(lost.abs())
   if call_of(from) == call_of(leg.to) {
-    comparison = if is_leader { "longer" } else { "less" }
+    comparison = if lost >= 0 { "longer" } else { "less" }
     return "{who} stood from {start} to {end}, {amount} {comparison} than timetabled."
   }
 
-  change = "{who} {if is_leader { "lost" } else { "gained" }} {amount} from {start} to {end}"
+  change = "{who} {if lost >= 0 { "lost" } else { "gained" }} {amount} from {start} to {end}"
   if incident.cause is :unknown {
     "{change}, and times are missing in between."
   } else {
