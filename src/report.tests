@@ -198,3 +198,11 @@ test "two pullouts in one bunch are one plain yes" {
   text = only_episode([bus("a", 0).starts_late(540), bus("b", 10), bus("c", 20).starts_late(-540)])
   expect_answer(text, is_depot: true, origin: "late pullout at S0")
 }
+
+test "a bunch that's recorded on its next trip wasn't seen only in estimates" {
+  a = bus("a", 0).starts_late(440).slow_to(6, 100).unseen_at(5, 5)
+  b = bus("b", 10).slow_to(7, 100).unseen_at(6, 6)
+  expect only_episode([a, b]).contains("cause not established (seen only in estimated times)")
+  expect only_episode([a, b, a.trip_back().starts_late(540), b.trip_back()])
+    .contains("cause not established (first seen in estimated times)")
+}
