@@ -206,3 +206,15 @@ test "a bunch that's recorded on its next trip wasn't seen only in estimates" {
   expect only_episode([a, b, a.trip_back().starts_late(540), b.trip_back()])
     .contains("cause not established (first seen in estimated times)")
 }
+
+test "an episode is said to be seen only in estimates just when it was" (seed: u32) {
+  var rng = random.new(seed)
+  for _ in 0..10 {
+    day = runs_of(fixtures.busy_day(u32(rng.below(1 << 32))))
+    for finding in findings.investigate(day, 120) {
+      is_estimated = finding.episode.gaps().all(gap => not gap.is_recorded())
+      expect summary([finding], day, 0, 0).contains("seen only in") == is_estimated
+      expect account(1, finding, day).contains("seen only in") == is_estimated
+    }
+  }
+}
