@@ -24,7 +24,7 @@ pub fn summary(found: [Finding], day: [Run], recorded: Int, timetabled: Int) -> 
       "{finding.buses.size}",
       "{stop_count(finding.episode, day)}",
       finding.first.depot().answer,
-      headline(finding.first, day),
+      headline(finding.first, finding.episode, day),
     ])
   }
 
@@ -48,9 +48,11 @@ fn stop_count(episode: Episode, day: [Run]) -> Int {
   })
 }
 
-fn headline(meeting: Meeting, day: [Run]) -> Text {
-  origin = meeting.origin else return "cause not established (seen only in estimated times)"
-  wording.headline(origin.began, day)
+fn headline(meeting: Meeting, episode: Episode, day: [Run]) -> Text {
+  if meeting.origin is some(origin) { return wording.headline(origin.began, day) }
+
+  seen = if episode.gaps().any(gap => gap.is_recorded()) { "first seen" } else { "seen only" }
+  "cause not established ({seen} in estimated times)"
 }
 
 pub fn account(number: Int, finding: Finding, day: [Run]) -> Text {
@@ -59,10 +61,10 @@ pub fn account(number: Int, finding: Finding, day: [Run]) -> Text {
   when = "{clock.show(first.follower.time)} to {clock.show(end)}"
   var text = "Episode {number}: route {line_of(first, day).title()}, {when}\n\n"
   text.add(labeled("Bunched", [came_together(first, day)]))
-  text.add(labeled("Origin", story(finding.first, day)))
+  text.add(labeled("Origin", story(finding.first, finding.episode, day)))
   for join in finding.joins {
     text.add(labeled("Joined", [came_together(join.gap, day)]))
-    text.add(labeled("  due to", story(join, day)))
+    text.add(labeled("  due to", story(join, finding.episode, day)))
   }
 
   text + labeled("Depot?", [depot_answer(finding)])
@@ -75,8 +77,8 @@ fn came_together(gap: Gap, day: [Run]) -> Text {
   "bus {day[gap.follower.run].bus} was {behind} at {stop}{basis}"
 }
 
-fn story(meeting: Meeting, day: [Run]) -> List<Text> {
-  var lines: List<Text> = [headline(meeting, day)]
+fn story(meeting: Meeting, episode: Episode, day: [Run]) -> List<Text> {
+  var lines: List<Text> = [headline(meeting, episode, day)]
   origin = meeting.origin else return lines
   lines.append(wording.evidence(origin.began, day))
   if origin.began.cause is not :gradual {
