@@ -110,3 +110,11 @@ test "records that overlap in time are no turnaround" {
   day = runs_of([bus("a", 0).unseen_at(6, 7), back])
   expect day[1].previous == 0 and not day[0].ends_at_turn and not day[1].starts_at_turn
 }
+
+test "a turning bus's stand may be logged under both trips" {
+  came = bus("a", 0).waits_at(5, 60).unseen_at(6, 7)
+  back = bus("a", 40).inbound().unseen_at(0, 1).starts_late(-25 * 60).waits_at(2, 60)
+  day = runs_of([came, back])
+  expect day[0].ends_at_turn and day[1].starts_at_turn
+  expect day[0].last_mark() == 10 and day[1].first_mark() == 5
+}
