@@ -66,8 +66,17 @@ fn drawn_duty(name: Str, edit rng: random.Rng) -> List<Worked> {
     trip = trip.seen_until(last)
     away = [least, most, rng.between(least, most)][rng.below(3)]
     back = trip.trip_back().seen_from(first)
+    var next = back.starts_late(trip.time_at(last) + away - back.time_at(first))
+
+    // Its wait at the turn may be logged under both trips.
+    if is_turn and last % 2 == 1 and rng.chance(0.5) {
+      stood = away + rng.between(1, 300)
+      trip = trip.loses(last, stood)
+      next = next.loses(first / 2 * 2 + 1, stood - away)
+    }
+
     duty.push(Worked { trip, began, ended })
-    trip = back.starts_late(trip.time_at(last) + away - back.time_at(first))
+    trip = next
     began = ended
   }
 
