@@ -71,7 +71,7 @@
   record from there to the end of the trip.
 - A bus turned early if its records stop short, and resume partway along its next trip in under
   three quarters of the time that the missing parts take. Otherwise, or if the two trips' records
-  overlap in time, they're just said to stop.
+  overlap by more than its wait at the turn, they're just said to stop.
 - Two buses that are recorded on one trip are followed separately, and count as scheduled together.
 - A recorded time is taken to be within twelve hours of when it was due, so 00:10 may mean 24:10.
 - A record is set aside if its trip or stop isn't in the timetable, or its time is out of order in

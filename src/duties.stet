@@ -1,7 +1,7 @@
 // Follows each bus from one trip to its next, to tell pullouts and early turnarounds from other
 // starts.
 import ./runs { Run }
-import ./timetable { is_departure, start_mark }
+import ./timetable { Mark, is_departure, start_mark }
 
 // A bus that's out of sight for longer than this is taken to have gone back to the depot.
 const longest_layover = 3600
@@ -218,17 +218,30 @@ fn is_early_turnaround(earlier: Run, later: Run) -> Bool {
   rest_of_trip = earlier.trip.due(earlier.trip.final_mark()) - earlier.trip.due(earlier.last_mark())
   start_of_trip = later.trip.due(later.first_mark()) - later.trip.due(start_mark)
   away = later.first_time() - earlier.last_time()
-  away >= 0 and 4 * away < 3 * (rest_of_trip + start_of_trip)
+
+  // Its wait at the turn may be logged under both trips, but nothing else can be.
+  earlier.time(last_mark_before_turn(earlier)) <= later.time(first_mark_after_turn(later))
+    and 4 * away < 3 * (rest_of_trip + start_of_trip)
 }
 
-// Where a bus turns, it leaves in the other direction, so that departure isn't part of this run.
+// Where a bus turns, it arrives on one trip and leaves on the other.
+fn last_mark_before_turn(run: Run) -> Mark {
+  last = run.last_mark()
+  if is_departure(last) and run.recorded[last - 1] is not none { last - 1 } else { last }
+}
+
+fn first_mark_after_turn(run: Run) -> Mark {
+  first = run.first_mark()
+  if not is_departure(first) and run.recorded[first + 1] is not none { first + 1 } else { first }
+}
+
 fn end_at_turn(edit run: Run) {
   claim has_records_of(run, old run)
   claim identical(run, Run { ..old run, recorded: run.recorded, ends_at_turn: true })
 
   run.ends_at_turn = true
   last = run.last_mark()
-  if is_departure(last) and run.recorded[last - 1] is not none { run.recorded[last] = none }
+  if last_mark_before_turn(run) < last { run.recorded[last] = none }
 }
 
 fn start_at_turn(edit run: Run) {
@@ -237,5 +250,5 @@ fn start_at_turn(edit run: Run) {
 
   run.starts_at_turn = true
   first = run.first_mark()
-  if not is_departure(first) and run.recorded[first + 1] is not none { run.recorded[first] = none }
+  if first_mark_after_turn(run) > first { run.recorded[first] = none }
 }
