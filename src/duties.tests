@@ -127,3 +127,18 @@ test "a turning bus's stand may be logged under both trips" {
   expect day[0].ends_at_turn and day[1].starts_at_turn
   expect day[0].last_mark() == 10 and day[1].first_mark() == 5
 }
+
+test "a bus that's recorded on the terminal's stand didn't turn early, however quick it was" {
+  is_seen_leaving = each(false, true)
+  came = Bus {
+    ..bus("a", 0).slow_to(7, -200),
+    missing: if is_seen_leaving { [14] } else { [14, 15] },
+  }
+
+  back = Bus {
+    ..bus("a", 35).inbound().starts_late(-200),
+    missing: if is_seen_leaving { [0, 1] } else { [1] },
+  }
+
+  expect not runs_of([came, back])[1].starts_at_turn
+}

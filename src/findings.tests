@@ -276,3 +276,9 @@ test "it doesn't matter which met first, if one delay brought both pairs togethe
   expect found.size == 1 and not found[0].first.gap.is_recorded()
   expect found[0].first.depot() is :at_fault
 }
+
+test "a bus that's recorded standing at the terminal didn't come from the depot" {
+  // It comes in at 06:05, and stands until 07:09.
+  stood = bus("a", 0).starts_late(-55 * 60).waits_at(0, 64 * 60)
+  expect verdicts([bus("a", -90).inbound(), stood, bus("b", 10)]) == [:not_at_fault]
+}
