@@ -142,3 +142,18 @@ test "a bus that's recorded on the terminal's stand didn't turn early, however q
 
   expect not runs_of([came, back])[1].starts_at_turn
 }
+
+// Between two trips, a bus stands at the end of one, is out of sight, and stands for the next.
+test "a bus comes from the depot just when it was out of sight for over an hour" {
+  (after, unseen, before) = (each(0, 1800, 4000), each(0, 3000, 3600, 3601), each(0, 1800, 4000))
+  came = bus("a", 0).waits_at(7, after)
+  back = bus("a", 35).inbound().starts_late(after + unseen).waits_at(0, before)
+  expect runs_of([came, back])[1].is_pullout() == (unseen > 3600)
+}
+
+test "a pullout that's marked in the timetable may follow a long stand at the depot's own stop" {
+  trips = "route,trip,stop,arrival,departure,pullout\n7,a,Q,,9:00,\n7,a,Gate,9:05,,\n"
+    + "8,b,Gate,,15:00,yes\n8,b,Q,15:05,,\n"
+  day = runs_from(trips, "trip,bus,stop,arrival,departure\na,1,Gate,9:05,\nb,1,Gate,9:05,15:09\n")
+  expect day[1].is_pullout()
+}
