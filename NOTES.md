@@ -26,7 +26,8 @@
 - Two trips are scheduled together if the timetable brings them within `--gap` of each other at any
   stop, or has them pass each other. They're then let off at every stop.
 - A bus passes a stop when it leaves, or at the end of its trip when it arrives. An arrival at a
-  trip's first stop, and a departure from its last, are time on the stand and aren't used.
+  trip's first stop, and a departure from its last, are time on the stand. They're in no gap or
+  delay, but show that the bus reached the terminal, and so didn't turn early.
 - Buses that pass in the same second are listed in the order that their trips were due to start.
 - A missed time is estimated by sharing the delay out over the timetable's running times.
 - A trip with no records is left out, and the report's first line counts those that have some.
@@ -54,7 +55,8 @@
   another trip. A delay that it brought from another trip is traced back, and may be the depot's.
 - A stop's arrival and departure both have to be recorded to show a long stop. Records that have
   only departures can show a late or early start, but no cause along the road.
-- A bus that's unrecorded for over an hour is taken to have come from the depot again.
+- A bus that's unrecorded for over an hour is taken to have come from the depot again. Time on
+  the stand counts as recorded, unless the timetable marks the next trip as a pullout.
 - A bus's last trip is the one on which it was recorded latest, of those that it had begun. So a
   stray record under another trip, made partway through a trip, doesn't take that trip's place.
 - A bus that leaves late is late from its last trip if its last recorded time shows that it was

@@ -123,7 +123,10 @@ spec fn came_from(day: [Run], earlier: Int, later: Int) -> Bool {
     and 0 <= later < day.size
     and earlier != later
     and day[earlier].bus == day[later].bus
-    and day[earlier].start() <= day[later].start() <= day[earlier].end() + 3600
+    and day[earlier].start() <= day[later].start()
+    and (day[later].start() <= day[earlier].end() + 3600
+      or (day[later].reached_stand else day[later].start())
+        <= (day[earlier].left_stand else day[earlier].end()) + 3600)
     and every other in day {
       if other.bus == day[later].bus and other.start() < day[later].start() {
         other.end() <= day[earlier].end()
@@ -173,18 +176,24 @@ fn handovers(all_runs: [Run]) -> List<(Size, Size)> {
     }
 
     if latest is some(earlier) and all_runs[earlier].bus == all_runs[later].bus {
-      last_seen = all_runs[earlier].last_time()
-      if all_runs[later].first_time() - last_seen <= longest_layover {
-        found.push((earlier, later))
-      }
-
-      if all_runs[later].last_time() < last_seen { continue }
+      if is_layover(all_runs[earlier], all_runs[later]) { found.push((earlier, later)) }
+      if all_runs[later].last_time() < all_runs[earlier].last_time() { continue }
     }
 
     latest = later
   }
 
   found
+}
+
+// A bus on a terminal's stand is still in sight. But if the timetable marks a pullout, that stand
+// may be the depot's own.
+fn is_layover(earlier: Run, later: Run) -> Bool {
+  if later.first_time() - earlier.last_time() <= longest_layover { return true }
+
+  unseen =
+    (later.reached_stand else later.first_time()) - (earlier.left_stand else earlier.last_time())
+  unseen <= longest_layover and not later.trip.is_marked_pullout
 }
 
 // Returns each run's index once, with each bus's together and in the order that it started them.
@@ -214,6 +223,7 @@ fn by_bus_and_start(all_runs: [Run]) -> List<Size> {
 // the bus was back well before it could have run the part that's missing.
 fn is_early_turnaround(earlier: Run, later: Run) -> Bool {
   if not earlier.ends_short() or not later.starts_short() { return false }
+  if earlier.left_stand is not none or later.reached_stand is not none { return false }
 
   rest_of_trip = earlier.trip.due(earlier.trip.final_mark()) - earlier.trip.due(earlier.last_mark())
   start_of_trip = later.trip.due(later.first_mark()) - later.trip.due(start_mark)

@@ -51,8 +51,14 @@ pub fn parse(text: Str, trips: Timetable) -> Day {
   var all_runs = List<Run>()
   for (name, bus), found in readings {
     trip = trips[name]
-    recorded = place_readings(trip, found, edit set_aside)
-    if recorded.any(time => time is not none) { all_runs.push(Run { trip, bus, recorded }) }
+    var recorded = place_readings(trip, found, edit set_aside)
+
+    // Time on the stand before and after the trip isn't time in service.
+    reached_stand = recorded[0].take()
+    left_stand = recorded[recorded.size - 1].take()
+    if recorded.any(time => time is not none) {
+      all_runs.push(Run { trip, bus, recorded, reached_stand, left_stand })
+    }
   }
 
   // Sorted, so that the report doesn't depend on the order of the rows.
@@ -99,9 +105,6 @@ fn place_readings(trip: Trip, found: [Reading], edit set_aside: List<BadLine>) -
     }
   }
 
-  // Time on the stand before and after the trip isn't time in service.
-  recorded[0] = none
-  recorded[recorded.size - 1] = none
   recorded
 }
 

@@ -19,6 +19,7 @@ pub type Trip {
   pub readonly line: Line,
   // false if the timetable marks its pullouts, and this isn't one
   pub readonly may_be_pullout: Bool,
+  pub readonly is_marked_pullout: Bool,
   pub readonly calls: List<Call>,
   pub readonly places: List<Place>,        // the place of each call
   pub readonly call_at: Map<Place, Size>,  // the reverse of `places`
@@ -90,7 +91,11 @@ pub fn Trip.shared_calls(self, other: Trip) -> List<(Size, Size)> {
 pub type Timetable = Map<Text, Frozen<Trip>>
 
 // A trip as it's written, before its places are numbered.
-data Draft { line: Line, may_be_pullout: Bool, calls: List<Call> }
+data Draft {
+  line: Line,
+  is_pullout: Bool?,  // none if the timetable doesn't say
+  calls: List<Call>,
+}
 
 pub fn parse(text: Str) -> Timetable {
   var rows = Sheet(text, ["route", "trip", "stop", "arrival", "departure"])
@@ -101,8 +106,8 @@ pub fn parse(text: Str) -> Timetable {
     name = rows.name("trip")
     line = Line { route: rows.name("route"), direction: rows.text("direction") }
     call = read_call(rows)
-    may_be_pullout = not rows.has("pullout") or rows.is_yes("pullout")
-    edit draft = drafts.get_or_insert_by(name, () => Draft { line, may_be_pullout, calls: [] })
+    is_pullout: Bool? = if rows.has("pullout") { rows.is_yes("pullout") } else { none }
+    edit draft = drafts.get_or_insert_by(name, () => Draft { line, is_pullout, calls: [] })
     if draft.line != line {
       fail rows.error("trip {name} changes its route or direction")
     }
@@ -190,7 +195,8 @@ fn Numbering.trip(edit self, name: Str, draft: Draft) -> Trip {
   Trip {
     name,
     line: draft.line,
-    may_be_pullout: draft.may_be_pullout,
+    may_be_pullout: draft.is_pullout else true,
+    is_marked_pullout: draft.is_pullout else false,
     calls: draft.calls,
     places,
     call_at,
