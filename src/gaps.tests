@@ -1,3 +1,4 @@
+import ./clock
 import ./fixtures { Bus, bus, runs_of }
 
 // The gaps at one stop, such as "a 600 b open".
@@ -40,4 +41,43 @@ test "a meeting or an overtake that's in the timetable lets a pair off at every 
   expect limit_for([600, 360, 120], 120) is none
   expect limit_for([600, 200, -200], 120) is none
   expect limit_for([-600, -200], 120) == 50
+}
+
+// A stop, and the minutes after 07:00 at which a trip is due to arrive and leave.
+type Due = (Text, Int, Int)
+
+// The collapse limit of two trips of one line.
+fn limit_between(a: [Due], b: [Due]) -> Int? {
+  var trips = "route,trip,stop,arrival,departure\n", seen = "trip,bus,stop,arrival,departure\n"
+  for name, calls in [a, b] {
+    for (stop, arrival, departure) in calls {
+      row =
+        "{name},{stop},{clock.show(25200 + 60 * arrival)},{clock.show(25200 + 60 * departure)}\n"
+      trips.add("7,{row}")
+      seen.add("{name},{row}")
+    }
+  }
+
+  day = fixtures.runs_from(trips, seen)
+  collapse_limit(day[0], day[1], 120)
+}
+
+test "an express that leaves a loop's hub beside the stopping bus, or passes it, is let off" {
+  leaves = each(0, 3)
+  stopping: List<Due> = [("Hub", 0, 0), ("Mill", 6, 6), ("Park", 12, 12), ("Hub", 20, 20)]
+  expect limit_between(stopping, [("Hub", leaves, leaves), ("Park", 7, 7), ("Hub", 15, 15)]) is none
+}
+
+test "so are two buses that are due to arrive together, though one of them waits" {
+  expect limit_between(
+    [("Hub", 0, 0), ("Mill", 10, 10), ("Park", 15, 15)],
+    [("Hub", 4, 4), ("Mill", 10, 15), ("Park", 20, 20)],
+  ) is none
+}
+
+test "but not a bus that ends a loop as the next one begins it" {
+  expect limit_between(
+    [("Hub", 0, 0), ("Mill", 5, 5), ("Hub", 10, 10)],
+    [("Hub", 10, 10), ("Mill", 15, 15), ("Hub", 20, 20)],
+  ) == 120
 }
