@@ -1,3 +1,4 @@
+import random
 import ./clock
 import ./fixtures { Bus, bus, runs_of }
 
@@ -80,4 +81,36 @@ test "but not a bus that ends a loop as the next one begins it" {
     [("Hub", 0, 0), ("Mill", 5, 5), ("Hub", 10, 10)],
     [("Hub", 10, 10), ("Mill", 15, 15), ("Hub", 20, 20)],
   ) == 120
+}
+
+// When a trip is due at each point round a loop that it calls at.
+fn drawn_loop(is_whole: Bool, edit rng: random.Rng) -> Map<Int, Due> {
+  var calls = Map<Int, Due>(), minute = rng.below(16)
+  for point, stop in ["Hub", "Mill", "Park", "Pier", "Hub"] {
+    is_needed = stop == "Park" or (stop == "Hub" and is_whole) or (point == 4 and calls.size < 2)
+    if is_needed or rng.chance(0.7) {
+      wait = if point < 3 and rng.chance(0.3) { rng.below(5) } else { 0 }
+      calls[point] = (stop, minute, minute + wait)
+      minute += wait
+    }
+
+    minute += rng.between(2, 4)
+  }
+
+  calls
+}
+
+test "two trips are let off just when they're due to meet or pass, anywhere round a loop" (
+  seed: u32,
+) {
+  var rng = random.new(seed), apart = List<Int>()
+  (a, b) = (drawn_loop(true, edit rng), drawn_loop(false, edit rng))
+  for point, call in a {
+    other = b.get(point) else continue
+    apart.push((if point == b.keys().last() { other.1 } else { other.2 }) - call.2)
+    if point != b.keys().first() { apart.push(other.1 - call.1) }
+  }
+
+  expect (limit_between(a.values(), b.values()) is not none)
+    == (apart.all(minutes => minutes > 2) or apart.all(minutes => minutes < -2))
 }
