@@ -1,9 +1,9 @@
 # Notes
 
 ## Open questions about the spec
-- On a loop, should two trips be compared at a stop that the line serves twice, if they go on from
-  it to different stops? Today they aren't, since the next stop is what tells the visits apart. So
-  an express that leaves the hub beside the stopping bus isn't scheduled together with it for that.
+- At a stop that a line serves twice, should a gap be measured between buses that go on from it to
+  different stops? Today it isn't, since the next stop is what tells the visits apart. So a bunch
+  that's at that stop alone is missed, even if it's some other trip that serves the stop twice.
 
 ## Rules that must always hold
 1. A gap is measured to the bus that really came next, whatever the timetable's order.
@@ -24,7 +24,9 @@
 - A gap has collapsed when it's at most two minutes (`--gap`), and at most a quarter of the least
   gap that the timetable gives the two buses.
 - Two trips are scheduled together if the timetable brings them within `--gap` of each other at any
-  stop, or has them pass each other. They're then let off at every stop.
+  stop, or has them pass each other. They're then let off at every stop. Their arrivals are
+  compared, and so are their passing times. At a stop that's served twice, that goes for the same
+  visit, and for one that both start from or reach from the same stop, after as many earlier visits.
 - A bus passes a stop when it leaves, or at the end of its trip when it arrives. An arrival at a
   trip's first stop, and a departure from its last, are time on the stand. They're in no gap or
   delay, but show that the bus reached the terminal, and so didn't turn early.

@@ -145,42 +145,61 @@ fn between_successive(passes: [Pass]) -> List<Gap> {
   List.filled_by(max(order.size - 1, 0), i => Gap { leader: order[i], follower: order[i + 1] })
 }
 
-// Whether the timetable has the same trip ahead, by over `margin`, at every place that they share.
-// Two trips of which that isn't so are scheduled to run together.
+// Whether the timetable has the same trip ahead, by over `margin`, wherever they could meet. Two
+// trips of which that isn't so are scheduled to run together.
 pub spec fn are_due_apart(a: Trip, b: Trip, margin: Int) -> Bool {
   is_due_ahead(a, b, margin) or is_due_ahead(b, a, margin)
 }
 
 spec fn is_due_ahead(a: Trip, b: Trip, margin: Int) -> Bool {
-  every i, place in a.places {
-    every j, other in b.places {
-      if place == other { b.due_to_pass(j) - a.due_to_pass(i) > margin }
+  every i in 0..a.calls.size {
+    every j in 0..b.calls.size {
+      if a.could_meet(i, b, j) {
+        b.due_to_pass(j) - a.due_to_pass(i) > margin
+          and if i > 0 and j > 0 { b.calls[j].arrival - a.calls[i].arrival > margin }
+      }
     }
   }
 }
 
-// How long after `a` the timetable has `b` pass each place that they share.
+// How long after `a` the timetable has `b` arrive at and pass each stop where they could meet.
 fn timetabled_gaps(a: Trip, b: Trip) -> List<Int> {
   claim every gap in result {
-    any i, place in a.places {
-      any j, other in b.places {
-        place == other and gap == b.due_to_pass(j) - a.due_to_pass(i)
+    any i in 0..a.calls.size {
+      any j in 0..b.calls.size {
+        a.could_meet(i, b, j)
+          and (gap == b.due_to_pass(j) - a.due_to_pass(i)
+            or (i > 0 and j > 0 and gap == b.calls[j].arrival - a.calls[i].arrival))
       }
     }
   }
 
-  claim every i, place in a.places {
-    every j, other in b.places {
-      if place == other { result.has(b.due_to_pass(j) - a.due_to_pass(i)) }
+  claim every i in 0..a.calls.size {
+    every j in 0..b.calls.size {
+      if a.could_meet(i, b, j) {
+        result.has(b.due_to_pass(j) - a.due_to_pass(i))
+          and if i > 0 and j > 0 { result.has(b.calls[j].arrival - a.calls[i].arrival) }
+      }
     }
   }
 
-  a.shared_calls(b).map(((i, j)) => b.due(b.passing_mark(j)) - a.due(a.passing_mark(i)))
+  calls = a.meeting_calls(b)
+  arriving = calls.filter(((i, j)) => i > 0 and j > 0)
+  calls.map(((i, j)) => b.due(b.passing_mark(j)) - a.due(a.passing_mark(i)))
+    + arriving.map(((i, j)) => b.calls[j].arrival - a.calls[i].arrival)
 }
 
 // Returns the widest gap at which two buses count as bunched, or none if they never can. `near` is
 // how many seconds apart buses may be and still be nose to tail.
 pub fn collapse_limit(a: Run, b: Run, near: Size) -> Int? {
+  claim if result is some(limit) { are_due_apart(a.trip, b.trip, max(near, 4 * limit - 1)) }
+
+  prove every i in 0..a.trip.calls.size {
+    every j in 0..b.trip.calls.size {
+      b.trip.could_meet(j, a.trip, i) == a.trip.could_meet(i, b.trip, j)
+    }
+  }
+
   // A tracker that's signed on to two trips is still one bus.
   if a.bus == b.bus { return none }
   limit_for(timetabled_gaps(a.trip, b.trip), near)

@@ -14,6 +14,15 @@ pub type Place = Size
 
 pub data Call { stop: Text, arrival: WrittenTime, departure: WrittenTime }
 
+// How a trip comes to a stop. Two trips that come to it in the same way can meet there, even if
+// it's two places because they go on to different stops.
+pub data Approach {
+  line: Line,
+  stop: Text,
+  from_stop: Text?,  // none at the start of a trip
+  earlier_visits: Int,
+}
+
 pub type Trip {
   pub readonly name: Text,
   pub readonly line: Line,
@@ -21,11 +30,13 @@ pub type Trip {
   pub readonly may_be_pullout: Bool,
   pub readonly is_marked_pullout: Bool,
   pub readonly calls: List<Call>,
-  pub readonly places: List<Place>,        // the place of each call
-  pub readonly call_at: Map<Place, Size>,  // the reverse of `places`
+  pub readonly places: List<Place>,              // the place of each call
+  pub readonly call_at: Map<Place, Size>,        // the reverse of `places`
+  pub readonly approaches: Map<Approach, Size>,  // its calls at stops that the line serves twice
 }
   claim run_forward(@calls) and @places.size == @calls.size
   claim are_inverse(@places, @call_at)
+  claim every _, call in @approaches { call < @calls.size }
 
 spec fn run_forward(calls: [Call]) -> Bool {
   calls.size > 0 and every j, call in calls {
@@ -86,6 +97,40 @@ pub fn Trip.shared_calls(self, other: Trip) -> List<(Size, Size)> {
   }
 
   pairs
+}
+
+// Whether a call of each trip is at the same place, or comes to the same stop in the same way.
+pub spec fn Trip.could_meet(self, call: Int, other: Trip, other_call: Int) -> Bool {
+  (@places.get(call) is some(place) and other.places.get(other_call) == place)
+    or any approach: Approach {
+      @approaches.get(approach) == call and other.approaches.get(approach) == other_call
+    }
+}
+
+// Pairs the calls at which two trips could meet. A pair may come twice.
+pub fn Trip.meeting_calls(self, other: Trip) -> List<(Size, Size)> {
+  claim every pair in result {
+    pair.0 < @calls.size and pair.1 < other.calls.size and @could_meet(pair.0, other, pair.1)
+  }
+
+  claim every i in 0..@calls.size {
+    every j in 0..other.calls.size {
+      if @could_meet(i, other, j) {
+        any pair in result { pair.0 == i and pair.1 == j }
+      }
+    }
+  }
+
+  var pairs = List<(Size, Size)>()
+  for approach, call in @approaches {
+    if other.approaches.get(approach) is some(other_call) { pairs.push((call, other_call)) }
+  }
+
+  prove every approach, call in @approaches {
+    if other.approaches.get(approach) is some(other_call) { pairs.has((call, other_call)) }
+  }
+
+  @shared_calls(other) + pairs
 }
 
 pub type Timetable = Map<Text, Frozen<Trip>>
@@ -200,5 +245,20 @@ fn Numbering.trip(edit self, name: Str, draft: Draft) -> Trip {
     calls: draft.calls,
     places,
     call_at,
+    approaches: approaches(draft, @served_twice),
   }
+}
+
+fn approaches(draft: Draft, repeated: Set<(Line, Text)>) -> Map<Approach, Size> {
+  var found = Map<Approach, Size>()
+  for index, call in draft.calls {
+    if not repeated.has((draft.line, call.stop)) { continue }
+
+    earlier = draft.calls[..index]
+    earlier_visits = earlier.count(each => each.stop == call.stop)
+    from_stop = earlier.last()?.stop
+    found[Approach { line: draft.line, stop: call.stop, from_stop, earlier_visits }] = index
+  }
+
+  found
 }
