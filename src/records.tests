@@ -72,3 +72,17 @@ test "two days' records are refused" {
   text = "date,trip,bus,stop,arrival,departure\nMon,a,1,Hub,,7:00\nTue,a,2,Hub,,7:00\n"
   expect parse(text, timetable.parse(timetable_text)) fails BadLine { line: 3, .. }
 }
+
+test "a late bus on a loop keeps records that are in the same minute" {
+  day = read([
+    "o,1,Hub,,7:08", "o,1,Mill,7:13,7:13", "o,1,Park,7:13,7:13", "o,1,Mill,7:15,7:15",
+    "o,1,Hub,7:22,",
+  ])
+  expect day.times() == "07:08 07:13 07:13 07:13 07:13 07:15 07:15 07:22"
+    and day.set_aside.is_empty()
+}
+
+test "a time in the same minute as the end of a spur could be either visit" {
+  day = read(["o,1,Hub,,7:00", "o,1,Mill,7:07,", "o,1,Park,7:07,", "o,1,Hub,7:14,"])
+  expect day.times() == "07:00 - - 07:07 - - - 07:14" and day.lines_set_aside() == [3]
+}
