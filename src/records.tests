@@ -1,3 +1,5 @@
+import random
+
 // Trip a runs straight, trip o goes out along a spur and back, and trip n runs past midnight.
 const timetable_text = """
   route,trip,stop,arrival,departure
@@ -85,4 +87,52 @@ test "a late bus on a loop keeps records that are in the same minute" {
 test "a time in the same minute as the end of a spur could be either visit" {
   day = read(["o,1,Hub,,7:00", "o,1,Mill,7:07,", "o,1,Park,7:07,", "o,1,Hub,7:14,"])
   expect day.times() == "07:00 - - 07:07 - - - 07:14" and day.lines_set_aside() == [3]
+}
+
+// A time that was recorded at a mark of a trip.
+data Logged { mark: Int, minute: Int }
+
+// Every way of giving each of these a mark of its own, of the same stop and kind, in order of time.
+fn placements(logged: [Logged], stops: [Int]) -> List<List<Int>> {
+  last = logged.last() else return [[]]
+  var found = List<List<Int>>()
+  for marks in placements(logged[..logged.size - 1], stops) {
+    for call, stop in stops {
+      mark = 2 * call + last.mark % 2
+      is_in_order = every i, other in marks {
+        other != mark and (mark - other) * (last.minute - logged[i].minute) >= 0
+      }
+
+      if stop == stops[last.mark / 2] and is_in_order { found.push(marks + [mark]) }
+    }
+  }
+
+  found
+}
+
+test "a true record is kept, at its own visit, just when it could be no other" (seed: u32) {
+  var rng = random.new(seed), logged = List<Logged>()
+  var trips = "route,trip,stop,arrival,departure\n", rows = List<Text>()
+  stops = List.filled_by(rng.between(3, 7), _ => rng.below(4))
+  for call, stop in stops { trips.add("7,a,{stop},7:{10 + 2 * call},\n") }
+
+  var minute = rng.between(10, 25)
+  for mark in 1..2 * stops.size - 1 {
+    minute += rng.below(2)
+    row = "a,1,{stops[mark / 2]},{["7:{minute},", ",7:{minute}"][mark % 2]}"
+    if rng.chance(0.15) or rows.has(row) { continue }
+
+    rows.push(row)
+    logged.push(Logged { mark, minute })
+  }
+
+  day = parse("trip,bus,stop,arrival,departure\n" + rows.join("\n"), timetable.parse(trips))
+  ways = placements(logged, stops)
+  for i, each in logged {
+    is_sure = ways.all(marks => marks[i] == each.mark)
+    expect day.lines_set_aside().has(i + 2) == not is_sure
+    if is_sure {
+      expect day.runs[0].recorded[each.mark] == 25200 + 60 * each.minute
+    }
+  }
 }
