@@ -81,31 +81,76 @@ fn reading(trip: Trip, line: Int, time: WrittenTime, take marks: List<Mark>) -> 
   Reading { line, time: clock.on_nearest_day(time, trip.due(marks[0])), marks }
 }
 
-fn Reading.likeliest_mark(self, trip: Trip) -> Mark {
-  @marks.min_by(mark => (trip.due(mark) - @time).abs()) else panic("a reading has a mark")
-}
-
 // Returns the time at each mark. In order of time, a trip's marks have to rise. That one rule finds
 // a wrong clock, finds two records that disagree, and tells a loop's visits apart.
 fn place_readings(trip: Trip, found: [Reading], edit set_aside: List<BadLine>) -> List<Time?> {
-  var readings = found.sorted_by(each => (each.time, each.likeliest_mark(trip)))
+  var readings = found.sorted_by(each => (each.time, each.marks[0]))
   readings.dedup_by(each => (each.time, each.marks[0]))
 
-  // A reading's marks are offered in falling order, so that at most one of them is taken.
-  is_taken =
-    chain.surely_in_order(readings.flat_map(each => each.marks.reversed().map(mark => Int(mark))))
-  var recorded = List<Time?>.filled(2 * trip.calls.size, none), offered = 0
-  for each in readings {
-    taken = is_taken[offered..offered + each.marks.size].find(true)
-    offered += each.marks.size
-    if taken is some(from_end) {
-      recorded[each.marks[each.marks.size - 1 - from_end]] = each.time
+  // On a loop, equal times may be in several orders. Working from the start tries the one with the
+  // earliest marks, and from the end the one with the latest.
+  var marks = sure_marks(readings, direction: 1)
+  if readings.any(each => each.marks.size > 1) {
+    for index, latest in sure_marks(readings.reversed(), direction: -1).reversed() {
+      if marks[index] != latest { marks[index] = none }
+    }
+  }
+
+  var recorded = List<Time?>.filled(2 * trip.calls.size, none)
+  for index, each in readings {
+    if marks[index] is some(mark) {
+      recorded[mark] = each.time
     } else {
       set_aside.push(misfit(each))
     }
   }
 
   recorded
+}
+
+// Returns each reading's mark, if it's sure. `direction` is -1 if the readings go back in time, so
+// that a position, which is a mark times that, rises either way.
+fn sure_marks(readings: [Reading], direction: Int) -> List<Mark?> {
+  // A reading's positions are offered in falling order, so that at most one of them is taken.
+  var owners = List<Int>(), positions = List<Int>()
+  for index in with_ties_in_order(readings, direction) {
+    for mark in readings[index].marks.sorted_by(each => -direction * each) {
+      owners.push(index)
+      positions.push(direction * mark)
+    }
+  }
+
+  var marks = List<Mark?>.filled(readings.size, none)
+  for offer, is_taken in chain.surely_in_order(positions) {
+    if is_taken { marks[owners[offer]] = positions[offer].abs() }
+  }
+
+  marks
+}
+
+// Returns the readings' indexes, with equal times in the order that the bus would next come to
+// them.
+fn with_ties_in_order(readings: [Reading], direction: Int) -> List<Int> {
+  var order = List<(Int, Int)>()  // each reading's next position, and its index
+  for tied in readings.chunks_by(each => each.time) {
+    start = order.size
+    reached = order.last()?.0
+    for each in tied {
+      order.push((each.next_position(reached, direction), order.size))
+    }
+
+    order[start..].sort()
+  }
+
+  order.map(((_, index)) => index)
+}
+
+// Its first position after `reached`, or if there's none, its first of all.
+fn Reading.next_position(self, reached: Int?, direction: Int) -> Int {
+  mark = @marks.min_by(
+    each => (reached is some(passed) and direction * each <= passed, direction * each)
+  ) else panic("a reading has a mark")
+  direction * mark
 }
 
 fn misfit(rejected: Reading) -> BadLine {
