@@ -174,3 +174,15 @@ test "the origin is the first delay to stand out, or drift if half had gone by t
     if origin.larger is some(larger) { expect larger.leg.to > origin.began.leg.to }
   }
 }
+
+test "where two trips serve stops in opposite orders, an older record doesn't undo a delay" {
+  trips = "route,trip,stop,arrival,departure\n"
+    + "7,a,P,,7:00\n7,a,Q,,7:03\n7,a,R,,7:06\n7,a,S,,7:09\n"
+    + "7,b,P,,7:20\n7,b,R,,7:23\n7,b,Q,,7:26\n7,b,S,,7:29\n"
+  seen = "trip,bus,stop,arrival,departure\n"
+    + "a,a,P,,7:00\na,a,Q,7:03,7:03\na,a,R,7:06,7:06\na,a,S,7:26,\n"
+    + "b,b,P,,7:20\nb,b,R,7:23,7:23\nb,b,Q,7:24,7:24\nb,b,S,7:27,\n"
+  day = fixtures.runs_from(trips, seen)
+  origin = trace_back(episodes.find(day, 120)[0].first_gap(), day, 120)
+  expect label(origin.began, day) == "b early_follower 2"
+}
