@@ -4,6 +4,20 @@
 - At a stop that a line serves twice, should a gap be measured between buses that go on from it to
   different stops? Today it isn't, since the next stop is what tells the visits apart. So a bunch
   that's at that stop alone is missed, even if it's some other trip that serves the stop twice.
+- Should lateness be traced back through a turnaround? Today a bus that pulls out late, is turned
+  short and rejoins still late gets "early turnaround" and "no". Tracing it would give "yes".
+- If a turned bus is next recorded some stops beyond where it turned, is its cause established?
+  Today it's taken to have joined there, as if it ran empty. But its tracker may have missed a delay.
+- If a layover parts two bunched buses and they bunch again on the next trip, where did that begin?
+  Today the gap is compared with the timetable's, so one late pullout can start both episodes. On a
+  single trip, the widest gap since they parted counts as normal, and the later delay is named.
+- Does a bunch go on when one of its buses is replaced on the road? Today the new bus starts a
+  second episode. Following the trip, and not the bus, would count one.
+- Does turning one bus short end a bunch? Today it doesn't if the two are close again at the next
+  stop where both are recorded, however much later, so their second meeting has no origin.
+- Should a long string of buses that are all scheduled together join two bunches? Today it does, so
+  on a route that runs every two minutes, bunches an hour apart can be one episode. A smaller
+  `--gap` parts them. The alternative is to let only one such pair join two bunches.
 
 ## Rules that must always hold
 1. A gap is measured to the bus that really came next, whatever the timetable's order.
@@ -30,6 +44,7 @@
 - A bus passes a stop when it leaves, or at the end of its trip when it arrives. An arrival at a
   trip's first stop, and a departure from its last, are time on the stand. They're in no gap or
   delay, but show that the bus reached the terminal, and so didn't turn early.
+- So a bus whose records end with an arrival partway, as at a turn, is in no gap at that stop.
 - Buses that pass in the same second are listed in the order that their trips were due to start.
 - A missed time is estimated by sharing the delay out over the timetable's running times.
 - A trip with no records is left out, and the report's first line counts those that have some.
@@ -42,16 +57,17 @@
   that first gap is estimated, and the first recorded one has another origin, the cause isn't
   established.
 - A gap is normal while it's within a minute of the timetable's, or within the collapse limit if
-  that's less. After an earlier bunch of the same buses, the widest gap since counts as normal, if
-  that's less than the timetable's.
+  that's less. After an earlier bunch on the same two trips, the widest gap since counts as normal,
+  if that's less than the timetable's.
 - The origin is the first delay that closed the gap by more than that margin, after it was last
   normal. It's put down to whichever of the two buses did more of the closing, or in a tie to
   the one that's ahead where they bunch.
 - Time that a bus lost or gained in a hole in its records may have gone at either end of the hole.
-  If that changes the origin, its cause isn't established.
+  If that changes the origin, its cause isn't established. Time that it lost and made up again
+  within one hole can't be seen, and casts no doubt.
 - Where missing times leave two possible origins, the depot gets "no" if both would give "no", and
   otherwise "can't tell".
- the closing and a large one finishes it, the small one is the origin. The
+- If a small delay starts the closing and a large one finishes it, the small one is the origin. The
   report names the large one too.
 - A trip that starts late is the depot's fault only if the bus came from the depot, and not from
   another trip. A delay that it brought from another trip is traced back, and may be the depot's.

@@ -38,7 +38,8 @@ a small letter or `~` is an estimate.
 
 `--route 14` shows one route, and `--gap 90s` sets how close is nose to tail (two minutes by
 default). The exit code is 0, or 1 if the report was made but some records were set aside, or 2 if
-a file or an option couldn't be used. Standard error names each line at fault.
+a file or an option couldn't be used. Standard error names each line at fault. It's 101 if the
+report couldn't be written.
 
 ## The files
 
@@ -65,7 +66,7 @@ trip is taken for a pullout, unless the timetable's `pullout` column says otherw
 | follower making up time | The bus behind gained time, but wasn't early |
 | early turnaround | A bus cut its last trip short, and joined this one off its time |
 | gradual drift | The gap was half gone before any one delay stood out |
-| cause not established | The gap began closing where times are missing, or the origin depends on missing times, or the gap collapsed only in estimates. Or the bus left late, and wasn't recorded coming in |
+| cause not established | The gap began closing where times are missing, or they leave two possible origins, or it collapsed only in estimates. Or the bus left late, and wasn't recorded coming in |
 
 An origin is the first delay that began closing the gap. A delay that's traced back through earlier
 trips is the largest one that the bus hadn't made good.
@@ -87,22 +88,23 @@ The proofs start from the times that were kept, once each has been matched to it
 They end at the findings that the report is given, and cover every call that returns.
 
 Proved of gaps:
-- A bus passes every stop from its first record to its last, and no other. Filling in keeps each
-  recorded time, never passes an estimate off as a record, and puts it between the records on either
-  side.
+- A bus passes every stop that it left between its first record and its last, and its final stop if
+  it was recorded arriving, and no other. Filling in keeps each recorded time, never passes an
+  estimate off as a record, and puts it between the records on either side.
 - A gap is between two buses that passed the same stop, in that order, and none of the day's buses
   passed in between. Where two or more passed, the gaps run from each to the next and leave none
-  out.
+  out. Each route, direction and visit on a loop counts as a stop of its own.
 - Every gap in an episode is such a gap, between two different buses. It's within `--gap`, and at
-  most a quarter of their timetabled gap at each stop that they share. The timetable never brings
-  the two within `--gap` there, or has them pass each other. Any gap like that is judged collapsed.
+  most a quarter of their timetabled gap, arriving or leaving, at each stop where they could meet.
+  The timetable never has the two arrive or leave within `--gap` of each other there, or pass each
+  other. Any gap like that is judged collapsed.
 - Two buses that were on time at every record are never bunched with each other, whatever is
   missing.
 
 Proved of a bus's earlier trip:
-- It's the same bus's, and was still being recorded an hour or less before this one began. No trip
-  that the bus began before this one has a later record. A trip has none only if the bus was
-  recorded nowhere in the hour before it.
+- It's the same bus's, and was still being recorded an hour or less before this one began, counting
+  times on the stand. No trip that the bus began before this one has a later record in service. A
+  trip has none only if the bus wasn't recorded in service in the hour before it.
 - A bus is said to have joined a trip by turning early only if its records stop short on the last
   one, and resume partway along this one. Following a bus changes no time. It drops one only where
   it marks a turn: the last departure before it, or the first arrival after it.
@@ -110,16 +112,19 @@ Proved of a bus's earlier trip:
 Proved of each origin that's reported, for an episode or for a bus that joins it:
 - It's traced from a gap of that episode, between those two buses, that has no estimate. Tracing
   never makes an estimate.
-- It's something that one of the two did, no later than the stop with that gap. Unless it's gradual
-  drift, its cause is the one that the recorded times show, as in the table above, and so is that of
-  any other delay that's named. So no such cause spans a missing time between two records of a trip.
+- It's something that one of the two did, no later than the stop with that gap. If a cause is named,
+  other than gradual drift, it's the one that the recorded times show, as in the table above, and so
+  is that of any other delay that's named. So no such cause spans a missing time between two records
+  of a trip.
+- Such a cause, for a whole episode, is something that one of the first two buses to be recorded
+  together in it did, whichever two the estimates put first.
 - Where an earlier trip was found, a late start needs a recorded arrival from that trip.
 - A delay is inherited only by a bus that was late from its last trip. It's a delay of over a minute
   on one of that bus's earlier trips. The bus was over a minute late at every record from there to
   the end of its last trip, and late from the trip before at every terminal in between.
 - The depot gets a "yes" just when the origin, or the delay that it inherited, is a late or early
   pullout. One of the two buses was then recorded leaving a first stop off its time, on a trip that
-  may start from the depot, after an hour in which it was recorded nowhere.
+  may start from the depot, after an hour in which it wasn't recorded in service.
 
 Checked as it runs: that the times kept for a bus's trip never go back.
 
@@ -130,9 +135,14 @@ Only tested:
   inherited and whether any is, gradual drift, and the choice between "no" and "can't tell". Random
   mornings have delays planted in them, and the report has to name the right ones. Records that stop
   short must never clear a late pullout, or blame one that was on time.
-- Telling a turnaround from a silent tracker, on random duties whose real moves are known.
-- Which calls of two trips are at the same stop, on random timetables with loops.
+- When missing times leave the origin in doubt. On random pairs, a hole in which one bus lost or
+  gained time once must never reverse the depot's answer. One that hides both a delay and its
+  recovery still can, and so can one that hides which two buses met first.
+- Telling a turnaround from a silent tracker, on random duties whose real moves are known, and a
+  long stand at a terminal from a visit to the depot.
+- Which calls of two trips are at the same stop, or could meet, on random timetables with loops.
 - Where an estimate falls between its two records.
 - Reading the files, matching records to stops, and the report's words, counts and charts. Random
-  tangled networks and damaged files are run from end to end.
+  tangled networks and damaged files are run from end to end, and the times kept on a loop are
+  compared with every way of placing them.
 - Size. A million records take about two seconds and 325 MB.
