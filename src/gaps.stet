@@ -104,10 +104,6 @@ fn passes_by_place(day: [Run]) -> Map<Place, List<Pass>> {
   var passes = Map<Place, List<Pass>>()
   for index, run in day {
     for call, place in run.trip.places {
-      invariant every where_at, here in passes {
-        every pass in here { pass.is_at(where_at, day) }
-      }
-
       invariant every where_at: Place {
         every pass: Pass {
           if pass.is_at(where_at, day)
