@@ -282,3 +282,13 @@ test "a bus that's recorded standing at the terminal didn't come from the depot"
   stood = bus("a", 0).starts_late(-55 * 60).waits_at(0, 64 * 60)
   expect verdicts([bus("a", -90).inbound(), stood, bus("b", 10)]) == [:not_at_fault]
 }
+
+test "a bus that joins a bunch is traced through its turn, unless it rejoined early" {
+  came = bus("t", -40).inbound().starts_late(3300).seen_until(8)
+  ahead = [bus("a", 10).waits_at(1, 540), bus("b", 20)]
+  (minute, verdict) = each((0, Verdict.at_fault), (30, Verdict.not_at_fault))
+  joined = bus("t", minute).seen_from(7).starts_late((21 - minute) * 60)
+  found = investigate(runs_of([came, joined] + ahead), 120)
+  expect found.size == 1 and found[0].buses == ["a", "b", "t"]
+  expect found[0].first.depot() is :not_at_fault and found[0].joins[0].depot() == verdict
+}

@@ -122,12 +122,12 @@ test "a bunch that goes on to another route is counted whole, and shown for both
 }
 
 // Bus 1 works trip a1 from P to S, a2 back again and perhaps a3. Bus 2 is due ten minutes behind it
-// on b2 or b3, and keeps to time. Each trip's stops are five minutes apart.
-fn shuttle_trip(name: Str, direction: Str, minute: Int) -> Text {
+// on b2 or b3, and keeps to time. Each trip's stops are `spacing` minutes apart.
+fn shuttle_trip(name: Str, direction: Str, minute: Int, spacing: Int = 5) -> Text {
   stops = if direction == "out" { ["P", "Q", "R", "S"] } else { ["S", "R", "Q", "P"] }
   var rows = ""
   for call, stop in stops {
-    due = clock.show(7 * 3600 + (minute + 5 * call) * 60)
+    due = clock.show(7 * 3600 + (minute + spacing * call) * 60)
     rows.add("7,{direction},{name},{stop},{due},{due}\n")
   }
 
@@ -136,6 +136,10 @@ fn shuttle_trip(name: Str, direction: Str, minute: Int) -> Text {
 
 fn shuttle_report(later_trips: Str, seen: Str, options: Str) -> Text {
   trips = shuttle_trip("a1", "out", 0) + shuttle_trip("a2", "in", 20) + later_trips
+  report_on_rows(trips, seen, options)
+}
+
+fn report_on_rows(trips: Str, seen: Str, options: Str = "--brief") -> Text {
   write_file("timetable.csv", "route,direction,trip,stop,arrival,departure\n{trips}")
   write_file("records.csv", "trip,bus,stop,arrival,departure\n{seen}")
   result = run_command("timetable.csv records.csv {options}")
@@ -259,5 +263,87 @@ test "the account of a missed arrival says what was recorded on either side of i
                   It was last recorded at R on trip a1, at 07:23:00, 13m00s late.
         Depot?    can't tell
       """)
+  })
+}
+
+// The same shuttle with its stops two minutes apart. Bus 1 turns short between a1 and a2.
+fn short_turn_report(later_trips: Str, seen: Str, options: Str = "--brief") -> Text {
+  trips = shuttle_trip("a1", "out", 0, spacing: 2) + shuttle_trip("a2", "in", 7, spacing: 2)
+  report_on_rows(trips + later_trips, seen, options)
+}
+
+const late_through_turn = "a1,1,P,,7:13\na1,1,Q,7:15,7:15\na1,1,R,7:17,\n"
+  + "a2,1,R,,7:18\na2,1,Q,7:20,7:20\na2,1,P,7:22,\n"
+
+const punctual_b2 = "b2,2,S,,7:17\nb2,2,R,7:19,7:19\nb2,2,Q,7:21,7:21\nb2,2,P,7:23,\n"
+
+test "turning a late bus short doesn't clear the depot" with scenarios {
+  with_tool(() => {
+    b2 = shuttle_trip("b2", "in", 17, spacing: 2)
+    expect short_turn_report(b2, late_through_turn + punctual_b2) == """
+      1 episode of bunching (3 of 3 timetabled trips recorded).
+      The depot started 1.
+
+      #  Route  Bunched   Buses  Stops  Depot?  Origin
+      1  7 in   07:19:00      2      3  yes     early turnaround at R
+
+      """
+    expect short_turn_report(b2, late_through_turn + punctual_b2, "").contains("""
+      Episode 1: route 7 in, 07:19:00 to 07:23:00
+
+        Bunched   bus 2 was 1m00s behind bus 1 at R
+        Origin    early turnaround at R
+                  Bus 1 on trip a2 had turned short, and joined the route at 07:18:00, 9m00s late.
+                  The gap went from 10m00s to 1m00s.
+                  Behind that: late pullout at P.
+                  Bus 1 on trip a1 left at 07:13:00, 13m00s late.
+        Depot?    yes
+      """)
+  })
+}
+
+test "nor does a turn that's found by tracing back" with scenarios {
+  with_tool(() => {
+    trips = shuttle_trip("a3", "out", 15, spacing: 2) + shuttle_trip("b3", "out", 24, spacing: 2)
+    seen = "a3,1,P,,7:23\na3,1,Q,7:25,7:25\na3,1,R,7:27,7:27\na3,1,S,7:29,\n"
+      + "b3,2,P,,7:24\nb3,2,Q,7:26,7:26\nb3,2,R,7:28,7:28\nb3,2,S,7:30,\n"
+    expect short_turn_report(trips, late_through_turn + seen) == """
+      1 episode of bunching (4 of 4 timetabled trips recorded).
+      The depot started 1.
+
+      #  Route  Bunched   Buses  Stops  Depot?  Origin
+      1  7 out  07:24:00      2      4  yes     late from its last trip at P
+
+      """
+  })
+}
+
+test "a bus that was held where it turned isn't late because of the depot" with scenarios {
+  with_tool(() => {
+    seen = "a1,1,P,,7:05\na1,1,Q,7:07,7:07\na1,1,R,7:09,\n"
+      + "a2,1,R,7:10,7:18\na2,1,Q,7:20,7:20\na2,1,P,7:22,\n"
+    expect short_turn_report(shuttle_trip("b2", "in", 17, spacing: 2), seen + punctual_b2) == """
+      1 episode of bunching (3 of 3 timetabled trips recorded).
+      The depot started none.
+
+      #  Route  Bunched   Buses  Stops  Depot?  Origin
+      1  7 in   07:19:00      2      3  no      early turnaround at R
+
+      """
+  })
+}
+
+test "a late bus that's next recorded beyond its turn leaves the depot in doubt" with scenarios {
+  with_tool(() => {
+    seen = "a1,1,P,,7:09\na1,1,Q,7:11,7:11\na1,1,R,7:13,\na2,1,Q,,7:17\na2,1,P,7:19,\n"
+      + "b2,2,S,,7:14\nb2,2,R,7:16,7:16\nb2,2,Q,7:18,7:18\nb2,2,P,7:20,\n"
+    expect short_turn_report(shuttle_trip("b2", "in", 14, spacing: 2), seen) == """
+      1 episode of bunching (3 of 3 timetabled trips recorded).
+      The depot started none. For 1, the records can't tell.
+
+      #  Route  Bunched   Buses  Stops  Depot?      Origin
+      1  7 in   07:18:00      2      2  can't tell  early turnaround at Q
+
+      """
   })
 }
