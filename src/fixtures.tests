@@ -159,10 +159,11 @@ pub fn Bus.marks(self) -> List<Int> {
   List.filled_by(2 * stop_count - 2, i => i + 1).filter(mark => not @missing.has(mark))
 }
 
+pub fn Bus.first_mark(self) -> Int { @marks().first() else panic("it's recorded") }
+pub fn Bus.last_mark(self) -> Int { @marks().last() else panic("it's recorded") }
+
 // A bus that seems to turn after a departure loses that record, which a model would have to know.
-fn Bus.ending_on_arrival(self) -> Bus {
-  @seen_until((@marks().last() else panic("it's recorded")) / 2 * 2)
-}
+fn Bus.ending_on_arrival(self) -> Bus { @seen_until(@last_mark() / 2 * 2) }
 
 fn Bus.with_holes(self, edit rng: random.Rng) -> Bus {
   marks = @marks()

@@ -126,28 +126,60 @@ test "on the trip that bunches, the first delay is blamed, and a larger one is n
   expect text.contains("More was lost later: {planted(a, second)}.") == (lost < 270)
 }
 
+// A delay as the report words it, and the depot's answer if a bunch goes back to it.
+data ModelDelay { headline: Text, answer: Text = "no" }
+
 // The delay behind a bus's lateness at the end of these trips, by NOTES.md's rules.
-fn model_inherited(trips: [Bus]) -> Text? {
+fn model_inherited(trips: [Bus]) -> ModelDelay? {
   trip = try trips.last()
   marks = trip.marks()
   made_good = marks.last_where(mark => trip.late_at(mark) <= 60) else 0
   losses = marks
     .filter(mark => mark > made_good)
-    .map(mark => (trip.late_at(mark) - if mark == 1 { 0 } else { trip.late_at(mark - 1) }, -mark))
+    .map(
+      mark => (
+        trip.late_at(mark) - if mark == marks[0] { 0 } else { trip.late_at(mark - 1) },
+        -mark,
+      )
+    )
   (lost, at) = try losses.max()
   if lost <= 60 { return none }
-  if -at > 1 or trips.size == 1 { return planted(trip, -at) }
+  if -at > marks[0] { return ModelDelay { headline: planted(trip, -at) } }
+  if trips.size == 1 {
+    return ModelDelay { headline: planted(trip, 1), answer: "yes" }
+  }
 
   earlier = trips[..trips.size - 1]
   if is_held_up(trip, earlier[earlier.size - 1]) {
     model_inherited(earlier)
   } else {
-    "late start at {trip.stop(0)}"
+    model_start(trip, earlier)
+  }
+}
+
+// Why a bus was late at its first record of a trip, when it had worked the `earlier` ones.
+fn model_start(trip: Bus, earlier: [Bus]) -> ModelDelay {
+  came = earlier[earlier.size - 1]
+  stop = trip.stop(trip.first_mark() / 2)
+  traced = model_inherited(earlier)?.answer else "no"
+  if trip.first_mark() == 1 {
+    if not is_held_up(trip, came) { return ModelDelay { headline: "late start at {stop}" } }
+    return ModelDelay { headline: "late from its last trip at {stop}", answer: traced }
+  }
+
+  turn = "early turnaround at {stop}"
+  if is_held_up(trip, came) { return ModelDelay { headline: turn, answer: traced } }
+
+  was_held_there = came.stop(came.last_mark() / 2) == stop
+  ModelDelay {
+    headline: turn,
+    answer: if was_held_there or traced == "no" { "no" } else { "can't tell" },
   }
 }
 
 fn is_held_up(trip: Bus, earlier: Bus) -> Bool {
-  2 * (earlier.time_at(14) - trip.due_at(1)) >= trip.late_at(1)
+  first = trip.first_mark()
+  2 * (earlier.time_at(earlier.last_mark()) - trip.due_at(first)) >= trip.late_at(first)
 }
 
 // Bus a loses and makes up time on up to three trips, and leaves on its next just ahead of bus b.
@@ -174,7 +206,7 @@ test "through earlier trips, the largest delay that wasn't made good is blamed" 
   text = only_episode(trips + [last, b])
 
   is_inherited = is_held_up(last, trips[trips.size - 1])
-  behind = if is_inherited { model_inherited(trips) } else { none }
+  behind = if is_inherited { model_inherited(trips)?.headline } else { none }
   origin = "{if is_inherited { "late from its last trip" } else { "late start" }} at {last.stop(0)}"
   expect_answer(text, is_depot: behind == "late pullout at S0", origin)
   expect if behind is some(delay) {
@@ -182,6 +214,76 @@ test "through earlier trips, the largest delay that wasn't made good is blamed" 
   } else {
     not text.contains("Behind that")
   }
+}
+
+// Two to four trips of one bus, which is often very late. It mostly turns short, and is next
+// recorded at the same stop or the one after. It's three minutes late or more on the last trip.
+fn duty_with_turns(edit rng: random.Rng) -> List<Bus> {
+  loop {
+    var trips = List<Bus>(), trip = bus("a", 0).starts_late(rng.below(14) * 300)
+    for _ in 0..rng.between(1, 3) {
+      for _ in 0..[0, 0, 0, 1, 2][rng.below(5)] {
+        trip = trip.loses(rng.between(8, 10), rng.between(1, 25) * 60)
+      }
+
+      if rng.chance(0.2) { trip = trip.slow_to(5, -rng.between(1, 4) * 60) }
+
+      var back = trip.trip_back()
+      if rng.chance(0.7) {
+        call = rng.between(5, 6)
+        trip = trip.seen_until(2 * call)
+        back = back.seen_from(2 * (7 - call + rng.below(2)) + 1)
+      }
+
+      // Where it can, it's often on the old trip for just half of its delay, or a second less.
+      overrun = trip.time_at(trip.last_mark()) - back.due_at(back.first_mark())
+      is_borderline = 0 <= overrun <= 420 and rng.chance(0.7)
+      away = if is_borderline { overrun + rng.below(2) } else { [0, 60, 420, 420][rng.below(4)] }
+      trips.push(trip)
+      trip = back.starts_late(overrun + away)
+    }
+
+    // A very late bus is always late from its old trip, so fewer of those are kept.
+    if trip.late_at(1) >= 180 and (trip.late_at(1) <= 900 or rng.chance(0.2)) {
+      return trips + [trip]
+    }
+  }
+}
+
+test "lateness is traced through a turn just as far as the records show it" (seed: u32) {
+  var rng = random.new(seed)
+  for _ in 0..5 {
+    duty = duty_with_turns(edit rng)
+    (earlier, last) = (duty[..duty.size - 1], duty[duty.size - 1])
+    b = Bus { name: "b", due: last.due + last.late_at(1) + 30, is_inbound: last.is_inbound }
+    text = only_episode(duty + [b.seen_from(last.first_mark())])
+
+    origin = model_start(last, earlier)
+    expect text.contains("  Origin    {origin.headline}\n")
+    expect text.ends_with("  Depot?    {origin.answer}\n")
+    expect if is_held_up(last, earlier[earlier.size - 1])
+        and model_inherited(earlier) is some(delay) {
+      text.contains("Behind that: {delay.headline}.")
+    } else {
+      not text.contains("Behind that")
+    }
+
+    // Whatever the rule, the depot isn't blamed for a bus that got back to within a minute.
+    if text.ends_with("yes\n") {
+      expect duty.all(trip => trip.marks().all(mark => trip.late_at(mark) > 60))
+    }
+  }
+}
+
+test "the drawn turns often get each answer" {
+  var rng = random.new(0), answers = Map<Text, Int>()
+  for _ in 0..500 {
+    duty = duty_with_turns(edit rng)
+    origin = model_start(duty[duty.size - 1], duty[..duty.size - 1])
+    if origin.headline.starts_with("early turnaround") { answers.increment(origin.answer) }
+  }
+
+  for answer in ["yes", "no", "can't tell"] { expect answers[answer] >= 20 }
 }
 
 test "the account gives the gap as it was recorded, and not as it was due" {
