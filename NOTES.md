@@ -4,8 +4,6 @@
 - At a stop that a line serves twice, should a gap be measured between buses that go on from it to
   different stops? Today it isn't, since the next stop is what tells the visits apart. So a bunch
   that's at that stop alone is missed, even if it's some other trip that serves the stop twice.
-- Should lateness be traced back through a turnaround? Today a bus that pulls out late, is turned
-  short and rejoins still late gets "early turnaround" and "no". Tracing it would give "yes".
 - If a turned bus is next recorded some stops beyond where it turned, is its cause established?
   Today it's taken to have joined there, as if it ran empty. But its tracker may have missed a delay.
 - If a layover parts two bunched buses and they bunch again on the next trip, where did that begin?
@@ -30,6 +28,8 @@
 6. The depot is blamed only for a recorded pullout that was off its time.
 7. A bus that came from a recorded trip is said to have made a late start only if its arrival from
    that trip was recorded.
+8. The depot is blamed through a turn only for a recorded late pullout, by a bus that was over a
+   minute late at every record from there to the turn.
 
 ## Other rules
 - Buses are compared only within one route and direction, and a bus is never bunched with itself.
@@ -92,6 +92,8 @@
 - A bus turned early if its records stop short, and resume partway along its next trip in under
   three quarters of the time that the missing parts take. Otherwise, or if the two trips' records
   overlap by more than its wait at the turn, they're just said to stop.
+- A bus that turns arrives on one trip and leaves on the other. So where a stop has both times, the
+  last record before a turn is the arrival, and the first after it is the departure.
 - Two buses that are recorded on one trip are followed separately, and count as scheduled together.
 - A recorded time is taken to be within twelve hours of when it was due, so 00:10 may mean 24:10.
 - A record is set aside if its trip or stop isn't in the timetable, or its time is out of order in

@@ -64,7 +64,7 @@ trip is taken for a pullout, unless the timetable's `pullout` column says otherw
 | long stop, slow running | It lost time at a stop, or between two |
 | early follower | The bus behind got ahead of its time. That's the depot's fault if it pulled out early |
 | follower making up time | The bus behind gained time, but wasn't early |
-| early turnaround | A bus cut its last trip short, and joined this one off its time |
+| early turnaround | A bus cut its last trip short, and joined this one off its time. If it was late, that may be traced back too |
 | gradual drift | The gap was half gone before any one delay stood out |
 | cause not established | The gap began closing where times are missing, or they leave two possible origins, or it collapsed only in estimates. Or the bus left late, and wasn't recorded coming in |
 
@@ -74,6 +74,13 @@ trips is the largest one that the bus hadn't made good.
 A bus that wasn't recorded coming in is late from its last trip only if its last recorded time
 already shows that. Otherwise the depot gets "can't tell" if the lateness that the bus had then may
 go back to a pullout, and "no" if not.
+
+A bus that turned short and rejoined late is judged by its delay at its first record after the turn.
+If its last record before the turn shows it still on the old trip for half of that delay or more,
+its lateness is traced back, and may be the depot's. Otherwise, if the two records are at the same
+stop, it was held there, and the depot gets "no". At different stops, the depot gets "can't tell" if
+the trace would give "yes" or "can't tell", and "no" if not. That goes for a bus that joins a bunch,
+and for a turn on an earlier trip, too. A bus that rejoined early gets "no".
 
 This has a limit: a missed arrival is only noticed on an earlier trip that's found. None is found if
 the bus has no earlier records, or went unrecorded for over an hour. Leaving late is then a late

@@ -14,12 +14,20 @@ pub table Cause    | title: Str {
   early_pullout    | "early follower from the depot"
   early_follower   | "early follower"
   fast_follower    | "follower making up time"
-  early_turnaround | "early turnaround"
+  early_turnaround | "early turnaround"  // it rejoined early, or was held where it turned
+  late_into_turn   | "early turnaround"  // it rejoined late, because it reached the turn late
+  unseen_turn      | "early turnaround"  // it rejoined late, and the turn's records don't say why
   gradual          | "gradual drift"
   unseen_inbound   | "cause not established"  // it left late, and wasn't recorded coming in
   in_doubt         | "cause not established"  // it depends on when time was lost in a hole
   unknown          | "cause not established"
 }
+
+// Whether the records show that the bus brought its lateness from its last trip.
+pub fn Cause.is_carried_over(self) -> Bool { self is :late_inbound | :late_into_turn }
+
+// Whether it may have, but went unrecorded where that would show.
+pub fn Cause.may_be_carried_over(self) -> Bool { self is :unseen_inbound | :unseen_turn }
 
 // From one recorded time of a run to its next. The first leg has no `from`: it covers whatever
 // happened before the bus was first seen on the trip.
@@ -51,7 +59,8 @@ pub spec fn is_borne_out(cause: Cause, leg: Leg, day: [Run]) -> Bool {
   late = run.lateness(leg.to) else return false
   from = leg.from else {
     if leg.to == start_mark { return is_start_borne_out(cause, run, late, day) }
-    return late != 0 and cause == if run.starts_at_turn { :early_turnaround } else { :unknown }
+    if run.starts_at_turn { return is_turn_borne_out(cause, run, leg.to, day) }
+    return late != 0 and cause is :unknown
   }
 
   late_before = run.lateness(from) else return false
@@ -83,12 +92,36 @@ spec fn is_start_borne_out(cause: Cause, run: Run, late: Int, day: [Run]) -> Boo
   }
 }
 
-// Whether the bus left late, and was recorded on its last trip until half of that delay had passed.
+// And for one that turned short, and was next recorded at `mark`.
+spec fn is_turn_borne_out(cause: Cause, run: Run, mark: Int, day: [Run]) -> Bool {
+  late = run.lateness(mark) else return false
+  is_held_up = is_held_up_by_last_trip(run, day)
+  match cause {
+    :late_into_turn => is_held_up
+    :early_turnaround =>
+      late < 0 or (late > 0 and not is_held_up and rejoins_where_last_seen(run, mark, day))
+    :unseen_turn => late > 0 and not is_held_up and not rejoins_where_last_seen(run, mark, day)
+    else => false
+  }
+}
+
+// Whether the bus left late, or rejoined late after a turn, and was recorded on its last trip until
+// half of that delay had passed.
 pub spec fn is_held_up_by_last_trip(run: Run, day: [Run]) -> Bool {
   index = run.previous else return false
   earlier = day.get(index) else return false
-  late = run.lateness(start_mark) else return false
-  late > 0 and 2 * (earlier.end() - run.trip.calls[0].departure) >= late
+  mark = run.recorded.find_where(time => time is not none) else return false
+  joined = run.recorded[mark] else return false
+  late = run.lateness(mark) else return false
+  due = joined - late
+  (mark == start_mark or run.starts_at_turn) and late > 0 and 2 * (earlier.end() - due) >= late
+}
+
+spec fn rejoins_where_last_seen(run: Run, mark: Int, day: [Run]) -> Bool {
+  index = run.previous else return false
+  earlier = day.get(index) else return false
+  last = earlier.recorded.find_last_where(time => time is not none) else return false
+  run.trip.calls.get(mark / 2) is some(call) and call.stop == earlier.trip.calls[last / 2].stop
 }
 
 spec fn came_in_unseen(run: Run, day: [Run]) -> Bool {
@@ -196,7 +229,7 @@ pub fn cause_of(leg: Leg, day: [Run]) -> Cause {
 
   from = leg.from else {
     if leg.to == start_mark { return cause_at_start(run, leg.role, day) }
-    return if run.starts_at_turn { :early_turnaround } else { :unknown }
+    return if run.starts_at_turn { cause_at_turn(run, leg.to, day) } else { :unknown }
   }
 
   if from + 1 != leg.to or run.recorded[from] is none { return :unknown }
@@ -216,9 +249,21 @@ fn cause_at_start(run: Run, role: Role, day: [Run]) -> Cause {
   if delay <= 0 { return :unknown }
   if run.is_pullout() { return :late_pullout }
 
-  // It was held up by its last trip if that took at least half of the delay.
   previous = run.previous else return :late_start
-  overrun = day[previous].last_time() - run.trip.due(start_mark)
-  if 2 * overrun >= delay { return :late_inbound }
+  if is_late_from(day[previous], run, start_mark) { return :late_inbound }
   if day[previous].ends_short() { :unseen_inbound } else { :late_start }
+}
+
+// `mark` is the bus's first record after the turn.
+fn cause_at_turn(run: Run, mark: Mark, day: [Run]) -> Cause {
+  if run.delay(mark) <= 0 { return :early_turnaround }
+
+  earlier = day[run.previous else panic("a bus that turned came from a trip")]
+  if is_late_from(earlier, run, mark) { return :late_into_turn }
+  if earlier.stop(earlier.last_mark()) == run.stop(mark) { :early_turnaround } else { :unseen_turn }
+}
+
+// A late bus was held up by its last trip if that took at least half of its delay at `mark`.
+fn is_late_from(earlier: Run, run: Run, mark: Mark) -> Bool {
+  2 * (earlier.last_time() - run.trip.due(mark)) >= run.delay(mark)
 }

@@ -176,6 +176,7 @@ fn depot_part(incident: Incident) -> Verdict {
     :late_pullout | :early_pullout => :at_fault
     :unknown => if incident.leg.from is none { :unclear } else { :not_at_fault }
     :late_inbound | :late_start | :long_stop | :slow_run | :gradual | :in_doubt => :not_at_fault
-    :early_follower | :fast_follower | :early_turnaround | :unseen_inbound => :not_at_fault
+    :early_follower | :fast_follower | :unseen_inbound => :not_at_fault
+    :early_turnaround | :late_into_turn | :unseen_turn => :not_at_fault
   }
 }

@@ -35,12 +35,12 @@ pub spec fn Origin.explains(self, gap: Gap, day: [Run]) -> Bool {
       leads_up_to(larger.leg, gap, day) and larger.is_borne_out(day)
     })
     and (if @inherited is some(inherited) {
-      @began.cause is :late_inbound
-        and inherited.cause is not :late_inbound
+      @began.cause is :late_inbound | :late_into_turn
+        and not (inherited.cause is :late_inbound | :late_into_turn)
         and inherited.is_carried_into(@began.leg.run, day)
     })
     and every suspected in @suspected {
-      (@inherited else @began).cause is :unseen_inbound | :unknown | :in_doubt
+      (@inherited else @began).cause is :unseen_inbound | :unseen_turn | :unknown | :in_doubt
         and (suspected.cause is :gradual | :in_doubt or suspected.is_borne_out(day))
     }
 }
@@ -186,7 +186,7 @@ fn trace_with(timing: Timing, gap: Gap, day: [Run], near: Size) -> Origin {
   largest = suspects.max_by(each => each.closed) else panic("each step has a leg")
   is_larger = largest.closed > max(first.closed, slack)
   began = Incident { leg: first.leg, cause }
-  inherited = if cause is :late_inbound { earlier_delay(first.leg.run, day) } else { none }
+  inherited = if cause.is_carried_over() { earlier_delay(first.leg.run, day) } else { none }
   (gap_before, gap_after) = known_gaps_around(readings.size - closing.size + first.step, readings)
   Origin {
     began,
@@ -211,7 +211,7 @@ fn known_gaps_around(step: Int, readings: [Reading]) -> (Int, Int) {
 // Returns the largest delay that a bus carried into this run, from however many trips back.
 fn earlier_delay(run: Size, day: [Run]) -> Incident? {
   claim if result is some(incident) {
-    incident.cause is not :late_inbound and incident.is_carried_into(run, day)
+    not incident.cause.is_carried_over() and incident.is_carried_into(run, day)
   }
 
   var current = run
@@ -230,23 +230,23 @@ fn earlier_delay(run: Size, day: [Run]) -> Incident? {
 
     incident = explain(largest, day)
     prove stays_late(day[current], largest.to)
-    if incident.cause is not :late_inbound { return incident }
+    if not incident.cause.is_carried_over() { return incident }
 
     spec trips_between += 1
   }
 }
 
-// If the bus wasn't recorded coming in before this incident, returns what had made it late when it
-// was last recorded, from however many such arrivals back.
+// If the bus wasn't recorded coming in to the terminal or the turn before this incident, returns
+// what had made it late when it was last recorded, from however many such arrivals back.
 fn delay_before_unseen_arrivals(incident: Incident, day: [Run]) -> Incident? {
   claim if result is some(earlier) {
-    incident.cause is :unseen_inbound and earlier.is_borne_out(day)
+    incident.cause.may_be_carried_over() and earlier.is_borne_out(day)
   }
 
-  if incident.cause is not :unseen_inbound { return none }
+  if not incident.cause.may_be_carried_over() { return none }
 
   var current = incident
-  while current.cause is :unseen_inbound { current = try earlier_delay(current.leg.run, day) }
+  while current.cause.may_be_carried_over() { current = try earlier_delay(current.leg.run, day) }
   current
 }
 

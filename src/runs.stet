@@ -183,3 +183,5 @@ pub fn Run.time(self, mark: Mark) -> Time {
 
 // How many seconds late the bus was at a mark that's known to be recorded.
 pub fn Run.delay(self, mark: Mark) -> Int { @time(mark) - @trip.due(mark) }
+
+pub fn Run.stop(self, mark: Mark) -> Str { @trip.calls[timetable.call_of(mark)].stop }

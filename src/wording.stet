@@ -2,17 +2,17 @@
 import ./clock
 import ./origins { Incident }
 import ./runs { Run }
-import ./timetable { Mark, call_of }
+import ./timetable { call_of }
 
 // Such as "long stop at Mill Road".
 pub fn headline(incident: Incident, day: [Run]) -> Text {
   run = day[incident.leg.run]
   to = incident.leg.to
   place = match incident.leg.from {
-    some(from) if call_of(from) != call_of(to) => "between {stop(run, from)} and {stop(run, to)}"
-    some(_) => "at {stop(run, to)}"
-    none if to == timetable.start_mark or run.starts_at_turn => "at {stop(run, to)}"
-    none => "before {stop(run, to)}"
+    some(from) if call_of(from) != call_of(to) => "between {run.stop(from)} and {run.stop(to)}"
+    some(_) => "at {run.stop(to)}"
+    none if to == timetable.start_mark or run.starts_at_turn => "at {run.stop(to)}"
+    none => "before {run.stop(to)}"
   }
 
   match incident.cause {
@@ -34,7 +34,7 @@ pub fn evidence(incident: Incident, day: [Run]) -> List<Text> {
   previous = day[incident.leg.run].previous else panic("the bus came in from a trip")
   run = day[previous]
   when = "{clock.show(run.last_time())}, {lateness(run.last_delay())}"
-  last_seen = "{stop(run, run.last_mark())} on trip {run.trip.name}, at {when}"
+  last_seen = "{run.stop(run.last_mark())} on trip {run.trip.name}, at {when}"
   [what_happened, "It wasn't recorded coming in.", "It was last recorded at {last_seen}."]
 }
 
@@ -70,8 +70,6 @@ fn recorded_times(incident: Incident, day: [Run]) -> Text {
     "{change}."
   }
 }
-
-fn stop(run: Run, mark: Mark) -> Text { run.trip.calls[call_of(mark)].stop }
 
 fn lateness(delay: Int) -> Text {
   if delay == 0 { return "on time" }
