@@ -347,3 +347,50 @@ test "a late bus that's next recorded beyond its turn leaves the depot in doubt"
       """
   })
 }
+
+// Each bus runs from P to R, five minutes a stop. It has the minute at which it's due to start, and
+// the seconds that it loses at P and at Q.
+fn three_stop_report(buses: [(Int, Int, Int)]) -> Text {
+  var trips = "", seen = ""
+  for name, (minute, at_p, at_q) in buses {
+    for call, stop in ["P", "Q", "R"] {
+      due = 7 * 3600 + (minute + 5 * call) * 60
+      arrival = clock.show(due + at_p + if call > 1 { at_q } else { 0 })
+      departure = clock.show(due + at_p + if call > 0 { at_q } else { 0 })
+      trips.add("7,out,t{name},{stop},{clock.show(due)},\n")
+      seen.add("t{name},{name},{stop},{arrival},{departure}\n")
+    }
+  }
+
+  report_on_rows(trips, seen)
+}
+
+test "on a two-minute headway, bunches twenty minutes apart are two episodes" with scenarios {
+  with_tool(() => {
+    punctual = List.filled_by(14, index => (2 * index + 2, 0, 0))
+    expect three_stop_report([(0, 0, 210)] + punctual + [(30, -210, 0)]) == """
+      2 episodes of bunching (16 of 16 timetabled trips recorded).
+      The depot started 1.
+
+      #  Route  Bunched   Buses  Stops  Depot?  Origin
+      1  7 out  07:09:00      2      2  no      long stop at Q
+      2  7 out  07:26:30      2      3  yes     early follower from the depot at P
+
+      """
+  })
+}
+
+test "a planned string joins two collapsed gaps that are exactly --gap apart" with scenarios {
+  with_tool(() => {
+    ahead = [(0, 540, 0), (10, 0, 0), (11, 0, 0)]
+    expect three_stop_report(ahead + [(12, 0, 0), (20, -420, 0)]) == """
+      1 episode of bunching (5 of 5 timetabled trips recorded).
+      The depot started 1.
+
+      #  Route  Bunched   Buses  Stops  Depot?  Origin
+      1  7 out  07:10:00      4      3  yes     late pullout at P
+
+      """
+    expect three_stop_report(ahead + [(12, 1, 0), (20, -420, 0)]).starts_with("2 episodes")
+  })
+}
