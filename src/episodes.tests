@@ -92,23 +92,39 @@ fn model_bunches(buses: [Bus], stop: Int) -> List<ModelBunch> {
   order = buses
     .filter_map(each => model_pass(each, stop).map(pass => (pass.time, each)))
     .sorted_by(((time, each)) => (time, each.due, each.name[..]))
-  var found = List<ModelBunch>()
-  for i, (time, each) in order {
-    if i > 0 {
-      (time_ahead, ahead) = order[i - 1]
-      limit = model_limit(ahead, each)
-      if time - time_ahead <= (limit else 120) {
-        edit bunch = found[found.size - 1]
-        bunch.buses.push(each)
-        if limit is not none { bunch.labels.push("{ahead.trip()} {each.trip()} {stop}") }
-        continue
-      }
-    }
+  times = order.map(((time, _)) => time)
+  passing = order.map(((_, each)) => each)
+  positions = List.filled_by(order.size, i => i)
 
-    found.push(ModelBunch { stop, buses: [each], labels: [] })
+  // Each bunch's collapsed gaps, by the position of the bus that begins them.
+  var groups = List<List<Int>>()
+  for i in 0..order.size - 1 {
+    limit = model_limit(passing[i], passing[i + 1]) else continue
+    if times[i + 1] - times[i] > limit { continue }
+
+    match groups.find_where(group => group.any(gap => are_near(gap + 1, i, times, passing))) {
+      some(joined) => groups[joined].push(i)
+      none => groups.push([i])
+    }
   }
 
-  found.filter(bunch => bunch.labels.size > 0)
+  // A bus is in the first bunch that it's near to.
+  owners = positions.map(i => groups.first_where(group => {
+    group.any(gap => are_near(i, gap, times, passing) or are_near(i, gap + 1, times, passing))
+  }))
+
+  groups.map(group => ModelBunch {
+    stop,
+    buses: positions.filter(i => owners[i] == group).map(i => passing[i]),
+    labels: group.map(gap => "{passing[gap].trip()} {passing[gap + 1].trip()} {stop}"),
+  })
+}
+
+// Whether the buses at two positions passed within two minutes, with no open gap between them.
+fn are_near(i: Int, j: Int, times: [Int], passing: [Bus]) -> Bool {
+  (times[i] - times[j]).abs() <= 120 and every k in min(i, j)..max(i, j) {
+    times[k + 1] - times[k] <= (model_limit(passing[k], passing[k + 1]) else 120)
+  }
 }
 
 // The bunches, by index, that two buses carry theirs on into after `stop`. Given no `buses`, it
@@ -200,4 +216,23 @@ test "the drawn days often have those" {
   }
 
   expect estimated >= 50 and round_terminal >= 10 and turned >= 10
+}
+
+test "on a very frequent route, they agree about who is caught in each bunch" (seed: u32) {
+  buses = fixtures.frequent_morning(seed)
+  expect_model_agrees(buses)
+
+  day = runs_of(buses)
+  for stop, here in gaps.measure(day) {
+    expect bunches_among(here, day, 120).map(bunch => bunch.passes.map(pass => day[pass.run].bus))
+      == model_bunches(buses, stop).map(bunch => bunch.buses.map(each => each.name))
+  }
+}
+
+test "two delays half an hour apart never share an episode, however frequent the route" {
+  headway = each(1, 2)
+  buses = List.filled_by(40 / headway, index => bus("b{index}-", index * headway))
+  var delayed = copy buses
+  for index in [0, 30 / headway] { delayed[index] = buses[index].waits_at(each(0, 3, 6), 210) }
+  expect outline(delayed).size == 2
 }
