@@ -13,9 +13,6 @@
   second episode. Following the trip, and not the bus, would count one.
 - Does turning one bus short end a bunch? Today it doesn't if the two are close again at the next
   stop where both are recorded, however much later, so their second meeting has no origin.
-- Should a long string of buses that are all scheduled together join two bunches? Today it does, so
-  on a route that runs every two minutes, bunches an hour apart can be one episode. A smaller
-  `--gap` parts them. The alternative is to let only one such pair join two bunches.
 
 ## Rules that must always hold
 1. A gap is measured to the bus that really came next, whatever the timetable's order.
@@ -53,6 +50,10 @@
   one, at a stop where their recorded or estimated times are within that distance.
 - A pair that's scheduled together may be in an episode if another bus bunches with it, but its own
   gap is never marked as collapsed.
+- At a stop, a string of such pairs joins two collapsed gaps only if the bus that ends the first and
+  the bus that begins the second pass within `--gap` of each other, or exactly that far apart. Any
+  other bus in the string is caught in a bunch only if it passes that near to a bus in one of its
+  collapsed gaps. If it's that near to two bunches, it goes with the one ahead.
 - An episode's origin is that of its first gap to collapse. Each bus that joins has a cause too. If
   that first gap is estimated, and the first recorded one has another origin, the cause isn't
   established.

@@ -84,7 +84,8 @@ pub fn find(day: [Run], near: Size) -> List<Episode> {
   })
 }
 
-// A planned pair makes no bunch by itself, but it doesn't split the bunch that it's caught in.
+// A string of planned pairs makes no bunch by itself. A bunch reaches along it for `near` seconds
+// from each of its collapsed gaps, and a bus that two could reach goes with the one ahead.
 fn bunches_among(successive: [Gap], day: [Run], near: Size) -> List<Bunch> {
   proved require every gap in successive {
     any place: Place { gap.is_measured_at(place, day) }
@@ -94,27 +95,41 @@ fn bunches_among(successive: [Gap], day: [Run], near: Size) -> List<Bunch> {
     every gap in bunch.collapsed { gap.is_bunch(day, near) }
   }
 
-  var bunches = List<Bunch>(), is_unbroken = false
+  var bunches = List<Bunch>()
+  var loose = List<Pass>()  // the buses that are in no bunch, since the last bunch or open gap
+  var reach: Int? = none    // the last bunch catches buses until this time
   for gap in successive {
     invariant every bunch in bunches {
       every each in bunch.collapsed { each.is_bunch(day, near) }
     }
 
-    closeness = gap.closeness(day, near)
-    if closeness is :open {
-      is_unbroken = false
-      continue
-    }
+    if not is_caught(gap.leader, reach) { loose.push(gap.leader) }
+    match gap.closeness(day, near) {
+      :open => {
+        loose.clear()
+        reach = none
+      }
+      :planned => if is_caught(gap.follower, reach) {
+        bunches[bunches.size - 1].passes.push(gap.follower)
+      }
+      :collapsed => {
+        if not is_caught(gap.leader, reach) {
+          bunches.push(Bunch { passes: loose.filter(pass => gap.leader.time - pass.time <= near) })
+          loose.clear()
+        }
 
-    if not is_unbroken { bunches.push(Bunch { passes: [gap.leader] }) }
-    is_unbroken = true
-    edit bunch = bunches[bunches.size - 1]
-    bunch.passes.push(gap.follower)
-    if closeness is :collapsed { bunch.collapsed.push(gap) }
+        edit bunch = bunches[bunches.size - 1]
+        bunch.passes.push(gap.follower)
+        bunch.collapsed.push(gap)
+        reach = gap.follower.time + near
+      }
+    }
   }
 
-  bunches.filter(bunch => not bunch.collapsed.is_empty())
+  bunches
 }
+
+fn is_caught(pass: Pass, reach: Int?) -> Bool { reach is some(time) and pass.time <= time }
 
 // Which bunches, by index, have been found to be the same one at different places.
 type Links {

@@ -121,7 +121,10 @@ pub fn frequent_morning(seed: u32) -> List<Bus> {
   var rng = random.new(seed), buses = List<Bus>(), minute = 0
   for index in 0..rng.between(6, 14) {
     var next = bus("b{index.zero_pad(2)}", minute)
-    if rng.chance(0.3) { next = next.starts_late(rng.between(-10, 10) * 30 + rng.below(2)) }
+    if rng.chance(0.3) {
+      next = next.starts_late(rng.between(-10, 10) * 30 + rng.below(2))
+    }
+
     buses.push(if rng.chance(0.2) { next.disturbed(edit rng) } else { next })
     minute += [0, 1, 1, 1, 2, 2, 2, 2, 3][rng.below(9)]
   }
