@@ -394,3 +394,27 @@ test "a planned string joins two collapsed gaps that are exactly --gap apart" wi
     expect three_stop_report(ahead + [(12, 1, 0), (20, -420, 0)]).starts_with("2 episodes")
   })
 }
+
+test "a bunch is one episode when a bus is replaced, and the new bus joins it" with scenarios {
+  with_tool(() => {
+    var trips = ""
+    for call, stop in ["P", "Q", "R", "S", "T", "U"] {
+      trips.add("7,out,a,{stop},7:{(5 * call).zero_pad(2)},\n7,out,b,{stop},7:{10 + 5 * call},\n")
+    }
+
+    seen = "a,1,P,,7:09\na,1,Q,7:14,7:14\na,1,R,7:19,\n"
+      + "a,3,R,,7:19\na,3,S,7:24,7:24\na,3,T,7:29,7:29\na,3,U,7:34,\n"
+      + "b,2,P,,7:10\nb,2,Q,7:15,7:15\nb,2,R,7:20,7:20\n"
+      + "b,2,S,7:25,7:25\nb,2,T,7:30,7:30\nb,2,U,7:35,\n"
+    expect report_on_rows(trips, seen) == """
+      1 episode of bunching (2 of 2 timetabled trips recorded).
+      The depot started 1.
+
+      #  Route  Bunched   Buses  Stops  Depot?  Origin
+      1  7 out  07:10:00      3      6  yes     late pullout at P
+
+      """
+    expect report_on_rows(trips, seen, "")
+      .contains("  Joined    bus 2 was 1m00s behind bus 3 at R\n")
+  })
+}
