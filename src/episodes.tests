@@ -1,3 +1,4 @@
+import random
 import ./fixtures { Bus, bus, busy_day, busy_morning, runs_of, stop_count }
 
 // Each episode's collapsed gaps, as in "ab2 ab3" for a ahead of b at calls 2 and 3.
@@ -58,6 +59,54 @@ test "a bunch that goes round the terminal is one episode, unless the layover pa
   expect outline(outbound + [bus("a", 40).inbound().waits_at(1, 540), back]) == ["ab6 ab7", "ab1"]
 }
 
+test "a bunch follows a replacement that starts further on, until the two are recorded apart" {
+  (a, b) = (bus("a", 0).starts_late(540), bus("b", 10))
+  spare = a.worked_by("s").seen_from(11)
+  expect outline([a.seen_until(3), spare, b]) == ["ab0 ab1 sb5 sb6 sb7"]
+  expect outline([a.seen_until(3), spare.starts_late(301), b.waits_at(6, 301)])
+    == ["ab0 ab1", "sb6 sb7"]
+}
+
+test "where a bus and its replacement both leave a stop, the new one says if the bunch goes on" {
+  (a, b) = (bus("a", 0).waits_at(4, 540), bus("b", 10))
+  spare = a.worked_by("s").seen_from(11).starts_late(400)
+  expect outline([a.seen_until(11), spare, b.waits_at(5, 400)]) == ["ab4 sb5 sb6 sb7"]
+  expect outline([a.seen_until(11), spare, b.waits_at(6, 400)]) == ["ab4 ab5", "sb6 sb7"]
+}
+
+test "buses whose records on a trip overlap stay separate" {
+  (a, b) = (bus("a", 0).waits_at(4, 540), bus("b", 10))
+  a_second_sooner = a.worked_by("s").seen_from(11).starts_late(-1)
+  expect outline([a.seen_until(10), a_second_sooner, b]) == ["ab4", "sb5 sb6 sb7"]
+
+  a_stop_back = a.worked_by("s").seen_from(9).starts_late(300)
+  expect outline([a.seen_until(10), a_stop_back, b.waits_at(5, 300)]) == ["ab4", "sb5 sb6 sb7"]
+}
+
+test "round the terminal, a bunch follows the replacement, and not the bus that it replaced" {
+  (a, b) = (bus("a", 0).waits_at(5, 540), bus("b", 10))
+  rest = [a.seen_until(12), a.worked_by("s").seen_from(13), b, b.trip_back().waits_at(1, 400)]
+  back = a.trip_back().starts_late(540)
+  expect outline(rest + [back.worked_by("s")]) == ["ab5 sb6 sb7 / sb0"]
+  expect outline(rest + [back]) == ["ab5 sb6 sb7", "ab0"]
+}
+
+test "two buses that turn short together are still one bunch if a spare finishes a trip" {
+  (a, b) = (bus("a", 0).waits_at(4, 540), bus("b", 10))
+  back = [a, b].map(
+    each => each.trip_back().seen_from(5).seen_until(7).starts_late(each.late_at(10) - 1440)
+  )
+  expect outline([a.seen_until(10), b.seen_until(10), a.worked_by("s").seen_from(11)] + back)
+    == ["ab4 / ab2 ab3"]
+}
+
+test "two buses that swap their trips, or each move on to the next, are still one bunch" {
+  (a, b) = (bus("a", 0).waits_at(4, 540), bus("b", 10))
+  rest = [a.seen_until(10), b.seen_until(10), b.worked_by("a").seen_from(13)]
+  taken = each(a, bus("c", 20).starts_late(-660))
+  expect outline(rest + [taken.worked_by("b").seen_from(each(11, 13))]).size == 1
+}
+
 // The rest is a slow model of NOTES.md's rules, which works from the buses and not from their runs.
 
 data ModelPass { time: Int, is_recorded: Bool }
@@ -83,7 +132,36 @@ fn model_limit(a: Bus, b: Bus) -> Int? {
 }
 
 fn model_next(each: Bus, buses: [Bus]) -> Bus? {
-  buses.filter(other => other.name == each.name and other.due > each.due).min_by(other => other.due)
+  later = buses.filter(other => other.name == each.name and other.due > each.due)
+  next = try later.min_by(other => other.due)
+  if seconds_between(each, next) <= 3600 { next } else { none }
+}
+
+fn seconds_between(earlier: Bus, later: Bus) -> Int {
+  later.time_at(later.first_mark()) - earlier.time_at(earlier.last_mark())
+}
+
+fn model_turns(each: Bus, buses: [Bus]) -> Bool {
+  next = model_next(each, buses) else return false
+  skipped = (stop_count - 1 - each.last_mark() / 2 + next.first_mark() / 2) * 300
+  each.last_mark() < 14
+    and next.first_mark() > 1
+    and 0 <= 4 * seconds_between(each, next) < 3 * skipped
+}
+
+// A bus, and then each that took its trip over.
+fn model_relay(each: Bus, buses: [Bus]) -> List<Bus> {
+  candidates = buses.filter(other => {
+    other.trip() == each.trip()
+      and seconds_between(each, other) >= 0
+      and other.first_mark() / 2 >= each.last_mark() / 2
+      and other.last_mark() > each.last_mark()
+  })
+
+  next = candidates.min_by(
+    other => (seconds_between(each, other), other.first_mark(), other.name[..])
+  ) else return [each]
+  [each] + model_relay(next, buses)
 }
 
 data ModelBunch { stop: Int, buses: List<Bus>, labels: List<Text> }
@@ -91,7 +169,7 @@ data ModelBunch { stop: Int, buses: List<Bus>, labels: List<Text> }
 fn model_bunches(buses: [Bus], stop: Int) -> List<ModelBunch> {
   order = buses
     .filter_map(each => model_pass(each, stop).map(pass => (pass.time, each)))
-    .sorted_by(((time, each)) => (time, each.due, each.name[..]))
+    .sorted_by(((time, each)) => (time, each.due, each.trip(), each.name[..]))
   times = order.map(((time, _)) => time)
   passing = order.map(((_, each)) => each)
   positions = List.filled_by(order.size, i => i)
@@ -127,26 +205,32 @@ fn are_near(i: Int, j: Int, times: [Int], passing: [Bus]) -> Bool {
   }
 }
 
-// The bunches, by index, that two buses carry theirs on into after `stop`. Given no `buses`, it
-// doesn't follow them round the terminal.
-fn model_carried_on(a: Bus, b: Bus, stop: Int, all: [ModelBunch], buses: [Bus]) -> List<Int> {
-  limit = model_limit(a, b) else return []
-  if stop == stop_count - 1 {
-    next_a = model_next(a, buses) else return []
-    next_b = model_next(b, buses) else return []
-    return model_carried_on(next_a, next_b, -1, all, buses)
+// The bunches, by index, that the buses of two trips carry theirs on into from `stop`. Given no
+// `buses`, it doesn't follow them round the terminal.
+fn model_carried_on(a: [Bus], b: [Bus], stop: Int, all: [ModelBunch], buses: [Bus]) -> List<Int> {
+  limit = model_limit(a[0], b[0]) else return []
+  if stop == stop_count {
+    next_a = model_next(a[a.size - 1], buses) else return []
+    next_b = model_next(b[b.size - 1], buses) else return []
+    return model_carried_on(model_relay(next_a, buses), model_relay(next_b, buses), 0, all, buses)
   }
 
-  later = model_carried_on(a, b, stop + 1, all, buses)
-  pass = model_pass(a, stop + 1) else return later
-  other = model_pass(b, stop + 1) else return later
-  bunch = all.find_where(each => each.stop == stop + 1 and each.buses.has(a))
-  other_bunch = all.find_where(each => each.stop == stop + 1 and each.buses.has(b))
-  if (pass.time - other.time).abs() <= 2 * limit or (bunch is not none and bunch == other_bunch) {
-    return later + [bunch, other_bunch].filter_map(index => index.map(found => Int(found)))
+  var here = List<Int>(), have_parted = false
+  for (one, two) in a.flat_map(one => b.map(two => (one, two))) {
+    pass = model_pass(one, stop) else continue
+    other = model_pass(two, stop) else continue
+    bunch = all.find_where(each => each.stop == stop and each.buses.has(one))
+    other_bunch = all.find_where(each => each.stop == stop and each.buses.has(two))
+    are_close =
+      (pass.time - other.time).abs() <= 2 * limit or (bunch is not none and bunch == other_bunch)
+    if are_close {
+      here.append([bunch, other_bunch].filter_map(index => index.map(found => Int(found))))
+    }
+
+    have_parted = not are_close and pass.is_recorded and other.is_recorded
   }
 
-  if pass.is_recorded and other.is_recorded { [] } else { later }
+  if have_parted { here } else { here + model_carried_on(a, b, stop + 1, all, buses) }
 }
 
 // The collapsed gaps of each episode, or if terminals part them, of each stretch.
@@ -163,7 +247,13 @@ fn model_groups(buses: [Bus], do_terminals_part: Bool) -> List<List<Text>> {
   for index, bunch in all {
     for position, a in bunch.buses {
       for b in bunch.buses[..position] {
-        for later in model_carried_on(a, b, bunch.stop, all, followed) {
+        var carried =
+          model_carried_on(model_relay(a, buses), model_relay(b, buses), bunch.stop, all, followed)
+        if model_turns(a, buses) and model_turns(b, buses) {
+          carried.append(model_carried_on([a], [b], bunch.stop, all, followed))
+        }
+
+        for later in carried {
           group_of =
             group_of.map(group => if group == group_of[later] { group_of[index] } else { group })
         }
@@ -235,4 +325,31 @@ test "two delays half an hour apart never share an episode, however frequent the
   var delayed = copy buses
   for index in [0, 30 / headway] { delayed[index] = buses[index].waits_at(each(0, 3, 6), 210) }
   expect outline(delayed).size == 2
+}
+
+test "they agree when buses are replaced on the road" (seed: u32) {
+  expect_model_agrees(fixtures.day_with_spares(seed))
+}
+
+// Each episode's stretches, with their gaps named by trip and not by bus.
+fn episodes_by_trip(buses: [Bus]) -> List<List<List<Text>>> {
+  day = runs_of(buses)
+  find(day, 120).map(episode => episode.stretches.map(stretch => model_labels(stretch.gaps, day)))
+}
+
+test "a spare that carries on a bus's work, to the second, changes no episode" (seed: u32) {
+  var rng = random.new(seed), trips = busy_day(seed)
+  before = episodes_by_trip(trips)
+  for number in 0..8 {
+    index = rng.below(trips.size)
+    whole = copy trips[index]
+    mark = rng.between(1, 13)
+    if whole.missing.has(mark) or whole.missing.has(mark + 1) { continue }
+
+    trips = fixtures.handed_over(trips, whole, "s{number}", wait: 0)
+    trips[index] = whole.seen_until(mark)
+    trips.push(whole.worked_by("s{number}").seen_from(mark + 1))
+  }
+
+  expect episodes_by_trip(trips) == before
 }

@@ -14,6 +14,7 @@ pub data Bus {
   is_inbound: Bool = false,
   delays: List<(Int, Int)> = [],  // seconds lost on the way to a mark, and carried from there on
   missing: List<Int> = [],        // marks that aren't recorded
+  stands_in_for: Text? = none,    // the bus that this trip is named after, if that's another
 }
 
 pub fn bus(name: Str, minute: Int) -> Bus { Bus { name, due: minute * 60 } }
@@ -57,7 +58,12 @@ pub fn Bus.time_at(self, mark: Int) -> Time {
 
 pub fn Bus.late_at(self, mark: Int) -> Int { @time_at(mark) - @due_at(mark) }
 
-pub fn Bus.trip(self) -> Text { "{@name}{@due / 60}" }
+pub fn Bus.trip(self) -> Text { "{@stands_in_for else @name}{@due / 60}" }
+
+// The same trip, with the same times, but recorded by another bus.
+pub fn Bus.worked_by(self, name: Str) -> Bus {
+  Bus { ..self, name, stands_in_for: @stands_in_for else @name }
+}
 
 pub fn Bus.stop(self, call: Int) -> Text {
   "S{if @is_inbound { stop_count - 1 - call } else { call }}"
@@ -68,8 +74,10 @@ fn Bus.cell(self, mark: Int) -> Text {
 }
 
 pub fn timetable_csv(buses: [Bus]) -> Text {
-  var text = "route,direction,trip,stop,arrival,departure\n"
+  var text = "route,direction,trip,stop,arrival,departure\n", listed = Set<Text>()
   for each in buses {
+    if not listed.add(each.trip()) { continue }
+
     direction = if each.is_inbound { "inbound" } else { "outbound" }
     for call in 0..stop_count {
       due = clock.show(each.due_at(2 * call))
@@ -168,6 +176,39 @@ pub fn busy_day(seed: u32) -> List<Bus> {
   }
 
   trips
+}
+
+// A busy day on which spare buses take trips over. One may begin at the same stop or further on,
+// sooner or later, or overlap the other. Either of the two goes on to the next trip.
+pub fn day_with_spares(seed: u32) -> List<Bus> {
+  var rng = random.new(seed), trips = busy_day(seed)
+  for number in 0..rng.between(1, 8) {
+    index = rng.below(trips.size)
+    whole = copy trips[index]
+    marks = whole.marks()
+    last = rng.below(marks.size)
+    first_mark = marks.get(last + rng.between(-2, 3)) else continue
+    wait = [-1, 0, 0, 0, 60, 400][rng.below(6)]
+    spare = whole.worked_by("s{number}").seen_from(first_mark).starts_late(wait)
+
+    // Only a bus that ends on an arrival goes on, since a turn would cost it a last departure.
+    if marks[last] % 2 == 1 or rng.chance(0.3) {
+      trips = handed_over(trips, whole, spare.name, wait)
+    }
+
+    trips[index] = whole.seen_until(marks[last])
+    trips.push(spare)
+  }
+
+  trips
+}
+
+// Gives a spare the trips that a bus has after this one, to run `wait` seconds later.
+pub fn handed_over(trips: [Bus], after: Bus, spare: Str, wait: Int) -> List<Bus> {
+  trips.map(trip => {
+    is_later = trip.name == after.name and trip.due > after.due
+    if is_later { trip.worked_by(spare).starts_late(wait) } else { trip }
+  })
 }
 
 // The marks at which the bus was recorded in service.
