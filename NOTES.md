@@ -9,8 +9,6 @@
 - If a layover parts two bunched buses and they bunch again on the next trip, where did that begin?
   Today the gap is compared with the timetable's, so one late pullout can start both episodes. On a
   single trip, the widest gap since they parted counts as normal, and the later delay is named.
-- Does a bunch go on when one of its buses is replaced on the road? Today the new bus starts a
-  second episode. Following the trip, and not the bus, would count one.
 - Does turning one bus short end a bunch? Today it doesn't if the two are close again at the next
   stop where both are recorded, however much later, so their second meeting has no origin.
 
@@ -18,7 +16,8 @@
 1. A gap is measured to the bus that really came next, whatever the timetable's order.
 2. Buses that are scheduled to run together are never reported as bunched, and nor are buses that
    keep to the timetable.
-3. One bunch counts once, however many stops it lasts and whoever overtakes, joins or leaves.
+3. One bunch counts once, however many stops it lasts and whoever overtakes, joins, leaves or is
+   replaced.
 4. An estimated time never establishes a cause, and never blames the depot.
 5. Filling in a missed stop never changes a recorded time, and never carries a bus on past its
    first or last record, where it may have been off the route.
@@ -95,7 +94,13 @@
   overlap by more than its wait at the turn, they're just said to stop.
 - A bus that turns arrives on one trip and leaves on the other. So where a stop has both times, the
   last record before a turn is the arrival, and the first after it is the departure.
-- Two buses that are recorded on one trip are followed separately, and count as scheduled together.
+- Two buses that are recorded on one trip count as scheduled together.
+- Whether one replaces the other goes by their times in service on that trip, so not by time on a
+  terminal's stand, or a wait at a turn. Leaving a stop is further along than arriving at it. Of two
+  replacements that are first recorded in the same second, the one further back is taken.
+- If a bus and its replacement both leave a stop, it's the new one's gap there that can end a bunch.
+- A bunch doesn't follow a replaced bus onto its next trip, unless both of its buses turned short on
+  the trips where they were bunched, or one bus finished both of those trips.
 - A recorded time is taken to be within twelve hours of when it was due, so 00:10 may mean 24:10.
 - A record is set aside if its trip or stop isn't in the timetable, or its time is out of order in
   the trip. As few times as possible go, but if either of two could be the wrong one, both do. So

@@ -54,6 +54,13 @@ writes ten past midnight as `24:10`. Other columns are ignored.
 Give the records of every route and direction, from the start of the day. A bus's first recorded
 trip is taken for a pullout, unless the timetable's `pullout` column says otherwise.
 
+## Replaced buses
+
+A bus replaces another when its records on the same trip begin no earlier than the other's end, at
+that stop or a later one, and reach further along the trip. If several do, it's the first recorded.
+An episode follows the new bus, also onto its next trip, and keeps its origin. The new bus is counted
+and described as one that joined. Buses whose records on a trip overlap stay separate.
+
 ## Origins
 
 | Origin | What the records show |

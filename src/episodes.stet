@@ -1,6 +1,7 @@
 // Groups collapsed gaps into episodes, so that one bunch counts once.
 import graph
 import ./gaps { Gap, Pass }
+import ./relays { Relay }
 import ./runs { Run }
 import ./timetable { Place }
 
@@ -51,7 +52,8 @@ pub fn find(day: [Run], near: Size) -> List<Episode> {
     bunches.append(bunches_among(here, day, near))
   }
 
-  var links = Links(bunches, near)
+  relay_from = relays.find(day)
+  var links = Links(bunches, relay_from, near)
   for index, bunch in bunches {
     for position, first in bunch.passes {
       for second in bunch.passes[position + 1..] { links.follow(day, index, first, second) }
@@ -134,49 +136,97 @@ fn is_caught(pass: Pass, reach: Int?) -> Bool { reach is some(time) and pass.tim
 // Which bunches, by index, have been found to be the same one at different places.
 type Links {
   near: Size,
+  relay_from: [Relay],                      // by run
   bunch_at: Map<(Size, Size), Size>,        // by run and call
   limits: Map<(Size, Size), Int?> = Map(),  // remembered for each pair of runs
   stretches: graph.UnionFind = graph.UnionFind.new(),
   episodes: graph.UnionFind = graph.UnionFind.new(),
 }
 
-fn Links.new(bunches: [Bunch], near: Size) -> Links {
+fn Links.new(bunches: [Bunch], relay_from: [Relay], near: Size) -> Links {
   var bunch_at = Map<(Size, Size), Size>()
   for index, bunch in bunches {
     for pass in bunch.passes { bunch_at[(pass.run, pass.call)] = index }
   }
 
-  Links { near, bunch_at }
+  Links { near, relay_from, bunch_at }
 }
 
-// Follows two buses on from a bunch. Until they're recorded apart, any bunch that either is in
-// while the other is close by is still the same one. It stops at the next bunch that has both,
-// since they're followed on from there.
+// Follows two buses on from a bunch, and then those that replace them.
 fn Links.follow(edit self, day: [Run], from: Size, first: Pass, second: Pass) {
-  var a = first.run, b = second.run, next_call = first.call + 1
-  loop {
-    limit =
-      @limits.get_or_insert_by((a, b), () => gaps.collapse_limit(day[a], day[b], @near)) else return
-    for call in next_call..day[a].trip.places.size {
-      other_call = day[b].trip.call_at.get(day[a].trip.places[call]) else continue
-      pass = gaps.pass_at(day, a, call) else continue
-      other = gaps.pass_at(day, b, other_call) else continue
-      bunch: Size? = @bunch_at.get((a, call))
-      other_bunch: Size? = @bunch_at.get((b, other_call))
-      is_shared = bunch is not none and bunch == other_bunch
-      if is_shared or not has_opened(other.time - pass.time, limit) {
-        @join(from, bunch, is_same_trip: a == first.run)
-        @join(from, other_bunch, is_same_trip: a == first.run)
-        if is_shared { return }
-      } else if pass.is_recorded and other.is_recorded {
-        return
+  a = @relay_from[first.run]
+  b = @relay_from[second.run]
+  @follow_relays(day, from, a, b, first.call)
+
+  // The two may take the bunch with them if both turn short, or one takes over the other's trip.
+  do_both_turn = day[first.run].ends_at_turn and day[second.run].ends_at_turn
+  if do_both_turn or relays.last_run(a, day).bus == relays.last_run(b, day).bus {
+    @follow_relays(day, from, [first.run], [second.run], first.call)
+  }
+}
+
+// Until the two are recorded apart, any bunch that either is in while the other is close by is
+// still the same one. It stops at the next bunch that has both, since they're followed on from
+// there.
+fn Links.follow_relays(
+  edit self,
+  day: [Run],
+  from: Size,
+  first: [Size],
+  second: [Size],
+  from_call: Size,
+) {
+  var a = first, b = second
+
+  // The trips are counted because stray records can make a circle of replacements and next trips.
+  for trips_since in 0..day.size {
+    limit = @limits.get_or_insert_by(
+      (a[0], b[0]),
+      () => gaps.collapse_limit(day[a[0]], day[b[0]], @near),
+    ) else return
+    is_same_trip = trips_since == 0
+    places = day[a[0]].trip.places
+    for call in (if is_same_trip { from_call } else { 0 })..places.size {
+      other_call = day[b[0]].trip.call_at.get(places[call]) else continue
+
+      // Where a bus and its replacement both passed, it's the new one that decides.
+      var goes_on = true
+      for run in a {
+        pass = gaps.pass_at(day, run, call) else continue
+        for other_run in b {
+          other = gaps.pass_at(day, other_run, other_call) else continue
+          goes_on = @join_if_close(from, pass, other, limit, is_same_trip)
+        }
       }
+
+      if not goes_on { return }
     }
 
-    a = day[a].next else return
-    b = day[b].next else return
-    next_call = 0
+    a = @relay_from[relays.last_run(a, day).next else return]
+    b = @relay_from[relays.last_run(b, day).next else return]
   }
+}
+
+// Returns whether the two have to be followed any further.
+fn Links.join_if_close(
+  edit self,
+  from: Size,
+  pass: Pass,
+  other: Pass,
+  limit: Int,
+  is_same_trip: Bool,
+) -> Bool {
+  bunch: Size? = @bunch_at.get((pass.run, pass.call))
+  other_bunch: Size? = @bunch_at.get((other.run, other.call))
+  is_shared = bunch is not none and bunch == other_bunch
+  if is_shared and bunch == from { return true }
+  if not is_shared and has_opened(other.time - pass.time, limit) {
+    return not (pass.is_recorded and other.is_recorded)
+  }
+
+  @join(from, bunch, is_same_trip)
+  @join(from, other_bunch, is_same_trip)
+  not is_shared
 }
 
 fn Links.join(edit self, from: Size, bunch: Size?, is_same_trip: Bool) {

@@ -107,6 +107,23 @@ test "two buses that swap their trips, or each move on to the next, are still on
   expect outline(rest + [taken.worked_by("b").seen_from(each(11, 13))]).size == 1
 }
 
+test "stray records that lead from a bus back to itself don't keep a bunch going for ever" {
+  var trips = "route,trip,stop,arrival,departure\n", seen = "trip,bus,stop,arrival,departure\n"
+  for (n, minute) in [(1, 10), (2, 20)] {
+    for trip in ["x", "y", "z"] {
+      for call, stop in ["P", "Q", "R", "S"] {
+        trips.add("{trip},{trip}{n},{stop},7:{minute + 10 * call},\n")
+      }
+    }
+
+    // Bus s turns from x to z, and replaces a. While it waits it strays onto y, which a came from.
+    seen.add("x{n},s{n},Q,7:00,\nz{n},s{n},R,7:01,7:{30 + 3 * n}\ny{n},s{n},Q,7:05,\n")
+    seen.add("y{n},a{n},R,7:10,\nz{n},a{n},Q,,7:15\n")
+  }
+
+  expect find(fixtures.runs_from(trips, seen), 120).size == 1
+}
+
 // The rest is a slow model of NOTES.md's rules, which works from the buses and not from their runs.
 
 data ModelPass { time: Int, is_recorded: Bool }
@@ -247,9 +264,10 @@ fn model_groups(buses: [Bus], do_terminals_part: Bool) -> List<List<Text>> {
   for index, bunch in all {
     for position, a in bunch.buses {
       for b in bunch.buses[..position] {
-        var carried =
-          model_carried_on(model_relay(a, buses), model_relay(b, buses), bunch.stop, all, followed)
-        if model_turns(a, buses) and model_turns(b, buses) {
+        (relay_a, relay_b) = (model_relay(a, buses), model_relay(b, buses))
+        var carried = model_carried_on(relay_a, relay_b, bunch.stop, all, followed)
+        if (model_turns(a, buses) and model_turns(b, buses))
+            or relay_a.last()?.name == relay_b.last()?.name {
           carried.append(model_carried_on([a], [b], bunch.stop, all, followed))
         }
 

@@ -76,6 +76,19 @@ test "any day gets a report, and the order of its records doesn't matter" (seed:
   }
 }
 
+test "so does a day on which buses are replaced" (seed: u32) {
+  var rng = random.new(seed)
+  buses = fixtures.day_with_spares(seed)
+  var files = Files {
+    timetable: fixtures.timetable_csv(buses),
+    records: fixtures.records_csv(buses).lines()[1..].map(row => "{row}"),
+  }
+
+  in_order = whole_report(files, 120)
+  rng.shuffle(edit files.records)
+  expect whole_report(files, 120) == in_order
+}
+
 test "a damaged file is read or refused" (seed: u32, position: u16, byte: u8) {
   var files = tangled(seed)
   var text = files.timetable.into_bytes()
