@@ -418,3 +418,23 @@ test "a bunch is one episode when a bus is replaced, and the new bus joins it" w
       .contains("  Joined    bus 2 was 1m00s behind bus 3 at R\n")
   })
 }
+
+test "a row of only commas is skipped in both files, and counts as a line" with scenarios {
+  with_tool(() => {
+    trips = "7,out,a,P,7:00,7:00\n7,out,a,Q,7:05,7:05\n7,out,a,R,7:10,7:10\n,,,,,\n"
+      + "7,out,b,P,7:10,7:10\n7,out,b,Q,7:15,7:15\n7,out,b,R,7:20,7:20\n,,,,,\n"
+    seen = "a,1,P,,07:09:00\na,1,Q,07:14:00,07:14:00\na,1,R,07:19:00,\n , ,,,\n"
+      + "b,2,P,,07:10:00\nb,2,Q,07:15:00,07:15:00\nb,2,R,07:20:00,\n,,,,\n"
+    expect report_on_rows(trips, seen) == """
+      1 episode of bunching (2 of 2 timetabled trips recorded).
+      The depot started 1.
+
+      #  Route  Bunched   Buses  Stops  Depot?  Origin
+      1  7 out  07:10:00      2      3  yes     late pullout at P
+
+      """
+    write_file("records.csv", small_records + ",,,,\nz,1,Mill,,7:01\n,1,,,\n")
+    expect run_command("timetable.csv records.csv")
+      == CommandResult { exit_code: 2, stderr: "bunched: records.csv:5: the trip is blank\n" }
+  })
+}
