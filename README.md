@@ -44,7 +44,8 @@ report couldn't be written.
 ## The files
 
 Both are CSV with a header, for one service day. Times are `H:MM` or `H:MM:SS`, and the timetable
-writes ten past midnight as `24:10`. Other columns are ignored.
+writes ten past midnight as `24:10`. Other columns are ignored, and so is a row whose cells are all
+blank, wherever it is and however many it has.
 
 | File | Columns | Optional |
 |-|-|-|
