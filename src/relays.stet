@@ -12,10 +12,10 @@ pub fn find(day: [Run]) -> List<Relay> {
   var by_trip = Map<Text, List<Size>>()
   for index, run in day { by_trip.get_or_insert(run.trip.name, []).push(index) }
 
+  replaced_by = day.map(run => replacement(run, by_trip[run.trip.name], day))
   List.filled_by(day.size, first => {
-    on_trip = by_trip[day[first].trip.name]
     var relay: Relay = [first]
-    while replacement(last_run(relay, day), on_trip, day) is some(next) { relay.push(next) }
+    while replaced_by[relay[relay.size - 1]] is some(next) { relay.push(next) }
     relay
   })
 }
