@@ -1,16 +1,12 @@
 # Notes
 
 ## Open questions about the spec
-- At a stop that a line serves twice, should a gap be measured between buses that go on from it to
-  different stops? Today it isn't, since the next stop is what tells the visits apart. So a bunch
-  that's at that stop alone is missed, even if it's some other trip that serves the stop twice.
-- If a turned bus is next recorded some stops beyond where it turned, is its cause established?
-  Today it's taken to have joined there, as if it ran empty. But its tracker may have missed a delay.
-- If a layover parts two bunched buses and they bunch again on the next trip, where did that begin?
-  Today the gap is compared with the timetable's, so one late pullout can start both episodes. On a
-  single trip, the widest gap since they parted counts as normal, and the later delay is named.
-- Does turning one bus short end a bunch? Today it doesn't if the two are close again at the next
-  stop where both are recorded, however much later, so their second meeting has no origin.
+- If a bus turns between two different stops, should its departure from the first count as its last
+  record before the turn? Today the arrival there does, as when it turns at one stop. So a bus that
+  stood there for a while can get "can't tell" where the departure would give "yes".
+- Should a bunch ever follow a bus that has been replaced? Today it does, as well as the new one,
+  only in the two cases under "Other rules". Otherwise two buses that stay nose to tail through a
+  turn would count twice.
 
 ## Rules that must always hold
 1. A gap is measured to the bus that really came next, whatever the timetable's order.
@@ -47,6 +43,9 @@
 - An episode may be one stop long. It lasts, even round a terminal, until the buses are recorded
   more than twice their collapse limit apart. Until then, any bunch that either is in is the same
   one, at a stop where their recorded or estimated times are within that distance.
+- Turning one bus short doesn't by itself end a bunch. It goes on if the two are close at the next
+  stop where both are recorded, however much later.
+- One late pullout may start two episodes, if a layover parts the buses in between.
 - A pair that's scheduled together may be in an episode if another bus bunches with it, but its own
   gap is never marked as collapsed.
 - At a stop, a string of such pairs joins two collapsed gaps only if the bus that ends the first and

@@ -53,14 +53,16 @@ blank, wherever it is and however many it has.
 | Records: in any order | `trip`, `bus`, `stop`, `arrival`, `departure`. Leave out any time or stop that was missed | `date`, which has to be the same throughout |
 
 Give the records of every route and direction, from the start of the day. A bus's first recorded
-trip is taken for a pullout, unless the timetable's `pullout` column says otherwise.
+trip is taken for a pullout, unless the timetable's `pullout` column says otherwise. That column is
+needed where a tracker logs parking at the depot as a stand. Without it, the bus seems never to have
+left the route, and its next pullout is missed.
 
 ## Replaced buses
 
 A bus replaces another when its records on the same trip begin no earlier than the other's end, at
 that stop or a later one, and reach further along the trip. If several do, it's the first recorded.
-An episode follows the new bus, also onto its next trip, and keeps its origin. The new bus is counted
-and described as one that joined. Buses whose records on a trip overlap stay separate.
+An episode follows the new bus, also onto its next trip, and keeps its origin. The new bus is
+counted and described as one that joined. Buses whose records on a trip overlap stay separate.
 
 ## Origins
 
@@ -96,6 +98,13 @@ pullout, or a late start if the `pullout` column rules that out, even if the bus
 from a trip. A trip with no records at all is passed over, and the one before it counts as the last.
 
 [NOTES.md](NOTES.md) has the exact thresholds.
+
+## Other limits
+
+- Buses that leave a twice-served stop for different stops have no gap there. So a bunch that's at
+  that stop alone is missed, even if it's some other trip that serves the stop twice.
+- A turned bus is taken to have joined where it's next recorded, as if it ran empty to there. A
+  delay that its tracker missed on the way isn't named.
 
 ## What's proved and what's tested
 
@@ -134,9 +143,10 @@ Proved of each origin that's reported, for an episode or for a bus that joins it
 - Such a cause, for a whole episode, is something that one of the first two buses to be recorded
   together in it did, whichever two the estimates put first.
 - Where an earlier trip was found, a late start needs a recorded arrival from that trip.
-- A delay is inherited only by a bus that was late from its last trip. It's a delay of over a minute
-  on one of that bus's earlier trips. The bus was over a minute late at every record from there to
-  the end of its last trip, and late from the trip before at every terminal in between.
+- A delay is inherited only by a bus that left late, or rejoined late after a turn, and was recorded
+  on its last trip for half of that delay or more. It's a delay of over a minute on one of that
+  bus's earlier trips. The bus was over a minute late at every record from there to where its last
+  trip ended or it turned, and held up in the same way at every terminal or turn in between.
 - The depot gets a "yes" just when the origin, or the delay that it inherited, is a late or early
   pullout. One of the two buses was then recorded leaving a first stop off its time, on a trip that
   may start from the depot, after an hour in which it wasn't recorded in service.
@@ -145,11 +155,12 @@ Checked as it runs: that the times kept for a bus's trip never go back.
 
 Only tested:
 - That one bunch counts once, and that no collapsed gap is left out. Episodes are compared with a
-  slow model on random days with missed stops, terminals and turnarounds.
+  slow model on random days with missed stops, terminals, turnarounds, replaced buses and very
+  frequent routes. A spare that carries on a bus's work to the second must change no episode.
 - Which delay is the origin, that there is one whenever the pair has a recorded gap, which delay is
   inherited and whether any is, gradual drift, and the choice between "no" and "can't tell". Random
-  mornings have delays planted in them, and the report has to name the right ones. Records that stop
-  short must never clear a late pullout, or blame one that was on time.
+  mornings have delays and short turns planted in them, and the report has to name the right ones.
+  Records that stop short must never clear a late pullout, or blame one that was on time.
 - When missing times leave the origin in doubt. On random pairs, a hole in which one bus lost or
   gained time once must never reverse the depot's answer. One that hides both a delay and its
   recovery still can, and so can one that hides which two buses met first.
