@@ -1,12 +1,10 @@
 # Notes
 
 ## Open questions about the spec
-- If a bus turns between two different stops, should its departure from the first count as its last
-  record before the turn? Today the arrival there does, as when it turns at one stop. So a bus that
-  stood there for a while can get "can't tell" where the departure would give "yes".
-- Should a bunch ever follow a bus that has been replaced? Today it does, as well as the new one,
-  only in the two cases under "Other rules". Otherwise two buses that stay nose to tail through a
-  turn would count twice.
+- May a cancellation blame the depot through a short turn? Today it does, since a delay before a
+  turn is "traced from an earlier trip". Rule 8 used to allow only a pullout, as rule 6 did.
+- Should a cover be in doubt if the bus just behind has an estimated departure, and so may really
+  have left first? Today it isn't. Only the covering bus and the one just ahead have to be recorded.
 
 ## Rules that must always hold
 1. A gap is measured to the bus that really came next, whatever the timetable's order.
@@ -17,11 +15,16 @@
 4. An estimated time never establishes a cause, and never blames the depot.
 5. Filling in a missed stop never changes a recorded time, and never carries a bus on past its
    first or last record, where it may have been off the route.
-6. The depot is blamed only for a recorded pullout that was off its time.
+6. The depot is blamed only for a recorded pullout that was off its time, or for a cancellation.
 7. A bus that came from a recorded trip is said to have made a late start only if its arrival from
    that trip was recorded.
-8. The depot is blamed through a turn only for a recorded late pullout, by a bus that was over a
-   minute late at every record from there to the turn.
+8. The depot is blamed through a turn only for a recorded late pullout or cover of a cancelled trip,
+   by a bus that was over a minute late at every record from there to the turn.
+9. A cancellation is named, or blames the depot, only if its trip was listed and never recorded in
+   service, and a bus of the pair was recorded as the next to leave. It blames the depot only if
+   listed with `yes`.
+10. The list of cancellations never changes which episodes there are, and never moves an answer
+    towards "no". Without `--cancelled`, cancellations play no part in the report.
 
 ## Other rules
 - Buses are compared only within one route and direction, and a bus is never bunched with itself.
@@ -92,7 +95,8 @@
   three quarters of the time that the missing parts take. Otherwise, or if the two trips' records
   overlap by more than its wait at the turn, they're just said to stop.
 - A bus that turns arrives on one trip and leaves on the other. So where a stop has both times, the
-  last record before a turn is the arrival, and the first after it is the departure.
+  last record before a turn is the arrival, and the first after it is the departure. That goes for a
+  turn between two different stops too.
 - Two buses that are recorded on one trip count as scheduled together.
 - Whether one replaces the other goes by their times in service on that trip, so not by time on a
   terminal's stand, or a wait at a turn. Leaving a stop is further along than arriving at it. Of two
@@ -104,3 +108,14 @@
 - A record is set aside if its trip or stop isn't in the timetable, or its time is out of order in
   the trip. As few times as possible go, but if either of two could be the wrong one, both do. So
   does a time that could be either visit to a stop on a loop. An exact repeat is ignored.
+- In the list of cancellations, a blank differs from both `yes` and `no`. Two different answers
+  refuse the file even if the trip would be set aside. A repeat of a row that's set aside isn't
+  named again, and that trip doesn't count as cancelled.
+- A bus doesn't leave the stop where its trip ends or it turns. So it covers nothing there, and
+  doesn't keep another bus from covering.
+- Of buses that leave in the same second, only the one that's listed first covers a trip.
+- In gradual drift, if only one of the pair left the first stop that's named, that bus is looked at.
+- Time that was gained where times are missing, or lost before a trip's first record, is never put
+  down to a cancellation on that trip.
+- Where there are two possible origins, a cancellation behind either gives at most "can't tell", and
+  isn't named. So does one that's found only because an estimate has one pair meet before another.
