@@ -4,6 +4,7 @@ import ./episodes { Episode }
 import ./gaps { Gap }
 import ./origins { Incident, Origin }
 import ./runs { Run }
+import ./verdicts { Verdict }
 
 // How two buses came together. There's no origin if their gap collapsed only on estimated times.
 pub data Meeting { gap: Gap, origin: Origin? }
@@ -121,12 +122,6 @@ fn meeting(gap: Gap, collapsed: [Gap], day: [Run], near: Size) -> Meeting {
 fn is_same_pair(a: Gap, b: Gap) -> Bool {
   pair = (a.leader.run, a.follower.run)
   pair == (b.leader.run, b.follower.run) or pair == (b.follower.run, b.leader.run)
-}
-
-pub table Verdict | answer: Str {
-  at_fault        | "yes"
-  not_at_fault    | "no"
-  unclear         | "can't tell"
 }
 
 pub fn Meeting.depot(self) -> Verdict {

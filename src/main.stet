@@ -2,6 +2,7 @@
 import cli
 import io
 import system
+import ./cancellations { Cancelled, Listing }
 import ./chart
 import ./duties
 import ./findings { Finding }
@@ -10,24 +11,28 @@ import ./records
 import ./report
 import ./runs { Run }
 import ./sheet { BadLine }
-import ./timetable { Trip }
+import ./timetable { Timetable, Trip }
 
 // Finds where buses ran nose to tail, and traces each bunch back to where it began.
 data Options {
-  timetable: cli.File,  // CSV with route, trip, stop, arrival and departure
-  records: cli.File,    // CSV with trip, bus, stop, arrival and departure
-  route: Text?,         // show only this route's episodes
-  gap: Nearness = 2m,   // buses this close are nose to tail
-  brief: Bool,          // list the episodes, without their accounts and charts
+  timetable: cli.File,   // CSV with route, trip, stop, arrival and departure
+  records: cli.File,     // CSV with trip, bus, stop, arrival and departure
+  cancelled: cli.File?,  // CSV with each trip that didn't run, and depot: yes, no or blank
+  route: Text?,          // show only this route's episodes
+  gap: Nearness = 2m,    // buses this close are nose to tail
+  brief: Bool,           // list the episodes, without their accounts and charts
 }
 
 type Nearness = Duration where it >= 0s, "can't be negative"
 
 Options is cli.Cli {
-  timetable as "TIMETABLE", records as "RECORDS", route as "--route NAME"
+  timetable as "TIMETABLE",
+  records as "RECORDS",
+  cancelled as "--cancelled FILE",
+  route as "--route NAME"
 }
 
-fn Options.covers(self, trip: Trip) -> Bool { @route is none or @route == trip.line.route }
+fn Options.shows(self, trip: Trip) -> Bool { @route is none or @route == trip.line.route }
 
 type BadInput { message: Text }
 
@@ -42,36 +47,45 @@ fn at_line(file: cli.File, problem: BadLine) -> Text {
 
 fn run(options: Options) -> u8 {
   trips = load(options.timetable, text => timetable.parse(text))
-  timetabled = trips.count((_, trip) => options.covers(trip))
-  if options.route is some(route) and timetabled == 0 {
+  if options.route is some(route) and not trips.any((_, trip) => options.shows(trip)) {
     fail BadInput { message: "route {route} isn't in the timetable" }
   }
 
   day = load(options.records, text => records.parse(text, trips))
-  for problem in day.set_aside {
-    io.print_error("bunched: {at_line(options.records, problem)}")
+  print_set_aside(options.records, day.set_aside)
+
+  var listing = Listing {}
+  if options.cancelled is some(file) {
+    listing = load(file, text => cancellations.parse(text, trips, day.runs))
+    print_set_aside(file, listing.set_aside)
   }
 
-  print_report(day.runs, timetabled, options)
-  if day.set_aside.is_empty() { 0 } else { 1 }
+  print_report(day.runs, trips, listing.cancelled, options)
+  if day.set_aside.is_empty() and listing.set_aside.is_empty() { 0 } else { 1 }
+}
+
+fn print_set_aside(file: cli.File, problems: [BadLine]) {
+  for problem in problems { io.print_error("bunched: {at_line(file, problem)}") }
 }
 
 // Every route is worked out even if only one is shown, since a bus may bring a delay from another.
-fn print_report(day: [Run], timetabled: Int, options: Options) {
+fn print_report(day: [Run], trips: Timetable, cancelled: Cancelled, options: Options) {
   proved require duties.is_linked(day)
 
   // What's proved of findings holds of each one that's reported, and of the day that it's read
   // with.
-  claim before report.summary(listed, runs, _, _) {
+  claim before report.summary(listed, runs, _, _, _) {
     every finding in listed { is_fit_to_print(finding, runs, options) }
   }
 
   claim before report.account(_, finding, runs) { is_fit_to_print(finding, runs, options) }
 
   found = findings.investigate(day, options.gap.seconds())
-    .filter(finding => finding.episode.gaps().any(gap => options.covers(day[gap.leader.run].trip)))
-  recorded = Set.of(day.filter(each => options.covers(each.trip)).map(each => each.trip.name)).size
-  Console.print(report.summary(found, day, recorded, timetabled).trim_end())
+    .filter(finding => finding.episode.gaps().any(gap => options.shows(day[gap.leader.run].trip)))
+  recorded = Set.of(day.filter(each => options.shows(each.trip)).map(each => each.trip.name)).size
+  timetabled = trips.count((_, trip) => options.shows(trip))
+  not_run = options.cancelled.map(_ => cancelled.count((name, _) => options.shows(trips[name])))
+  Console.print(report.summary(found, day, recorded, timetabled, not_run).trim_end())
   if options.brief or found.is_empty() { return }
 
   Console.print("\n{chart.key}")

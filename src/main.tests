@@ -438,3 +438,37 @@ test "a row of only commas is skipped in both files, and counts as a line" with 
       == CommandResult { exit_code: 2, stderr: "bunched: records.csv:5: the trip is blank\n" }
   })
 }
+
+fn run_with_list(rows: Str, options: Str = "--brief") -> CommandResult {
+  write_file("cancelled.csv", "trip,depot\n{rows}")
+  run_command("timetable.csv records.csv --cancelled cancelled.csv {options}")
+}
+
+test "the first line counts the cancelled trips of the routes that are shown" with scenarios {
+  with_tool(() => {
+    write_file("timetable.csv", small_timetable + "8,b,Mill,,7:10\n8,b,Park,7:15,\n")
+    (rows, options, counts) = each(
+      ("b,no\n", "", "1 of 2 timetabled trips recorded, 1 cancelled"),
+      ("", "", "1 of 2 timetabled trips recorded, 0 cancelled"),
+      ("b,no\n", "--route 7", "1 of 1 timetabled trip recorded, 0 cancelled"),
+      ("b,no\n", "--route 8", "0 of 1 timetabled trip recorded, 1 cancelled"),
+    )
+    expect run_with_list(rows, options)
+      == CommandResult { stdout: "No bunching found ({counts}).\n" }
+  })
+}
+
+test "a cancellation that's set aside exits with 1, and a bad list with 2" with scenarios {
+  with_tool(() => {
+    expect run_with_list("a,yes\n") == CommandResult {
+      exit_code: 1,
+      stdout: "No bunching found (1 of 1 timetabled trip recorded, 0 cancelled).\n",
+      stderr: "bunched: cancelled.csv:2: set aside: trip a was recorded in service\n",
+    }
+
+    expect run_with_list("b,yes\nb,no\n") == CommandResult {
+      exit_code: 2,
+      stderr: "bunched: cancelled.csv:3: trip b has two different answers\n",
+    }
+  })
+}

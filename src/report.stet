@@ -8,10 +8,18 @@ import ./runs { Run }
 import ./timetable { Line }
 import ./wording
 
-// `recorded` of the timetable's `timetabled` trips have records.
-pub fn summary(found: [Finding], day: [Run], recorded: Int, timetabled: Int) -> Text {
+// `recorded` of the timetable's `timetabled` trips have records. `cancelled` is none if no list was
+// given.
+pub fn summary(
+  found: [Finding],
+  day: [Run],
+  recorded: Int,
+  timetabled: Int,
+  cancelled: Int? = none,
+) -> Text {
   trips = timetabled.with_noun("timetabled trip", "timetabled trips")
-  coverage = "{recorded.with_commas()} of {trips} recorded"
+  var coverage = "{recorded.with_commas()} of {trips} recorded"
+  if cancelled is some(not_run) { coverage.add(", {not_run.with_commas()} cancelled") }
   if found.is_empty() { return "No bunching found ({coverage}).\n" }
 
   var rows: List<List<Text>> = [["#", "Route", "Bunched", "Buses", "Stops", "Depot?", "Origin"]]
