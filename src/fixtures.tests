@@ -4,7 +4,7 @@ import random
 import ./clock { Time }
 import ./records
 import ./runs { Run }
-import ./timetable
+import ./timetable { Timetable }
 
 pub const stop_count = 8
 
@@ -33,6 +33,8 @@ pub fn Bus.unseen_at(self, first_call: Int, last_call: Int) -> Bus {
   for mark in 2 * first_call..2 * last_call + 2 { missing.push(mark) }
   Bus { ..self, missing }
 }
+
+pub fn Bus.unseen(self) -> Bus { @unseen_at(0, stop_count - 1) }
 
 pub fn Bus.seen_from(self, first_mark: Int) -> Bus {
   Bus { ..self, missing: @missing + List.filled_by(first_mark, mark => mark) }
@@ -107,6 +109,7 @@ pub fn runs_from(timetable_text: Str, records_text: Str) -> List<Run> {
 }
 
 pub fn runs_of(buses: [Bus]) -> List<Run> { runs_from(timetable_csv(buses), records_csv(buses)) }
+pub fn trips_of(buses: [Bus]) -> Timetable { timetable.parse(timetable_csv(buses)) }
 
 // A morning on which up to six buses are disturbed in sizes that often make them meet.
 pub fn busy_morning(seed: u32) -> List<Bus> {

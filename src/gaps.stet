@@ -6,6 +6,12 @@ import ./timetable { Place, Trip }
 // A bus going by one place. `run` is an index in the day's runs, and `call` one in its trip.
 pub data Pass { run: Size, call: Size, time: Time, is_recorded: Bool }
 
+// Buses that pass in the same second are in the order of the day's runs.
+pub fn Pass.order(self) -> (Time, Size) { (@time, @run) }
+
+// A bus passes its last stop too, but doesn't leave it.
+pub fn Pass.is_departure(self, day: [Run]) -> Bool { @call < day[@run].trip.calls.size - 1 }
+
 pub data Gap { leader: Pass, follower: Pass }
 
 pub fn Gap.seconds(self) -> Int { @follower.time - @leader.time }
@@ -23,6 +29,11 @@ pub fn pass_at(day: [Run], run: Size, call: Size) -> Pass? {
 
   stamp = try day[run].stamp(day[run].trip.passing_mark(call))
   Pass { run, call, time: stamp.time, is_recorded: stamp.is_recorded }
+}
+
+pub fn departure_from(day: [Run], run: Size, place: Place) -> Pass? {
+  pass = try pass_at(day, run, try day[run].trip.call_at.get(place))
+  if pass.is_departure(day) { pass } else { none }
 }
 
 // Whether a pass is called recorded just if its departure was, or at the last stop its arrival, and
@@ -90,7 +101,7 @@ pub fn measure(day: [Run]) -> Map<Place, List<Gap>> {
   gaps
 }
 
-fn passes_by_place(day: [Run]) -> Map<Place, List<Pass>> {
+pub fn passes_by_place(day: [Run]) -> Map<Place, List<Pass>> {
   claim every place, here in result {
     every pass in here { pass.is_at(place, day) }
   }
