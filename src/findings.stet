@@ -1,4 +1,5 @@
 // Gives each episode its origin, and answers whether the depot was at fault.
+import ./covers { Cover, Service }
 import ./duties
 import ./episodes { Episode }
 import ./gaps { Gap }
@@ -7,7 +8,11 @@ import ./runs { Run }
 import ./verdicts { Verdict }
 
 // How two buses came together. There's no origin if their gap collapsed only on estimated times.
-pub data Meeting { gap: Gap, origin: Origin? }
+pub data Meeting {
+  gap: Gap,
+  origin: Origin?,
+  cover: Cover? = none,  // the cancelled trip that's behind the origin, or may be
+}
 
 pub data Finding {
   episode: Episode,
@@ -124,7 +129,34 @@ fn is_same_pair(a: Gap, b: Gap) -> Bool {
   pair == (b.leader.run, b.follower.run) or pair == (b.follower.run, b.leader.run)
 }
 
+// Looks for a cancelled trip behind each of a finding's origins.
+pub fn Finding.with_covers(self, service: Service, day: [Run], near: Size) -> Finding {
+  Finding {
+    ..self,
+    first: @first.with_cover(service, day, near),
+    joins: @joins.map(join => join.with_cover(service, day, near)),
+  }
+}
+
+fn Meeting.with_cover(self, service: Service, day: [Run], near: Size) -> Meeting {
+  origin = @origin else return self
+  found = origin.spots.filter_map(
+    spot => service.cover(try spot.departure(day), spot.is_in_doubt, day, near)
+  )
+  Meeting { ..self, cover: found.max_by(cover => cover.depot().blame) }
+}
+
 pub fn Meeting.depot(self) -> Verdict {
+  verdict = @depot_by_pullout()
+  if @cover is some(cover) and cover.depot().blame > verdict.blame {
+    cover.depot()
+  } else {
+    verdict
+  }
+}
+
+// The answer if no trip is known to have been cancelled.
+pub fn Meeting.depot_by_pullout(self) -> Verdict {
   // The depot is blamed only for a pullout, and never across an arrival that hides the cause.
   claim (result is :at_fault)
     == (@origin is some(traced)

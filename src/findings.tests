@@ -292,3 +292,100 @@ test "a bus that joins a bunch is traced through its turn, unless it rejoined ea
   expect found.size == 1 and found[0].buses == ["a", "b", "t"]
   expect found[0].first.depot() is :not_at_fault and found[0].joins[0].depot() == verdict
 }
+
+// Trips with no records are listed as the depot's fault. Returns each meeting's answer and the trip
+// that it names, as in "yes x-10".
+fn with_list(buses: [Bus]) -> List<Text> {
+  (trips, day) = (fixtures.trips_of(buses), runs_of(buses))
+  cancelled =
+    Map.of(buses.filter(each => each.marks().is_empty()), each => (each.trip(), Verdict.at_fault))
+  service = Service(cancelled, trips, day)
+  investigate(day, 120)
+    .flat_map(finding => finding.with_covers(service, day, 120).meetings())
+    .map(each => match each.cover {
+      some(cover) if not cover.is_in_doubt => "{each.depot().answer} {cover.missed.trip}"
+      else => "{each.depot().answer}"
+    })
+}
+
+// A cancelled trip that's due ten minutes ahead of `trip`. Two other buses keep to its times,
+// before and after this call, so it can be covered only there.
+fn cancelled_ahead(trip: Bus, call: Int) -> List<Bus> {
+  gone = Bus { name: "x", due: trip.due - 600, is_inbound: trip.is_inbound }
+  extra = Bus { ..gone, name: "y", due: gone.due - 60 }
+  [gone.unseen(), extra.seen_until(2 * call), extra.worked_by("z").seen_from(2 * call + 2)]
+}
+
+// The calls at which a trip that's cancelled ahead of `trip` changes a lone "no", and to what.
+fn calls_looked_at(trip: Bus, others: [Bus]) -> List<Text> {
+  expect with_list([trip] + others) == ["no"]
+  List.filled_by(stop_count, call => call).filter_map(call => {
+    answers = with_list(cancelled_ahead(trip, call) + [trip] + others).join(", ")
+    if answers == "no" { none } else { "{call}: {answers}" }
+  })
+}
+
+test "a long stop goes back to a trip that the bus covered at that stop" {
+  (a, b) = (bus("a", 0), bus("b", 10))
+  expect calls_looked_at(a.waits_at(3, 540), [b]) == ["3: yes x-10"]
+  expect calls_looked_at(a.waits_at(2, 100).waits_at(4, 440), [b]) == ["2: yes x-10"]
+}
+
+test "other causes don't, and nor does a larger delay that came later" {
+  (a, b) = (bus("a", 0), bus("b", 10))
+  expect calls_looked_at(a.slow_to(3, 540), [b]).is_empty()
+  expect calls_looked_at(a.slow_to(2, 100).waits_at(4, 440), [b]).is_empty()
+  expect calls_looked_at(a.starts_late(540), [bus("a", -40).inbound(), b]).is_empty()
+  expect with_list([bus("x", -10).unseen(), a.starts_late(540), b]) == ["yes"]
+}
+
+test "time that's lost in a hole is looked at where the hole begins, and time that's gained isn't" {
+  (a, b) = (bus("a", 0).waits_at(3, 540), bus("b", 10))
+  expect calls_looked_at(a.unseen_at(3, 3), [b]) == ["2: can't tell"]
+  expect calls_looked_at(Bus { ..a, missing: [7] }, [b]) == ["3: can't tell"]
+
+  fast = b.slow_to(2, -250).slow_to(3, -250).unseen_at(2, 2)
+  expect with_list([bus("a", 0), bus("x", 5).unseen(), fast]) == ["no"]
+}
+
+fn creeping(trip: Bus, from_mark: Int, seconds: Int) -> Bus {
+  var slowed = copy trip
+  for mark in from_mark..15 { slowed = slowed.loses(mark, seconds) }
+  slowed
+}
+
+test "drift is looked at from the first stop that it names, at the bus that left first" {
+  (a, b) = (bus("a", 0), bus("b", 10))
+  expect calls_looked_at(creeping(a, each(2, 3), 45), [b]) == ["1: yes x-10"]
+  expect calls_looked_at(creeping(a, 4, 45), [b]) == ["2: yes x-10"]
+
+  // It's the bus ahead that's looked at, even if the one behind did the drifting.
+  var gaining = bus("b", 6)
+  for call in 1..stop_count { gaining = gaining.slow_to(call, -45) }
+  expect calls_looked_at(a, [gaining]) == ["1: yes x-10"]
+  expect with_list([a, bus("x", 3).unseen(), gaining]) == ["no"]
+}
+
+test "a delay on an earlier trip is looked at there, through a terminal or a turn" {
+  came = bus("a", -40).inbound()
+  last = [bus("a", 0).starts_late(540), bus("b", 10)]
+  expect calls_looked_at(came.waits_at(3, 840), last) == ["3: yes x-50"]
+  expect calls_looked_at(came.waits_at(3, 840).unseen_at(3, 3), last) == ["2: can't tell"]
+
+  turned = [last[0].seen_from(3), last[1]]
+  expect calls_looked_at(came.waits_at(3, 1400).seen_until(12), turned) == ["3: yes x-50"]
+  expect calls_looked_at(came.waits_at(3, 1100).seen_until(12), turned).is_empty()
+}
+
+test "across a missed arrival or an unseen turn, a cancellation only leaves the depot in doubt" {
+  came = bus("a", -40).inbound().seen_until(12)
+  (a, b) = (bus("a", 0).starts_late(540), bus("b", 10))
+  expect calls_looked_at(came.waits_at(3, 300), [a, b]) == ["3: can't tell"]
+  expect calls_looked_at(came.waits_at(3, 1200), [a.seen_from(5), b]) == ["3: can't tell"]
+}
+
+test "and so does one that's behind either of two possible origins" {
+  b = bus("b", 10).waits_at(2, 200).unseen_at(1, 3)
+  expect calls_looked_at(bus("a", 0).waits_at(1, 200).slow_to(3, 540), [b]) == ["1: can't tell"]
+  expect calls_looked_at(bus("a", 0).slow_to(1, 200).waits_at(3, 540), [b]) == ["3: can't tell"]
+}

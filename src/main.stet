@@ -4,6 +4,7 @@ import io
 import system
 import ./cancellations { Cancelled, Listing }
 import ./chart
+import ./covers { Service }
 import ./duties
 import ./findings { Finding }
 import ./gaps
@@ -80,8 +81,14 @@ fn print_report(day: [Run], trips: Timetable, cancelled: Cancelled, options: Opt
 
   claim before report.account(_, finding, runs) { is_fit_to_print(finding, runs, options) }
 
-  found = findings.investigate(day, options.gap.seconds())
+  near = options.gap.seconds()
+  var found = findings.investigate(day, near)
     .filter(finding => finding.episode.gaps().any(gap => options.shows(day[gap.leader.run].trip)))
+  if not cancelled.is_empty() {
+    service = Service(cancelled, trips, day)
+    found = found.map(finding => finding.with_covers(service, day, near))
+  }
+
   recorded = Set.of(day.filter(each => options.shows(each.trip)).map(each => each.trip.name)).size
   timetabled = trips.count((_, trip) => options.shows(trip))
   not_run = options.cancelled.map(_ => cancelled.count((name, _) => options.shows(trips[name])))

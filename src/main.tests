@@ -472,3 +472,25 @@ test "a cancellation that's set aside exits with 1, and a bad list with 2" with 
     }
   })
 }
+
+fn report_with_list(buses: [Bus], rows: Str) -> Text {
+  write_file("cancelled.csv", "trip,depot\n{rows}")
+  report_on(buses, "--cancelled cancelled.csv")
+}
+
+test "a cancellation that brings in another bus is mentioned, unless a pullout did too"
+    with scenarios {
+  with_tool(() => {
+    buses = [
+      bus("x", -10).unseen(),
+      bus("z", 0).waits_at(5, 1080),
+      bus("a", 10).slow_to(1, 540),
+      bus("b", 20),
+    ]
+    expect report_with_list(buses, "x-10,yes")
+      .contains("  Depot?    no, but a cancellation did bring in another bus\n")
+    expect report_with_list(buses, "x-10,").contains("  Depot?    no\n")
+    expect report_with_list(buses + [bus("c", 30).starts_late(-300).slow_to(6, -240)], "x-10,yes")
+      .contains("  Depot?    no, but a pullout did bring in another bus\n")
+  })
+}

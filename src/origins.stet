@@ -5,6 +5,7 @@ import ./duties
 import ./episodes
 import ./gaps { Gap }
 import ./runs { Run }
+import ./spots { Spot }
 import ./timetable { Mark, start_mark }
 
 // Buses wander by this many seconds with nothing wrong.
@@ -25,6 +26,7 @@ pub data Origin {
   inherited: Incident?,  // if the bus began it by being late from its last trip, what made it late
   // if missing times hide the cause, the other incidents that may be behind it
   suspected: List<Incident>,
+  spots: List<Spot>,  // where a cancelled trip may be behind it
 }
 
 // Whether an origin says only what the records of these two buses show.
@@ -143,6 +145,7 @@ pub fn Origin.in_doubt_with(self, rival: Origin) -> Origin {
     began: Incident { leg: @began.leg, cause },
     inherited: none,
     suspected: @roots() + rival.roots(),
+    spots: (@spots + rival.spots).map(spot => spot.in_doubt()),
   }
 }
 
@@ -187,6 +190,8 @@ fn trace_with(timing: Timing, gap: Gap, day: [Run], near: Size) -> Origin {
   is_larger = largest.closed > max(first.closed, slack)
   began = Incident { leg: first.leg, cause }
   inherited = if cause.is_carried_over() { earlier_delay(first.leg.run, day) } else { none }
+  suspected = delay_before_unseen_arrivals(inherited else began, day)
+  root = suspected else inherited else began
   (gap_before, gap_after) = known_gaps_around(readings.size - closing.size + first.step, readings)
   Origin {
     began,
@@ -194,8 +199,12 @@ fn trace_with(timing: Timing, gap: Gap, day: [Run], near: Size) -> Origin {
     gap_after,
     larger: if is_larger { explain(largest.leg, day) } else { none },
     inherited,
-    suspected: match delay_before_unseen_arrivals(inherited else began, day) {
+    suspected: match suspected {
       some(earlier) => [earlier]
+      none => []
+    },
+    spots: match spots.of_delay(root.cause, root.leg, gap, day) {
+      some(spot) => [if suspected is none { spot } else { spot.in_doubt() }]
       none => []
     },
   }

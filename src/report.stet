@@ -109,11 +109,11 @@ fn story(meeting: Meeting, episode: Episode, day: [Run]) -> List<Text> {
 fn depot_answer(finding: Finding) -> Text {
   verdict = finding.first.depot()
   is_involved = verdict is not :at_fault and finding.joins.any(join => join.depot() is :at_fault)
-  if is_involved {
-    "{verdict.answer}, but a pullout did bring in another bus"
-  } else {
-    verdict.answer
-  }
+  if not is_involved { return verdict.answer }
+
+  is_pullout = finding.joins.any(join => join.depot_by_pullout() is :at_fault)
+  fault = if is_pullout { "pullout" } else { "cancellation" }
+  "{verdict.answer}, but a {fault} did bring in another bus"
 }
 
 fn labeled(label: Str, lines: [Text]) -> Text {
