@@ -146,6 +146,12 @@ fn Meeting.with_cover(self, service: Service, day: [Run], near: Size) -> Meeting
   Meeting { ..self, cover: found.max_by(cover => cover.depot().blame) }
 }
 
+// A cover that's in doubt can affect the answer, but isn't named.
+pub fn Meeting.named_cover(self) -> Cover? {
+  cover = try @cover
+  if cover.is_in_doubt { none } else { cover }
+}
+
 pub fn Meeting.depot(self) -> Verdict {
   verdict = @depot_by_pullout()
   if @cover is some(cover) and cover.depot().blame > verdict.blame {

@@ -302,9 +302,9 @@ fn with_list(buses: [Bus]) -> List<Text> {
   service = Service(cancelled, trips, day)
   investigate(day, 120)
     .flat_map(finding => finding.with_covers(service, day, 120).meetings())
-    .map(each => match each.cover {
-      some(cover) if not cover.is_in_doubt => "{each.depot().answer} {cover.missed.trip}"
-      else => "{each.depot().answer}"
+    .map(each => match each.named_cover() {
+      some(cover) => "{each.depot().answer} {cover.missed.trip}"
+      none => "{each.depot().answer}"
     })
 }
 

@@ -57,7 +57,11 @@ fn stop_count(episode: Episode, day: [Run]) -> Int {
 }
 
 fn headline(meeting: Meeting, episode: Episode, day: [Run]) -> Text {
-  if meeting.origin is some(origin) { return wording.headline(origin.began, day) }
+  if meeting.origin is some(origin) {
+    began = wording.headline(origin.began, day)
+    cover = meeting.named_cover() else return began
+    return "{began}, after trip {cover.missed.trip} was cancelled"
+  }
 
   seen = if episode.gaps().any(gap => gap.is_recorded()) { "first seen" } else { "seen only" }
   "cause not established ({seen} in estimated times)"
@@ -103,6 +107,7 @@ fn story(meeting: Meeting, episode: Episode, day: [Run]) -> List<Text> {
     lines.append(wording.evidence(incident, day))
   }
 
+  if meeting.named_cover() is some(cover) { lines.push(wording.next_to_leave(cover, day)) }
   lines
 }
 

@@ -1,5 +1,6 @@
 // Puts an incident into words.
 import ./clock
+import ./covers { Cover }
 import ./origins { Incident }
 import ./runs { Run }
 import ./timetable { call_of }
@@ -69,6 +70,13 @@ fn recorded_times(incident: Incident, day: [Run]) -> Text {
   } else {
     "{change}."
   }
+}
+
+pub fn next_to_leave(cover: Cover, day: [Run]) -> Text {
+  run = day[cover.departure.run]
+  stop = run.trip.calls[cover.departure.call].stop
+  "Trip {cover.missed.trip} was due to leave {stop} at {clock.show(cover.missed.due)}, "
+    + "and bus {run.bus} was the next to leave, at {clock.show(cover.departure.time)}."
 }
 
 fn lateness(delay: Int) -> Text {
