@@ -389,3 +389,26 @@ test "and so does one that's behind either of two possible origins" {
   expect calls_looked_at(bus("a", 0).waits_at(1, 200).slow_to(3, 540), [b]) == ["1: can't tell"]
   expect calls_looked_at(bus("a", 0).slow_to(1, 200).waits_at(3, 540), [b]) == ["3: can't tell"]
 }
+
+test "drift on an earlier trip is looked at where the bus became a minute late for good" {
+  came = bus("a", -40).inbound()
+  last = [bus("a", 0).starts_late(540), bus("b", 10)]
+  expect calls_looked_at(creeping(came, 2, 60), last) == ["1: yes x-50"]
+  expect calls_looked_at(creeping(came, 3, 60), last) == ["2: yes x-50"]
+  expect calls_looked_at(creeping(came.starts_late(90).slow_to(2, -90), 5, 60), last)
+    == ["3: yes x-50"]
+
+  // That record may be an arrival, with the departure only estimated.
+  expect calls_looked_at(Bus { ..creeping(came, 3, 60), missing: [5] }, last) == ["2: can't tell"]
+  expect calls_looked_at(creeping(came, 3, 60).seen_until(10), last) == ["2: can't tell"]
+}
+
+test "it may be several trips back, but it can't have been made good" {
+  first = creeping(bus("a", -70), 3, 45)
+  later = [bus("a", -35).inbound().starts_late(540), bus("a", 0).starts_late(540), bus("b", 10)]
+  expect calls_looked_at(first, later) == ["2: yes x-80"]
+
+  came = creeping(bus("a", -30).inbound(), 3, 20)
+  expect calls_looked_at(came.slow_to(7, -179), later[1..]) == ["3: yes x-40"]
+  expect calls_looked_at(came.slow_to(7, -180), later[1..]).is_empty()
+}

@@ -636,3 +636,18 @@ test "drift behind three cancelled trips names the latest that's the depot's fau
         """)
   })
 }
+
+test "a bus that crept late behind a cancelled trip takes that into its next" with scenarios {
+  with_tool(() => {
+    var c = bus("c", 20)
+    for call in 1..5 { c = c.waits_at(call, 60) }
+    back = [bus("c", 55).inbound().starts_late(240), bus("d", 60).inbound()]
+    expect report_with_list([bus("a", 0), bus("b", 10).unseen(), c] + back, "b10,yes").contains("""
+        Origin    late from its last trip at S7, after trip b10 was cancelled
+                  Bus c on trip c55 left at 07:59:00, 4m00s late.
+                  The gap went from 5m00s to 1m00s.
+                  Trip b10 was due to leave S2 at 07:20:00, and bus c was the next to leave, at 07:32:00.
+        Depot?    yes
+      """)
+  })
+}

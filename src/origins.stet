@@ -114,6 +114,24 @@ spec fn Reading.is_no_later_than(self, gap: Gap) -> Bool {
 // It's over by the reading at `step`.
 data Suspect { leg: Leg, step: Size, closed_before: Int, closed: Int }
 
+// Where a trace ends.
+type Source =
+  | delay(Incident)
+  // On an earlier trip, no one delay was over a minute, but the bus stayed that late from this leg
+  // on.
+  | drift(Leg)
+
+fn Source.incident(self) -> Incident? {
+  if self is :delay(incident) { incident } else { none }
+}
+
+fn Source.spot(self, gap: Gap, day: [Run]) -> Spot? {
+  match self {
+    :delay(incident) => spots.of_delay(incident.cause, incident.leg, gap, day)
+    :drift(leg) => spots.at(leg.run, leg.to, day)
+  }
+}
+
 // `gap` has to be a collapsed one. A cause is established only if it's the same whichever end of a
 // hole the time was lost or gained at.
 pub fn trace_back(gap: Gap, day: [Run], near: Size) -> Origin {
@@ -189,9 +207,10 @@ fn trace_with(timing: Timing, gap: Gap, day: [Run], near: Size) -> Origin {
   largest = suspects.max_by(each => each.closed) else panic("each step has a leg")
   is_larger = largest.closed > max(first.closed, slack)
   began = Incident { leg: first.leg, cause }
-  inherited = if cause.is_carried_over() { earlier_delay(first.leg.run, day) } else { none }
+  carried = if cause.is_carried_over() { earlier_delay(first.leg.run, day) } else { none }
+  inherited = carried?.incident()
   suspected = delay_before_unseen_arrivals(inherited else began, day)
-  root = suspected else inherited else began
+  source = suspected else carried else Source.delay(began)
   (gap_before, gap_after) = known_gaps_around(readings.size - closing.size + first.step, readings)
   Origin {
     began,
@@ -199,11 +218,11 @@ fn trace_with(timing: Timing, gap: Gap, day: [Run], near: Size) -> Origin {
     gap_after,
     larger: if is_larger { explain(largest.leg, day) } else { none },
     inherited,
-    suspected: match suspected {
+    suspected: match suspected?.incident() {
       some(earlier) => [earlier]
       none => []
     },
-    spots: match spots.of_delay(root.cause, root.leg, gap, day) {
+    spots: match source.spot(gap, day) {
       some(spot) => [if suspected is none { spot } else { spot.in_doubt() }]
       none => []
     },
@@ -217,9 +236,10 @@ fn known_gaps_around(step: Int, readings: [Reading]) -> (Int, Int) {
   (before.gap.abs(), after.gap.abs())
 }
 
-// Returns the largest delay that a bus carried into this run, from however many trips back.
-fn earlier_delay(run: Size, day: [Run]) -> Incident? {
-  claim if result is some(incident) {
+// Returns the largest delay that a bus carried into this run, from however many trips back, or else
+// the drift that made it late.
+fn earlier_delay(run: Size, day: [Run]) -> Source? {
+  claim if result is some(:delay(incident)) {
     not incident.cause.is_carried_over() and incident.is_carried_into(run, day)
   }
 
@@ -235,11 +255,11 @@ fn earlier_delay(run: Size, day: [Run]) -> Incident? {
 
     legs = causes.legs(day, current, none, day[current].last_mark(), :leader, usual_slack)
     largest = try legs.max_by(leg => leg.seconds)
-    if largest.seconds <= usual_slack { return none }
+    if largest.seconds <= usual_slack { return :drift(legs[0]) }
 
     incident = explain(largest, day)
     prove stays_late(day[current], largest.to)
-    if not incident.cause.is_carried_over() { return incident }
+    if not incident.cause.is_carried_over() { return :delay(incident) }
 
     spec trips_between += 1
   }
@@ -247,15 +267,18 @@ fn earlier_delay(run: Size, day: [Run]) -> Incident? {
 
 // If the bus wasn't recorded coming in to the terminal or the turn before this incident, returns
 // what had made it late when it was last recorded, from however many such arrivals back.
-fn delay_before_unseen_arrivals(incident: Incident, day: [Run]) -> Incident? {
-  claim if result is some(earlier) {
+fn delay_before_unseen_arrivals(incident: Incident, day: [Run]) -> Source? {
+  claim if result is some(:delay(earlier)) {
     incident.cause.may_be_carried_over() and earlier.is_borne_out(day)
   }
 
   if not incident.cause.may_be_carried_over() { return none }
 
-  var current = incident
-  while current.cause.may_be_carried_over() { current = try earlier_delay(current.leg.run, day) }
+  var current = Source.delay(incident)
+  while current is :delay(last) and last.cause.may_be_carried_over() {
+    current = try earlier_delay(last.leg.run, day)
+  }
+
   current
 }
 

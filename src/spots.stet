@@ -24,6 +24,6 @@ pub fn of_delay(cause: Cause, leg: Leg, gap: Gap, day: [Run]) -> Spot? {
   }
 }
 
-fn at(run: Size, mark: Mark, day: [Run]) -> Spot {
+pub fn at(run: Size, mark: Mark, day: [Run]) -> Spot {
   Spot { place: day[run].trip.places[timetable.call_of(mark)], runs: [run] }
 }
