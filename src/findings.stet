@@ -106,8 +106,14 @@ fn as_start_of(episode: Episode, first: Meeting, day: [Run], near: Size) -> Meet
   seen = episode.gaps().filter(gap => gap.is_recorded()).min_by(gap => gap.follower.time)
     else panic("an origin is traced from a recorded gap")
   rival = origins.trace_back(seen, day, near)
-  if rival.began == origin.began and rival.suspected == origin.suspected { return first }
-  Meeting { gap: first.gap, origin: origin.in_doubt_with(rival) }
+  if rival.began != origin.began or rival.suspected != origin.suspected {
+    return Meeting { gap: first.gap, origin: origin.in_doubt_with(rival) }
+  }
+
+  // Two pairs can have the same drift, and yet a different bus ahead to cover a cancelled trip.
+  if rival.departures(day) == origin.departures(day) { return first }
+  doubted = Origin { ..origin, spots: origin.spots.map(spot => spot.in_doubt()) }
+  Meeting { gap: first.gap, origin: doubted }
 }
 
 fn meeting(gap: Gap, collapsed: [Gap], day: [Run], near: Size) -> Meeting {

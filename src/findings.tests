@@ -412,3 +412,12 @@ test "it may be several trips back, but it can't have been made good" {
   expect calls_looked_at(came.slow_to(7, -179), later[1..]) == ["3: yes x-40"]
   expect calls_looked_at(came.slow_to(7, -180), later[1..]).is_empty()
 }
+
+// Bus b gains on both a and z from the same stop, but only a covers the cancelled trip.
+test "an estimate doesn't blame a cancellation by choosing which two buses met first" {
+  var b = bus("b", 8)
+  for call in 1..6 { b = b.slow_to(call, -40) }
+  others = [creeping(bus("z", 0), 5, 35), Bus { name: "x", due: 150 }.unseen(), b]
+  expect with_list(others + [bus("a", 5)])[0] == "yes x2"
+  expect with_list(others + [bus("a", 5).unseen_at(4, 4)])[0] == "can't tell"
+}

@@ -3,7 +3,7 @@ import ./causes { Cause, Leg, Role }
 import ./clock { Time }
 import ./duties
 import ./episodes
-import ./gaps { Gap }
+import ./gaps { Gap, Pass }
 import ./runs { Run }
 import ./spots { Spot }
 import ./timetable { Mark, start_mark }
@@ -165,6 +165,10 @@ pub fn Origin.in_doubt_with(self, rival: Origin) -> Origin {
     suspected: @roots() + rival.roots(),
     spots: (@spots + rival.spots).map(spot => spot.in_doubt()),
   }
+}
+
+pub fn Origin.departures(self, day: [Run]) -> List<Pass?> {
+  @spots.map(spot => spot.departure(day))
 }
 
 // Of two possible origins the earlier is shown, except that drift has no times to show, and a hole
