@@ -1,7 +1,9 @@
 // Runs everything from the files to the report: on networks that no planner would draw, and on
 // mornings whose delays are known.
 import random
+import ./cancellations
 import ./chart
+import ./covers { Service }
 import ./fixtures { Bus, bus, runs_of }
 import ./gaps
 import ./records
@@ -45,6 +47,13 @@ fn cell(time: Int, edit rng: random.Rng) -> Text {
   }
 }
 
+fn files_of(buses: [Bus]) -> Files {
+  Files {
+    timetable: fixtures.timetable_csv(buses),
+    records: fixtures.records_csv(buses).lines()[1..].map(row => "{row}"),
+  }
+}
+
 fn whole_report(files: Files, near: Size) -> Text {
   trips = timetable.parse(files.timetable)
   day = records.parse("trip,bus,stop,arrival,departure\n" + files.records.join("\n"), trips).runs
@@ -77,13 +86,7 @@ test "any day gets a report, and the order of its records doesn't matter" (seed:
 }
 
 test "so does a day on which buses are replaced" (seed: u32) {
-  var rng = random.new(seed)
-  buses = fixtures.day_with_spares(seed)
-  var files = Files {
-    timetable: fixtures.timetable_csv(buses),
-    records: fixtures.records_csv(buses).lines()[1..].map(row => "{row}"),
-  }
-
+  var rng = random.new(seed), files = files_of(fixtures.day_with_spares(seed))
   in_order = whole_report(files, 120)
   rng.shuffle(edit files.records)
   expect whole_report(files, 120) == in_order
@@ -97,6 +100,85 @@ test "a damaged file is read or refused" (seed: u32, position: u16, byte: u8) {
   _ = whole_report(files, 120) catch problem {
     expect problem.line >= 1 and not problem.message.is_empty()
   }
+}
+
+// Lists most of the added trips and a few others, which mostly lose their records. Checks what must
+// hold whatever the rule is, and returns how many cancellations the accounts name.
+fn check_with_list(files: Files, edit rng: random.Rng) -> Int {
+  trips = timetable.parse(files.timetable)
+  var seen = copy files.records, answers = Map<Text, Text>()
+  for name, _ in trips {
+    if rng.chance(if name.starts_with("x") { 0.1 } else { 0.8 }) { continue }
+
+    answers[name] = ["yes", "no", ""][rng.below(3)]
+    if rng.chance(0.8) { seen.retain(row => not row.starts_with("{name},")) }
+  }
+
+  day = records.parse("trip,bus,stop,arrival,departure\n" + seen.join("\n"), trips).runs
+  rows = answers.map((name, answer) => "{name},{answer}\n").join("")
+  service = Service(cancellations.parse("trip,depot\n{rows}", trips, day).cancelled, trips, day)
+  measured = gaps.measure(day)
+  var named = 0
+  for plain in findings.investigate(day, 120) {
+    finding = plain.with_covers(service, day, 120)
+    expect chart.draw(finding, day, measured) == chart.draw(plain, day, measured)
+
+    text = account(1, finding, day)
+    for name in trips.keys().filter(each => text.contains("after trip {each} was cancelled")) {
+      expect answers.has(name) and day.all(run => run.trip.name != name)
+      named += 1
+    }
+
+    for index, meeting in finding.meetings() {
+      (before, after) = (plain.meetings()[index].depot().answer, meeting.depot().answer)
+      if after == before { continue }
+
+      expect after != "no" and before != "yes"
+      origin = headline(meeting, finding.episode, day)
+      expect (after == "yes")
+        == answers.any((name, answer) => answer == "yes" and origin.contains("trip {name} was"))
+    }
+  }
+
+  named
+}
+
+// Gives some trips a copy that's due a little earlier, and has no records.
+fn with_trips_ahead(files: Files, edit rng: random.Rng) -> Files {
+  var more = copy files
+  has_direction = files.timetable.starts_with("route,direction")
+  for name, trip in timetable.parse(files.timetable) {
+    if rng.chance(0.4) { continue }
+
+    line = if has_direction { "{trip.line.route},{trip.line.direction}" } else { trip.line.route }
+    lead = rng.between(3, 10) * 60
+    for call in trip.calls {
+      more.timetable.add("{line},x{name},{call.stop},,{clock.show(call.departure - lead)}\n")
+    }
+  }
+
+  more
+}
+
+fn check_drawn_lists(seed: u32) -> Int {
+  var rng = random.new(seed), named = 0
+  long_stops = fixtures.busy_morning(seed)
+    .map(each => Bus { ..each, delays: each.delays.filter(((mark, _)) => mark % 2 == 1) })
+  for files in [tangled(seed), files_of(fixtures.day_with_spares(seed)), files_of(long_stops)] {
+    named += check_with_list(with_trips_ahead(files, edit rng), edit rng)
+  }
+
+  named
+}
+
+test "a list names only trips that didn't run, and never clears the depot" (seed: u32) {
+  _ = check_drawn_lists(seed)
+}
+
+test "the drawn lists often get a cancellation named" {
+  var named = 0
+  for seed in 0..300 { named += check_drawn_lists(u32(seed)) }
+  expect named >= 30
 }
 
 // The summary and the account of a morning that has one episode.

@@ -24,3 +24,17 @@ BEGIN {
 grep -qxF '2,000 episodes of bunching (20,000 of 20,000 timetabled trips recorded).' report.txt
 grep -qxF 'The depot started 2,000.' report.txt
 [ "$(grep -c 'ORIGIN A: late pullout' report.txt)" = 2000 ]
+
+# The same day, but those buses lose their time at stop 1, and the trip ahead of each is cancelled.
+awk -F, -v OFS=, 'function clock(t) { return sprintf("%d:%02d:%02d", t / 3600, t / 60 % 60, t % 60) }
+NR == 1 { print; print "trip,depot" > "cancelled.csv"; next }
+{ split($1, name, "-"); trip = name[2]; due = 18000 + trip * 300 }
+trip % 10 == 9 { if ($3 == "stop 0") print $1, "yes" > "cancelled.csv"; next }
+trip % 10 == 0 && $3 == "stop 0" { $4 = $5 = clock(due) }
+trip % 10 == 0 && $3 == "stop 1" { $4 = clock(due + 90) }
+{ print }' records.csv > thinned.csv
+
+"$PROGRAM" timetable.csv thinned.csv --cancelled cancelled.csv > report.txt
+grep -qF '(18,000 of 20,000 timetabled trips recorded, 2,000 cancelled).' report.txt
+grep -qxF 'The depot started 1,900.' report.txt
+[ "$(grep -c 'was the next to leave' report.txt)" = 1900 ]
