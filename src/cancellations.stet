@@ -9,8 +9,14 @@ pub type Cancelled = Map<Text, Verdict>
 
 pub data Listing { cancelled: Cancelled = Map(), set_aside: List<BadLine> = [] }
 
+pub spec fn are_unrecorded(cancelled: Cancelled, day: [Run]) -> Bool {
+  every run in day { not cancelled.has(run.trip.name) }
+}
+
 // A malformed file fails. A row that the timetable or the records contradict is set aside.
 pub fn parse(text: Str, trips: Timetable, day: [Run]) -> Listing {
+  claim if succeeds { are_unrecorded(result.cancelled, day) }
+
   recorded = Set.of(day.map(run => run.trip.name))
   var rows = Sheet(text, ["trip", "depot"]), answers = Map<Text, Verdict>(), listing = Listing {}
   while rows.next() {

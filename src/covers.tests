@@ -14,7 +14,7 @@ fn covered(
   run = try day.find_where(each => each.trip.name == trip)
   call = trips[trip].calls.find_where(each => each.stop == stop) else panic("it calls there")
   departure = try gaps.departure_from(day, run, trips[trip].places[call])
-  cover = try Service(cancelled, trips, day).cover(departure, is_in_doubt: false, day, near)
+  cover = try Service(cancelled, trips, day).cover(departure, is_in_doubt: false, near)
   "{cover.missed.trip} {cover.depot().answer}{if cover.is_in_doubt { ", in doubt" } else { "" }}"
 }
 

@@ -1,10 +1,12 @@
 // Gives each episode its origin, and answers whether the depot was at fault.
+import ./cancellations { Cancelled }
 import ./covers { Cover, Service }
 import ./duties
 import ./episodes { Episode }
 import ./gaps { Gap }
 import ./origins { Incident, Origin }
 import ./runs { Run }
+import ./timetable { Timetable }
 import ./verdicts { Verdict }
 
 // How two buses came together. There's no origin if their gap collapsed only on estimated times.
@@ -64,8 +66,13 @@ spec fn is_record_of_pair(seen: Gap, gap: Gap) -> Bool {
     and max(seen.leader.run, seen.follower.run) == max(gap.leader.run, gap.follower.run)
 }
 
+spec fn Finding.has_no_covers(self) -> Bool {
+  @first.cover is none and every join in @joins { join.cover is none }
+}
+
 pub fn investigate(day: [Run], near: Size) -> List<Finding> {
   claim every finding in result { finding.is_borne_out(day, near) }
+  claim every finding in result { finding.has_no_covers() }
   claim if duties.is_linked(day) {
     every finding in result { finding.is_fair_to_depot(day) }
   }
@@ -75,6 +82,7 @@ pub fn investigate(day: [Run], near: Size) -> List<Finding> {
 
 fn explain(episode: Episode, day: [Run], near: Size) -> Finding {
   claim result.episode == episode
+  claim result.has_no_covers()
   claim result.first.is_borne_out(episode, day)
   claim result.first.may_stand_for(episode, day)
   claim every join in result.joins { join.is_borne_out(episode, day) }
@@ -101,6 +109,7 @@ fn as_start_of(episode: Episode, first: Meeting, day: [Run], near: Size) -> Meet
   proved require first.is_borne_out(episode, day)
 
   claim result.is_borne_out(episode, day) and result.may_stand_for(episode, day)
+  claim if first.cover is none { result.cover is none }
 
   origin = first.origin else return first
   seen = episode.gaps().filter(gap => gap.is_recorded()).min_by(gap => gap.follower.time)
@@ -112,12 +121,12 @@ fn as_start_of(episode: Episode, first: Meeting, day: [Run], near: Size) -> Meet
 
   // Two pairs can have the same drift, and yet a different bus ahead to cover a cancelled trip.
   if rival.departures(day) == origin.departures(day) { return first }
-  doubted = Origin { ..origin, spots: origin.spots.map(spot => spot.in_doubt()) }
-  Meeting { gap: first.gap, origin: doubted }
+  Meeting { gap: first.gap, origin: origin.with_spots_in_doubt() }
 }
 
 fn meeting(gap: Gap, collapsed: [Gap], day: [Run], near: Size) -> Meeting {
   claim result.gap == gap
+  claim result.cover is none
 
   // Estimated times alone give no origin, and nor does a recorded gap between other buses.
   claim (result.origin is not none) == any each in collapsed { is_record_of_pair(each, gap) }
@@ -135,30 +144,124 @@ fn is_same_pair(a: Gap, b: Gap) -> Bool {
   pair == (b.leader.run, b.follower.run) or pair == (b.follower.run, b.leader.run)
 }
 
-// Looks for a cancelled trip behind each of a finding's origins.
-pub fn Finding.with_covers(self, service: Service, day: [Run], near: Size) -> Finding {
-  Finding {
-    ..self,
-    first: @first.with_cover(service, day, near),
-    joins: @joins.map(join => join.with_cover(service, day, near)),
+// Whether each cancelled trip that's behind a finding was really covered, and by a bus of the pair
+// unless that's in doubt.
+pub spec fn Finding.has_real_covers(
+  self,
+  cancelled: Cancelled,
+  trips: Timetable,
+  day: [Run],
+  near: Int,
+) -> Bool {
+  @first.has_real_cover(cancelled, trips, day, near)
+    and every join in @joins { join.has_real_cover(cancelled, trips, day, near) }
+}
+
+spec fn Meeting.has_real_cover(
+  self,
+  cancelled: Cancelled,
+  trips: Timetable,
+  day: [Run],
+  near: Int,
+) -> Bool {
+  if @cover is some(cover) {
+    cover.is_borne_out(cancelled, trips, day, near)
+      and if not cover.is_in_doubt {
+        @gap.has_bus_of(cover.departure.run, day)
+          and @origin is some(origin)
+          and origin.ends_in_stop_or_drift()
+      }
   }
 }
 
-fn Meeting.with_cover(self, service: Service, day: [Run], near: Size) -> Meeting {
-  origin = @origin else return self
+// Looks for a cancelled trip behind each of the findings' origins.
+pub fn with_cancellations(
+  found: [Finding],
+  cancelled: Cancelled,
+  trips: Timetable,
+  day: [Run],
+  near: Size,
+) -> List<Finding> {
+  proved require duties.is_linked(day), cancellations.are_unrecorded(cancelled, day)
+  proved require every finding in found { finding.is_borne_out(day, near) }
+
+  claim result.size == found.size
+    and every index, finding in result { finding.is_same_but_for_covers(found[index]) }
+  claim every finding in result {
+    finding.is_borne_out(day, near)
+      and finding.is_fair_to_depot(day)
+      and finding.has_real_covers(cancelled, trips, day, near)
+  }
+
+  service = Service(cancelled, trips, day)
+  var covered = List<Finding>()
+  for finding in found {
+    invariant every each in covered { each.has_real_covers(cancelled, trips, day, near) }
+
+    covered.push(finding.with_covers(service, near))
+  }
+
+  covered
+}
+
+spec fn Finding.is_same_but_for_covers(self, other: Finding) -> Bool {
+  @episode == other.episode
+    and @buses == other.buses
+    and @first.is_same_but_for_cover(other.first)
+    and @joins.size == other.joins.size
+    and every index, join in @joins { join.is_same_but_for_cover(other.joins[index]) }
+}
+
+pub fn Finding.with_covers(self, service: Service, near: Size) -> Finding {
+  claim result.is_same_but_for_covers(self)
+  claim if duties.is_linked(service.day) and @is_borne_out(service.day, near) {
+    result.is_borne_out(service.day, near)
+      and result.has_real_covers(service.cancelled, service.trips, service.day, near)
+  }
+
+  Finding {
+    ..self,
+    first: @first.with_cover(service, near),
+    joins: @joins.map(join => join.with_cover(service, near)),
+  }
+}
+
+spec fn Meeting.is_same_but_for_cover(self, other: Meeting) -> Bool {
+  @gap == other.gap and @origin == other.origin
+}
+
+fn Meeting.with_cover(self, service: Service, near: Size) -> Meeting {
+  claim result.is_same_but_for_cover(self)
+  claim if duties.is_linked(service.day)
+      and (if @origin is some(origin) { origin.has_fair_spots(@gap, service.day) }) {
+    result.has_real_cover(service.cancelled, service.trips, service.day, near)
+  }
+
+  origin = @origin else return Meeting { ..self, cover: none }
   found = origin.spots.filter_map(
-    spot => service.cover(try spot.departure(day), spot.is_in_doubt, day, near)
+    spot => service.cover(try spot.departure(service.day), spot.is_in_doubt, near)
   )
   Meeting { ..self, cover: found.max_by(cover => cover.depot().blame) }
 }
 
 // A cover that's in doubt can affect the answer, but isn't named.
 pub fn Meeting.named_cover(self) -> Cover? {
+  claim if result is some(cover) { @cover == cover and not cover.is_in_doubt }
+
   cover = try @cover
   if cover.is_in_doubt { none } else { cover }
 }
 
 pub fn Meeting.depot(self) -> Verdict {
+  // A cancellation blames the depot just when it's listed with "yes", and its cover isn't in doubt.
+  claim (result is :at_fault)
+    == (@depot_by_pullout() is :at_fault
+      or (@cover is some(found) and found.missed.depot is :at_fault and not found.is_in_doubt))
+
+  // It never moves an answer towards "no".
+  claim if result is :not_at_fault { @depot_by_pullout() is :not_at_fault }
+  claim if @cover is none { result == @depot_by_pullout() }
+
   verdict = @depot_by_pullout()
   if @cover is some(cover) and cover.depot().blame > verdict.blame {
     cover.depot()

@@ -301,7 +301,7 @@ fn with_list(buses: [Bus]) -> List<Text> {
     Map.of(buses.filter(each => each.marks().is_empty()), each => (each.trip(), Verdict.at_fault))
   service = Service(cancelled, trips, day)
   investigate(day, 120)
-    .flat_map(finding => finding.with_covers(service, day, 120).meetings())
+    .flat_map(finding => finding.with_covers(service, 120).meetings())
     .map(each => match each.named_cover() {
       some(cover) => "{each.depot().answer} {cover.missed.trip}"
       none => "{each.depot().answer}"

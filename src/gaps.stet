@@ -17,6 +17,11 @@ pub data Gap { leader: Pass, follower: Pass }
 pub fn Gap.seconds(self) -> Int { @follower.time - @leader.time }
 pub fn Gap.is_recorded(self) -> Bool { @leader.is_recorded and @follower.is_recorded }
 
+pub spec fn Gap.has_bus_of(self, run: Int, day: [Run]) -> Bool {
+  bus = day.get(run)?.bus else return false
+  day.get(@leader.run)?.bus == bus or day.get(@follower.run)?.bus == bus
+}
+
 pub fn pass_at(day: [Run], run: Size, call: Size) -> Pass? {
   require run < day.size, call < day[run].trip.calls.size
   claim never panics
@@ -32,6 +37,8 @@ pub fn pass_at(day: [Run], run: Size, call: Size) -> Pass? {
 }
 
 pub fn departure_from(day: [Run], run: Size, place: Place) -> Pass? {
+  claim if result is some(pass) { pass.run == run and pass.leaves(place, day) }
+
   pass = try pass_at(day, run, try day[run].trip.call_at.get(place))
   if pass.is_departure(day) { pass } else { none }
 }
@@ -48,10 +55,15 @@ pub spec fn Pass.fits_records(self, day: [Run]) -> Bool {
 }
 
 // Whether this is how one of the day's buses went by that place.
-spec fn Pass.is_at(self, place: Place, day: [Run]) -> Bool {
+pub spec fn Pass.is_at(self, place: Place, day: [Run]) -> Bool {
   @run < day.size
     and day[@run].trip.places.get(@call) == place
     and pass_at(day, @run, @call) == self
+}
+
+// And whether it went on from there.
+pub spec fn Pass.leaves(self, place: Place, day: [Run]) -> Bool {
+  day.get(@run) is some(run) and @call + 1 < run.trip.calls.size and @is_at(place, day)
 }
 
 // Whether two buses went by a place in this order, and none of the day's went by in between.

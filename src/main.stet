@@ -4,7 +4,6 @@ import io
 import system
 import ./cancellations { Cancelled, Listing }
 import ./chart
-import ./covers { Service }
 import ./duties
 import ./findings { Finding }
 import ./gaps
@@ -72,21 +71,23 @@ fn print_set_aside(file: cli.File, problems: [BadLine]) {
 // Every route is worked out even if only one is shown, since a bus may bring a delay from another.
 fn print_report(day: [Run], trips: Timetable, cancelled: Cancelled, options: Options) {
   proved require duties.is_linked(day)
+  proved require cancellations.are_unrecorded(cancelled, day)
 
   // What's proved of findings holds of each one that's reported, and of the day that it's read
   // with.
   claim before report.summary(listed, runs, _, _, _) {
-    every finding in listed { is_fit_to_print(finding, runs, options) }
+    every finding in listed { is_fit_to_print(finding, runs, trips, cancelled, options) }
   }
 
-  claim before report.account(_, finding, runs) { is_fit_to_print(finding, runs, options) }
+  claim before report.account(_, finding, runs) {
+    is_fit_to_print(finding, runs, trips, cancelled, options)
+  }
 
   near = options.gap.seconds()
   var found = findings.investigate(day, near)
     .filter(finding => finding.episode.gaps().any(gap => options.shows(day[gap.leader.run].trip)))
   if not cancelled.is_empty() {
-    service = Service(cancelled, trips, day)
-    found = found.map(finding => finding.with_covers(service, day, near))
+    found = findings.with_cancellations(found, cancelled, trips, day, near)
   }
 
   recorded = Set.of(day.filter(each => options.shows(each.trip)).map(each => each.trip.name)).size
@@ -103,8 +104,16 @@ fn print_report(day: [Run], trips: Timetable, cancelled: Cancelled, options: Opt
   }
 }
 
-spec fn is_fit_to_print(finding: Finding, day: [Run], options: Options) -> Bool {
-  finding.is_borne_out(day, options.gap.seconds()) and finding.is_fair_to_depot(day)
+spec fn is_fit_to_print(
+  finding: Finding,
+  day: [Run],
+  trips: Timetable,
+  cancelled: Cancelled,
+  options: Options,
+) -> Bool {
+  finding.is_borne_out(day, options.gap.seconds())
+    and finding.is_fair_to_depot(day)
+    and finding.has_real_covers(cancelled, trips, day, options.gap.seconds())
 }
 
 fn main() -> u8 {

@@ -41,10 +41,28 @@ pub spec fn Origin.explains(self, gap: Gap, day: [Run]) -> Bool {
         and not (inherited.cause is :late_inbound | :late_into_turn)
         and inherited.is_carried_into(@began.leg.run, day)
     })
+    and @has_fair_spots(gap, day)
     and every suspected in @suspected {
       (@inherited else @began).cause is :unseen_inbound | :unseen_turn | :unknown | :in_doubt
         and (suspected.cause is :gradual | :in_doubt or suspected.is_borne_out(day))
     }
+}
+
+// Whether a cancellation can be named only behind a long stop or drift, and by one of these buses.
+pub spec fn Origin.has_fair_spots(self, gap: Gap, day: [Run]) -> Bool {
+  every spot in @spots {
+    if not spot.is_in_doubt {
+      @ends_in_stop_or_drift()
+        and if duties.is_linked(day) {
+          every run in spot.runs { gap.has_bus_of(run, day) }
+        }
+    }
+  }
+}
+
+// Lateness that's carried over, with no one delay behind it, may be from drift.
+pub spec fn Origin.ends_in_stop_or_drift(self) -> Bool {
+  (@inherited else @began).cause is :long_stop | :gradual | :late_inbound | :late_into_turn
 }
 
 // Whether an incident is on one of the trips before `run`, and its bus was late from there on.
@@ -125,6 +143,15 @@ fn Source.incident(self) -> Incident? {
   if self is :delay(incident) { incident } else { none }
 }
 
+spec fn Source.is_by_bus_of(self, run: Int, day: [Run]) -> Bool {
+  leg = match self {
+    :delay(incident) => incident.leg
+    :drift(first) => first
+  }
+
+  day.get(leg.run) is some(source) and day.get(run)?.bus == source.bus
+}
+
 fn Source.spot(self, gap: Gap, day: [Run]) -> Spot? {
   match self {
     :delay(incident) => spots.of_delay(incident.cause, incident.leg, gap, day)
@@ -165,6 +192,10 @@ pub fn Origin.in_doubt_with(self, rival: Origin) -> Origin {
     suspected: @roots() + rival.roots(),
     spots: (@spots + rival.spots).map(spot => spot.in_doubt()),
   }
+}
+
+pub fn Origin.with_spots_in_doubt(self) -> Origin {
+  Origin { ..self, spots: @spots.map(spot => spot.in_doubt()) }
 }
 
 pub fn Origin.departures(self, day: [Run]) -> List<Pass?> {
@@ -247,6 +278,8 @@ fn earlier_delay(run: Size, day: [Run]) -> Source? {
     not incident.cause.is_carried_over() and incident.is_carried_into(run, day)
   }
 
+  claim if duties.is_linked(day) and result is some(source) { source.is_by_bus_of(run, day) }
+
   var current = run
   spec var trips_between = 0
   loop {
@@ -276,10 +309,18 @@ fn delay_before_unseen_arrivals(incident: Incident, day: [Run]) -> Source? {
     incident.cause.may_be_carried_over() and earlier.is_borne_out(day)
   }
 
+  claim if duties.is_linked(day) and result is some(source) {
+    source.is_by_bus_of(incident.leg.run, day)
+  }
+
   if not incident.cause.may_be_carried_over() { return none }
 
   var current = Source.delay(incident)
   while current is :delay(last) and last.cause.may_be_carried_over() {
+    invariant if duties.is_linked(day) {
+      current == Source.delay(incident) or current.is_by_bus_of(incident.leg.run, day)
+    }
+
     current = try earlier_delay(last.leg.run, day)
   }
 

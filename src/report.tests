@@ -120,7 +120,7 @@ fn check_with_list(files: Files, edit rng: random.Rng) -> Int {
   measured = gaps.measure(day)
   var named = 0
   for plain in findings.investigate(day, 120) {
-    finding = plain.with_covers(service, day, 120)
+    finding = plain.with_covers(service, 120)
     expect chart.draw(finding, day, measured) == chart.draw(plain, day, measured)
 
     text = account(1, finding, day)

@@ -10,7 +10,16 @@ pub data Spot { place: Place, runs: List<Size>, is_in_doubt: Bool = false }
 pub fn Spot.in_doubt(self) -> Spot { Spot { ..self, is_in_doubt: true } }
 
 pub fn Spot.departure(self, day: [Run]) -> Pass? {
-  @runs.filter_map(run => gaps.departure_from(day, run, @place)).min_by(pass => pass.order())
+  claim if result is some(pass) { @runs.has(pass.run) and pass.leaves(@place, day) }
+
+  var left = List<Pass>()
+  for run in @runs {
+    invariant every pass in left { @runs.has(pass.run) and pass.leaves(@place, day) }
+
+    if gaps.departure_from(day, run, @place) is some(pass) { left.push(pass) }
+  }
+
+  left.min_by(pass => pass.order())
 }
 
 // The spot for a delay that `gap` was traced back to.
