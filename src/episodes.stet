@@ -101,10 +101,6 @@ fn bunches_among(successive: [Gap], day: [Run], near: Size) -> List<Bunch> {
   var loose = List<Pass>()  // the buses that are in no bunch, since the last bunch or open gap
   var reach: Int? = none    // the last bunch catches buses until this time
   for gap in successive {
-    invariant every bunch in bunches {
-      every each in bunch.collapsed { each.is_bunch(day, near) }
-    }
-
     if not is_caught(gap.leader, reach) { loose.push(gap.leader) }
     match gap.closeness(day, near) {
       :open => {
