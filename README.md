@@ -37,13 +37,14 @@ The first bus to pass is on the left. `=` is a collapsed gap, `+` is a bus outsi
 a small letter or `~` is an estimate.
 
 `--route 14` shows one route, and `--gap 90s` sets how close is nose to tail (two minutes by
-default). The exit code is 0, or 1 if the report was made but some records were set aside, or 2 if
-a file or an option couldn't be used. Standard error names each line at fault. It's 101 if the
-report couldn't be written.
+default). `--cancelled FILE` lists the [trips that didn't run](#cancelled-trips). The exit code is
+0, or 1 if the report was made but some records or cancellations were set aside, or 2 if a file or
+an option couldn't be used. Standard error names each line at fault. It's 101 if the report couldn't
+be written.
 
 ## The files
 
-Both are CSV with a header, for one service day. Times are `H:MM` or `H:MM:SS`, and the timetable
+All are CSV with a header, for one service day. Times are `H:MM` or `H:MM:SS`, and the timetable
 writes ten past midnight as `24:10`. Other columns are ignored, and so is a row whose cells are all
 blank, wherever it is and however many it has.
 
@@ -51,6 +52,7 @@ blank, wherever it is and however many it has.
 |-|-|-|
 | Timetable: a row for each stop of each trip, in order | `route`, `trip`, `stop`, `arrival`, `departure`. One time can stand for both | `direction`, which a route that runs both ways needs. `pullout`, with `yes` on the first row of each trip that starts from the depot |
 | Records: in any order | `trip`, `bus`, `stop`, `arrival`, `departure`. Leave out any time or stop that was missed | `date`, which has to be the same throughout |
+| Cancellations, for `--cancelled` | `trip`, and `depot` for whether the depot was at fault: `yes` or `no` in any letter case, or blank for unknown | |
 
 Give the records of every route and direction, from the start of the day. A bus's first recorded
 trip is taken for a pullout, unless the timetable's `pullout` column says otherwise. That column is
@@ -99,8 +101,47 @@ from a trip. A trip with no records at all is passed over, and the one before it
 
 [NOTES.md](NOTES.md) has the exact thresholds.
 
+## Cancelled trips
+
+When a trip doesn't run, the next bus takes a double load, and may get caught. `--cancelled` traces
+such a bunch back to the cancellation, and counts the cancelled trips in the report's first line.
+
+```
+Origin    long stop at Q, after trip b was cancelled
+          Bus 3 on trip c stood from 07:25:00 to 07:34:00, 9m00s longer than timetabled.
+          The gap went from 10m00s to 1m00s.
+          Trip b was due to leave Q at 07:15:00, and bus 3 was the next to leave, at 07:34:00.
+Depot?    yes
+```
+
+A row of the list is set aside if its trip isn't in the timetable, or has a kept time in service.
+Time on the stand doesn't count. A repeat is ignored, but two different answers refuse the file.
+
+A bus *covers* a cancelled trip at a stop if it's the first of that route and direction to leave
+there after that trip was due to. Nobody covers it at its last stop, or where any such bus left
+within `--gap` of that time, or exactly that far from it. Estimates count here.
+
+| For an origin, or a delay that's traced back | The cover is looked for |
+|-|-|
+| A long stop | By that bus, at that stop |
+| Time lost where times are missing between two records | By that bus, at the first of the two |
+| Gradual drift | At the first stop that's named, by whichever of the pair left it first |
+| An earlier trip on which no one delay was over a minute | By that bus, at the first record from which it stayed over a minute late |
+
+Each trip that's covered there gives the list's answer, with "can't tell" for a blank. Of several,
+"yes" is taken before "can't tell" before "no", then the latest due, then the first listed. A cover
+that's in doubt isn't named, and gives "can't tell" in place of "yes". It's in doubt if:
+- the time was lost where times are missing, or
+- this bus's departure, or that of the bus just ahead, is estimated, or
+- a trip that isn't cancelled has no departure there, recorded or estimated, though it was due to
+  leave between the cancelled trip's time and this bus's departure, inclusive, or
+- the trace crosses a missed arrival or turn that hides the cause, or has two possible origins, or
+  only an estimate of which pair met first chose this bus.
+
 ## Other limits
 
+- Covering a cancelled trip goes by the buses' order, not by passenger counts. The next bus may have
+  lost its time for some other reason.
 - Buses that leave a twice-served stop for different stops have no gap there. So a bunch that's at
   that stop alone is missed, even if it's some other trip that serves the stop twice.
 - A turned bus is taken to have joined where it's next recorded, as if it ran empty to there. A
@@ -147,9 +188,18 @@ Proved of each origin that's reported, for an episode or for a bus that joins it
   on its last trip for half of that delay or more. It's a delay of over a minute on one of that
   bus's earlier trips. The bus was over a minute late at every record from there to where its last
   trip ended or it turned, and held up in the same way at every terminal or turn in between.
-- The depot gets a "yes" just when the origin, or the delay that it inherited, is a late or early
-  pullout. One of the two buses was then recorded leaving a first stop off its time, on a trip that
-  may start from the depot, after an hour in which it wasn't recorded in service.
+- Cancellations aside, the depot gets a "yes" just when the origin, or the delay that it inherited,
+  is a late or early pullout. One of the two buses was then recorded leaving a first stop off its
+  time, on a trip that may start from the depot, after an hour in which it wasn't recorded in
+  service.
+
+Proved of cancellations, from the list as it was read:
+- One changes an answer, or is named, only if its trip is listed and has no kept time in service,
+  and some bus covered it at a stop.
+- If it's named or gives a "yes", that bus is one of the pair and was recorded leaving there, as was
+  any bus just ahead. The trace then ended in a long stop, gradual drift, or lateness from an
+  earlier trip with no one delay named. A "yes" needs `yes` in the list.
+- The list changes no episode or traced origin, and never moves an answer towards "no".
 
 Checked as it runs: that the times kept for a bus's trip never go back.
 
@@ -161,6 +211,9 @@ Only tested:
   inherited and whether any is, gradual drift, and the choice between "no" and "can't tell". Random
   mornings have delays and short turns planted in them, and the report has to name the right ones.
   Records that stop short must never clear a late pullout, or blame one that was on time.
+- That a cover is found whenever there is one, which of several is taken, and the doubt from a trip
+  with no departure, against a slow model on random mornings. Where to look for it, and the doubt
+  from which pair met first, on examples.
 - When missing times leave the origin in doubt. On random pairs, a hole in which one bus lost or
   gained time once must never reverse the depot's answer. One that hides both a delay and its
   recovery still can, and so can one that hides which two buses met first.
@@ -171,4 +224,4 @@ Only tested:
 - Reading the files, matching records to stops, and the report's words, counts and charts. Random
   tangled networks and damaged files are run from end to end, and the times kept on a loop are
   compared with every way of placing them.
-- Size. A million records take about two seconds and 325 MB.
+- Size. A million records take about two seconds and 325 MB, with or without cancellations.
