@@ -1,10 +1,10 @@
 # Notes
 
 ## Open questions about the spec
-- May a cancellation blame the depot through a short turn? Today it does, since a delay before a
-  turn is "traced from an earlier trip". Rule 8 used to allow only a pullout, as rule 6 did.
-- Should a cover be in doubt if the bus just behind has an estimated departure, and so may really
-  have left first? Today it isn't. Only the covering bus and the one just ahead have to be recorded.
+- Should an episode that passes the `--stop` more than once, as on its way out and back, count each
+  time? The ticket has the first two lines count the rows, but then one late pullout would read "The
+  depot started 2", against rule 3. So today it has a row for each time, but counts once. Its rows
+  share one number, and it has one account.
 
 ## Rules that must always hold
 1. A gap is measured to the bus that really came next, whatever the timetable's order.
@@ -25,6 +25,7 @@
    listed with `yes`.
 10. The list of cancellations never changes which episodes there are, and never moves an answer
     towards "no". Without `--cancelled`, cancellations play no part in the report.
+11. Choosing a stop never changes an episode's origin, or the depot's answer for it.
 
 ## Other rules
 - Buses are compared only within one route and direction, and a bus is never bunched with itself.
@@ -119,3 +120,8 @@
   down to a cancellation on that trip.
 - Where there are two possible origins, a cancellation behind either gives at most "can't tell", and
   isn't named. So does one that's found only because an estimate has one pair meet before another.
+- With `--stop`, two collapsed gaps are one row if the bus that ends one begins the other, or a
+  string of planned pairs joins them. A bus that's only caught in that string isn't counted, and
+  doesn't give the row its time. A bus that's recorded on two trips counts once.
+- Each visit on a loop has its own row. So do arriving at a terminal and leaving it on the next
+  trip. Rows of one episode that tie are in the order of its charts.
