@@ -138,6 +138,9 @@ that's in doubt isn't named, and gives "can't tell" in place of "yes". It's in d
 - the trace crosses a missed arrival or turn that hides the cause, or has two possible origins, or
   only an estimate of which pair met first chose this bus.
 
+An estimated departure by the bus behind casts no doubt on a cover, though that bus may really have
+left first.
+
 ## Other limits
 
 - Covering a cancelled trip goes by the buses' order, not by passenger counts. The next bus may have
