@@ -86,6 +86,19 @@ pub fn find(day: [Run], near: Size) -> List<Episode> {
   })
 }
 
+// Returns the collapsed gaps of each bunch that passed a stop, on any line. A bunch is all in one
+// episode, and its gaps are in order of time.
+pub fn bunches_at(stop: Str, day: [Run], near: Size) -> List<List<Gap>> {
+  var found = List<List<Gap>>()
+  for _, here in gaps.measure(day) {
+    if here.first() is some(gap) and gap.stop(day) == stop {
+      found.append(bunches_among(here, day, near).map(bunch => bunch.collapsed))
+    }
+  }
+
+  found
+}
+
 // A string of planned pairs makes no bunch by itself. A bunch reaches along it for `near` seconds
 // from each of its collapsed gaps, and a bus that two could reach goes with the one ahead.
 fn bunches_among(successive: [Gap], day: [Run], near: Size) -> List<Bunch> {

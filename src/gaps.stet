@@ -16,6 +16,7 @@ pub data Gap { leader: Pass, follower: Pass }
 
 pub fn Gap.seconds(self) -> Int { @follower.time - @leader.time }
 pub fn Gap.is_recorded(self) -> Bool { @leader.is_recorded and @follower.is_recorded }
+pub fn Gap.stop(self, day: [Run]) -> Str { day[@leader.run].trip.calls[@leader.call].stop }
 
 pub spec fn Gap.has_bus_of(self, run: Int, day: [Run]) -> Bool {
   bus = day.get(run)?.bus else return false

@@ -83,10 +83,9 @@ pub fn account(number: Int, finding: Finding, day: [Run]) -> Text {
 }
 
 fn came_together(gap: Gap, day: [Run]) -> Text {
-  stop = day[gap.leader.run].trip.calls[gap.leader.call].stop
   behind = "{clock.show_length(gap.seconds())} behind bus {day[gap.leader.run].bus}"
   basis = if gap.is_recorded() { "" } else { " (estimated)" }
-  "bus {day[gap.follower.run].bus} was {behind} at {stop}{basis}"
+  "bus {day[gap.follower.run].bus} was {behind} at {gap.stop(day)}{basis}"
 }
 
 fn story(meeting: Meeting, episode: Episode, day: [Run]) -> List<Text> {
