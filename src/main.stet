@@ -11,6 +11,7 @@ import ./records
 import ./report
 import ./runs { Run }
 import ./sheet { BadLine }
+import ./sightings
 import ./timetable { Timetable, Trip }
 
 // Finds where buses ran nose to tail, and traces each bunch back to where it began.
@@ -19,6 +20,7 @@ data Options {
   records: cli.File,     // CSV with trip, bus, stop, arrival and departure
   cancelled: cli.File?,  // CSV with each trip that didn't run, and depot: yes, no or blank
   route: Text?,          // show only this route's episodes
+  stop: Text?,           // list each time that a bunch passed this stop, by its timetabled name
   gap: Nearness = 2m,    // buses this close are nose to tail
   brief: Bool,           // list the episodes, without their accounts and charts
 }
@@ -29,7 +31,8 @@ Options is cli.Cli {
   timetable as "TIMETABLE",
   records as "RECORDS",
   cancelled as "--cancelled FILE",
-  route as "--route NAME"
+  route as "--route NAME",
+  stop as "--stop NAME"
 }
 
 fn Options.shows(self, trip: Trip) -> Bool { @route is none or @route == trip.line.route }
@@ -49,6 +52,10 @@ fn run(options: Options) -> u8 {
   trips = load(options.timetable, text => timetable.parse(text))
   if options.route is some(route) and not trips.any((_, trip) => options.shows(trip)) {
     fail BadInput { message: "route {route} isn't in the timetable" }
+  }
+
+  if options.stop is some(stop) and not trips.any((_, trip) => trip.serves(stop)) {
+    fail BadInput { message: "stop {stop} isn't in the timetable" }
   }
 
   day = load(options.records, text => records.parse(text, trips))
@@ -76,7 +83,7 @@ fn print_report(day: [Run], trips: Timetable, cancelled: Cancelled, options: Opt
   // What's proved of findings holds of each one that's reported, and of the day that it's read
   // with.
   claim before report.summary(listed, runs, _, _, _) {
-    every finding in listed { is_fit_to_print(finding, runs, trips, cancelled, options) }
+    every finding in listed.found { is_fit_to_print(finding, runs, trips, cancelled, options) }
   }
 
   claim before report.account(_, finding, runs) {
@@ -90,15 +97,20 @@ fn print_report(day: [Run], trips: Timetable, cancelled: Cancelled, options: Opt
     found = findings.with_cancellations(found, cancelled, trips, day, near)
   }
 
+  shown = match options.stop {
+    some(stop) => sightings.at_stop(stop, found, day, near, trip => options.shows(trip))
+    none => sightings.anywhere(found)
+  }
+
   recorded = Set.of(day.filter(each => options.shows(each.trip)).map(each => each.trip.name)).size
   timetabled = trips.count((_, trip) => options.shows(trip))
   not_run = options.cancelled.map(_ => cancelled.count((name, _) => options.shows(trips[name])))
-  Console.print(report.summary(found, day, recorded, timetabled, not_run).trim_end())
-  if options.brief or found.is_empty() { return }
+  Console.print(report.summary(shown, day, recorded, timetabled, not_run).trim_end())
+  if options.brief or shown.found.is_empty() { return }
 
   Console.print("\n{chart.key}")
   measured = gaps.measure(day)
-  for index, finding in found {
+  for index, finding in shown.found {
     Console.print("\n{report.account(index + 1, finding, day)}")
     Console.print(chart.draw(finding, day, measured).trim_end())
   }

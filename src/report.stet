@@ -5,13 +5,14 @@ import ./episodes { Episode }
 import ./findings { Finding, Meeting }
 import ./gaps { Gap }
 import ./runs { Run }
+import ./sightings { Selection }
 import ./timetable { Line }
 import ./wording
 
 // `recorded` of the timetable's `timetabled` trips have records. `cancelled` is none if no list was
 // given.
 pub fn summary(
-  found: [Finding],
+  shown: Selection,
   day: [Run],
   recorded: Int,
   timetabled: Int,
@@ -20,25 +21,26 @@ pub fn summary(
   trips = timetabled.with_noun("timetabled trip", "timetabled trips")
   var coverage = "{recorded.with_commas()} of {trips} recorded"
   if cancelled is some(not_run) { coverage.add(", {not_run.with_commas()} cancelled") }
-  if found.is_empty() { return "No bunching found ({coverage}).\n" }
+  at_stop = if shown.stop is some(stop) { " at {stop}" } else { "" }
+  if shown.found.is_empty() { return "No bunching found{at_stop} ({coverage}).\n" }
 
   var rows: List<List<Text>> = [["#", "Route", "Bunched", "Buses", "Stops", "Depot?", "Origin"]]
-  for index, finding in found {
-    gap = finding.episode.first_gap()
+  for sighting in shown.sightings {
+    finding = shown.found[sighting.finding]
     rows.push([
-      "{index + 1}",
-      line_of(gap, day).title(),
-      clock.show(gap.follower.time),
-      "{finding.buses.size}",
+      "{sighting.finding + 1}",
+      line_of(sighting.gap, day).title(),
+      clock.show(sighting.gap.follower.time),
+      "{sighting.bus_count}",
       "{stop_count(finding.episode, day)}",
       finding.first.depot().answer,
       headline(finding.first, finding.episode, day),
     ])
   }
 
-  count = found.size.with_noun("episode", "episodes")
+  count = shown.found.size.with_noun("episode", "episodes")
   listing = unicode.format_table(rows, [:right, :left, :left, :right, :right])
-  "{count} of bunching ({coverage}).\n{depot_tally(found)}\n\n{listing}"
+  "{count} of bunching{at_stop} ({coverage}).\n{depot_tally(shown.found)}\n\n{listing}"
 }
 
 fn depot_tally(found: [Finding]) -> Text {

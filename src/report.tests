@@ -66,7 +66,7 @@ fn whole_report(files: Files, near: Size) -> Text {
   reported = found.flat_map(finding => finding.episode.gaps())
   expect reported.size == collapsed.size and Set.of(reported) == Set.of(collapsed)
 
-  var text = summary(found, day, 0, trips.size)
+  var text = summary(sightings.anywhere(found), day, 0, trips.size)
   for finding in found {
     text.add(account(1, finding, day) + chart.draw(finding, day, measured))
   }
@@ -186,7 +186,7 @@ fn only_episode(buses: [Bus]) -> Text {
   day = runs_of(buses)
   found = findings.investigate(day, 120)
   expect found.size == 1
-  summary(found, day, 0, 0) + account(1, found[0], day)
+  summary(sightings.anywhere(found), day, 0, 0) + account(1, found[0], day)
 }
 
 fn expect_answer(text: Str, is_depot: Bool, origin: Str) {
@@ -410,7 +410,8 @@ test "an episode is said to be seen only in estimates just when it was" (seed: u
     day = runs_of(fixtures.busy_day(u32(rng.below(1 << 32))))
     for finding in findings.investigate(day, 120) {
       is_estimated = finding.episode.gaps().all(gap => not gap.is_recorded())
-      expect summary([finding], day, 0, 0).contains("seen only in") == is_estimated
+      expect summary(sightings.anywhere([finding]), day, 0, 0).contains("seen only in")
+        == is_estimated
       expect account(1, finding, day).contains("seen only in") == is_estimated
     }
   }

@@ -1,4 +1,4 @@
-// Picks out each time that a bunch passed one stop, and the episodes that those bunches are in.
+// Chooses what the report lists: each episode, or each time that a bunch passed one stop.
 import ./episodes
 import ./findings { Finding }
 import ./gaps { Gap }
@@ -14,10 +14,21 @@ pub data Sighting {
 
 // An episode may pass a stop several times. It has a sighting for each, but is in `found` only
 // once, since one bunch counts once.
-pub data AtStop {
-  stop: Text,
+pub data Selection {
+  stop: Text?,
   sightings: List<Sighting>,  // in order of time
   found: List<Finding>,       // in order of their first sightings
+}
+
+// Each episode is sighted where it began, with all the buses that were ever in it.
+pub fn anywhere(take found: List<Finding>) -> Selection {
+  sightings = List.filled_by(found.size, index => Sighting {
+    finding: index,
+    gap: found[index].episode.first_gap(),
+    bus_count: found[index].buses.size,
+  })
+
+  Selection { stop: none, sightings, found }
 }
 
 // Sightings that tie keep the order of `found`. `shows` says which trips' bunches are wanted.
@@ -27,12 +38,12 @@ pub fn at_stop(
   day: [Run],
   near: Size,
   shows: fn(Trip) -> Bool,
-) -> AtStop {
+) -> Selection {
   in_time_order = find(stop, found, day, near)
     .filter(sighting => shows(day[sighting.gap.leader.run].trip))
     .sorted_by(sighting => sighting.gap.follower.time)
 
-  var listed = AtStop { stop, sightings: [], found: [] }, new_index = Map<Size, Size>()
+  var listed = Selection { stop, sightings: [], found: [] }, new_index = Map<Size, Size>()
   for sighting in in_time_order {
     if not new_index.has(sighting.finding) {
       new_index[sighting.finding] = listed.found.size

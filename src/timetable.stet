@@ -49,6 +49,8 @@ spec fn are_inverse(places: [Place], call_at: Map<Place, Size>) -> Bool {
     and every place, call in call_at { places.get(call) == place }
 }
 
+pub fn Trip.serves(self, stop: Str) -> Bool { @calls.any(call => call.stop == stop) }
+
 // Numbers a trip's arrivals and departures in order: 0 and 1 are those of its first call.
 pub type Mark = Size
 

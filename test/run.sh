@@ -3,6 +3,7 @@
 set -eu
 
 "$PROGRAM" --help | grep -q TIMETABLE
+"$PROGRAM" --help | grep -q -e '--stop NAME'
 
 code=0
 "$PROGRAM" missing.csv missing.csv 2> errors || code=$?
