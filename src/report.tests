@@ -416,3 +416,102 @@ test "an episode is said to be seen only in estimates just when it was" (seed: u
     }
   }
 }
+
+// A slow model of a row at one stop. `episode` is an index in the day's findings.
+data ModelRow { episode: Int, collapsed: List<Gap> }
+
+fn model_rows(stop: Str, found: [Finding], day: [Run], near: Size) -> List<ModelRow> {
+  by_place = gaps.measure(day).values()
+  var rows = List<ModelRow>()
+  for episode, finding in found {
+    for gap in finding.episode.gaps() {
+      if day[gap.follower.run].trip.calls[gap.follower.call].stop != stop { continue }
+
+      here = by_place.first_where(each => each.has(gap)) else panic("the gap was measured")
+      collapsed = model_bunch(gap, here, day, near)
+      if collapsed[0] == gap { rows.push(ModelRow { episode, collapsed }) }
+    }
+  }
+
+  rows.sorted_by(row => (row.collapsed[0].follower.time, row.episode))
+}
+
+// The collapsed gaps that went by with this one, of those at its place.
+fn model_bunch(gap: Gap, here: [Gap], day: [Run], near: Size) -> List<Gap> {
+  var bunch = List<Gap>(), has_opened = false
+  for next in here {
+    closeness = next.closeness(day, near)
+    if closeness is :open { has_opened = true }
+    if closeness is not :collapsed { continue }
+
+    if has_opened or (bunch.last() is some(last) and next.leader.time - last.follower.time > near) {
+      if bunch.has(gap) { break }
+      bunch.clear()
+    }
+
+    bunch.push(next)
+    has_opened = false
+  }
+
+  bunch
+}
+
+// The rows of a summary's list, with one space between words.
+fn listed_rows(text: Str) -> List<Text> {
+  if text.starts_with("No bunching") { return [] }
+  text.lines()[4..].map(line => line.words().list().join(" "))
+}
+
+// Compares a stop's summary with the model's rows, and with what's said of their episodes when no
+// stop is chosen. Returns whether any episode has several rows.
+fn check_stop(stop: Str, day: [Run], near: Size) -> Bool {
+  found = findings.investigate(day, near)
+  whole = listed_rows(summary(sightings.anywhere(found), day, 0, 0))
+  var numbers = Map<Int, Int>(), expected = List<Text>()
+  for row in model_rows(stop, found, day, near) {
+    number = numbers.get_or_insert(row.episode, numbers.size + 1)
+    passes = Set.of(row.collapsed.flat_map(gap => [gap.leader, gap.follower])).keys()
+    second = passes.sorted_by(pass => pass.time)[1]
+    route = day[second.run].trip.line.title()
+    buses = Set.of(passes.map(pass => day[pass.run].bus)).size
+    words = whole[row.episode].words().list()
+    bunched = words.find_where(word => word.contains(":")) else panic("a row has a time")
+    rest = words[bunched + 2..].join(" ")
+    expected.push("{number} {route} {clock.show(second.time)} {buses} {rest}")
+  }
+
+  shown = sightings.at_stop(stop, found, day, near, _ => true)
+  text = summary(shown, day, 0, 0)
+  expect listed_rows(text) == expected
+
+  each_once = numbers.keys().map(episode => found[episode])
+  expect shown.found == each_once
+  expect text.replace(" at {stop} (", " (").lines().first_items(2)
+    == summary(sightings.anywhere(each_once), day, 0, 0).lines().first_items(2)
+  expected.size > each_once.size
+}
+
+fn check_drawn_stops(seed: u32) -> Int {
+  var rng = random.new(seed), repeated = 0
+  drawn = [fixtures.day_with_spares(seed), fixtures.frequent_morning(seed)]
+  for files in drawn.map(buses => files_of(buses)) + [tangled(seed)] {
+    trips = timetable.parse(files.timetable)
+    day = records.parse("trip,bus,stop,arrival,departure\n" + files.records.join("\n"), trips).runs
+    near = [30, 120, 120, 240][rng.below(4)]
+    for stop in Set.of(trips.values().flat_map(trip => trip.calls.map(call => call.stop))) {
+      if check_stop(stop, day, near) { repeated += 1 }
+    }
+  }
+
+  repeated
+}
+
+test "each stop lists the model's rows, and says the same of their episodes" (seed: u32) {
+  _ = check_drawn_stops(seed)
+}
+
+test "the drawn episodes often pass a stop more than once" {
+  var repeated = 0
+  for seed in 0..150 { repeated += check_drawn_stops(u32(seed)) }
+  expect repeated >= 20
+}

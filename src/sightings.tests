@@ -46,3 +46,23 @@ test "an episode keeps its number when it comes back, after another has passed" 
   expect outline("S4", [a, b, a.trip_back().starts_late(540), b.trip_back()] + others)
     == ["#1 07:30:00 x2", "#2 07:50:00 x2", "#1 08:05:00 x2"]
 }
+
+test "sightings that tie are in the order that their episodes began" {
+  outbound = [bus("a", 0).waits_at(3, 540), bus("b", 10)]
+  day = runs_of(outbound + [bus("c", 5).inbound().starts_late(540), bus("d", 15).inbound()])
+  expect at_stop("S4", findings.investigate(day, 120), day, 120, _ => true).sightings
+      .map(each => "{day[each.gap.follower.run].bus} {clock.show(each.gap.follower.time)}")
+    == ["d 07:30:00", "b 07:30:00"]
+}
+
+test "each visit on a loop is a sighting, however soon the buses come round" {
+  var trips = "route,trip,stop,arrival,departure\n", seen = "trip,bus,stop,arrival,departure\n"
+  for call, stop in ["P", "Q", "P", "R"] {
+    trips.add("7,a,{stop},7:{10 + call},\n7,b,{stop},7:{20 + call},\n")
+    seen.add("a,1,{stop},,7:{19 + call}\nb,2,{stop},,7:{20 + call}\n")
+  }
+
+  day = fixtures.runs_from(trips, seen)
+  shown = at_stop("P", findings.investigate(day, 120), day, 120, _ => true)
+  expect shown.sightings.map(each => each.gap.leader.call) == [0, 2] and shown.found.size == 1
+}

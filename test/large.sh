@@ -38,3 +38,9 @@ trip % 10 == 0 && $3 == "stop 1" { $4 = clock(due + 90) }
 grep -qF '(18,000 of 20,000 timetabled trips recorded, 2,000 cancelled).' report.txt
 grep -qxF 'The depot started 1,900.' report.txt
 [ "$(grep -c 'was the next to leave' report.txt)" = 1900 ]
+
+# Every one of those bunches passes stop 45, where all the times are estimates.
+"$PROGRAM" timetable.csv thinned.csv --cancelled cancelled.csv --stop 'stop 45' > report.txt
+grep -qF '2,000 episodes of bunching at stop 45 (18,000 of 20,000 timetabled' report.txt
+grep -qxF 'The depot started 1,900.' report.txt
+[ "$(grep -c '^Episode ' report.txt)" = 2000 ]
