@@ -86,13 +86,22 @@ pub fn find(day: [Run], near: Size) -> List<Episode> {
   })
 }
 
-// Returns the collapsed gaps of each bunch that passed a stop, on any line. A bunch is all in one
-// episode, and its gaps are in order of time.
-pub fn bunches_at(stop: Str, day: [Run], near: Size) -> List<List<Gap>> {
-  var found = List<List<Gap>>()
-  for _, here in gaps.measure(day) {
-    if here.first() is some(gap) and gap.stop(day) == stop {
-      found.append(bunches_among(here, day, near).map(bunch => bunch.collapsed))
+// Returns the collapsed gaps of each bunch that passed a stop on any line, keyed by the first of
+// them. A bunch is all in one episode.
+pub fn bunches_at(stop: Str, day: [Run], near: Size) -> Map<Gap, List<Gap>> {
+  claim every first, _ in result { first.leader.is_at_stop(stop, day) }
+
+  var found = Map<Gap, List<Gap>>()
+  for place, here in gaps.measure(day) {
+    invariant every first, _ in found { first.leader.is_at_stop(stop, day) }
+
+    at_stop = here.filter(gap => gap.stop(day) == stop)
+    prove every gap in at_stop { gap.is_measured_at(place, day) }
+    prove every gap in at_stop { gap.leader.is_at_stop(stop, day) }
+    for bunch in bunches_among(at_stop, day, near) {
+      invariant every first, _ in found { first.leader.is_at_stop(stop, day) }
+
+      found[bunch.collapsed[0]] = bunch.collapsed
     }
   }
 
@@ -107,7 +116,7 @@ fn bunches_among(successive: [Gap], day: [Run], near: Size) -> List<Bunch> {
   }
 
   claim every bunch in result {
-    every gap in bunch.collapsed { gap.is_bunch(day, near) }
+    every gap in bunch.collapsed { gap.is_bunch(day, near) and successive.has(gap) }
   }
 
   var bunches = List<Bunch>()

@@ -67,6 +67,10 @@ pub spec fn Pass.leaves(self, place: Place, day: [Run]) -> Bool {
   day.get(@run) is some(run) and @call + 1 < run.trip.calls.size and @is_at(place, day)
 }
 
+pub spec fn Pass.is_at_stop(self, stop: Str, day: [Run]) -> Bool {
+  day.get(@run) is some(run) and run.trip.calls.get(@call) is some(call) and call.stop == stop
+}
+
 // Whether two buses went by a place in this order, and none of the day's went by in between.
 pub spec fn Gap.is_measured_at(self, place: Place, day: [Run]) -> Bool {
   @leader.is_at(place, day)

@@ -12,6 +12,12 @@ pub data Sighting {
   bus_count: Size,
 }
 
+// Whether this is a gap of its own episode, and at that stop.
+spec fn Sighting.is_at(self, stop: Str, found: [Finding], day: [Run]) -> Bool {
+  finding = found.get(@finding) else return false
+  finding.episode.has(@gap) and @gap.leader.is_at_stop(stop, day)
+}
+
 // An episode may pass a stop several times. It has a sighting for each, but is in `found` only
 // once, since one bunch counts once.
 pub data Selection {
@@ -39,12 +45,30 @@ pub fn at_stop(
   near: Size,
   shows: fn(Trip) -> Bool,
 ) -> Selection {
+  // Choosing a stop changes nothing about an episode, so not its origin or the depot's answer.
+  claim every finding in result.found { found.has(finding) }
+  claim every sighting in result.sightings { sighting.is_at(stop, result.found, day) }
+
+  // Nor is the depot ever charged twice for one.
+  claim if has_no_repeats(found) { has_no_repeats(result.found) }
+
   in_time_order = find(stop, found, day, near)
     .filter(sighting => shows(day[sighting.gap.leader.run].trip))
     .sorted_by(sighting => sighting.gap.follower.time)
 
   var listed = Selection { stop, sightings: [], found: [] }, new_index = Map<Size, Size>()
   for sighting in in_time_order {
+    invariant every from, to in new_index {
+      from < found.size and to < listed.found.size and listed.found[to] == found[from]
+    }
+
+    invariant every finding in listed.found {
+      any from in 0..found.size { new_index.has(from) and found[from] == finding }
+    }
+
+    invariant every each in listed.sightings { each.is_at(stop, listed.found, day) }
+    invariant if has_no_repeats(found) { has_no_repeats(listed.found) }
+
     if not new_index.has(sighting.finding) {
       new_index[sighting.finding] = listed.found.size
       listed.found.push(found[sighting.finding])
@@ -56,11 +80,23 @@ pub fn at_stop(
   listed
 }
 
+spec fn has_no_repeats(found: [Finding]) -> Bool {
+  every j in 0..found.size {
+    every i in 0..j { found[i] != found[j] }
+  }
+}
+
 fn find(stop: Str, found: [Finding], day: [Run], near: Size) -> List<Sighting> {
-  by_first_gap = Map.of(episodes.bunches_at(stop, day, near), bunch => (bunch[0], bunch))
+  claim every sighting in result { sighting.is_at(stop, found, day) }
+
+  by_first_gap = episodes.bunches_at(stop, day, near)
   var sightings = List<Sighting>()
   for index, finding in found {
+    invariant every each in sightings { each.is_at(stop, found, day) }
+
     for gap in finding.episode.gaps() {
+      invariant every each in sightings { each.is_at(stop, found, day) }
+
       bunch = by_first_gap.get(gap) else continue
       sightings.push(Sighting { finding: index, gap, bus_count: bus_count(bunch, day) })
     }
