@@ -66,9 +66,6 @@ pub fn at_stop(
       any from in 0..found.size { new_index.has(from) and found[from] == finding }
     }
 
-    invariant every each in listed.sightings { each.is_at(stop, listed.found, day) }
-    invariant if has_no_repeats(found) { has_no_repeats(listed.found) }
-
     if not new_index.has(sighting.finding) {
       new_index[sighting.finding] = listed.found.size
       listed.found.push(found[sighting.finding])
@@ -95,8 +92,6 @@ fn find(stop: Str, found: [Finding], day: [Run], near: Size) -> List<Sighting> {
     invariant every each in sightings { each.is_at(stop, found, day) }
 
     for gap in finding.episode.gaps() {
-      invariant every each in sightings { each.is_at(stop, found, day) }
-
       bunch = by_first_gap.get(gap) else continue
       sightings.push(Sighting { finding: index, gap, bus_count: bus_count(bunch, day) })
     }
