@@ -36,11 +36,41 @@ Harbour        07:39:59   B=A=C                       B 8s A 43s C
 The first bus to pass is on the left. `=` is a collapsed gap, `+` is a bus outside the episode, and
 a small letter or `~` is an estimate.
 
-`--route 14` shows one route, and `--gap 90s` sets how close is nose to tail (two minutes by
-default). `--cancelled FILE` lists the [trips that didn't run](#cancelled-trips). The exit code is
-0, or 1 if the report was made but some records or cancellations were set aside, or 2 if a file or
-an option couldn't be used. Standard error names each line at fault. It's 101 if the report couldn't
-be written.
+`--route 14` shows one route, and `--stop Library` the [bunches at one stop](#one-stop). `--gap 90s`
+sets how close is nose to tail (two minutes by default). `--cancelled FILE` lists the
+[trips that didn't run](#cancelled-trips). The exit code is 0, or 1 if the report was made but some
+records or cancellations were set aside, or 2 if a file or an option couldn't be used. Standard
+error names each line at fault. It's 101 if the report couldn't be written.
+
+## One stop
+
+To follow up a complaint, give `--stop` the stop's name, exactly as the timetable has it. A stop
+that no trip calls at is refused.
+
+    out/bunched example/timetable.csv example/records.csv --stop Library --brief
+
+```
+3 episodes of bunching at Library (13 of 13 timetabled trips recorded).
+The depot started 1. For 1, the records can't tell.
+
+#  Route        Bunched   Buses  Stops  Depot?      Origin
+1  14 outbound  07:20:28      2      7  yes         late pullout at Depot Gate
+2  14 outbound  08:00:52      2      2  no          long stop at Library
+3  14 outbound  08:16:13      2      5  can't tell  cause not established (before Mill Road)
+```
+
+There's a row for each time that buses passed the stop with a collapsed gap, recorded or estimated,
+on any route and in either direction. Three buses nose to tail are one row.
+- Route is their route and direction at that stop. With `--route`, it has to match too.
+- Bunched is when the second of them passed. Rows go in that order, or in a tie, in the order that
+  their episodes began.
+- Buses is how many were in those collapsed gaps.
+- Stops, Depot? and Origin are those of their episode, wherever it began.
+
+An episode that passes the stop more than once, as on its way out and back, has a row for each time.
+It's still one bunch, so its rows share a number, and the first two lines count it once. The counts
+in brackets don't depend on the stop. Without `--brief`, each listed episode's whole account and
+chart follow, under its number in the list.
 
 ## The files
 
@@ -204,6 +234,11 @@ Proved of cancellations, from the list as it was read:
   earlier trip with no one delay named. A "yes" needs `yes` in the list.
 - The list changes no episode or traced origin, and never moves an answer towards "no".
 
+Proved of `--stop`:
+- Each episode that's listed is one of those that were found, unchanged, so with the same origin and
+  the same answer for the depot. Choosing a stop never makes one count twice.
+- Each row is made from a collapsed gap of its own episode, at that stop.
+
 Checked as it runs: that the times kept for a bus's trip never go back.
 
 Only tested:
@@ -220,6 +255,8 @@ Only tested:
 - When missing times leave the origin in doubt. On random pairs, a hole in which one bus lost or
   gained time once must never reverse the depot's answer. One that hides both a delay and its
   recovery still can, and so can one that hides which two buses met first.
+- That `--stop` has just one row for each time that a bunch passed, and the rows' times, buses and
+  order, against a slow model on random days. How it works with `--route`, on examples.
 - Telling a turnaround from a silent tracker, on random duties whose real moves are known, and a
   long stand at a terminal from a visit to the depot.
 - Which calls of two trips are at the same stop, or could meet, on random timetables with loops.
@@ -227,4 +264,5 @@ Only tested:
 - Reading the files, matching records to stops, and the report's words, counts and charts. Random
   tangled networks and damaged files are run from end to end, and the times kept on a loop are
   compared with every way of placing them.
-- Size. A million records take about two seconds and 325 MB, with or without cancellations.
+- Size. A million records take about two seconds and 325 MB, with or without cancellations or a
+  chosen stop.
