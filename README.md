@@ -102,7 +102,7 @@ counted and described as one that joined. Buses whose records on a trip overlap 
 |-|-|
 | late pullout | The bus ahead left its first stop late, coming from the depot |
 | late from its last trip | It left late because it came in late. That delay is traced back too, and may be the depot's |
-| late start | It left late, though it was recorded coming in with time enough. Or no earlier trip was found, and it wasn't due from the depot |
+| late start | It left late, though it was recorded coming in before half of that delay had passed. Or no earlier trip was found, and it wasn't due from the depot |
 | long stop, slow running | It lost time at a stop, or between two |
 | early follower | The bus behind got ahead of its time. That's the depot's fault if it pulled out early |
 | follower making up time | The bus behind gained time, but wasn't early |
@@ -183,52 +183,56 @@ left first.
 ## What's proved and what's tested
 
 The proofs start from the times that were kept, once each has been matched to its trip and stop.
-They end at the findings that the report is given, and cover every call that returns.
+They end before the report is counted and put into words. They show that the records bear out what's
+reported. That every bunch is reported, and only once, is only tested.
+
+Below, a bus is *in service* from a trip's first departure to its last arrival. Before and after,
+it's *on the stand*.
 
 Proved of gaps:
-- A bus passes every stop that it left between its first record and its last, and its final stop if
-  it was recorded arriving, and no other. Filling in keeps each recorded time, never passes an
-  estimate off as a record, and puts it between the records on either side.
-- A gap is between two buses that passed the same stop, in that order, and none of the day's buses
-  passed in between. Where two or more passed, the gaps run from each to the next and leave none
-  out. Each route, direction and visit on a loop counts as a stop of its own.
-- Every gap in an episode is such a gap, between two different buses. It's within `--gap`, and at
-  most a quarter of their timetabled gap, arriving or leaving, at each stop where they could meet.
-  The timetable never has the two arrive or leave within `--gap` of each other there, or pass each
-  other. Any gap like that is judged collapsed.
-- Two buses that were on time at every record are never bunched with each other, whatever is
-  missing.
+- A bus passes each stop that it left between its first record and its last, and its final stop if
+  it was recorded arriving. It passes no other.
+- Filling in keeps each recorded time. An estimate is marked as one, and lies between the records on
+  either side.
+- A gap is between two buses that passed the same stop, in that order, with no bus in between. Where
+  two or more passed, the gaps run from each to the next and leave none out. Keeping routes,
+  directions and a loop's visits apart is only tested.
+- A gap has collapsed just when it's between two different buses that aren't scheduled together, and
+  is within both `--gap` and a quarter of their least timetabled gap. They're scheduled together if
+  they're due to pass each other, or to arrive or leave within `--gap` of each other at any stop.
+- An episode is made only of collapsed gaps.
+- Two buses that were on time at every record never have a collapsed gap, whatever is missing.
 
-Proved of a bus's earlier trip:
+Proved of a bus's earlier trip, among the trips on which it has a record in service:
 - It's the same bus's, and was still being recorded an hour or less before this one began, counting
-  times on the stand. No trip that the bus began before this one has a later record in service. A
-  trip has none only if the bus wasn't recorded in service in the hour before it.
-- A bus is said to have joined a trip by turning early only if its records stop short on the last
-  one, and resume partway along this one. Following a bus changes no time. It drops one only where
-  it marks a turn: the last departure before it, or the first arrival after it.
+  times on the stand. No trip that the bus began before this one has a later record in service.
+- One is always found if the bus was recorded in service in the hour before.
+- A bus is said to have turned early only if its records stop short on one trip, and resume partway
+  along the next.
+- Following a bus from trip to trip changes no time. Only at a turn may one be dropped: the last
+  departure before it, or the first arrival after it.
 
 Proved of each origin that's reported, for an episode or for a bus that joins it:
-- It's traced from a gap of that episode, between those two buses, that has no estimate. Tracing
-  never makes an estimate.
-- It's something that one of the two did, no later than the stop with that gap. If a cause is named,
-  other than gradual drift, it's the one that the recorded times show, as in the table above, and so
-  is that of any other delay that's named. So no such cause spans a missing time between two records
-  of a trip.
-- Such a cause, for a whole episode, is something that one of the first two buses to be recorded
-  together in it did, whichever two the estimates put first.
+- It's traced from a gap of that episode at which both buses were recorded. Tracing uses no estimate.
+- It's something that one of the two did, no later than the stop with that gap.
+- A named cause, other than gradual drift, really happened: the records show that bus losing or
+  gaining time in that way, with no time missing in between. That it's what closed the gap, and was
+  large enough to matter, is only tested.
+- For a whole episode, such a cause is by one of the first two buses to be recorded together in it.
 - Where an earlier trip was found, a late start needs a recorded arrival from that trip.
-- A delay is inherited only by a bus that left late, or rejoined late after a turn, and was recorded
-  on its last trip for half of that delay or more. It's a delay of over a minute on one of that
-  bus's earlier trips. The bus was over a minute late at every record from there to where its last
-  trip ended or it turned, and held up in the same way at every terminal or turn in between.
+- A bus inherits a delay from an earlier trip only if it left late, or rejoined late after a turn,
+  and was still recorded on its last trip when half of that lateness had passed. The same goes for
+  each terminal or turn in between.
+- An inherited delay was over a minute, and the bus stayed over a minute late at every record from
+  there to where its last trip ended or it turned.
 - Cancellations aside, the depot gets a "yes" just when the origin, or the delay that it inherited,
   is a late or early pullout. One of the two buses was then recorded leaving a first stop off its
   time, on a trip that may start from the depot, after an hour in which it wasn't recorded in
-  service.
+  service. It may have been recorded on a stand in that hour.
 
 Proved of cancellations, from the list as it was read:
 - One changes an answer, or is named, only if its trip is listed and has no kept time in service,
-  and some bus covered it at a stop.
+  and some bus covered it at a stop. That it's the stop where the delay arose is only tested.
 - If it's named or gives a "yes", that bus is one of the pair and was recorded leaving there, as was
   any bus just ahead. The trace then ended in a long stop, gradual drift, or lateness from an
   earlier trip with no one delay named. A "yes" needs `yes` in the list.
@@ -236,7 +240,7 @@ Proved of cancellations, from the list as it was read:
 
 Proved of `--stop`:
 - Each episode that's listed is one of those that were found, unchanged, so with the same origin and
-  the same answer for the depot. Choosing a stop never makes one count twice.
+  the same answer for the depot. None is chosen twice, though one may have several rows.
 - Each row is made from a collapsed gap of its own episode, at that stop.
 
 Checked as it runs: that the times kept for a bus's trip never go back.
