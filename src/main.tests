@@ -816,3 +816,72 @@ test "a bunch that passes a stop both ways has two rows, but counts once" with s
       """)
   })
 }
+
+// Bus A goes out, in and out again, and bus B is due ten minutes behind it.
+fn three_trips_each(route_of_b2: Str = "1") -> Text {
+  rows_along("1,out,a1", "PQR", 0, 5)
+    + rows_along("1,in,a2", "RQP", 12, 5)
+    + rows_along("1,out,a3", "PQR", 24, 5)
+    + rows_along("1,out,b1", "PQR", 10, 5)
+    + rows_along("{route_of_b2},in,b2", "RQP", 22, 5)
+    + rows_along("1,out,b3", "PQR", 34, 5)
+}
+
+// The records of one of those trips for each bus, with A nine minutes late.
+fn close_on(trip: Int) -> (Text, Text) {
+  (stops, minute) = (if trip == 2 { "RQP" } else { "PQR" }, 12 * (trip - 1))
+  (rows_along("a{trip},A", stops, minute + 9, 5), rows_along("b{trip},B", stops, minute + 10, 5))
+}
+
+fn one_late_pullout(coverage: Str) -> Text {
+  """
+    1 episode of bunching ({coverage} timetabled trips recorded).
+    The depot started 1.
+
+    #  Route  Bunched   Buses  Stops  Depot?  Origin
+    1  1 out  07:10:00      2      6  yes     late pullout at P
+
+    """
+}
+
+test "a bunch counts once across a trip that's unrecorded, or on another route" with scenarios {
+  with_tool(() => {
+    ((a1, b1), (a2, b2), (a3, b3)) = (close_on(1), close_on(2), close_on(3))
+    expect report_on_rows(three_trips_each(), a1 + b1 + each(a2, b2) + a3 + b3)
+      == one_late_pullout("5 of 6")
+    expect report_on_rows(three_trips_each(route_of_b2: "8"), a1 + b1 + a2 + b2 + a3 + b3)
+      == one_late_pullout("6 of 6")
+  })
+}
+
+test "and across a stray record between trips" with scenarios {
+  with_tool(() => {
+    ((a1, b1), (a2, b2)) = (close_on(1), close_on(2))
+    trips = three_trips_each() + rows_along("9,out,z", "RXY", 0, 5)
+    expect report_on_rows(trips, a1 + b1 + "z,B,R,,7:21\n" + a2 + b2) == one_late_pullout("5 of 7")
+  })
+}
+
+test "buses that are apart after an unrecorded trip may bunch anew" with scenarios {
+  with_tool(() => {
+    trips = rows_along("1,out,a1", "PQR", 0, 5)
+      + rows_along("1,in,a2", "RQP", 22, 5)
+      + rows_along("1,out,a3", "PQR", 40, 5)
+      + rows_along("1,out,b1", "PQR", 10, 5)
+      + rows_along("1,in,b2", "RQP", 32, 5)
+      + rows_along("1,out,b3", "PQR", 50, 5)
+    (a1, b1) = close_on(1)
+    seen = rows_along("a2,A", "RQP", 22, 5)
+      + "a3,A,P,7:40,7:40\na3,A,Q,7:45,7:54\na3,A,R,7:59,7:59\n"
+      + rows_along("b3,B", "PQR", 50, 5)
+    expect report_on_rows(trips, a1 + b1 + seen) == """
+      2 episodes of bunching (5 of 6 timetabled trips recorded).
+      The depot started 1.
+
+      #  Route  Bunched   Buses  Stops  Depot?  Origin
+      1  1 out  07:10:00      2      3  yes     late pullout at P
+      2  1 out  07:55:00      2      2  no      long stop at Q
+
+      """
+  })
+}
