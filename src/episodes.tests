@@ -124,6 +124,69 @@ test "stray records that lead from a bus back to itself don't keep a bunch going
   expect find(fixtures.runs_from(trips, seen), 120).size == 1
 }
 
+// What keeps two buses from being compared on one of their trips.
+type Break = unrecorded | other_route | two_other_routes | due_together
+
+// Buses a and b run a minute apart for five trips, out and back or round a circle. Returns their
+// trips, and a stray record or a break or both. If `do_part`, they're apart for the trip after
+// that.
+fn pair_with_break(edit rng: random.Rng, do_part: Bool) -> List<Bus> {
+  (is_circle, cycle, late) = (rng.chance(0.5), rng.between(42, 45), [540, 660][rng.below(2)])
+  var pairs = List.filled_by(5, trip => {
+    both = [bus("a", trip * cycle).starts_late(late), bus("b", trip * cycle + 10)]
+    both.map(each => Bus { ..each, is_inbound: not is_circle and trip % 2 == 1 })
+  })
+
+  (at, one, has_break) = (rng.between(1, 2), rng.below(2), rng.chance(0.6))
+  after = if has_break { at + 1 } else { at }
+  if do_part { pairs[after][1] = pairs[after][1].starts_late(400) }
+
+  var others = List<Bus>()
+  if not has_break or rng.chance(0.3) {
+    (before, strayer) = (rng.between(at, after), rng.below(2))
+    others = stray_between(pairs[before - 1][strayer], pairs[before][strayer], edit rng)
+
+    // Where a trip is missing too, a stray record on its line would be taken for it.
+    if has_break or rng.chance(0.3) {
+      for edit each in others { each.route = "9" }
+    }
+  }
+
+  // The trip after may be recorded only at its first stop.
+  if others.is_empty() and rng.chance(0.3) {
+    for edit each in pairs[after] { each = each.seen_until(1) }
+  }
+
+  if has_break {
+    edit pair = pairs[at]
+    match Break.all[rng.below(4)] {
+      :unrecorded => pair[one] = pair[one].unseen()
+      :other_route => pair[one].route = "8"
+      :two_other_routes => for edit each in pair { each.route = each.name }
+      :due_together => pair[1] = Bus { ..pair[1], due: pair[0].due + 60 }.starts_late(540)
+    }
+  }
+
+  pairs.flat_map(pair => pair) + others
+}
+
+// One record by a bus between two of its trips, under a trip that bus c may go on to work.
+fn stray_between(earlier: Bus, later: Bus, edit rng: random.Rng) -> List<Bus> {
+  other = Bus { name: "c", due: later.due + 20 * 60, is_inbound: rng.chance(0.5) }
+  mark = [1, 14, rng.between(1, 14)][rng.below(3)]
+  time = rng.between(earlier.time_at(14), later.time_at(1))
+  stray = other.worked_by(later.name).seen_from(mark).seen_until(mark)
+  [stray.starts_late(time - stray.time_at(mark))] + if rng.chance(0.5) { [other] } else { [] }
+}
+
+test "across a stray record or a trip that isn't shared, only parting ends a bunch" (seed: u32) {
+  var rng = random.new(seed)
+  for _ in 0..10 {
+    expect outline(pair_with_break(edit rng, do_part: false)).size == 1
+    expect outline(pair_with_break(edit rng, do_part: true)).size == 2
+  }
+}
+
 // The rest is a slow model of NOTES.md's rules, which works from the buses and not from their runs.
 
 data ModelPass { time: Int, is_recorded: Bool }

@@ -11,6 +11,7 @@ pub const stop_count = 8
 pub data Bus {
   name: Text,
   due: Int,  // seconds after 07:00 at which the trip is due to start
+  route: Text = "7",
   is_inbound: Bool = false,
   delays: List<(Int, Int)> = [],  // seconds lost on the way to a mark, and carried from there on
   missing: List<Int> = [],        // marks that aren't recorded
@@ -83,7 +84,7 @@ pub fn timetable_csv(buses: [Bus]) -> Text {
     direction = if each.is_inbound { "inbound" } else { "outbound" }
     for call in 0..stop_count {
       due = clock.show(each.due_at(2 * call))
-      text.add("7,{direction},{each.trip()},{each.stop(call)},{due},{due}\n")
+      text.add("{each.route},{direction},{each.trip()},{each.stop(call)},{due},{due}\n")
     }
   }
 
