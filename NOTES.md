@@ -1,17 +1,14 @@
 # Notes
 
 ## Open questions about the spec
-- Should an episode that passes the `--stop` more than once, as on its way out and back, count each
-  time? The ticket has the first two lines count the rows, but then one late pullout would read "The
-  depot started 2", against rule 3. So today it has a row for each time, but counts once. Its rows
-  share one number, and it has one account.
+None.
 
 ## Rules that must always hold
 1. A gap is measured to the bus that really came next, whatever the timetable's order.
 2. Buses that are scheduled to run together are never reported as bunched, and nor are buses that
    keep to the timetable.
 3. One bunch counts once, however many stops it lasts and whoever overtakes, joins, leaves or is
-   replaced.
+   replaced, and even if one of its buses goes unrecorded for a trip.
 4. An estimated time never establishes a cause, and never blames the depot.
 5. Filling in a missed stop never changes a recorded time, and never carries a bus on past its
    first or last record, where it may have been off the route.
@@ -49,6 +46,12 @@
   one, at a stop where their recorded or estimated times are within that distance.
 - Turning one bus short doesn't by itself end a bunch. It goes on if the two are close at the next
   stop where both are recorded, however much later.
+- The next trip that two buses share is looked for in each one's next two recorded trips, or three
+  if one of those has records at only one stop, and so may be a stray record. Where several could be
+  compared, as on a circular route, trips that are close at their first recorded stop go together,
+  and then those whose records overlap for longest.
+- Trips on which the two are scheduled together aren't shared. They end a bunch only if the buses are
+  recorded on them more than twice `--gap` apart.
 - One late pullout may start two episodes, if a layover parts the buses in between.
 - A pair that's scheduled together may be in an episode if another bus bunches with it, but its own
   gap is never marked as collapsed.

@@ -89,6 +89,16 @@ trip is taken for a pullout, unless the timetable's `pullout` column says otherw
 needed where a tracker logs parking at the depot as a stand. Without it, the bus seems never to have
 left the route, and its next pullout is missed.
 
+## From one trip to the next
+
+A bunch that goes round a terminal is still one episode. Neither a stray record nor one trip that its
+buses don't share ends it, as when one of them goes unrecorded or works another route. It goes on if
+they're close at the first stop where both are recorded on their trips after that.
+
+This has a limit: two such trips in a row, or over an hour unrecorded, may still end the episode.
+So may a stray record that comes right beside such a trip, or beside another stray record. The same
+bunch then counts twice.
+
 ## Replaced buses
 
 A bus replaces another when its records on the same trip begin no earlier than the other's end, at
@@ -248,7 +258,8 @@ Checked as it runs: that the times kept for a bus's trip never go back.
 Only tested:
 - That one bunch counts once, and that no collapsed gap is left out. Episodes are compared with a
   slow model on random days with missed stops, terminals, turnarounds, replaced buses and very
-  frequent routes. A spare that carries on a bus's work to the second must change no episode.
+  frequent routes. A spare that carries on a bus's work to the second must change no episode. Random
+  pairs with a stray record or an unshared trip must be one episode, or two if they really part.
 - Which delay is the origin, that there is one whenever the pair has a recorded gap, which delay is
   inherited and whether any is, gradual drift, and the choice between "no" and "can't tell". Random
   mornings have delays and short turns planted in them, and the report has to name the right ones.

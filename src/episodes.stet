@@ -1,6 +1,7 @@
 // Groups collapsed gaps into episodes, so that one bunch counts once.
 import graph
 import ./gaps { Gap, Pass }
+import ./pairings
 import ./relays { Relay }
 import ./runs { Run }
 import ./timetable { Place }
@@ -194,14 +195,12 @@ fn Links.follow_relays(
   second: [Size],
   from_call: Size,
 ) {
+  relay_from = @relay_from
   var a = first, b = second
 
   // The trips are counted because stray records can make a circle of replacements and next trips.
   for trips_since in 0..day.size {
-    limit = @limits.get_or_insert_by(
-      (a[0], b[0]),
-      () => gaps.collapse_limit(day[a[0]], day[b[0]], @near),
-    ) else return
+    limit = @limit(day, a[0], b[0]) else return
     is_same_trip = trips_since == 0
     places = day[a[0]].trip.places
     for call in (if is_same_trip { from_call } else { 0 })..places.size {
@@ -220,9 +219,17 @@ fn Links.follow_relays(
       if not goes_on { return }
     }
 
-    a = @relay_from[relays.last_run(a, day).next else return]
-    b = @relay_from[relays.last_run(b, day).next else return]
+    (next_a, next_b) = pairings.next_shared(a, b, relay_from, day, @near, (one, other) => {
+      @limit(day, one, other) is not none
+    }) else return
+
+    a = relay_from[next_a]
+    b = relay_from[next_b]
   }
+}
+
+fn Links.limit(edit self, day: [Run], a: Size, b: Size) -> Int? {
+  @limits.get_or_insert_by((a, b), () => gaps.collapse_limit(day[a], day[b], @near))
 }
 
 // Returns whether the two have to be followed any further.

@@ -187,6 +187,14 @@ test "across a stray record or a trip that isn't shared, only parting ends a bun
   }
 }
 
+test "a gap that only a stray record closed is part of the bunch before it" {
+  (a, b) = (bus("a", 0).starts_late(540), bus("b", 10))
+  c = bus("c", 60).inbound()
+  stray = c.worked_by("b").seen_until(1).starts_late(-750)
+  expect outline([a, b, stray, c, a.trip_back().starts_late(540), b.trip_back().starts_late(400)])
+    == ["ab0 ab1 ab2 ab3 ab4 ab5 ab6 ab7 / ba0"]
+}
+
 // The rest is a slow model of NOTES.md's rules, which works from the buses and not from their runs.
 
 data ModelPass { time: Int, is_recorded: Bool }
@@ -290,8 +298,15 @@ fn are_near(i: Int, j: Int, times: [Int], passing: [Bus]) -> Bool {
 fn model_carried_on(a: [Bus], b: [Bus], stop: Int, all: [ModelBunch], buses: [Bus]) -> List<Int> {
   limit = model_limit(a[0], b[0]) else return []
   if stop == stop_count {
-    next_a = model_next(a[a.size - 1], buses) else return []
-    next_b = model_next(b[b.size - 1], buses) else return []
+    var next_a = model_next(a[a.size - 1], buses) else return []
+    var next_b = model_next(b[b.size - 1], buses) else return []
+
+    // These buses go out and back, so if one's trip is unrecorded, its next is the other way.
+    if next_a.is_inbound != next_b.is_inbound {
+      edit unshared = if next_a.due < next_b.due { next_a } else { next_b }
+      unshared = model_next(unshared, buses) else return []
+    }
+
     return model_carried_on(model_relay(next_a, buses), model_relay(next_b, buses), 0, all, buses)
   }
 
@@ -373,6 +388,12 @@ test "episodes agree with the model" (seed: u32) { expect_model_agrees(busy_morn
 
 test "they agree through missed stops, terminals and turnarounds too" (seed: u32) {
   expect_model_agrees(busy_day(seed))
+}
+
+test "and when some buses go unrecorded for their second trip" (seed: u32) {
+  var rng = random.new(seed), buses = busy_day(seed)
+  buses.retain(each => not each.is_inbound or rng.chance(0.6))
+  expect_model_agrees(buses)
 }
 
 test "the drawn days often have those" {
