@@ -885,3 +885,25 @@ test "buses that are apart after an unrecorded trip may bunch anew" with scenari
       """
   })
 }
+
+// Bus A pulls out seven minutes late and is caught at Q. It later stands for nine minutes at R.
+fn caught_at_q(a_leaves_q: Str, b_leaves_q: Str) -> Text {
+  seen = "a1,A,P,7:07,7:07\na1,A,Q,7:14,{a_leaves_q}\na1,A,R,7:19,7:28\na1,A,S,7:33,7:33\n"
+    + "b1,B,P,7:10,7:10\nb1,B,Q,7:15,{b_leaves_q}\nb1,B,R,7:29,7:29\nb1,B,S,7:34,7:34\n"
+  report_on_rows(shuttle_trip("a1", "out", 0) + shuttle_trip("b1", "out", 10), seen)
+}
+
+test "a missed departure doesn't put a bunch down to a stop that came after it" with scenarios {
+  with_tool(() => {
+    expect caught_at_q("7:14", "7:15")
+      .ends_with("07:15:00      2      3  yes     late pullout at P\n")
+    expect each(caught_at_q("", "7:15"), caught_at_q("7:14", "")) == """
+      1 episode of bunching (2 of 2 timetabled trips recorded).
+      The depot started none. For 1, the records can't tell.
+
+      #  Route  Bunched   Buses  Stops  Depot?      Origin
+      1  7 out  07:15:00      2      3  can't tell  cause not established (first seen in estimated times)
+
+      """
+  })
+}
