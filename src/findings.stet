@@ -1,5 +1,6 @@
 // Gives each episode its origin, and answers whether the depot was at fault.
 import ./cancellations { Cancelled }
+import ./causes { Leg }
 import ./covers { Cover, Service }
 import ./duties
 import ./episodes { Episode }
@@ -56,6 +57,13 @@ spec fn Meeting.is_borne_out(self, episode: Episode, day: [Run]) -> Bool {
         episode.has(seen) and is_record_of_pair(seen, @gap) and origin.explains(seen, day)
       }
     }
+    and if @origin is some(origin) { begins_no_later_than(origin.began.leg, @gap) }
+}
+
+// Whether a leg is by one of these two buses, and began before that bus left the stop with the gap.
+spec fn begins_no_later_than(leg: Leg, gap: Gap) -> Bool {
+  (leg.run == gap.leader.run and (leg.from else 0) <= 2 * gap.leader.call)
+    or (leg.run == gap.follower.run and (leg.from else 0) <= 2 * gap.follower.call)
 }
 
 // Whether `seen` is between the same two runs as `gap`, in either order, and has no estimate.

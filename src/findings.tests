@@ -105,6 +105,23 @@ test "one that's estimated at first gets its origin from where it's recorded" {
   expect not first.gap.is_recorded() and first.origin?.began.cause == :long_stop
 }
 
+test "whatever is missing, no origin lies beyond a stop where its two buses had bunched" (
+  seed: u32,
+) {
+  var rng = random.new(seed)
+  for _ in 0..10 {
+    day = runs_of(fixtures.busy_day(u32(rng.below(1 << 32))))
+    for finding in investigate(day, 120) {
+      for each in finding.meetings() {
+        leg = each.origin?.began.leg else continue
+        for gap in finding.episode.gaps().filter(gap => is_same_pair(gap, each.gap)) {
+          expect (leg.from else 0) / 2 < gap.leader.call or (leg.from else 0) == 2 * gap.leader.call
+        }
+      }
+    }
+  }
+}
+
 test "a bus that a bunch catches up with has a cause of its own" {
   buses = [bus("z", 0).waits_at(5, 1080), bus("a", 10).starts_late(540), bus("b", 20)]
   found = investigate(runs_of(buses), 120)
