@@ -23,6 +23,7 @@ None.
 10. The list of cancellations never changes which episodes there are, and never moves an answer
     towards "no". Without `--cancelled`, cancellations play no part in the report.
 11. Choosing a stop never changes an episode's origin, or the depot's answer for it.
+12. An origin never lies beyond the stop where the buses first bunched.
 
 ## Other rules
 - Buses are compared only within one route and direction, and a bus is never bunched with itself.
@@ -61,7 +62,8 @@ None.
   collapsed gaps. If it's that near to two bunches, it goes with the one ahead.
 - An episode's origin is that of its first gap to collapse. Each bus that joins has a cause too. If
   that first gap is estimated, and the first recorded one has another origin, the cause isn't
-  established.
+  established. If that other origin came after its own pair had bunched, the depot gets "can't tell".
+- Time that was lost in a hole which spans the stop where the buses first bunched may be their origin.
 - A gap is normal while it's within a minute of the timetable's, or within the collapse limit if
   that's less. After an earlier bunch on the same two trips, the widest gap since counts as normal,
   if that's less than the timetable's.

@@ -123,6 +123,10 @@ counted and described as one that joined. Buses whose records on a trip overlap 
 An origin is the first delay that began closing the gap. A delay that's traced back through earlier
 trips is the largest one that the bus hadn't made good.
 
+A delay that began only once its bus had left the stop where the pair first bunched is never their
+origin. If that's all the records show, it's "cause not established (first seen in estimated
+times)", and the depot gets "can't tell". That goes for a bus that joins, too.
+
 A bus that wasn't recorded coming in is late from its last trip only if its last recorded time
 already shows that. Otherwise the depot gets "can't tell" if the lateness that the bus had then may
 go back to a pullout, and "no" if not.
@@ -225,6 +229,8 @@ Proved of a bus's earlier trip, among the trips on which it has a record in serv
 Proved of each origin that's reported, for an episode or for a bus that joins it:
 - It's traced from a gap of that episode at which both buses were recorded. Tracing uses no estimate.
 - It's something that one of the two did, no later than the stop with that gap.
+- It began before its bus left the stop where the account says that they bunched or joined, even if
+  that gap is estimated. That this is their first collapsed gap is only tested.
 - A named cause, other than gradual drift, really happened: the records show that bus losing or
   gaining time in that way, with no time missing in between. That it's what closed the gap, and was
   large enough to matter, is only tested.
@@ -260,7 +266,7 @@ Only tested:
   slow model on random days with missed stops, terminals, turnarounds, replaced buses and very
   frequent routes. A spare that carries on a bus's work to the second must change no episode. Random
   pairs with a stray record or an unshared trip must be one episode, or two if they really part.
-- Which delay is the origin, that there is one whenever the pair has a recorded gap, which delay is
+- Which delay is the origin, that a pair with a recorded gap has one unless it came too late, which delay is
   inherited and whether any is, gradual drift, and the choice between "no" and "can't tell". Random
   mornings have delays and short turns planted in them, and the report has to name the right ones.
   Records that stop short must never clear a late pullout, or blame one that was on time.

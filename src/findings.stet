@@ -10,7 +10,8 @@ import ./runs { Run }
 import ./timetable { Timetable }
 import ./verdicts { Verdict }
 
-// How two buses came together. There's no origin if their gap collapsed only on estimated times.
+// How two buses came together. There's no origin if their gap collapsed only on estimated times, or
+// did so first and the records show only a delay that came after.
 pub data Meeting {
   gap: Gap,
   origin: Origin?,
@@ -62,8 +63,10 @@ spec fn Meeting.is_borne_out(self, episode: Episode, day: [Run]) -> Bool {
 
 // Whether a leg is by one of these two buses, and began before that bus left the stop with the gap.
 spec fn begins_no_later_than(leg: Leg, gap: Gap) -> Bool {
-  (leg.run == gap.leader.run and (leg.from else 0) <= 2 * gap.leader.call)
-    or (leg.run == gap.follower.run and (leg.from else 0) <= 2 * gap.follower.call)
+  (leg.run == gap.leader.run or leg.run == gap.follower.run)
+    and every pass in [gap.leader, gap.follower] {
+      if pass.run == leg.run { (leg.from else 0) <= 2 * pass.call }
+    }
 }
 
 // Whether `seen` is between the same two runs as `gap`, in either order, and has no estimate.
@@ -124,6 +127,11 @@ fn as_start_of(episode: Episode, first: Meeting, day: [Run], near: Size) -> Meet
     else panic("an origin is traced from a recorded gap")
   rival = origins.trace_back(seen, day, near)
   if rival.began != origin.began or rival.suspected != origin.suspected {
+    // If the other pair had bunched before that delay, nothing is known of how they met.
+    if episode.gaps().any(gap => is_same_pair(gap, seen) and comes_after(rival, gap)) {
+      return Meeting { gap: first.gap, origin: none }
+    }
+
     return Meeting { gap: first.gap, origin: origin.in_doubt_with(rival) }
   }
 
@@ -137,14 +145,32 @@ fn meeting(gap: Gap, collapsed: [Gap], day: [Run], near: Size) -> Meeting {
   claim result.cover is none
 
   // Estimated times alone give no origin, and nor does a recorded gap between other buses.
-  claim (result.origin is not none) == any each in collapsed { is_record_of_pair(each, gap) }
   claim if result.origin is some(origin) {
-    any each in collapsed { is_record_of_pair(each, gap) and origin.explains(each, day) }
+    begins_no_later_than(origin.began.leg, gap)
+      and any each in collapsed { is_record_of_pair(each, gap) and origin.explains(each, day) }
+  }
+
+  // A pair with a recorded gap gets one, unless what that's traced to came too late.
+  claim if result.origin is none and any each in collapsed { is_record_of_pair(each, gap) } {
+    any each in collapsed {
+      is_record_of_pair(each, gap)
+        and not begins_no_later_than(origins.trace_back(each, day, near).began.leg, gap)
+    }
   }
 
   recorded = collapsed.first_where(each => each.is_recorded() and is_same_pair(each, gap))
     else return Meeting { gap, origin: none }
-  Meeting { gap, origin: origins.trace_back(recorded, day, near) }
+  origin = origins.trace_back(recorded, day, near)
+  Meeting { gap, origin: if comes_after(origin, gap) { none } else { origin } }
+}
+
+// Whether an origin began only once its bus had left the stop with this gap.
+fn comes_after(origin: Origin, gap: Gap) -> Bool {
+  leg = origin.began.leg
+  from = leg.from else return false
+  [gap.leader, gap.follower].any(
+    pass => pass.run == leg.run and from >= timetable.departure_mark(pass.call)
+  )
 }
 
 fn is_same_pair(a: Gap, b: Gap) -> Bool {

@@ -105,6 +105,35 @@ test "one that's estimated at first gets its origin from where it's recorded" {
   expect not first.gap.is_recorded() and first.origin?.began.cause == :long_stop
 }
 
+// Bus a pulls out late and is caught at S1, where its departure is missed. It gets its gap back,
+// and then loses it by a long stop at S2.
+fn caught_again() -> List<Bus> {
+  a = bus("a", 0).starts_late(420).slow_to(1, 120).waits_at(2, 540)
+  [Bus { ..a, missing: [3] }, bus("b", 10).slow_to(2, 540)]
+}
+
+test "a delay that came after an estimated bunch isn't its origin, nor that of a bus that joins" {
+  pair = caught_again()
+  found = investigate(runs_of(pair), 120)
+  expect found.size == 1 and found[0].first.origin is none and found[0].first.depot() is :unclear
+
+  // Bus c has been with b from the start.
+  c = bus("c", 20).starts_late(-540).slow_to(2, 540)
+  joined = investigate(runs_of(pair + [c]), 120)[0]
+  expect joined.buses == ["b", "c", "a"] and joined.first.depot() is :at_fault
+  expect joined.joins[0].origin is none and joined.joins[0].depot() is :unclear
+}
+
+test "nor does it clear the depot when an estimate has another pair meet first" {
+  // Bus z is estimated to catch y at S1, but they aren't recorded together until all four are, at
+  // S7.
+  y = bus("y", -20).slow_to(1, 780).slow_to(7, 1380)
+  z = bus("z", -10).slow_to(7, 1620).unseen_at(1, 6)
+  found = investigate(runs_of([y, z] + caught_again()), 120)
+  expect found.size == 1 and found[0].buses.first_items(2) == ["y", "z"]
+  expect found[0].first.origin is none and found[0].first.depot() is :unclear
+}
+
 test "whatever is missing, no origin lies beyond a stop where its two buses had bunched" (
   seed: u32,
 ) {
