@@ -907,3 +907,26 @@ test "a missed departure doesn't put a bunch down to a stop that came after it" 
       """
   })
 }
+
+// Bus A works trip w, has only times on the stands on trip y, and then leaves nine minutes late.
+fn seen_on_stands(w_minute: Int, y_minute: Int, stand_rows: Str) -> Text {
+  (a1, b1) = close_on(1)
+  trips = rows_along("1,out,w", "PQR", w_minute, 5) + rows_along("1,in,y", "RQP", y_minute, 5)
+  seen = rows_along("w,A", "PQR", w_minute, 5) + stand_rows + a1 + b1
+  report_on_rows(trips + three_trips_each(), seen)
+}
+
+test "a bus that was seen on the stands of another trip didn't come from the depot" with scenarios {
+  with_tool(() => {
+    expect seen_on_stands(-70, -30, "y,A,R,6:30,\ny,A,P,,6:40\n") == """
+      1 episode of bunching (3 of 8 timetabled trips recorded).
+      The depot started none.
+
+      #  Route  Bunched   Buses  Stops  Depot?  Origin
+      1  1 out  07:10:00      2      3  no      late start at P
+
+      """
+    expect seen_on_stands(-80, -62, "y,A,R,5:58,\ny,A,P,,6:08\n")
+      .ends_with("  yes     late pullout at P\n")
+  })
+}
