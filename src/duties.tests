@@ -1,4 +1,5 @@
 import random
+import ./clock
 import ./fixtures { Bus, bus, runs_from, runs_of }
 
 test "a bus's first trip is a pullout, and so is one after a long break" {
@@ -156,4 +157,45 @@ test "a pullout that's marked in the timetable may follow a long stand at the de
     + "8,b,Gate,,15:00,yes\n8,b,Q,15:05,,\n"
   day = runs_from(trips, "trip,bus,stop,arrival,departure\na,1,Gate,9:05,\nb,1,Gate,9:05,15:09\n")
   expect day[1].is_pullout()
+}
+
+// Between two trips, a bus is recorded on the stands of up to three others, and of the two
+// themselves. One record is often just an hour after the last, or a second more.
+test "a bus is followed through whichever stands it's seen on, unless its pullout is marked" (
+  seed: u32,
+) {
+  var rng = random.new(seed), time = 7 * 3600, longest = 0
+  (has_worked, is_marked) = (rng.chance(0.8), rng.chance(0.2))
+  var trips = "route,trip,stop,arrival,departure,pullout\n", rows = List<Text>()
+  for name in ["first", "x", "y", "z", "last"] {
+    trips.add("7,{name},P,,12:00,{if is_marked and name == "last" { "yes" } else { "" }}\n")
+    trips.add("7,{name},Q,12:30,,\n")
+    if name == "first" and has_worked { rows.push("first,1,Q,7:00,") }
+
+    // Another bus's times are no help.
+    if rng.chance(0.3) { rows.push("{name},2,P,{clock.show(time + 1800)},") }
+    for (stop, is_arrival) in [("P", true), ("Q", false)] {
+      if rng.chance(0.6) or (name, stop) is ("first", "P") | ("last", "Q") { continue }
+
+      step = [600, 1500, 3600, 3600, 3601][rng.below(5)]
+      time += step
+      longest = max(longest, step)
+      when = clock.show(time)
+      rows.push("{name},1,{stop},{if is_arrival { "{when}," } else { ",{when}" }}")
+
+      // However long it stands at either of the two trips' own terminals, it's in sight.
+      if name == "first" { longest = 0 }
+    }
+  }
+
+  step = [600, 3600, 3601][rng.below(3)]
+  if not rows.any(row => row.starts_with("last,1")) { longest = max(longest, step) }
+  rows.push("last,1,P,,{clock.show(time + step)}")
+  rng.shuffle(edit rows)
+
+  day = runs_from(trips, "trip,bus,stop,arrival,departure\n" + rows.join("\n"))
+  last = day.first_where(run => run.trip.name == "last") else panic("it was recorded")
+  is_in_sight = time + step <= 8 * 3600 or (longest <= 3600 and not is_marked)
+  expect last.previous.map(run => day[run].trip.name[..])
+    == if has_worked and is_in_sight { "first" } else { none }
 }
