@@ -83,6 +83,9 @@ None.
   only departures can show a late or early start, but no cause along the road.
 - A bus that's unrecorded for over an hour is taken to have come from the depot again. Time on
   the stand counts as recorded, unless the timetable marks the next trip as a pullout.
+- That goes for the stands of any trip, even one with no time in service. Such a trip is otherwise
+  passed over, and the bus is unrecorded between its two times. A bus with no earlier time in
+  service is taken to have come from the depot, whatever stands it was seen on.
 - A bus's last trip is the one on which it was recorded latest, of those that it had begun. So a
   stray record under another trip, made partway through a trip, doesn't take that trip's place.
 - A bus that leaves late is late from its last trip if its last recorded time shows that it was

@@ -139,9 +139,10 @@ the trace would give "yes" or "can't tell", and "no" if not. That goes for a bus
 and for a turn on an earlier trip, too. A bus that rejoined early gets "no".
 
 This has a limit: a missed arrival is only noticed on an earlier trip that's found. None is found if
-the bus has no earlier records, or went unrecorded for over an hour. Leaving late is then a late
+the bus has no earlier time in service, or went unrecorded for over an hour. Leaving late is then a late
 pullout, or a late start if the `pullout` column rules that out, even if the bus really came in late
-from a trip. A trip with no records at all is passed over, and the one before it counts as the last.
+from a trip. A trip with no time in service is passed over, and the one before it counts as the last.
+Its times on the stands still count towards that hour, unless the next trip is marked as a pullout.
 
 [NOTES.md](NOTES.md) has the exact thresholds.
 
@@ -218,8 +219,9 @@ Proved of gaps:
 - Two buses that were on time at every record never have a collapsed gap, whatever is missing.
 
 Proved of a bus's earlier trip, among the trips on which it has a record in service:
-- It's the same bus's, and was still being recorded an hour or less before this one began, counting
-  times on the stand. No trip that the bus began before this one has a later record in service.
+- It's the same bus's, and the bus never went over an hour unseen between the two, counting its wait
+  at either's terminal and its times on any stand. No trip that the bus began before this one has a
+  later record in service.
 - One is always found if the bus was recorded in service in the hour before.
 - A bus is said to have turned early only if its records stop short on one trip, and resume partway
   along the next.
@@ -279,7 +281,8 @@ Only tested:
 - That `--stop` has just one row for each time that a bunch passed, and the rows' times, buses and
   order, against a slow model on random days. How it works with `--route`, on examples.
 - Telling a turnaround from a silent tracker, on random duties whose real moves are known, and a
-  long stand at a terminal from a visit to the depot.
+  long stand at a terminal from a visit to the depot. That times on the stands always lead to the
+  earlier trip when they should, on random rows.
 - Which calls of two trips are at the same stop, or could meet, on random timetables with loops.
 - Where an estimate falls between its two records.
 - Reading the files, matching records to stops, and the report's words, counts and charts. Random

@@ -1,10 +1,14 @@
 // Follows each bus from one trip to its next, to tell pullouts and early turnarounds from other
 // starts.
+import ./clock { Time }
 import ./runs { Run }
 import ./timetable { Mark, is_departure, start_mark }
 
 // A bus that's out of sight for longer than this is taken to have gone back to the depot.
 const longest_layover = 3600
+
+// When each bus was recorded on a stand, even for a trip on which it has no time in service.
+pub type StandTimes = Map<Text, List<Time>>
 
 // What the rest of the program relies on. A bus comes only from a trip of its own, and from none
 // only if it had been out of sight. It turned early only if its records stop short and resume
@@ -37,7 +41,7 @@ pub spec fn is_unseen_in_hour_before(bus: Str, time: Int, day: [Run]) -> Bool {
   }
 }
 
-pub fn link(edit all_runs: [Run]) {
+pub fn link(edit all_runs: [Run], on_stand: StandTimes) {
   proved require every run in all_runs {
     run.previous is none and not run.starts_at_turn and not run.ends_at_turn
   }
@@ -45,20 +49,20 @@ pub fn link(edit all_runs: [Run]) {
   claim is_linked(all_runs)
   claim every index, run in all_runs {
     match run.previous {
-      some(earlier) => came_from(old all_runs, earlier, index)
+      some(earlier) => came_from(old all_runs, on_stand, earlier, index)
       none => is_back_from_break((old all_runs)[index], old all_runs)
     }
   }
 
   claim every index, run in all_runs { has_records_of(run, (old all_runs)[index]) }
 
-  pairs = handovers(all_runs)
+  pairs = handovers(all_runs, on_stand)
   for done, (earlier, later) in pairs {
     invariant all_runs.size == (old all_runs).size
     invariant every index, run in all_runs { has_records_of(run, (old all_runs)[index]) }
     invariant every index, run in all_runs {
       match run.previous {
-        some(from) => came_from(old all_runs, from, index)
+        some(from) => came_from(old all_runs, on_stand, from, index)
           and if run.starts_at_turn { is_cut_short(all_runs[from], run) }
         none => not run.starts_at_turn
       }
@@ -118,15 +122,19 @@ spec fn is_back_from_break(run: Run, day: [Run]) -> Bool {
   }
 }
 
-spec fn came_from(day: [Run], earlier: Int, later: Int) -> Bool {
+spec fn came_from(day: [Run], on_stand: StandTimes, earlier: Int, later: Int) -> Bool {
   0 <= earlier < day.size
     and 0 <= later < day.size
     and earlier != later
     and day[earlier].bus == day[later].bus
     and day[earlier].start() <= day[later].start()
     and (day[later].start() <= day[earlier].end() + 3600
-      or (day[later].reached_stand else day[later].start())
-        <= (day[earlier].left_stand else day[earlier].end()) + 3600)
+      or is_seen_hourly(
+        day[later].bus,
+        day[earlier].left_stand else day[earlier].end(),
+        day[later].reached_stand else day[later].start(),
+        on_stand,
+      ))
     and every other in day {
       if other.bus == day[later].bus and other.start() < day[later].start() {
         other.end() <= day[earlier].end()
@@ -134,11 +142,18 @@ spec fn came_from(day: [Run], earlier: Int, later: Int) -> Bool {
     }
 }
 
+// Whether a bus that was seen at both of two times never went over an hour unseen in between.
+spec fn is_seen_hourly(bus: Str, from: Int, until: Int, on_stand: StandTimes) -> Bool {
+  every moment in from..until - 3600 {
+    on_stand.get(bus) is some(times) and any time in times { moment < time <= moment + 3600 }
+  }
+}
+
 // Pairs each run with the one that its bus came from, which comes first in the pair. That's the one
 // that was recorded last, and not the one that started last, since a stray record makes a short run
 // in the middle of another.
-fn handovers(all_runs: [Run]) -> List<(Size, Size)> {
-  claim every pair in result { came_from(all_runs, pair.0, pair.1) }
+fn handovers(all_runs: [Run], on_stand: StandTimes) -> List<(Size, Size)> {
+  claim every pair in result { came_from(all_runs, on_stand, pair.0, pair.1) }
   claim every j in 0..result.size {
     every i in 0..j { result[i].1 != result[j].1 }
   }
@@ -176,7 +191,7 @@ fn handovers(all_runs: [Run]) -> List<(Size, Size)> {
     }
 
     if latest is some(earlier) and all_runs[earlier].bus == all_runs[later].bus {
-      if is_layover(all_runs[earlier], all_runs[later]) { found.push((earlier, later)) }
+      if is_layover(all_runs[earlier], all_runs[later], on_stand) { found.push((earlier, later)) }
       if all_runs[later].last_time() < all_runs[earlier].last_time() { continue }
     }
 
@@ -188,12 +203,26 @@ fn handovers(all_runs: [Run]) -> List<(Size, Size)> {
 
 // A bus on a terminal's stand is still in sight. But if the timetable marks a pullout, that stand
 // may be the depot's own.
-fn is_layover(earlier: Run, later: Run) -> Bool {
+fn is_layover(earlier: Run, later: Run, on_stand: StandTimes) -> Bool {
   if later.first_time() - earlier.last_time() <= longest_layover { return true }
 
-  unseen =
-    (later.reached_stand else later.first_time()) - (earlier.left_stand else earlier.last_time())
-  unseen <= longest_layover and not later.trip.is_marked_pullout
+  from = earlier.left_stand else earlier.last_time()
+  until = later.reached_stand else later.first_time()
+  not later.trip.is_marked_pullout and stays_in_sight(later.bus, from, until, on_stand)
+}
+
+fn stays_in_sight(bus: Str, from: Time, until: Time, on_stand: StandTimes) -> Bool {
+  claim result == is_seen_hourly(bus, from, until, on_stand)
+
+  var seen = from
+  while until - seen > longest_layover {
+    invariant seen >= from and is_seen_hourly(bus, from, seen + 3600, on_stand)
+
+    times = on_stand.get(bus) else return false
+    seen = times.filter(time => seen < time <= seen + longest_layover).max() else return false
+  }
+
+  true
 }
 
 // Returns each run's index once, with each bus's together and in the order that it started them.

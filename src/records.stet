@@ -48,7 +48,7 @@ pub fn parse(text: Str, trips: Timetable) -> Day {
     }
   }
 
-  var all_runs = List<Run>()
+  var all_runs = List<Run>(), on_stand = duties.StandTimes()
   for (name, bus), found in readings {
     trip = trips[name]
     var recorded = place_readings(trip, found, edit set_aside)
@@ -56,6 +56,10 @@ pub fn parse(text: Str, trips: Timetable) -> Day {
     // Time on the stand before and after the trip isn't time in service.
     reached_stand = recorded[0].take()
     left_stand = recorded[recorded.size - 1].take()
+    for stand in [reached_stand, left_stand] {
+      if stand is some(time) { on_stand.get_or_insert(bus, []).push(time) }
+    }
+
     if recorded.any(time => time is not none) {
       all_runs.push(Run { trip, bus, recorded, reached_stand, left_stand })
     }
@@ -63,7 +67,7 @@ pub fn parse(text: Str, trips: Timetable) -> Day {
 
   // Sorted, so that the report doesn't depend on the order of the rows.
   all_runs.sort_by(run => (run.trip.due(timetable.start_mark), run.trip.name[..], run.bus[..]))
-  duties.link(edit all_runs)
+  duties.link(edit all_runs, on_stand)
   set_aside.sort_by(problem => problem.line)
   Day { runs: all_runs, set_aside }
 }
