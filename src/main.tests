@@ -930,3 +930,38 @@ test "a bus that was seen on the stands of another trip didn't come from the dep
       .ends_with("  yes     late pullout at P\n")
   })
 }
+
+// Bus A isn't recorded until Q, where it's nine minutes late and just ahead of bus B.
+const first_seen_at_q = "a1,A,Q,7:14,7:14\na1,A,R,7:19,7:19\n"
+
+fn before_q(answer: Str) -> Text { "  {answer}  cause not established (before Q)\n" }
+
+test "a missed first stop leaves in doubt only a depot that may be at fault" with scenarios {
+  with_tool(() => {
+    // The minutes at which A's earlier trip is due and recorded.
+    (due, seen, answer) =
+      each((-20, -20, "no    "), (-12, -6, "can't tell"), (-90, -90, "can't tell"))
+    trips = three_trips_each() + rows_along("1,in,x", "RQP", due, 5)
+    rows = first_seen_at_q + close_on(1).1
+    expect report_on_rows(trips, rows_along("x,A", "RQP", seen, 5) + rows)
+      .ends_with(before_q(answer))
+    expect report_on_rows(trips, rows).ends_with(before_q("can't tell"))
+  })
+}
+
+test "on a trip that isn't a pullout, only a cancellation leaves it in doubt" with scenarios {
+  with_tool(() => {
+    var trips = "route,direction,trip,stop,arrival,departure,pullout\n"
+    for (name, minute) in [("c", -20), ("d", -10), ("a1", 0), ("b1", 10)] {
+      pullout = if name == "c" { "yes" } else { "" }
+      trips.add(rows_along("1,out,{name}", "PQR", minute, 5).replace("\n", ",{pullout}\n"))
+    }
+
+    seen = rows_along("c,C", "PQR", -20, 5) + first_seen_at_q + close_on(1).1
+    write_file("timetable.csv", trips)
+    write_file("records.csv", "trip,bus,stop,arrival,departure\n{seen}")
+    (rows, answer) =
+      each(("", "no    "), ("d,no", "no    "), ("d,yes", "can't tell"), ("d,", "can't tell"))
+    expect run_with_list(rows).stdout.ends_with(before_q(answer))
+  })
+}
