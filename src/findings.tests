@@ -93,6 +93,60 @@ test "records that stop short never clear a late pullout, or blame one on time" 
   expect origin.began.cause != :late_start and origin.inherited?.cause != :late_start
 }
 
+// Bus a is delayed once, and makes up five minutes at each terminal after that. Any of its trips
+// may have its first stop missed. It starts the last one nine minutes late, just ahead of bus b.
+test "a missed first stop leaves the depot in doubt just when it may be behind the delay" (
+  seed: u32,
+) {
+  var rng = random.new(seed), trips = List<Bus>()
+  count = rng.between(1, 4)
+  (delayed, delayed_at) = (rng.below(count), [0, 0, 7, 8][rng.below(4)])
+  var is_start_missed = false  // on any trip that it started late
+  for index in 0..count {
+    trips_left = count - 1 - index
+    var trip = Bus { ..bus("a", -40 * trips_left), is_inbound: trips_left % 2 == 1 }
+    if index >= delayed {
+      trip = trip.loses(if index == delayed { delayed_at } else { 0 }, 540 + 300 * trips_left)
+    }
+
+    if rng.chance(0.6) {
+      trip = trip.seen_from(rng.between(2, 5))
+      if trip.late_at(1) > 0 { is_start_missed = true }
+    }
+
+    trips.push(trip)
+  }
+
+  // A trip that's cancelled may be ahead of any one of them, at its first recorded stop.
+  behind = trips[rng.below(count)]
+  has_cancellation = behind.first_mark() > 1 and behind.late_at(1) > 0 and rng.chance(0.5)
+  ahead = if has_cancellation { cancelled_ahead(behind, behind.first_mark() / 2) } else { [] }
+
+  is_late_pullout = delayed == 0 and delayed_at == 0
+  expect with_list(ahead + trips + [bus("b", 10)]) == [
+    match (is_late_pullout, is_start_missed) {
+      (true, false) => "yes"
+      (true, true) => "can't tell"
+      (false, _) => if has_cancellation { "can't tell" } else { "no" }
+    },
+  ]
+}
+
+test "a bus that's early at its first record leaves the depot in doubt only as a pullout" {
+  (a, early) = (bus("a", 0), bus("b", 10).starts_late(-540).seen_from(each(2, 3)))
+  expect with_list([a, early]) == ["can't tell"]
+
+  came = bus("b", -40).inbound().starts_late(300)
+  expect with_list([came, a, bus("x", -10).unseen(), early]) == ["no"]
+}
+
+test "a bus that joins with its first stop missed is judged in the same way" {
+  (late, answer) = each((0, "no"), (300, "can't tell"))
+  came = bus("a", -40).inbound().starts_late(late)
+  joining = bus("a", 0).starts_late(1230).seen_from(3)
+  expect with_list([came, joining, bus("b", 10).starts_late(540), bus("c", 20)]) == ["yes", answer]
+}
+
 test "a bunch that's seen only in estimates has no origin" {
   a = bus("a", 0).starts_late(300).waits_at(3, 600).unseen_at(1, 6)
   found = investigate(runs_of([a, bus("b", 10)]), 120)
