@@ -94,6 +94,8 @@ None.
 - The depot is then never blamed. The lateness that the bus had when last recorded is traced back,
   and the answer is "can't tell" if that gives "yes" or "can't tell". Otherwise, or if the bus
   wasn't over a minute late then, it's "no".
+- Whether a trip with its first stop missed would have been taken for a pullout goes by the hour
+  before its first record. Its bus is late if it's behind its time at that record, by any amount.
 - Tracing through earlier trips takes the largest delay, where an origin takes the first. It's the
   largest on the last trip, or the earlier of two that tie, and the trace goes back another trip
   only if that delay was itself from the trip before. So a late pullout and then a longer stop can
@@ -124,8 +126,7 @@ None.
   doesn't keep another bus from covering.
 - Of buses that leave in the same second, only the one that's listed first covers a trip.
 - In gradual drift, if only one of the pair left the first stop that's named, that bus is looked at.
-- Time that was gained where times are missing, or lost before a trip's first record, is never put
-  down to a cancellation on that trip.
+- Time that was gained where times are missing is never put down to a cancellation on that trip.
 - Where there are two possible origins, a cancellation behind either gives at most "can't tell", and
   isn't named. So does one that's found only because an estimate has one pair meet before another.
 - With `--stop`, two collapsed gaps are one row if the bus that ends one begins the other, or a

@@ -131,6 +131,16 @@ A bus that wasn't recorded coming in is late from its last trip only if its last
 already shows that. Otherwise the depot gets "can't tell" if the lateness that the bus had then may
 go back to a pullout, and "no" if not.
 
+Time that was lost or gained before a trip's first record, other than at a turn, has no cause
+established. The depot gets "no", unless one of these gives "can't tell":
+- That trip would have been taken for a pullout.
+- The bus is late, and the lateness that it had when last recorded on its earlier trip traces back to
+  "yes" or "can't tell".
+- The bus is late, and at its first recorded stop covers a cancelled trip that's listed with `yes` or
+  a blank.
+
+That goes for a bus that joins a bunch, and for an earlier trip, too.
+
 A bus that turned short and rejoined late is judged by its delay at its first record after the turn.
 If its last record before the turn shows it still on the old trip for half of that delay or more,
 its lateness is traced back, and may be the depot's. Otherwise, if the two records are at the same
@@ -170,18 +180,19 @@ within `--gap` of that time, or exactly that far from it. Estimates count here.
 |-|-|
 | A long stop | By that bus, at that stop |
 | Time lost where times are missing between two records | By that bus, at the first of the two |
+| Time lost before a trip's first record | By that bus, at its first recorded stop |
 | Gradual drift | At the first stop that's named, by whichever of the pair left it first |
 | An earlier trip on which no one delay was over a minute | By that bus, at the first record from which it stayed over a minute late |
 
 Each trip that's covered there gives the list's answer, with "can't tell" for a blank. Of several,
 "yes" is taken before "can't tell" before "no", then the latest due, then the first listed. A cover
 that's in doubt isn't named, and gives "can't tell" in place of "yes". It's in doubt if:
-- the time was lost where times are missing, or
+- the time was lost where times are missing, or before the trip's first record, or
 - this bus's departure, or that of the bus just ahead, is estimated, or
 - a trip that isn't cancelled has no departure there, recorded or estimated, though it was due to
   leave between the cancelled trip's time and this bus's departure, inclusive, or
-- the trace crosses a missed arrival or turn that hides the cause, or has two possible origins, or
-  only an estimate of which pair met first chose this bus.
+- the trace crosses a missed arrival, start or turn that hides the cause, or has two possible
+  origins, or only an estimate of which pair met first chose this bus.
 
 An estimated departure by the bus behind casts no doubt on a cover, though that bus may really have
 left first.
@@ -271,7 +282,8 @@ Only tested:
 - Which delay is the origin, that a pair with a recorded gap has one unless it came too late, which delay is
   inherited and whether any is, gradual drift, and the choice between "no" and "can't tell". Random
   mornings have delays and short turns planted in them, and the report has to name the right ones.
-  Records that stop short must never clear a late pullout, or blame one that was on time.
+  Records that stop short must never clear a late pullout, or blame one that was on time. A missed
+  first stop must give "can't tell" just when a pullout or a cancellation may be behind the delay.
 - That a cover is found whenever there is one, which of several is taken, and the doubt from a trip
   with no departure, against a slow model on random mornings. Where to look for it, and the doubt
   from which pair met first, on examples.

@@ -19,6 +19,8 @@ pub table Cause    | title: Str {
   unseen_turn      | "early turnaround"  // it rejoined late, and the turn's records don't say why
   gradual          | "gradual drift"
   unseen_inbound   | "cause not established"  // it left late, and wasn't recorded coming in
+  unseen_pullout   | "cause not established"  // it came from the depot, and its start was missed
+  unseen_start     | "cause not established"  // any other trip's start was missed, and it was late
   in_doubt         | "cause not established"  // it depends on when time was lost in a hole
   unknown          | "cause not established"
 }
@@ -27,7 +29,12 @@ pub table Cause    | title: Str {
 pub fn Cause.is_carried_over(self) -> Bool { self is :late_inbound | :late_into_turn }
 
 // Whether it may have, but went unrecorded where that would show.
-pub fn Cause.may_be_carried_over(self) -> Bool { self is :unseen_inbound | :unseen_turn }
+pub fn Cause.may_be_carried_over(self) -> Bool {
+  self is :unseen_inbound | :unseen_turn | :unseen_start
+}
+
+// Whether the time went in a hole in the trip's own records, or before the first of them.
+pub fn Cause.is_in_hole(self) -> Bool { self is :unknown | :unseen_pullout | :unseen_start }
 
 // From one recorded time of a run to its next. The first leg has no `from`: it covers whatever
 // happened before the bus was first seen on the trip.
@@ -51,7 +58,7 @@ pub spec fn Leg.is_recorded(self, day: [Run]) -> Bool {
 }
 
 // What the records have to show before a cause is named. A leg fits at most one cause, and it's
-// unknown just when a time is missing that an estimate would have to fill.
+// in a hole just when a time is missing that an estimate would have to fill.
 pub spec fn is_borne_out(cause: Cause, leg: Leg, day: [Run]) -> Bool {
   if not leg.is_recorded(day) { return false }
 
@@ -60,7 +67,11 @@ pub spec fn is_borne_out(cause: Cause, leg: Leg, day: [Run]) -> Bool {
   from = leg.from else {
     if leg.to == start_mark { return is_start_borne_out(cause, run, late, day) }
     if run.starts_at_turn { return is_turn_borne_out(cause, run, leg.to, day) }
-    return late != 0 and cause is :unknown
+    if run.previous is none and run.trip.may_be_pullout {
+      return late != 0 and cause is :unseen_pullout
+    }
+
+    return (late > 0 and cause is :unseen_start) or (late < 0 and cause is :unknown)
   }
 
   late_before = run.lateness(from) else return false
@@ -189,7 +200,7 @@ pub fn cause_of(leg: Leg, day: [Run]) -> Cause {
   claim if leg.is_recorded(day) and leg.seconds > 0 { is_borne_out(result, leg, day) }
 
   // A cause is named only where the records have no hole for an estimate to fill.
-  claim if result != :unknown {
+  claim if result is not :unknown | :unseen_pullout | :unseen_start {
     day[leg.run].recorded[leg.to] is not none and match leg.from {
       some(from) => from + 1 == leg.to and day[leg.run].recorded[from] is not none
       none => leg.to == start_mark or day[leg.run].starts_at_turn
@@ -229,7 +240,9 @@ pub fn cause_of(leg: Leg, day: [Run]) -> Cause {
 
   from = leg.from else {
     if leg.to == start_mark { return cause_at_start(run, leg.role, day) }
-    return if run.starts_at_turn { cause_at_turn(run, leg.to, day) } else { :unknown }
+    if run.starts_at_turn { return cause_at_turn(run, leg.to, day) }
+    if run.is_pullout() { return :unseen_pullout }
+    return if run.delay(leg.to) > 0 { :unseen_start } else { :unknown }
   }
 
   if from + 1 != leg.to or run.recorded[from] is none { return :unknown }

@@ -39,7 +39,7 @@ test "a bus that came from another trip doesn't pull out" {
 }
 
 test "a delay in a hole in the records has no cause" {
-  expect findings([bus("a", 0).starts_late(300).unseen_at(0, 0)], :leader) == [:unknown]
+  expect findings([bus("a", 0).starts_late(300).unseen_at(0, 0)], :leader) == [:unseen_pullout]
   expect findings([bus("a", 0).waits_at(3, 300).unseen_at(3, 3)], :leader) == [:unknown]
   expect findings([Bus { ..bus("a", 0).waits_at(3, 300), missing: [6] }], :leader) == [:unknown]
   expect findings([Bus { ..bus("a", 0).waits_at(3, 300), missing: [7] }], :leader) == [:unknown]

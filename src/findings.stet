@@ -38,7 +38,9 @@ pub spec fn Finding.is_borne_out(self, day: [Run], near: Int) -> Bool {
 // Whatever the estimates say, a delay that's named as an episode's cause is one by the first two
 // buses that were recorded in it.
 spec fn Meeting.may_stand_for(self, episode: Episode, day: [Run]) -> Bool {
-  if @origin is some(origin) and origin.began.cause is not :unknown | :in_doubt | :gradual {
+  if @origin is some(origin)
+      and origin.began.cause is not :unknown | :unseen_pullout | :unseen_start | :in_doubt
+        | :gradual {
     any seen: Gap {
       is_first_recorded(seen, episode) and origins.leads_up_to(origin.began.leg, seen, day)
     }
@@ -350,7 +352,8 @@ proof fn borne_out_is_fair(meeting: Meeting, episode: Episode, day: [Run]) {
 fn depot_part(incident: Incident) -> Verdict {
   match incident.cause {
     :late_pullout | :early_pullout => :at_fault
-    :unknown => if incident.leg.from is none { :unclear } else { :not_at_fault }
+    :unseen_pullout => :unclear
+    :unknown | :unseen_start => :not_at_fault
     :late_inbound | :late_start | :long_stop | :slow_run | :gradual | :in_doubt => :not_at_fault
     :early_follower | :fast_follower | :unseen_inbound => :not_at_fault
     :early_turnaround | :late_into_turn | :unseen_turn => :not_at_fault

@@ -232,7 +232,7 @@ test "whatever is missing, a cause that's named really happened there, and was r
   day = runs_of(buses)
   for finding in investigate(day, 120) {
     for origin in finding.meetings().filter_map(each => each.origin) {
-      if origin.began.cause is :unknown | :in_doubt | :gradual { continue }
+      if origin.began.cause is :unknown | :unseen_pullout | :in_doubt | :gradual { continue }
 
       mark = origin.began.leg.to
       culprit =
@@ -293,7 +293,7 @@ test "a bus that really turned early is the origin, and one that went round unse
   began = found[0].first.origin?.began else panic("the bunch is recorded")
   expect began.cause == if went_round { :unknown } else { :early_turnaround }
   expect began.leg.to / 2 == joins / 2
-  expect found[0].first.depot() == if went_round { :unclear } else { :not_at_fault }
+  expect found[0].first.depot() is :not_at_fault
 }
 
 test "a hole in the other bus's records doesn't blame the depot" {

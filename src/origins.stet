@@ -43,7 +43,8 @@ pub spec fn Origin.explains(self, gap: Gap, day: [Run]) -> Bool {
     })
     and @has_fair_spots(gap, day)
     and every suspected in @suspected {
-      (@inherited else @began).cause is :unseen_inbound | :unseen_turn | :unknown | :in_doubt
+      (@inherited else @began).cause is :unseen_inbound | :unseen_turn | :unseen_pullout
+          | :unseen_start | :unknown | :in_doubt
         and (suspected.cause is :gradual | :in_doubt or suspected.is_borne_out(day))
     }
 }
@@ -184,7 +185,7 @@ pub fn trace_back(gap: Gap, day: [Run], near: Size) -> Origin {
 
 // This origin, when missing times leave it open whether the real one was `rival`.
 pub fn Origin.in_doubt_with(self, rival: Origin) -> Origin {
-  cause: Cause = if @began.cause is :unknown { :unknown } else { :in_doubt }
+  cause: Cause = if @began.cause.is_in_hole() { @began.cause } else { :in_doubt }
   Origin {
     ..self,
     began: Incident { leg: @began.leg, cause },
@@ -205,7 +206,7 @@ pub fn Origin.departures(self, day: [Run]) -> List<Pass?> {
 // Of two possible origins the earlier is shown, except that drift has no times to show, and a hole
 // says why there's doubt.
 fn Incident.rank(self, day: [Run]) -> (Bool, Bool, Time) {
-  (@cause is :gradual, @cause is not :unknown, day[@leg.run].time(@leg.to))
+  (@cause is :gradual, not @cause.is_in_hole(), day[@leg.run].time(@leg.to))
 }
 
 // The incidents that the bunch may go back to.
@@ -244,8 +245,8 @@ fn trace_with(timing: Timing, gap: Gap, day: [Run], near: Size) -> Origin {
   began = Incident { leg: first.leg, cause }
   carried = if cause.is_carried_over() { earlier_delay(first.leg.run, day) } else { none }
   inherited = carried?.incident()
-  suspected = delay_before_unseen_arrivals(inherited else began, day)
-  source = suspected else carried else Source.delay(began)
+  hidden = delays_before_missed_times(inherited else began, day)
+  doubtful_spots = hidden.filter_map(source => source.spot(gap, day)?.in_doubt())
   (gap_before, gap_after) = known_gaps_around(readings.size - closing.size + first.step, readings)
   Origin {
     began,
@@ -253,13 +254,10 @@ fn trace_with(timing: Timing, gap: Gap, day: [Run], near: Size) -> Origin {
     gap_after,
     larger: if is_larger { explain(largest.leg, day) } else { none },
     inherited,
-    suspected: match suspected?.incident() {
-      some(earlier) => [earlier]
-      none => []
-    },
-    spots: match source.spot(gap, day) {
-      some(spot) => [if suspected is none { spot } else { spot.in_doubt() }]
-      none => []
+    suspected: hidden.filter_map(source => source.incident()),
+    spots: match (carried else Source.delay(began)).spot(gap, day) {
+      some(spot) => [spot] + doubtful_spots
+      none => doubtful_spots
     },
   }
 }
@@ -302,29 +300,30 @@ fn earlier_delay(run: Size, day: [Run]) -> Source? {
   }
 }
 
-// If the bus wasn't recorded coming in to the terminal or the turn before this incident, returns
-// what had made it late when it was last recorded, from however many such arrivals back.
-fn delay_before_unseen_arrivals(incident: Incident, day: [Run]) -> Source? {
-  claim if result is some(:delay(earlier)) {
-    incident.cause.may_be_carried_over() and earlier.is_borne_out(day)
+// If missed times at a terminal or a turn hide whether this incident came from an earlier trip,
+// returns what had made the bus late when it was last recorded there, and so on back.
+fn delays_before_missed_times(incident: Incident, day: [Run]) -> List<Source> {
+  claim every source in result {
+    incident.cause.may_be_carried_over()
+      and if source is :delay(earlier) { earlier.is_borne_out(day) }
   }
 
-  claim if duties.is_linked(day) and result is some(source) {
-    source.is_by_bus_of(incident.leg.run, day)
+  claim if duties.is_linked(day) {
+    every source in result { source.is_by_bus_of(incident.leg.run, day) }
   }
 
-  if not incident.cause.may_be_carried_over() { return none }
-
-  var current = Source.delay(incident)
-  while current is :delay(last) and last.cause.may_be_carried_over() {
+  var found = List<Source>(), last = incident
+  while last.cause.may_be_carried_over() and day[last.leg.run].previous is not none {
     invariant if duties.is_linked(day) {
-      current == Source.delay(incident) or current.is_by_bus_of(incident.leg.run, day)
+      last == incident or Source.delay(last).is_by_bus_of(incident.leg.run, day)
     }
 
-    current = try earlier_delay(last.leg.run, day)
+    source = earlier_delay(last.leg.run, day) else break
+    found.push(source)
+    last = source.incident() else break
   }
 
-  current
+  found
 }
 
 fn explain(leg: Leg, day: [Run]) -> Incident {

@@ -111,9 +111,9 @@ test "a bus that turned early and came in just ahead of another" {
 
 test "a hole in the delayed bus's records hides the cause, and one in the other's doesn't" {
   (a, b) = (bus("a", 0), bus("b", 10))
-  expect origins([a.starts_late(540).unseen_at(0, 0), b]) == ["a unknown 1"]
+  expect origins([a.starts_late(540).unseen_at(0, 0), b]) == ["a unseen_pullout 1"]
   expect origins([a.starts_late(200).unseen_at(0, 0).waits_at(4, 340), b])
-    == ["a unknown 1, then a long_stop 4"]
+    == ["a unseen_pullout 1, then a long_stop 4"]
   expect origins([a.waits_at(3, 540).unseen_at(3, 3), b]) == ["a unknown 4"]
   expect origins([a.starts_late(540), b.unseen_at(0, 2)]) == ["a late_pullout 0"]
 }

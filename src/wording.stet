@@ -17,7 +17,8 @@ pub fn headline(incident: Incident, day: [Run]) -> Text {
   }
 
   match incident.cause {
-    :unknown | :unseen_inbound | :in_doubt => "{incident.cause.title} ({place})"
+    :unknown | :unseen_pullout | :unseen_start | :unseen_inbound | :in_doubt =>
+      "{incident.cause.title} ({place})"
     :gradual => "{incident.cause.title}, beginning {place}"
     else => "{incident.cause.title} {place}"
   }
