@@ -965,3 +965,20 @@ test "on a trip that isn't a pullout, only a cancellation leaves it in doubt" wi
     expect run_with_list(rows).stdout.ends_with(before_q(answer))
   })
 }
+
+test "a shuttle that's one trip for over twelve hours has no invented bunch" with scenarios {
+  with_tool(() => {
+    laps = each(12, 13)
+    stops = "PQR".repeat(laps)
+    trips = rows_along("1,out,a1", stops, 0, 20) + rows_along("1,out,b1", stops, 10, 20)
+    a1 = "a1,A,P,7:00,7:00\na1,A,Q,7:20,7:29\n" + rows_along("a1,A", stops[2..], 49, 20)
+    expect report_on_rows(trips, a1 + rows_along("b1,B", stops, 10, 20)) == """
+      1 episode of bunching (2 of 2 timetabled trips recorded).
+      The depot started none.
+
+      #  Route  Bunched   Buses  Stops  Depot?  Origin
+      1  1 out  07:30:00      2     {3 * laps - 1}  no      long stop at Q
+
+      """
+  })
+}
