@@ -136,3 +136,33 @@ test "a true record is kept, at its own visit, just when it could be no other" (
     }
   }
 }
+
+// A shuttle is one trip for up to a minute short of 24 hours. Its delay changes once, halfway, and
+// its tracker may wrap at midnight.
+test "on any trip of under 24 hours, each time is kept on its own day and lap" (seed: u32) {
+  var rng = random.new(seed), trips = "route,trip,stop,arrival,departure\n", rows = List<Text>()
+  minutes = [1439, rng.between(1380, 1439), rng.between(700, 1439)][rng.below(3)]
+  (lap, calls, start) = (rng.between(2, 4), rng.between(13, 70), rng.between(1, 23) * 3600)
+  does_wrap = rng.chance(0.5)
+
+  // With a clock that wraps, a bus that's half a lap late all day could as well be early.
+  most = if does_wrap { 9 } else { 60 }
+  early_delay = rng.between(-most, most) * 60
+  late_delay = (early_delay + rng.between(-9, 9) * 60).clamp(-most * 60, most * 60) + 1
+
+  var times = List<Int?>()
+  for call in 0..calls {
+    due = start + minutes * call / (calls - 1) * 60
+    time = due + if call < calls / 2 { early_delay } else { late_delay }
+    written = clock.show(if does_wrap { time % 86400 } else { time })
+    trips.add("7,a,{call % lap},{clock.show(due)},\n")
+    rows.push("a,1,{call % lap},{written},{written}")
+    times.append([time, time])
+  }
+
+  rng.shuffle(edit rows)
+  day = parse("trip,bus,stop,arrival,departure\n" + rows.join("\n"), timetable.parse(trips))
+  expect day.set_aside.is_empty()
+  expect day.runs[0].recorded[1..times.size - 1].map(time => time.map(known => Int(known)))
+    == times[1..times.size - 1]
+}
