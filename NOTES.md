@@ -116,6 +116,9 @@ None.
 - A bunch doesn't follow a replaced bus onto its next trip, unless both of its buses turned short on
   the trips where they were bunched, or one bus finished both of those trips.
 - A recorded time is taken to be within twelve hours of when it was due, so 00:10 may mean 24:10.
+- On a long loop, that may leave two days. If any of the bus's times on the trip is 24:00 or later,
+  they're taken as written, unless that sets more aside. Otherwise each is on the day that puts it
+  nearer to a visit to its stop, allowing for the bus's delay at the start and end of the trip.
 - A record is set aside if its trip or stop isn't in the timetable, or its time is out of order in
   the trip. As few times as possible go, but if either of two could be the wrong one, both do. So
   does a time that could be either visit to a stop on a loop. An exact repeat is ignored.

@@ -203,6 +203,9 @@ left first.
   lost its time for some other reason.
 - Buses that leave a twice-served stop for different stops have no gap there. So a bunch that's at
   that stop alone is missed, even if it's some other trip that serves the stop twice.
+- A trip may last anything under 24 hours. But on a loop that comes within a lap or two of that, a
+  bus that's very late on its last lap has the same clock times as one that's early on its first.
+  Unless its records go past `24:00`, it's taken for whichever is nearer to the timetable.
 - A turned bus is taken to have joined where it's next recorded, as if it ran empty to there. A
   delay that its tracker missed on the way isn't named.
 
@@ -299,6 +302,7 @@ Only tested:
 - Where an estimate falls between its two records.
 - Reading the files, matching records to stops, and the report's words, counts and charts. Random
   tangled networks and damaged files are run from end to end, and the times kept on a loop are
-  compared with every way of placing them.
+  compared with every way of placing them. Random shuttles of up to 24 hours must keep each time on
+  its own day and lap.
 - Size. A million records take about two seconds and 325 MB, with or without cancellations or a
   chosen stop.

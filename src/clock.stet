@@ -1,7 +1,7 @@
 // Times of the service day, and the lengths of time between them, in whole seconds.
 
 const hour = 3600
-const day = 24 * hour
+pub const day = 24 * hour
 
 // Seconds from the midnight that starts the service day. The range holds any two-digit hour, and
 // half a day on either side.

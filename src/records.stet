@@ -9,7 +9,10 @@ import ./timetable { Mark, Timetable, Trip }
 pub data Day { runs: List<Run>, set_aside: List<BadLine> }
 
 // A recorded time, and the marks that it could belong to. There are several only on a loop.
-data Reading { line: Int, time: Time, marks: List<Mark> }
+data Reading { line: Int, written: WrittenTime, time: Time, marks: List<Mark> }
+
+// A bus's time at each mark of a trip, and the readings that had no sure place.
+data Placing { recorded: List<Time?>, misfits: List<BadLine> }
 
 // A malformed file fails. A record that's well formed but doesn't fit is set aside.
 pub fn parse(text: Str, trips: Timetable) -> Day {
@@ -51,7 +54,9 @@ pub fn parse(text: Str, trips: Timetable) -> Day {
   var all_runs = List<Run>(), on_stand = duties.StandTimes()
   for (name, bus), found in readings {
     trip = trips[name]
-    var recorded = place_readings(trip, found, edit set_aside)
+    placing = place_on_their_days(trip, found)
+    set_aside.extend(placing.misfits)
+    var recorded = placing.recorded
 
     // Time on the stand before and after the trip isn't time in service.
     reached_stand = recorded[0].take()
@@ -81,13 +86,61 @@ fn calls_at(trip: Trip, stop: Str) -> List<Size> {
   calls
 }
 
-fn reading(trip: Trip, line: Int, time: WrittenTime, take marks: List<Mark>) -> Reading {
-  Reading { line, time: clock.on_nearest_day(time, trip.due(marks[0])), marks }
+fn reading(trip: Trip, line: Int, written: WrittenTime, take marks: List<Mark>) -> Reading {
+  Reading { line, written, time: clock.on_nearest_day(written, trip.due(marks[0])), marks }
 }
 
-// Returns the time at each mark. In order of time, a trip's marks have to rise. That one rule finds
-// a wrong clock, finds two records that disagree, and tells a loop's visits apart.
-fn place_readings(trip: Trip, found: [Reading], edit set_aside: List<BadLine>) -> List<Time?> {
+// The reading's time if it's of its stop's first visit, and if it's of the last. On a long loop,
+// those may be on different days.
+fn Reading.days(self, trip: Trip) -> (Time, Time) {
+  (
+    clock.on_nearest_day(@written, trip.due(@marks[0])),
+    clock.on_nearest_day(@written, trip.due(@marks[@marks.size - 1])),
+  )
+}
+
+fn place_on_their_days(trip: Trip, found: [Reading]) -> Placing {
+  if found.all(each => each.marks.size == 1 or each.days(trip).1 == each.time) {
+    return place_readings(trip, found)
+  }
+
+  // A trip's two ends may be minutes apart by the clock. The bus's delay at the stops in between
+  // tells them apart.
+  delays = found
+    .filter(each => each.marks.all(mark => timetable.start_mark < mark < trip.final_mark()))
+    .map(each => each.on_nearer_day(trip, 0, 0))
+    .sorted_by(each => (each.time, each.marks[0]))
+    .map(each => each.delay_at_nearest_visit(trip, each.time))
+  (at_start, at_end) = (delays.first() else 0, delays.last() else 0)
+  nearer = place_readings(trip, found.map(each => each.on_nearer_day(trip, at_start, at_end)))
+  if found.all(each => each.written < clock.day) { return nearer }
+
+  // A tracker that counts on past midnight says which day it means, however late the bus is.
+  as_written = place_readings(trip, found.map(each => each.as_written(trip)))
+  if as_written.misfits.size <= nearer.misfits.size { as_written } else { nearer }
+}
+
+// Takes the day that puts it nearer to a visit, for a bus with these delays at the trip's two ends.
+fn Reading.on_nearer_day(self, trip: Trip, at_start: Int, at_end: Int) -> Reading {
+  (early, late) = @days(trip)
+  is_early = @delay_at_nearest_visit(trip, early - at_start).abs()
+    <= @delay_at_nearest_visit(trip, late - at_end).abs()
+  Reading { ..self, time: if is_early { early } else { late } }
+}
+
+fn Reading.delay_at_nearest_visit(self, trip: Trip, time: Int) -> Int {
+  @marks.map(mark => time - trip.due(mark)).min_by(delay => delay.abs())
+    else panic("a reading has a mark")
+}
+
+fn Reading.as_written(self, trip: Trip) -> Reading {
+  (early, late) = @days(trip)
+  Reading { ..self, time: Int(@written).clamp(early, late) }
+}
+
+// In order of time, a trip's marks have to rise. That one rule finds a wrong clock, finds two
+// records that disagree, and tells a loop's visits apart.
+fn place_readings(trip: Trip, found: [Reading]) -> Placing {
   var readings = found.sorted_by(each => (each.time, each.marks[0]))
   readings.dedup_by(each => (each.time, each.marks[0]))
 
@@ -100,16 +153,12 @@ fn place_readings(trip: Trip, found: [Reading], edit set_aside: List<BadLine>) -
     }
   }
 
-  var recorded = List<Time?>.filled(2 * trip.calls.size, none)
+  var recorded = List<Time?>.filled(2 * trip.calls.size, none), misfits = List<BadLine>()
   for index, each in readings {
-    if marks[index] is some(mark) {
-      recorded[mark] = each.time
-    } else {
-      set_aside.push(misfit(each))
-    }
+    if marks[index] is some(mark) { recorded[mark] = each.time } else { misfits.push(misfit(each)) }
   }
 
-  recorded
+  Placing { recorded, misfits }
 }
 
 // Returns each reading's mark, if it's sure. `direction` is -1 if the readings go back in time, so

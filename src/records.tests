@@ -145,8 +145,9 @@ test "on any trip of under 24 hours, each time is kept on its own day and lap" (
   (lap, calls, start) = (rng.between(2, 4), rng.between(13, 70), rng.between(1, 23) * 3600)
   does_wrap = rng.chance(0.5)
 
-  // With a clock that wraps, a bus that's half a lap late all day could as well be early.
-  most = if does_wrap { 9 } else { 60 }
+  // Round the clock, and with no time past 24:00, a very late bus has the records of an early one.
+  may_hide_day = minutes > 1320 and (does_wrap or start + minutes * 60 < 25 * 3600)
+  most = if may_hide_day { 9 } else { 60 }
   early_delay = rng.between(-most, most) * 60
   late_delay = (early_delay + rng.between(-9, 9) * 60).clamp(-most * 60, most * 60) + 1
 
@@ -165,4 +166,30 @@ test "on any trip of under 24 hours, each time is kept on its own day and lap" (
   expect day.set_aside.is_empty()
   expect day.runs[0].recorded[1..times.size - 1].map(time => time.map(known => Int(known)))
     == times[1..times.size - 1]
+}
+
+test "a long loop's clock may wrap in some of its rows, and not in others" {
+  var trips = "route,trip,stop,arrival,departure\n", rows = "trip,bus,stop,arrival,departure\n"
+  wrapped = each(24..28)
+  for hour in 10..28 {
+    trips.add("7,a,{hour % 2},{hour}:00,\n")
+    written = if hour == wrapped { hour - 24 } else { hour }
+    rows.add("a,1,{hour % 2},{written}:05,{written}:05\n")
+  }
+
+  day = parse(rows, timetable.parse(trips))
+  expect day.set_aside.is_empty() and every mark in 1..35 { day.runs[0].delay(mark) == 300 }
+}
+
+test "a late bus's last time isn't taken for its first, though its clock wraps" {
+  var trips = "route,trip,stop,arrival,departure\n", rows = "trip,bus,stop,arrival,departure\n"
+  for call in 0..47 {
+    due = 7200 + 1422 * call / 46 * 60
+    written = clock.show((due + if call < 23 { 300 } else { 541 }) % 86400)
+    trips.add("7,a,{call % 2},{clock.show(due)},\n")
+    rows.add("a,1,{call % 2},{written},{written}\n")
+  }
+
+  day = parse(rows, timetable.parse(trips))
+  expect day.set_aside.is_empty() and day.runs[0].delay(1) == 300 and day.runs[0].delay(92) == 541
 }
