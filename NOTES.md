@@ -49,8 +49,8 @@ None.
   stop where both are recorded, however much later.
 - The next trip that two buses share is looked for in each one's next two recorded trips, or three
   if one of those has records at only one stop, and so may be a stray record. Where several could be
-  compared, as on a circular route, trips that are close at their first recorded stop go together,
-  and then those whose records overlap for longest.
+  compared, as on a circular route, trips that are close at the first stop where both are recorded,
+  or by an estimate before it, go together, and then those whose records overlap for longest.
 - Trips on which the two are scheduled together aren't shared. They end a bunch only if the buses are
   recorded on them more than twice `--gap` apart.
 - One late pullout may start two episodes, if a layover parts the buses in between.

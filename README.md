@@ -206,6 +206,7 @@ left first.
 - A trip may last anything under 24 hours. But on a loop that comes within a lap or two of that, a
   bus that's very late on its last lap has the same clock times as one that's early on its first.
   Unless its records go past `24:00`, it's taken for whichever is nearer to the timetable.
+- A stray record is still believed. If it puts its bus nose to tail with another, that's a bunch.
 - A turned bus is taken to have joined where it's next recorded, as if it ran empty to there. A
   delay that its tracker missed on the way isn't named.
 

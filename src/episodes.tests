@@ -195,6 +195,21 @@ test "a gap that only a stray record closed is part of the bunch before it" {
     == ["ab0 ab1 ab2 ab3 ab4 ab5 ab6 ab7 / ba0"]
 }
 
+test "a trip with one record isn't taken for a stray when the other bus's next is unrecorded" {
+  first = [bus("a", 0).starts_late(540).seen_from(12).seen_until(13), bus("b", 10)]
+  next = bus("a", each(35, 40)).starts_late(540)
+  expect outline(first[..] + [next, bus("a", 80).starts_late(540), bus("b", 90)]).size == 1
+}
+
+test "on a circle, trips that are together only in estimates aren't matched a lap apart" {
+  first = [bus("a", 0).starts_late(540), bus("b", 10)]
+
+  // Bus a is so slow that it's recorded for longer beside b's next trip than beside this one.
+  slow = Bus { ..bus("a", 40).starts_late(540).slow_to(7, 1500), missing: [1, 3, 5] }
+  later = [slow.seen_from(2), bus("b", 50).seen_until(5), bus("b", 85).starts_late(-900)]
+  expect outline(first[..] + later).size == 1
+}
+
 // The rest is a slow model of NOTES.md's rules, which works from the buses and not from their runs.
 
 data ModelPass { time: Int, is_recorded: Bool }

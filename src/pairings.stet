@@ -1,15 +1,16 @@
 // Finds the trips on which two buses next run together. They needn't be the next trip of each,
 // since one may have a stray record, go unrecorded for a trip, or work one on another line.
 import ./episodes { has_opened }
+import ./gaps { Gap, Pass }
 import ./relays { Relay }
 import ./runs { Run }
-import ./timetable
+import ./timetable { Place }
 
 // A trip of each bus, by its position among those that are ahead of that bus.
 data Pairing {
   a: Size,
   b: Size,
-  is_close: Bool,  // at the first stop where both are recorded
+  is_close: Bool,  // as they start
   overlap: Int,    // for how long both were being recorded, or if negative, the time in between
 }
 
@@ -22,8 +23,8 @@ pub fn next_shared(
   near: Size,
   can_bunch: fn(Size, Size) -> Bool,
 ) -> (Size, Size)? {
-  ahead_a = runs_ahead(a, b, relay_from, day)
-  ahead_b = runs_ahead(b, a, relay_from, day)
+  ahead_a = runs_ahead(a, b, relay_from, day, near)
+  ahead_b = runs_ahead(b, a, relay_from, day, near)
   var pairings = List<Pairing>()
   for i, run_a in ahead_a {
     for j, run_b in ahead_b {
@@ -31,11 +32,13 @@ pub fn next_shared(
       if one.trip.line != other.trip.line { continue }
 
       // Trips that are scheduled together can't carry a bunch on, but may show that it's over.
-      seconds = recorded_gaps(relay_from[run_a], relay_from[run_b], day)
-      if not (can_bunch(run_a, run_b) or seconds.any(gap => has_opened(gap, near))) { continue }
+      (relay_a, relay_b) = (relay_from[run_a][..], relay_from[run_b][..])
+      if not (can_bunch(run_a, run_b) or are_recorded_apart(relay_a, relay_b, day, near)) {
+        continue
+      }
 
       // Usually each bus's next trip is the one, and the rest needn't be looked at.
-      is_close = seconds.first() is some(gap) and not has_opened(gap, near)
+      is_close = start_close(relay_a, relay_b, day, near)
       if i == 0 and j == 0 and is_close and not may_be_stray(one) and not may_be_stray(other) {
         return (run_a, run_b)
       }
@@ -62,7 +65,13 @@ pub fn next_shared(
 }
 
 // A bus's next two runs, or three if one of those may be a stray record.
-fn runs_ahead(relay: [Size], beside: [Size], relay_from: [Relay], day: [Run]) -> List<Size> {
+fn runs_ahead(
+  relay: [Size],
+  beside: [Size],
+  relay_from: [Relay],
+  day: [Run],
+  near: Size,
+) -> List<Size> {
   last = relays.last_run(relay, day)
   var ahead = List<Size>(), next = last.next
   while next is some(index) {
@@ -74,8 +83,12 @@ fn runs_ahead(relay: [Size], beside: [Size], relay_from: [Relay], day: [Run]) ->
     if may_be_stray(day[index]) and day[index].next is some(own) { next = own }
   }
 
-  // If it was only a stray record that ran beside this trip, the real one is still to come.
-  if may_be_stray(relays.last_run(beside, day)) and not may_be_stray(last) {
+  // If only a stray record was beside this trip, the other bus's real one begins well before its
+  // end.
+  other = relays.last_run(beside, day)
+  if may_be_stray(other)
+      and other.next is some(real)
+      and last.last_time() - day[real].first_time() > 2 * near {
     ahead.insert(0, relay[0])
   }
 
@@ -86,15 +99,29 @@ fn may_be_stray(run: Run) -> Bool {
   timetable.call_of(run.first_mark()) == timetable.call_of(run.last_mark())
 }
 
-// The seconds between two relays at each stop where both were recorded passing.
-fn recorded_gaps(a: [Size], b: [Size], day: [Run]) -> List<Int> {
-  day[a[0]].trip.shared_calls(day[b[0]].trip).filter_map(((call_a, call_b)) => {
-    try recorded_passing(b, call_b, day) - try recorded_passing(a, call_a, day)
+// Whether they're close at the first stop where both are recorded, or by an estimate before that.
+fn start_close(a: [Size], b: [Size], day: [Run], near: Size) -> Bool {
+  for place in day[a[0]].trip.places {
+    gap = gap_at(place, a, b, day) else continue
+    if not has_opened(gap.seconds(), near) { return true }
+    if gap.is_recorded() { break }
+  }
+
+  false
+}
+
+fn are_recorded_apart(a: [Size], b: [Size], day: [Run], near: Size) -> Bool {
+  day[a[0]].trip.places.any(place => {
+    gap_at(place, a, b, day) is some(gap) and gap.is_recorded() and has_opened(gap.seconds(), near)
   })
 }
 
-fn recorded_passing(relay: [Size], call: Size, day: [Run]) -> Int? {
-  mark = day[relay[0]].trip.passing_mark(call)
-  run = try relay.first_where(each => day[each].recorded[mark] is not none)
-  day[run].time(mark)
+// Its seconds are negative if b was ahead.
+fn gap_at(place: Place, a: [Size], b: [Size], day: [Run]) -> Gap? {
+  Gap { leader: try first_pass(a, place, day), follower: try first_pass(b, place, day) }
+}
+
+fn first_pass(relay: [Size], place: Place, day: [Run]) -> Pass? {
+  call = try day[relay[0]].trip.call_at.get(place)
+  relay.filter_map(run => gaps.pass_at(day, run, call)).first()
 }
