@@ -8,8 +8,11 @@ import ./timetable { Mark, Timetable, Trip }
 
 pub data Day { runs: List<Run>, set_aside: List<BadLine> }
 
-// A recorded time, and the marks that it could belong to. There are several only on a loop.
-data Reading { line: Int, written: WrittenTime, time: Time, marks: List<Mark> }
+// A time as it's written, and the marks that it could belong to. There are several only on a loop.
+data Entry { line: Int, written: WrittenTime, marks: List<Mark> }
+
+// The same, once its day has been chosen.
+data Reading { line: Int, time: Time, marks: List<Mark> }
 
 // A bus's time at each mark of a trip, and the readings that had no sure place.
 data Placing { recorded: List<Time?>, misfits: List<BadLine> }
@@ -19,7 +22,7 @@ pub fn parse(text: Str, trips: Timetable) -> Day {
   claim if succeeds { duties.is_linked(result.runs) }
 
   var rows = Sheet(text, ["trip", "bus", "stop", "arrival", "departure"])
-  var readings = Map<(Text, Text), List<Reading>>(), set_aside = List<BadLine>()
+  var entries = Map<(Text, Text), List<Entry>>(), set_aside = List<BadLine>()
   var date: Text? = none
   while rows.next() {
     if date is none { date = rows.text("date") }
@@ -41,18 +44,18 @@ pub fn parse(text: Str, trips: Timetable) -> Day {
       continue
     }
 
-    edit found = readings.get_or_insert((name, bus), [])
-    if arrival is some(time) {
-      found.push(reading(trip, rows.line(), time, calls.map(timetable.arrival_mark)))
+    edit found = entries.get_or_insert((name, bus), [])
+    if arrival is some(written) {
+      found.push(Entry { line: rows.line(), written, marks: calls.map(timetable.arrival_mark) })
     }
 
-    if departure is some(time) {
-      found.push(reading(trip, rows.line(), time, calls.map(timetable.departure_mark)))
+    if departure is some(written) {
+      found.push(Entry { line: rows.line(), written, marks: calls.map(timetable.departure_mark) })
     }
   }
 
   var all_runs = List<Run>(), on_stand = duties.StandTimes()
-  for (name, bus), found in readings {
+  for (name, bus), found in entries {
     trip = trips[name]
     placing = place_on_their_days(trip, found)
     set_aside.extend(placing.misfits)
@@ -86,22 +89,20 @@ fn calls_at(trip: Trip, stop: Str) -> List<Size> {
   calls
 }
 
-fn reading(trip: Trip, line: Int, written: WrittenTime, take marks: List<Mark>) -> Reading {
-  Reading { line, written, time: clock.on_nearest_day(written, trip.due(marks[0])), marks }
-}
+fn Entry.at(self, time: Time) -> Reading { Reading { line: @line, time, marks: @marks } }
 
-// The reading's time if it's of its stop's first visit, and if it's of the last. On a long loop,
+// The entry's time if it's of its stop's first visit, and if it's of the last. On a long loop,
 // those may be on different days.
-fn Reading.days(self, trip: Trip) -> (Time, Time) {
+fn Entry.days(self, trip: Trip) -> (Time, Time) {
   (
     clock.on_nearest_day(@written, trip.due(@marks[0])),
     clock.on_nearest_day(@written, trip.due(@marks[@marks.size - 1])),
   )
 }
 
-fn place_on_their_days(trip: Trip, found: [Reading]) -> Placing {
-  if found.all(each => each.marks.size == 1 or each.days(trip).1 == each.time) {
-    return place_readings(trip, found)
+fn place_on_their_days(trip: Trip, found: [Entry]) -> Placing {
+  if found.all(each => each.days(trip).0 == each.days(trip).1) {
+    return place_readings(trip, found.map(each => each.at(each.days(trip).0)))
   }
 
   // A trip's two ends may be minutes apart by the clock. The bus's delay at the stops in between
@@ -110,7 +111,7 @@ fn place_on_their_days(trip: Trip, found: [Reading]) -> Placing {
     .filter(each => each.marks.all(mark => timetable.start_mark < mark < trip.final_mark()))
     .map(each => each.on_nearer_day(trip, 0, 0))
     .sorted_by(each => (each.time, each.marks[0]))
-    .map(each => each.delay_at_nearest_visit(trip, each.time))
+    .map(each => delay_at_nearest(each.marks, trip, each.time))
   (at_start, at_end) = (delays.first() else 0, delays.last() else 0)
   nearer = place_readings(trip, found.map(each => each.on_nearer_day(trip, at_start, at_end)))
   if found.all(each => each.written < clock.day) { return nearer }
@@ -121,21 +122,22 @@ fn place_on_their_days(trip: Trip, found: [Reading]) -> Placing {
 }
 
 // Takes the day that puts it nearer to a visit, for a bus with these delays at the trip's two ends.
-fn Reading.on_nearer_day(self, trip: Trip, at_start: Int, at_end: Int) -> Reading {
+fn Entry.on_nearer_day(self, trip: Trip, at_start: Int, at_end: Int) -> Reading {
   (early, late) = @days(trip)
-  is_early = @delay_at_nearest_visit(trip, early - at_start).abs()
-    <= @delay_at_nearest_visit(trip, late - at_end).abs()
-  Reading { ..self, time: if is_early { early } else { late } }
+  is_early = delay_at_nearest(@marks, trip, early - at_start).abs()
+    <= delay_at_nearest(@marks, trip, late - at_end).abs()
+  @at(if is_early { early } else { late })
 }
 
-fn Reading.delay_at_nearest_visit(self, trip: Trip, time: Int) -> Int {
-  @marks.map(mark => time - trip.due(mark)).min_by(delay => delay.abs())
+// How late a bus would be at this time, at whichever of the marks is due nearest to it.
+fn delay_at_nearest(marks: [Mark], trip: Trip, time: Int) -> Int {
+  marks.map(mark => time - trip.due(mark)).min_by(delay => delay.abs())
     else panic("a reading has a mark")
 }
 
-fn Reading.as_written(self, trip: Trip) -> Reading {
+fn Entry.as_written(self, trip: Trip) -> Reading {
   (early, late) = @days(trip)
-  Reading { ..self, time: Int(@written).clamp(early, late) }
+  @at(Int(@written).clamp(early, late))
 }
 
 // In order of time, a trip's marks have to rise. That one rule finds a wrong clock, finds two
