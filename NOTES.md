@@ -51,8 +51,8 @@ None.
   if one of those has records at only one stop, and so may be a stray record. Where several could be
   compared, as on a circular route, trips that are close at the first stop where both are recorded,
   or by an estimate before it, go together, and then those whose records overlap for longest.
-- Trips on which the two are scheduled together aren't shared. They end a bunch only if the buses are
-  recorded on them more than twice `--gap` apart.
+- Trips on which the two are scheduled together aren't shared. They end a bunch only if the buses
+  are recorded on them more than twice `--gap` apart.
 - One late pullout may start two episodes, if a layover parts the buses in between.
 - A pair that's scheduled together may be in an episode if another bus bunches with it, but its own
   gap is never marked as collapsed.
@@ -62,8 +62,10 @@ None.
   collapsed gaps. If it's that near to two bunches, it goes with the one ahead.
 - An episode's origin is that of its first gap to collapse. Each bus that joins has a cause too. If
   that first gap is estimated, and the first recorded one has another origin, the cause isn't
-  established. If that other origin came after its own pair had bunched, the depot gets "can't tell".
-- Time that was lost in a hole which spans the stop where the buses first bunched may be their origin.
+  established. If that other origin came after its own pair had bunched, the depot gets "can't
+  tell".
+- Time that was lost in a hole which spans the stop where the buses first bunched may be their
+  origin.
 - A gap is normal while it's within a minute of the timetable's, or within the collapse limit if
   that's less. After an earlier bunch on the same two trips, the widest gap since counts as normal,
   if that's less than the timetable's.

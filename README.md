@@ -91,9 +91,9 @@ left the route, and its next pullout is missed.
 
 ## From one trip to the next
 
-A bunch that goes round a terminal is still one episode. Neither a stray record nor one trip that its
-buses don't share ends it, as when one of them goes unrecorded or works another route. It goes on if
-they're close at the first stop where both are recorded on their trips after that.
+A bunch that goes round a terminal is still one episode. Neither a stray record nor one trip that
+its buses don't share ends it, as when one of them goes unrecorded or works another route. It goes
+on if they're close at the first stop where both are recorded on their trips after that.
 
 This has a limit: two such trips in a row, or over an hour unrecorded, may still end the episode.
 So may a stray record that comes right beside such a trip, or beside another stray record. The same
@@ -134,10 +134,10 @@ go back to a pullout, and "no" if not.
 Time that was lost or gained before a trip's first record, other than at a turn, has no cause
 established. The depot gets "no", unless one of these gives "can't tell":
 - That trip would have been taken for a pullout.
-- The bus is late, and the lateness that it had when last recorded on its earlier trip traces back to
-  "yes" or "can't tell".
-- The bus is late, and at its first recorded stop covers a cancelled trip that's listed with `yes` or
-  a blank.
+- The bus is late, and the lateness that it had when last recorded on its earlier trip traces back
+  to "yes" or "can't tell".
+- The bus is late, and at its first recorded stop covers a cancelled trip that's listed with `yes`
+  or a blank.
 
 That goes for a bus that joins a bunch, and for an earlier trip, too.
 
@@ -149,10 +149,11 @@ the trace would give "yes" or "can't tell", and "no" if not. That goes for a bus
 and for a turn on an earlier trip, too. A bus that rejoined early gets "no".
 
 This has a limit: a missed arrival is only noticed on an earlier trip that's found. None is found if
-the bus has no earlier time in service, or went unrecorded for over an hour. Leaving late is then a late
-pullout, or a late start if the `pullout` column rules that out, even if the bus really came in late
-from a trip. A trip with no time in service is passed over, and the one before it counts as the last.
-Its times on the stands still count towards that hour, unless the next trip is marked as a pullout.
+the bus has no earlier time in service, or went unrecorded for over an hour. Leaving late is then a
+late pullout, or a late start if the `pullout` column rules that out, even if the bus really came in
+late from a trip. A trip with no time in service is passed over, and the one before it counts as the
+last. Its times on the stands still count towards that hour, unless the next trip is marked as a
+pullout.
 
 [NOTES.md](NOTES.md) has the exact thresholds.
 
@@ -244,10 +245,11 @@ Proved of a bus's earlier trip, among the trips on which it has a record in serv
   departure before it, or the first arrival after it.
 
 Proved of each origin that's reported, for an episode or for a bus that joins it:
-- It's traced from a gap of that episode at which both buses were recorded. Tracing uses no estimate.
+- It's traced from a gap of that episode at which both buses were recorded. Tracing uses no
+  estimate.
 - It's something that one of the two did, no later than the stop with that gap.
-- It began before its bus left the stop where the account says that they bunched or joined, even if
-  that gap is estimated. That this is their first collapsed gap is only tested.
+- It began before its bus left the stop where the two are taken to have met, even if that gap is
+  estimated. That this is where they first bunched is only tested.
 - A named cause, other than gradual drift, really happened: the records show that bus losing or
   gaining time in that way, with no time missing in between. That it's what closed the gap, and was
   large enough to matter, is only tested.
@@ -283,11 +285,12 @@ Only tested:
   slow model on random days with missed stops, terminals, turnarounds, replaced buses and very
   frequent routes. A spare that carries on a bus's work to the second must change no episode. Random
   pairs with a stray record or an unshared trip must be one episode, or two if they really part.
-- Which delay is the origin, that a pair with a recorded gap has one unless it came too late, which delay is
-  inherited and whether any is, gradual drift, and the choice between "no" and "can't tell". Random
-  mornings have delays and short turns planted in them, and the report has to name the right ones.
-  Records that stop short must never clear a late pullout, or blame one that was on time. A missed
-  first stop must give "can't tell" just when a pullout or a cancellation may be behind the delay.
+- Which delay is the origin, that a pair with a recorded gap has one unless it came too late, which
+  delay is inherited and whether any is, gradual drift, and the choice between "no" and "can't
+  tell". Random mornings have delays and short turns planted in them, and the report has to name the
+  right ones. Records that stop short must never clear a late pullout, or blame one that was on
+  time. A missed first stop must give "can't tell" just when a pullout or a cancellation may be
+  behind the delay.
 - That a cover is found whenever there is one, which of several is taken, and the doubt from a trip
   with no departure, against a slow model on random mornings. Where to look for it, and the doubt
   from which pair met first, on examples.
@@ -305,5 +308,5 @@ Only tested:
   tangled networks and damaged files are run from end to end, and the times kept on a loop are
   compared with every way of placing them. Random shuttles of up to 24 hours must keep each time on
   its own day and lap.
-- Size. A million records take about two seconds and 325 MB, with or without cancellations or a
+- Size. A million records take about two seconds and 330 MB, with or without cancellations or a
   chosen stop.

@@ -1,5 +1,8 @@
 # Reviews
 
+Since fixed: bugs 1 and 2 of the first review, and bugs 1 to 3 of the second. The owner has kept the
+first review's bug 3 as it is. The other findings still stand.
+
 ## 2027-01-08, after `--stop` was added
 
 Tried: about 30 days made by hand at the edges of the rules, and 6,000 random days with terminals,
