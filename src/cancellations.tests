@@ -1,4 +1,4 @@
-import ./records
+import ./fixtures
 
 // Trips a, b and c run from P to Q, and have the records in `seen`.
 fn listed(rows: Str, seen: Str = "") -> Listing {
@@ -6,7 +6,7 @@ fn listed(rows: Str, seen: Str = "") -> Listing {
     "route,trip,stop,arrival,departure\n7,a,P,,7:00\n7,a,Q,7:05,\n"
       + "7,b,P,,7:10\n7,b,Q,7:15,\n7,c,P,,7:20\n7,c,Q,7:25,\n"
   )
-  day = records.parse("trip,bus,stop,arrival,departure\n{seen}", trips)
+  day = fixtures.day_from(trips, seen)
   parse("trip,depot\n{rows}", trips, day.runs)
 }
 

@@ -40,7 +40,7 @@ test "a bus that passed in between is shown, so that each gap is a real one" {
 test "trips with different stops share one chart" {
   trips = "route,trip,stop,arrival,departure\n7,a,P,,7:00\n7,a,R,,7:10\n7,a,S,7:15,\n"
     + "7,b,P,,7:10\n7,b,Q,,7:15\n7,b,R,,7:20\n7,b,S,7:25,\n"
-  seen = "trip,bus,stop,arrival,departure\na,1,P,,7:05\na,1,R,,7:19\na,1,S,7:24,\n"
+  seen = "a,1,P,,7:05\na,1,R,,7:19\na,1,S,7:24,\n"
     + "b,2,P,,7:10\nb,2,Q,,7:15\nb,2,R,,7:20\nb,2,S,7:25,\n"
   expect first_chart(runs_from(trips, seen)) == """
     Route 7

@@ -76,7 +76,7 @@ fn covered_at_q(short: Str, line_of_a: Str = "7,out") -> Text? {
     if not short.contains(name) { trips.add("{line},{name},R,,7:{minute + 4}\n") }
   }
 
-  seen = "trip,bus,stop,arrival,departure\na,1,Q,7:14,7:14\nc,3,Q,7:25,7:25\n"
+  seen = "a,1,Q,7:14,7:14\nc,3,Q,7:25,7:25\n"
   covered("c", "Q", timetable.parse(trips), fixtures.runs_from(trips, seen), "b,yes")
 }
 
@@ -86,7 +86,7 @@ test "no trip leaves its last stop, and other routes and directions don't count"
   expect covered_at_q(short: "", line_of_a: each("8,out", "7,in")) == "b yes"
 }
 
-// The ticket's rule, taking one cancelled trip at a time.
+// A slow model of which trip a bus covers at a call, taking one cancelled trip at a time.
 fn model(
   trip: Bus,
   call: Size,

@@ -24,7 +24,7 @@ test "a stray record on another trip doesn't hide the trip that the bus came fro
 test "a timetable that marks its pullouts rules out the other trips" {
   trips = "route,trip,stop,arrival,departure,pullout\n7,a,P,,7:00,Yes\n7,a,Q,7:05,,\n"
     + "7,b,P,,7:10,\n7,b,Q,7:15,,\n"
-  day = runs_from(trips, "trip,bus,stop,arrival,departure\na,1,P,,7:00\nb,2,P,,7:10\n")
+  day = runs_from(trips, "a,1,P,,7:00\nb,2,P,,7:10\n")
   expect day.map(run => run.is_pullout()) == [true, false]
 }
 
@@ -155,7 +155,7 @@ test "a bus comes from the depot just when it was out of sight for over an hour"
 test "a pullout that's marked in the timetable may follow a long stand at the depot's own stop" {
   trips = "route,trip,stop,arrival,departure,pullout\n7,a,Q,,9:00,\n7,a,Gate,9:05,,\n"
     + "8,b,Gate,,15:00,yes\n8,b,Q,15:05,,\n"
-  day = runs_from(trips, "trip,bus,stop,arrival,departure\na,1,Gate,9:05,\nb,1,Gate,9:05,15:09\n")
+  day = runs_from(trips, "a,1,Gate,9:05,\nb,1,Gate,9:05,15:09\n")
   expect day[1].is_pullout()
 }
 
@@ -193,7 +193,7 @@ test "a bus is followed through whichever stands it's seen on, unless its pullou
   rows.push("last,1,P,,{clock.show(time + step)}")
   rng.shuffle(edit rows)
 
-  day = runs_from(trips, "trip,bus,stop,arrival,departure\n" + rows.join("\n"))
+  day = runs_from(trips, rows.join("\n"))
   last = day.first_where(run => run.trip.name == "last") else panic("it was recorded")
   is_in_sight = time + step <= 8 * 3600 or (longest <= 3600 and not is_marked)
   expect last.previous.map(run => day[run].trip.name[..])

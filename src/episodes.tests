@@ -108,7 +108,7 @@ test "two buses that swap their trips, or each move on to the next, are still on
 }
 
 test "stray records that lead from a bus back to itself don't keep a bunch going for ever" {
-  var trips = "route,trip,stop,arrival,departure\n", seen = "trip,bus,stop,arrival,departure\n"
+  var trips = "route,trip,stop,arrival,departure\n", seen = ""
   for (n, minute) in [(1, 10), (2, 20)] {
     for trip in ["x", "y", "z"] {
       for call, stop in ["P", "Q", "R", "S"] {
@@ -405,13 +405,7 @@ test "they agree through missed stops, terminals and turnarounds too" (seed: u32
   expect_model_agrees(busy_day(seed))
 }
 
-test "and when some buses go unrecorded for their second trip" (seed: u32) {
-  var rng = random.new(seed), buses = busy_day(seed)
-  buses.retain(each => not each.is_inbound or rng.chance(0.6))
-  expect_model_agrees(buses)
-}
-
-test "the drawn days often have those" {
+test "the drawn episodes often have estimates, terminals and turnarounds" {
   var estimated = 0, round_terminal = 0, turned = 0
   for seed in 0..100 {
     day = runs_of(busy_day(u32(seed)))
@@ -423,6 +417,12 @@ test "the drawn days often have those" {
   }
 
   expect estimated >= 50 and round_terminal >= 10 and turned >= 10
+}
+
+test "they agree when some buses go unrecorded for their second trip" (seed: u32) {
+  var rng = random.new(seed), buses = busy_day(seed)
+  buses.retain(each => not each.is_inbound or rng.chance(0.6))
+  expect_model_agrees(buses)
 }
 
 test "on a very frequent route, they agree about who is caught in each bunch" (seed: u32) {

@@ -267,7 +267,7 @@ test "buses that keep to the timetable make no episode, whatever is missing" (se
 test "a first trip that the timetable doesn't start from the depot isn't the depot's fault" {
   trips = "route,trip,stop,arrival,departure,pullout\n7,a,P,,7:00,no\n7,a,Q,7:05,,\n"
     + "7,b,P,,7:10,yes\n7,b,Q,7:15,,\n"
-  seen = "trip,bus,stop,arrival,departure\na,1,P,,7:09\nb,2,P,,7:10\n"
+  seen = "a,1,P,,7:09\nb,2,P,,7:10\n"
   first = investigate(fixtures.runs_from(trips, seen), 120)[0].first
   expect first.origin?.began.cause == :late_start and first.depot() is :not_at_fault
 }
@@ -448,16 +448,10 @@ test "time that's lost in a hole is looked at where the hole begins, and time th
   expect with_list([bus("a", 0), bus("x", 5).unseen(), fast]) == ["no"]
 }
 
-fn creeping(trip: Bus, from_mark: Int, seconds: Int) -> Bus {
-  var slowed = copy trip
-  for mark in from_mark..15 { slowed = slowed.loses(mark, seconds) }
-  slowed
-}
-
 test "drift is looked at from the first stop that it names, at the bus that left first" {
   (a, b) = (bus("a", 0), bus("b", 10))
-  expect calls_looked_at(creeping(a, each(2, 3), 45), [b]) == ["1: yes x-10"]
-  expect calls_looked_at(creeping(a, 4, 45), [b]) == ["2: yes x-10"]
+  expect calls_looked_at(a.creeps_from(each(2, 3), 45), [b]) == ["1: yes x-10"]
+  expect calls_looked_at(a.creeps_from(4, 45), [b]) == ["2: yes x-10"]
 
   // It's the bus ahead that's looked at, even if the one behind did the drifting.
   var gaining = bus("b", 6)
@@ -493,22 +487,22 @@ test "and so does one that's behind either of two possible origins" {
 test "drift on an earlier trip is looked at where the bus became a minute late for good" {
   came = bus("a", -40).inbound()
   last = [bus("a", 0).starts_late(540), bus("b", 10)]
-  expect calls_looked_at(creeping(came, 2, 60), last) == ["1: yes x-50"]
-  expect calls_looked_at(creeping(came, 3, 60), last) == ["2: yes x-50"]
-  expect calls_looked_at(creeping(came.starts_late(90).slow_to(2, -90), 5, 60), last)
+  expect calls_looked_at(came.creeps_from(2, 60), last) == ["1: yes x-50"]
+  expect calls_looked_at(came.creeps_from(3, 60), last) == ["2: yes x-50"]
+  expect calls_looked_at(came.starts_late(90).slow_to(2, -90).creeps_from(5, 60), last)
     == ["3: yes x-50"]
 
   // That record may be an arrival, with the departure only estimated.
-  expect calls_looked_at(Bus { ..creeping(came, 3, 60), missing: [5] }, last) == ["2: can't tell"]
-  expect calls_looked_at(creeping(came, 3, 60).seen_until(10), last) == ["2: can't tell"]
+  expect calls_looked_at(Bus { ..came.creeps_from(3, 60), missing: [5] }, last) == ["2: can't tell"]
+  expect calls_looked_at(came.creeps_from(3, 60).seen_until(10), last) == ["2: can't tell"]
 }
 
 test "it may be several trips back, but it can't have been made good" {
-  first = creeping(bus("a", -70), 3, 45)
+  first = bus("a", -70).creeps_from(3, 45)
   later = [bus("a", -35).inbound().starts_late(540), bus("a", 0).starts_late(540), bus("b", 10)]
   expect calls_looked_at(first, later) == ["2: yes x-80"]
 
-  came = creeping(bus("a", -30).inbound(), 3, 20)
+  came = bus("a", -30).inbound().creeps_from(3, 20)
   expect calls_looked_at(came.slow_to(7, -179), later[1..]) == ["3: yes x-40"]
   expect calls_looked_at(came.slow_to(7, -180), later[1..]).is_empty()
 }
@@ -517,7 +511,7 @@ test "it may be several trips back, but it can't have been made good" {
 test "an estimate doesn't blame a cancellation by choosing which two buses met first" {
   var b = bus("b", 8)
   for call in 1..6 { b = b.slow_to(call, -40) }
-  others = [creeping(bus("z", 0), 5, 35), Bus { name: "x", due: 150 }.unseen(), b]
+  others = [bus("z", 0).creeps_from(5, 35), Bus { name: "x", due: 150 }.unseen(), b]
   expect with_list(others + [bus("a", 5)])[0] == "yes x2"
   expect with_list(others + [bus("a", 5).unseen_at(4, 4)])[0] == "can't tell"
 }

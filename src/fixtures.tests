@@ -29,6 +29,13 @@ pub fn Bus.loses(self, mark: Int, seconds: Int) -> Bus {
   Bus { ..self, delays: @delays + [(mark, seconds)] }
 }
 
+// The bus loses this much on the way to each mark, from this one to the end of its trip.
+pub fn Bus.creeps_from(self, first_mark: Int, seconds: Int) -> Bus {
+  var slowed = copy self
+  for mark in first_mark..2 * stop_count - 1 { slowed = slowed.loses(mark, seconds) }
+  slowed
+}
+
 pub fn Bus.unseen_at(self, first_call: Int, last_call: Int) -> Bus {
   var missing = copy @missing
   for mark in 2 * first_call..2 * last_call + 2 { missing.push(mark) }
@@ -91,8 +98,8 @@ pub fn timetable_csv(buses: [Bus]) -> Text {
   text
 }
 
-pub fn records_csv(buses: [Bus]) -> Text {
-  var text = "trip,bus,stop,arrival,departure\n"
+pub fn record_rows(buses: [Bus]) -> Text {
+  var text = ""
   for each in buses {
     for call in 0..stop_count {
       times = "{each.cell(2 * call)},{each.cell(2 * call + 1)}"
@@ -103,13 +110,20 @@ pub fn records_csv(buses: [Bus]) -> Text {
   text
 }
 
-pub fn runs_from(timetable_text: Str, records_text: Str) -> List<Run> {
-  day = records.parse(records_text, timetable.parse(timetable_text))
+pub fn records_csv(rows: Str) -> Text { "trip,bus,stop,arrival,departure\n{rows}" }
+
+pub fn day_from(trips: Timetable, seen: Str) -> records.Day {
+  records.parse(records_csv(seen), trips)
+}
+
+// `seen` has the records' rows, with no header.
+pub fn runs_from(timetable_text: Str, seen: Str) -> List<Run> {
+  day = day_from(timetable.parse(timetable_text), seen)
   if not day.set_aside.is_empty() { panic("a fixture's records should all fit") }
   day.runs
 }
 
-pub fn runs_of(buses: [Bus]) -> List<Run> { runs_from(timetable_csv(buses), records_csv(buses)) }
+pub fn runs_of(buses: [Bus]) -> List<Run> { runs_from(timetable_csv(buses), record_rows(buses)) }
 pub fn trips_of(buses: [Bus]) -> Timetable { timetable.parse(timetable_csv(buses)) }
 
 // A morning on which up to six buses are disturbed in sizes that often make them meet.

@@ -49,7 +49,7 @@ type Due = (Text, Int, Int)
 
 // The collapse limit of two trips of one line.
 fn limit_between(a: [Due], b: [Due]) -> Int? {
-  var trips = "route,trip,stop,arrival,departure\n", seen = "trip,bus,stop,arrival,departure\n"
+  var trips = "route,trip,stop,arrival,departure\n", seen = ""
   for name, calls in [a, b] {
     for (stop, arrival, departure) in calls {
       row =

@@ -4,7 +4,7 @@ import ./clock
 import ./fixtures { Bus, bus }
 
 const small_timetable = "route,trip,stop,arrival,departure\n7,a,Mill,,7:00\n7,a,Park,7:05,\n"
-const small_records = "trip,bus,stop,arrival,departure\na,1,Mill,,7:01\n"
+const small_records = fixtures.records_csv("a,1,Mill,,7:01\n")
 
 fn with_tool(scene: fn()) {
   scenarios.run(main, autostart: false, () => {
@@ -42,7 +42,7 @@ test "a record that's set aside is named, and the run goes on to exit with 1" wi
 
 fn report_on(buses: [Bus], options: Str = "") -> Text {
   write_file("timetable.csv", fixtures.timetable_csv(buses))
-  write_file("records.csv", fixtures.records_csv(buses))
+  write_file("records.csv", fixtures.records_csv(fixtures.record_rows(buses)))
   result = run_command("timetable.csv records.csv {options}")
   expect result.exit_code == 0 and result.stderr == ""
   result.stdout
@@ -115,7 +115,7 @@ test "a bunch that goes on to another route is counted whole, and shown for both
     (a, b) = (bus("a", 0).waits_at(6, 540), bus("b", 10))
     buses = [a, b, a.trip_back().starts_late(540), b.trip_back()]
     write_file("timetable.csv", fixtures.timetable_csv(buses).replace("7,inbound", "8,inbound"))
-    write_file("records.csv", fixtures.records_csv(buses))
+    write_file("records.csv", fixtures.records_csv(fixtures.record_rows(buses)))
     expect run_command("timetable.csv records.csv --brief --route {each(7, 8)}").stdout
       .ends_with("\n1  7 outbound  07:40:00      2     10  no      long stop at S6\n")
   })
@@ -141,7 +141,7 @@ fn shuttle_report(later_trips: Str, seen: Str, options: Str) -> Text {
 
 fn report_on_rows(trips: Str, seen: Str, options: Str = "--brief") -> Text {
   write_file("timetable.csv", "route,direction,trip,stop,arrival,departure\n{trips}")
-  write_file("records.csv", "trip,bus,stop,arrival,departure\n{seen}")
+  write_file("records.csv", fixtures.records_csv(seen))
   result = run_command("timetable.csv records.csv {options}")
   expect result.exit_code == 0 and result.stderr == ""
   result.stdout
@@ -530,7 +530,7 @@ const c_caught_by_d = "c,3,P,,7:20\nc,3,Q,7:25,7:34\nc,3,R,7:39,7:39\nc,3,S,7:44
 fn write_four_trips(seen: Str, other_trips: Str = "") {
   trips = List.filled_by(4, i => shuttle_trip(["a", "b", "c", "d"][i], "out", 10 * i)).join("")
   write_file("timetable.csv", "route,direction,trip,stop,arrival,departure\n{trips}{other_trips}")
-  write_file("records.csv", "trip,bus,stop,arrival,departure\n{seen}")
+  write_file("records.csv", fixtures.records_csv(seen))
 }
 
 // The Depot? and Origin columns of the only episode.
@@ -771,7 +771,7 @@ test "with --route, a bunch has to be on that route as it passes the stop" with 
     (a, b) = (bus("a", 0).waits_at(6, 540), bus("b", 10))
     buses = [a, b, a.trip_back().starts_late(540), b.trip_back()]
     write_file("timetable.csv", fixtures.timetable_csv(buses).replace("7,inbound", "8,inbound"))
-    write_file("records.csv", fixtures.records_csv(buses))
+    write_file("records.csv", fixtures.records_csv(fixtures.record_rows(buses)))
     expect run_command("timetable.csv records.csv --stop S2 --route 7").stdout
       == "No bunching found at S2 (2 of 2 timetabled trips recorded).\n"
     expect run_command("timetable.csv records.csv --stop S6 --route 8 --brief").stdout
@@ -959,7 +959,7 @@ test "on a trip that isn't a pullout, only a cancellation leaves it in doubt" wi
 
     seen = rows_along("c,C", "PQR", -20, 5) + first_seen_at_q + close_on(1).1
     write_file("timetable.csv", trips)
-    write_file("records.csv", "trip,bus,stop,arrival,departure\n{seen}")
+    write_file("records.csv", fixtures.records_csv(seen))
     (rows, answer) =
       each(("", "no    "), ("d,no", "no    "), ("d,yes", "can't tell"), ("d,", "can't tell"))
     expect run_with_list(rows).stdout.ends_with(before_q(answer))

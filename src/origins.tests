@@ -15,12 +15,6 @@ fn label(incident: Incident, day: [Run]) -> Text {
   "{day[incident.leg.run].bus} {incident.cause.name} {incident.leg.to / 2}"
 }
 
-fn creeping(start: Bus, seconds: Int) -> Bus {
-  var slowed = copy start
-  for mark in 2..15 { slowed = slowed.loses(mark, seconds) }
-  slowed
-}
-
 test "one incident that closes the whole gap" {
   (a, b) = (bus("a", 0), bus("b", 10))
   expect origins([a.starts_late(540), b]) == ["a late_pullout 0"]
@@ -32,7 +26,7 @@ test "one incident that closes the whole gap" {
 
 test "the origin is where the gap began closing, and not where it collapsed" {
   b = bus("b", 10)
-  expect origins([creeping(bus("a", 0).starts_late(120), 40), b]) == ["a late_pullout 0"]
+  expect origins([bus("a", 0).starts_late(120).creeps_from(2, 40), b]) == ["a late_pullout 0"]
   expect origins([bus("a", 0).starts_late(120).waits_at(5, 400), b])
     == ["a late_pullout 0, then a long_stop 5"]
 }
@@ -48,9 +42,9 @@ test "a late pullout that was made good, or is within a minute, isn't the origin
 
 test "a little drift doesn't hide an incident, but a lot is the origin" {
   b = bus("b", 10)
-  expect origins([creeping(bus("a", 0), 15).waits_at(5, 400), b]) == ["a long_stop 5"]
-  expect origins([creeping(bus("a", 0), 45), b]) == ["a gradual 1"]
-  expect origins([creeping(bus("a", 0), 40).waits_at(6, 100), b])
+  expect origins([bus("a", 0).creeps_from(2, 15).waits_at(5, 400), b]) == ["a long_stop 5"]
+  expect origins([bus("a", 0).creeps_from(2, 45), b]) == ["a gradual 1"]
+  expect origins([bus("a", 0).creeps_from(2, 40).waits_at(6, 100), b])
     == ["a gradual 1, then a long_stop 6"]
 }
 
@@ -79,7 +73,7 @@ test "the bus that did more of the closing is named, or in a tie the one ahead" 
 }
 
 test "a delay that both buses met isn't the origin" {
-  a = creeping(bus("a", 0), 20).slow_to(3, 600).waits_at(5, 350)
+  a = bus("a", 0).creeps_from(2, 20).slow_to(3, 600).waits_at(5, 350)
   expect origins([a, bus("b", 10).slow_to(3, 600)]) == ["a long_stop 5"]
 }
 
@@ -138,7 +132,7 @@ fn origin_beside_express(stopping: Bus, express: Bus) -> Origin {
   buses = [stopping, express]
   day = fixtures.runs_from(
     as_express(fixtures.timetable_csv(buses), express),
-    as_express(fixtures.records_csv(buses), express),
+    as_express(fixtures.record_rows(buses), express),
   )
   trace_back(episodes.find(day, 120)[0].first_gap(), day, 120)
 }
@@ -179,8 +173,7 @@ test "where two trips serve stops in opposite orders, an older record doesn't un
   trips = "route,trip,stop,arrival,departure\n"
     + "7,a,P,,7:00\n7,a,Q,,7:03\n7,a,R,,7:06\n7,a,S,,7:09\n"
     + "7,b,P,,7:20\n7,b,R,,7:23\n7,b,Q,,7:26\n7,b,S,,7:29\n"
-  seen = "trip,bus,stop,arrival,departure\n"
-    + "a,a,P,,7:00\na,a,Q,7:03,7:03\na,a,R,7:06,7:06\na,a,S,7:26,\n"
+  seen = "a,a,P,,7:00\na,a,Q,7:03,7:03\na,a,R,7:06,7:06\na,a,S,7:26,\n"
     + "b,b,P,,7:20\nb,b,R,7:23,7:23\nb,b,Q,7:24,7:24\nb,b,S,7:27,\n"
   day = fixtures.runs_from(trips, seen)
   origin = trace_back(episodes.find(day, 120)[0].first_gap(), day, 120)

@@ -1,4 +1,5 @@
 import random
+import ./fixtures { day_from }
 
 // Trip a runs straight, trip o goes out along a spur and back, and trip n runs past midnight.
 const timetable_text = """
@@ -16,9 +17,7 @@ const timetable_text = """
   9,n,Mill,,24:05
   """
 
-fn read(rows: [Str]) -> Day {
-  parse("trip,bus,stop,arrival,departure\n" + rows.join("\n"), timetable.parse(timetable_text))
-}
+fn read(rows: [Str]) -> Day { day_from(timetable.parse(timetable_text), rows.join("\n")) }
 
 // The first run's times, from its first departure to its last arrival.
 fn Day.times(self) -> Text {
@@ -126,7 +125,7 @@ test "a true record is kept, at its own visit, just when it could be no other" (
     logged.push(Logged { mark, minute })
   }
 
-  day = parse("trip,bus,stop,arrival,departure\n" + rows.join("\n"), timetable.parse(trips))
+  day = day_from(timetable.parse(trips), rows.join("\n"))
   ways = placements(logged, stops)
   for i, each in logged {
     is_sure = ways.all(marks => marks[i] == each.mark)
@@ -162,14 +161,14 @@ test "on any trip of under 24 hours, each time is kept on its own day and lap" (
   }
 
   rng.shuffle(edit rows)
-  day = parse("trip,bus,stop,arrival,departure\n" + rows.join("\n"), timetable.parse(trips))
+  day = day_from(timetable.parse(trips), rows.join("\n"))
   expect day.set_aside.is_empty()
   expect day.runs[0].recorded[1..times.size - 1].map(time => time.map(known => Int(known)))
     == times[1..times.size - 1]
 }
 
 test "a long loop's clock may wrap in some of its rows, and not in others" {
-  var trips = "route,trip,stop,arrival,departure\n", rows = "trip,bus,stop,arrival,departure\n"
+  var trips = "route,trip,stop,arrival,departure\n", rows = ""
   wrapped = each(24..28)
   for hour in 10..28 {
     trips.add("7,a,{hour % 2},{hour}:00,\n")
@@ -177,12 +176,12 @@ test "a long loop's clock may wrap in some of its rows, and not in others" {
     rows.add("a,1,{hour % 2},{written}:05,{written}:05\n")
   }
 
-  day = parse(rows, timetable.parse(trips))
+  day = day_from(timetable.parse(trips), rows)
   expect day.set_aside.is_empty() and every mark in 1..35 { day.runs[0].delay(mark) == 300 }
 }
 
 test "a late bus's last time isn't taken for its first, though its clock wraps" {
-  var trips = "route,trip,stop,arrival,departure\n", rows = "trip,bus,stop,arrival,departure\n"
+  var trips = "route,trip,stop,arrival,departure\n", rows = ""
   for call in 0..47 {
     due = 7200 + 1422 * call / 46 * 60
     written = clock.show((due + if call < 23 { 300 } else { 541 }) % 86400)
@@ -190,6 +189,6 @@ test "a late bus's last time isn't taken for its first, though its clock wraps" 
     rows.add("a,1,{call % 2},{written},{written}\n")
   }
 
-  day = parse(rows, timetable.parse(trips))
+  day = day_from(timetable.parse(trips), rows)
   expect day.set_aside.is_empty() and day.runs[0].delay(1) == 300 and day.runs[0].delay(92) == 541
 }

@@ -6,7 +6,6 @@ import ./chart
 import ./covers { Service }
 import ./fixtures { Bus, bus, runs_of }
 import ./gaps
-import ./records
 import ./timetable
 
 data Files { timetable: Text, records: List<Text> }
@@ -50,13 +49,13 @@ fn cell(time: Int, edit rng: random.Rng) -> Text {
 fn files_of(buses: [Bus]) -> Files {
   Files {
     timetable: fixtures.timetable_csv(buses),
-    records: fixtures.records_csv(buses).lines()[1..].map(row => "{row}"),
+    records: fixtures.record_rows(buses).lines().map(row => "{row}"),
   }
 }
 
 fn whole_report(files: Files, near: Size) -> Text {
   trips = timetable.parse(files.timetable)
-  day = records.parse("trip,bus,stop,arrival,departure\n" + files.records.join("\n"), trips).runs
+  day = fixtures.day_from(trips, files.records.join("\n")).runs
   found = findings.investigate(day, near)
 
   // Every collapsed gap is in exactly one episode.
@@ -114,7 +113,7 @@ fn check_with_list(files: Files, edit rng: random.Rng) -> Int {
     if rng.chance(0.8) { seen.retain(row => not row.starts_with("{name},")) }
   }
 
-  day = records.parse("trip,bus,stop,arrival,departure\n" + seen.join("\n"), trips).runs
+  day = fixtures.day_from(trips, seen.join("\n")).runs
   rows = answers.map((name, answer) => "{name},{answer}\n").join("")
   service = Service(cancellations.parse("trip,depot\n{rows}", trips, day).cancelled, trips, day)
   measured = gaps.measure(day)
@@ -496,7 +495,7 @@ fn check_drawn_stops(seed: u32) -> Int {
   drawn = [fixtures.day_with_spares(seed), fixtures.frequent_morning(seed)]
   for files in drawn.map(buses => files_of(buses)) + [tangled(seed)] {
     trips = timetable.parse(files.timetable)
-    day = records.parse("trip,bus,stop,arrival,departure\n" + files.records.join("\n"), trips).runs
+    day = fixtures.day_from(trips, files.records.join("\n")).runs
     near = [30, 120, 120, 240][rng.below(4)]
     for stop in Set.of(trips.values().flat_map(trip => trip.calls.map(call => call.stop))) {
       if check_stop(stop, day, near) { repeated += 1 }

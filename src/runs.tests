@@ -18,12 +18,12 @@ test "a bus has no time before its first record or after its last" {
 
 test "an estimate follows the timetable's running times and waits" {
   trip = "route,trip,stop,arrival,departure\n7,a,P,,7:00\n7,a,Q,7:01,7:04\n7,a,R,7:10,\n"
-  run = runs_from(trip, "trip,bus,stop,arrival,departure\na,1,P,,7:00\na,1,R,7:20,\n")[0]
+  run = runs_from(trip, "a,1,P,,7:00\na,1,R,7:20,\n")[0]
   expect run.shown(2) == "~07:02:00" and run.shown(3) == "~07:08:00"
 }
 
 test "stops that are due in the same minute are spread evenly" {
   trip = "route,trip,stop,arrival,departure\n7,a,P,,7:00\n7,a,Q,,7:00\n7,a,R,7:00,\n"
-  run = runs_from(trip, "trip,bus,stop,arrival,departure\na,1,P,,7:00\na,1,R,7:03,\n")[0]
+  run = runs_from(trip, "a,1,P,,7:00\na,1,R,7:03,\n")[0]
   expect run.shown(2) == "~07:01:00" and run.shown(3) == "~07:02:00"
 }

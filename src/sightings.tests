@@ -56,7 +56,7 @@ test "sightings that tie are in the order that their episodes began" {
 }
 
 test "each visit on a loop is a sighting, however soon the buses come round" {
-  var trips = "route,trip,stop,arrival,departure\n", seen = "trip,bus,stop,arrival,departure\n"
+  var trips = "route,trip,stop,arrival,departure\n", seen = ""
   for call, stop in ["P", "Q", "P", "R"] {
     trips.add("7,a,{stop},7:{10 + call},\n7,b,{stop},7:{20 + call},\n")
     seen.add("a,1,{stop},,7:{19 + call}\nb,2,{stop},,7:{20 + call}\n")
