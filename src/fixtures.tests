@@ -1,5 +1,4 @@
-// Builds small mornings for the tests. Every trip serves S0 to S7, five minutes apart, outbound,
-// or S7 to S0 inbound, and has no waiting in its timetable.
+// Builds small mornings for the tests.
 import random
 import ./clock { Time }
 import ./records
@@ -8,6 +7,8 @@ import ./timetable { Timetable }
 
 pub const stop_count = 8
 
+// One bus on one trip. It serves S0 to S7 outbound, or S7 to S0 inbound, five minutes apart, and
+// has no waiting in its timetable.
 pub data Bus {
   name: Text,
   due: Int,  // seconds after 07:00 at which the trip is due to start
@@ -83,8 +84,8 @@ fn Bus.cell(self, mark: Int) -> Text {
   if @missing.has(mark) { "" } else { clock.show(@time_at(mark)) }
 }
 
-pub fn timetable_csv(buses: [Bus]) -> Text {
-  var text = "route,direction,trip,stop,arrival,departure\n", listed = Set<Text>()
+pub fn timetable_rows(buses: [Bus]) -> Text {
+  var text = "", listed = Set<Text>()
   for each in buses {
     if not listed.add(each.trip()) { continue }
 
@@ -110,6 +111,31 @@ pub fn record_rows(buses: [Bus]) -> Text {
   text
 }
 
+// Rows for either file, from `minute` past 07:00. Each letter of `stops` is a stop, and they're
+// `spacing` minutes apart. The bus starts `late` seconds late, and stands at its first few stops
+// for the seconds in `waits`.
+pub fn rows_along(
+  first_cells: Str,
+  stops: Str,
+  minute: Int,
+  spacing: Int = 5,
+  late: Int = 0,
+  waits: [Int] = [],
+) -> Text {
+  var rows = "", time = 7 * 3600 + minute * 60 + late
+  for call, stop in stops.char_list() {
+    wait = waits.get(call) else 0
+    rows.add("{first_cells},{stop},{clock.show(time)},{clock.show(time + wait)}\n")
+    time += wait + spacing * 60
+  }
+
+  rows
+}
+
+pub fn timetable_csv(rows: Str, has_pullouts: Bool = false) -> Text {
+  "route,direction,trip,stop,arrival,departure{if has_pullouts { ",pullout" } else { "" }}\n{rows}"
+}
+
 pub fn records_csv(rows: Str) -> Text { "trip,bus,stop,arrival,departure\n{rows}" }
 
 pub fn day_from(trips: Timetable, seen: Str) -> records.Day {
@@ -123,8 +149,11 @@ pub fn runs_from(timetable_text: Str, seen: Str) -> List<Run> {
   day.runs
 }
 
-pub fn runs_of(buses: [Bus]) -> List<Run> { runs_from(timetable_csv(buses), record_rows(buses)) }
-pub fn trips_of(buses: [Bus]) -> Timetable { timetable.parse(timetable_csv(buses)) }
+pub fn runs_of(buses: [Bus]) -> List<Run> {
+  runs_from(timetable_csv(timetable_rows(buses)), record_rows(buses))
+}
+
+pub fn trips_of(buses: [Bus]) -> Timetable { timetable.parse(timetable_csv(timetable_rows(buses))) }
 
 // A morning on which up to six buses are disturbed in sizes that often make them meet.
 pub fn busy_morning(seed: u32) -> List<Bus> {

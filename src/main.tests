@@ -1,22 +1,50 @@
 // These tests run the real main on a simulated machine.
 import server/scenarios { CommandResult, run_command, write_file }
-import ./clock
-import ./fixtures { Bus, bus }
+import ./fixtures { Bus, bus, record_rows, rows_along, timetable_rows }
 
-const small_timetable = "route,trip,stop,arrival,departure\n7,a,Mill,,7:00\n7,a,Park,7:05,\n"
-const small_records = fixtures.records_csv("a,1,Mill,,7:01\n")
+const small_trips = "7,out,a,Mill,,7:00\n7,out,a,Park,7:05,\n"
+const small_seen = "a,1,Mill,,7:01\n"
 
+// The scene begins with a day of one trip.
 fn with_tool(scene: fn()) {
   scenarios.run(main, autostart: false, () => {
-    write_file("timetable.csv", small_timetable)
-    write_file("records.csv", small_records)
+    write_day(small_trips, small_seen)
     scene()
   })
 }
 
+// Writes the timetable and the records, from their rows.
+fn write_day(trips: Str, seen: Str, has_pullouts: Bool = false) {
+  write_file("timetable.csv", fixtures.timetable_csv(trips, has_pullouts))
+  write_file("records.csv", fixtures.records_csv(seen))
+}
+
+fn write_list(rows: Str) { write_file("cancelled.csv", "trip,depot\n{rows}") }
+
+fn run_on_day(options: Str = "") -> CommandResult {
+  run_command("timetable.csv records.csv {options}")
+}
+
+fn run_with_list(rows: Str, options: Str = "--brief") -> CommandResult {
+  write_list(rows)
+  run_on_day("--cancelled cancelled.csv {options}")
+}
+
+// The report on a day that has no fault in its files.
+fn report_on_rows(trips: Str, seen: Str, options: Str = "--brief") -> Text {
+  write_day(trips, seen)
+  result = run_on_day(options)
+  expect result.exit_code == 0 and result.stderr == ""
+  result.stdout
+}
+
+fn report_on(buses: [Bus], options: Str = "") -> Text {
+  report_on_rows(timetable_rows(buses), record_rows(buses), options)
+}
+
 test "a quiet morning says so" with scenarios {
   with_tool(() => {
-    expect run_command("timetable.csv records.csv")
+    expect run_on_day()
       == CommandResult { stdout: "No bunching found (1 of 1 timetabled trip recorded).\n" }
   })
 }
@@ -25,7 +53,7 @@ test "a file that can't be used exits with 2, and says where" with scenarios {
   with_tool(() => {
     expect run_command("timetable.csv x")
       == CommandResult { exit_code: 2, stderr: "bunched: \"x\": no such file or folder\n" }
-    write_file("bad.csv", small_timetable + "7,a,,7:09,\n")
+    write_file("bad.csv", fixtures.timetable_csv(small_trips + "7,out,a,,7:09,\n"))
     expect run_command("bad.csv records.csv")
       == CommandResult { exit_code: 2, stderr: "bunched: bad.csv:4: the stop is blank\n" }
   })
@@ -33,19 +61,11 @@ test "a file that can't be used exits with 2, and says where" with scenarios {
 
 test "a record that's set aside is named, and the run goes on to exit with 1" with scenarios {
   with_tool(() => {
-    write_file("records.csv", small_records + "z,1,Mill,,7:01\n")
-    result = run_command("timetable.csv records.csv")
+    write_day(small_trips, small_seen + "z,1,Mill,,7:01\n")
+    result = run_on_day()
     expect result.exit_code == 1 and result.stdout.starts_with("No bunching")
     expect result.stderr == "bunched: records.csv:3: set aside: trip z isn't in the timetable\n"
   })
-}
-
-fn report_on(buses: [Bus], options: Str = "") -> Text {
-  write_file("timetable.csv", fixtures.timetable_csv(buses))
-  write_file("records.csv", fixtures.records_csv(fixtures.record_rows(buses)))
-  result = run_command("timetable.csv records.csv {options}")
-  expect result.exit_code == 0 and result.stderr == ""
-  result.stdout
 }
 
 test "three buses at once are one episode, with the cause of each meeting" with scenarios {
@@ -94,7 +114,7 @@ test "--brief stops after the list, and --gap says how close is bunched" with sc
       1  7 outbound  07:25:00      2      7  can't tell  cause not established (before S1)
 
       """
-    expect run_command("timetable.csv records.csv --gap=-1s").exit_code == 2
+    expect run_on_day("--gap=-1s").exit_code == 2
   })
 }
 
@@ -102,56 +122,41 @@ test "--route shows one route, and refuses one that doesn't exist" with scenario
   with_tool(() => {
     buses = [bus("a", 0).starts_late(540), bus("b", 10)]
     expect report_on(buses, "--route 7").contains("The depot started 1.")
-    write_file("timetable.csv", fixtures.timetable_csv(buses) + "8,,z,S0,,7:00\n")
-    expect run_command("timetable.csv records.csv --route 8")
+    write_day(timetable_rows(buses) + "8,,z,S0,,7:00\n", record_rows(buses))
+    expect run_on_day("--route 8")
       == CommandResult { stdout: "No bunching found (0 of 1 timetabled trip recorded).\n" }
-    expect run_command("timetable.csv records.csv --route 9")
+    expect run_on_day("--route 9")
       == CommandResult { exit_code: 2, stderr: "bunched: route 9 isn't in the timetable\n" }
   })
 }
 
+// Two buses bunch on route 7, and stay together as they come back on route 8.
+fn write_change_of_route() {
+  (a, b) = (bus("a", 0).waits_at(6, 540), bus("b", 10))
+  buses = [a, b, a.trip_back().starts_late(540), b.trip_back()]
+  write_day(timetable_rows(buses).replace("7,inbound", "8,inbound"), record_rows(buses))
+}
+
 test "a bunch that goes on to another route is counted whole, and shown for both" with scenarios {
   with_tool(() => {
-    (a, b) = (bus("a", 0).waits_at(6, 540), bus("b", 10))
-    buses = [a, b, a.trip_back().starts_late(540), b.trip_back()]
-    write_file("timetable.csv", fixtures.timetable_csv(buses).replace("7,inbound", "8,inbound"))
-    write_file("records.csv", fixtures.records_csv(fixtures.record_rows(buses)))
-    expect run_command("timetable.csv records.csv --brief --route {each(7, 8)}").stdout
+    write_change_of_route()
+    expect run_on_day("--brief --route {each(7, 8)}").stdout
       .ends_with("\n1  7 outbound  07:40:00      2     10  no      long stop at S6\n")
   })
 }
 
 // Bus 1 works trip a1 from P to S, a2 back again and perhaps a3. Bus 2 is due ten minutes behind it
-// on b2 or b3, and keeps to time. Each trip's stops are `spacing` minutes apart.
-fn shuttle_trip(name: Str, direction: Str, minute: Int, spacing: Int = 5) -> Text {
-  stops = if direction == "out" { ["P", "Q", "R", "S"] } else { ["S", "R", "Q", "P"] }
-  var rows = ""
-  for call, stop in stops {
-    due = clock.show(7 * 3600 + (minute + spacing * call) * 60)
-    rows.add("7,{direction},{name},{stop},{due},{due}\n")
-  }
-
-  rows
-}
-
+// on b2 or b3, and keeps to time.
 fn shuttle_report(later_trips: Str, seen: Str, options: Str) -> Text {
-  trips = shuttle_trip("a1", "out", 0) + shuttle_trip("a2", "in", 20) + later_trips
+  trips = rows_along("7,out,a1", "PQRS", 0) + rows_along("7,in,a2", "SRQP", 20) + later_trips
   report_on_rows(trips, seen, options)
-}
-
-fn report_on_rows(trips: Str, seen: Str, options: Str = "--brief") -> Text {
-  write_file("timetable.csv", "route,direction,trip,stop,arrival,departure\n{trips}")
-  write_file("records.csv", fixtures.records_csv(seen))
-  result = run_command("timetable.csv records.csv {options}")
-  expect result.exit_code == 0 and result.stderr == ""
-  result.stdout
 }
 
 // After these records of a1, bus 1 leaves S nine minutes late, just ahead of bus 2.
 fn bunch_at_terminal(first_trip: Str, options: Str = "--brief") -> Text {
   seen = "a2,1,S,,7:29\na2,1,R,7:34,7:34\na2,1,Q,7:39,7:39\na2,1,P,7:44,\n"
     + "b2,2,S,,7:30\nb2,2,R,7:35,7:35\nb2,2,Q,7:40,7:40\nb2,2,P,7:45,\n"
-  shuttle_report(shuttle_trip("b2", "in", 30), first_trip + seen, options)
+  shuttle_report(rows_along("7,in,b2", "SRQP", 30), first_trip + seen, options)
 }
 
 // The same, but bus 1 runs a2 alone, and bunches as it leaves P on a3.
@@ -159,7 +164,7 @@ fn bunch_a_trip_later(first_trip: Str, options: Str = "--brief") -> Text {
   seen = "a2,1,S,,7:29\na2,1,R,7:35,7:35\na2,1,Q,7:41,7:41\na2,1,P,7:47,\n"
     + "a3,1,P,,7:49\na3,1,Q,7:54,7:54\na3,1,R,7:59,7:59\na3,1,S,8:04,\n"
     + "b3,2,P,,7:50\nb3,2,Q,7:55,7:55\nb3,2,R,8:00,8:00\nb3,2,S,8:05,\n"
-  trips = shuttle_trip("a3", "out", 40) + shuttle_trip("b3", "out", 50)
+  trips = rows_along("7,out,a3", "PQRS", 40) + rows_along("7,out,b3", "PQRS", 50)
   shuttle_report(trips, first_trip + seen, options)
 }
 
@@ -268,7 +273,8 @@ test "the account of a missed arrival says what was recorded on either side of i
 
 // The same shuttle with its stops two minutes apart. Bus 1 turns short between a1 and a2.
 fn short_turn_report(later_trips: Str, seen: Str, options: Str = "--brief") -> Text {
-  trips = shuttle_trip("a1", "out", 0, spacing: 2) + shuttle_trip("a2", "in", 7, spacing: 2)
+  trips =
+    rows_along("7,out,a1", "PQRS", 0, spacing: 2) + rows_along("7,in,a2", "SRQP", 7, spacing: 2)
   report_on_rows(trips + later_trips, seen, options)
 }
 
@@ -279,7 +285,7 @@ const punctual_b2 = "b2,2,S,,7:17\nb2,2,R,7:19,7:19\nb2,2,Q,7:21,7:21\nb2,2,P,7:
 
 test "turning a late bus short doesn't clear the depot" with scenarios {
   with_tool(() => {
-    b2 = shuttle_trip("b2", "in", 17, spacing: 2)
+    b2 = rows_along("7,in,b2", "SRQP", 17, spacing: 2)
     expect short_turn_report(b2, late_through_turn + punctual_b2) == """
       1 episode of bunching (3 of 3 timetabled trips recorded).
       The depot started 1.
@@ -304,7 +310,8 @@ test "turning a late bus short doesn't clear the depot" with scenarios {
 
 test "nor does a turn that's found by tracing back" with scenarios {
   with_tool(() => {
-    trips = shuttle_trip("a3", "out", 15, spacing: 2) + shuttle_trip("b3", "out", 24, spacing: 2)
+    trips = rows_along("7,out,a3", "PQRS", 15, spacing: 2)
+      + rows_along("7,out,b3", "PQRS", 24, spacing: 2)
     seen = "a3,1,P,,7:23\na3,1,Q,7:25,7:25\na3,1,R,7:27,7:27\na3,1,S,7:29,\n"
       + "b3,2,P,,7:24\nb3,2,Q,7:26,7:26\nb3,2,R,7:28,7:28\nb3,2,S,7:30,\n"
     expect short_turn_report(trips, late_through_turn + seen) == """
@@ -322,14 +329,15 @@ test "a bus that was held where it turned isn't late because of the depot" with 
   with_tool(() => {
     seen = "a1,1,P,,7:05\na1,1,Q,7:07,7:07\na1,1,R,7:09,\n"
       + "a2,1,R,7:10,7:18\na2,1,Q,7:20,7:20\na2,1,P,7:22,\n"
-    expect short_turn_report(shuttle_trip("b2", "in", 17, spacing: 2), seen + punctual_b2) == """
-      1 episode of bunching (3 of 3 timetabled trips recorded).
-      The depot started none.
+    expect short_turn_report(rows_along("7,in,b2", "SRQP", 17, spacing: 2), seen + punctual_b2)
+      == """
+        1 episode of bunching (3 of 3 timetabled trips recorded).
+        The depot started none.
 
-      #  Route  Bunched   Buses  Stops  Depot?  Origin
-      1  7 in   07:19:00      2      3  no      early turnaround at R
+        #  Route  Bunched   Buses  Stops  Depot?  Origin
+        1  7 in   07:19:00      2      3  no      early turnaround at R
 
-      """
+        """
   })
 }
 
@@ -337,7 +345,7 @@ test "a late bus that's next recorded beyond its turn leaves the depot in doubt"
   with_tool(() => {
     seen = "a1,1,P,,7:09\na1,1,Q,7:11,7:11\na1,1,R,7:13,\na2,1,Q,,7:17\na2,1,P,7:19,\n"
       + "b2,2,S,,7:14\nb2,2,R,7:16,7:16\nb2,2,Q,7:18,7:18\nb2,2,P,7:20,\n"
-    expect short_turn_report(shuttle_trip("b2", "in", 14, spacing: 2), seen) == """
+    expect short_turn_report(rows_along("7,in,b2", "SRQP", 14, spacing: 2), seen) == """
       1 episode of bunching (3 of 3 timetabled trips recorded).
       The depot started none. For 1, the records can't tell.
 
@@ -353,13 +361,8 @@ test "a late bus that's next recorded beyond its turn leaves the depot in doubt"
 fn three_stop_report(buses: [(Int, Int, Int)]) -> Text {
   var trips = "", seen = ""
   for name, (minute, at_p, at_q) in buses {
-    for call, stop in ["P", "Q", "R"] {
-      due = 7 * 3600 + (minute + 5 * call) * 60
-      arrival = clock.show(due + at_p + if call > 1 { at_q } else { 0 })
-      departure = clock.show(due + at_p + if call > 0 { at_q } else { 0 })
-      trips.add("7,out,t{name},{stop},{clock.show(due)},\n")
-      seen.add("t{name},{name},{stop},{arrival},{departure}\n")
-    }
+    trips.add(rows_along("7,out,t{name}", "PQR", minute))
+    seen.add(rows_along("t{name},{name}", "PQR", minute, late: at_p, waits: [0, at_q]))
   }
 
   report_on_rows(trips, seen)
@@ -397,11 +400,7 @@ test "a planned string joins two collapsed gaps that are exactly --gap apart" wi
 
 test "a bunch is one episode when a bus is replaced, and the new bus joins it" with scenarios {
   with_tool(() => {
-    var trips = ""
-    for call, stop in ["P", "Q", "R", "S", "T", "U"] {
-      trips.add("7,out,a,{stop},7:{(5 * call).zero_pad(2)},\n7,out,b,{stop},7:{10 + 5 * call},\n")
-    }
-
+    trips = rows_along("7,out,a", "PQRSTU", 0) + rows_along("7,out,b", "PQRSTU", 10)
     seen = "a,1,P,,7:09\na,1,Q,7:14,7:14\na,1,R,7:19,\n"
       + "a,3,R,,7:19\na,3,S,7:24,7:24\na,3,T,7:29,7:29\na,3,U,7:34,\n"
       + "b,2,P,,7:10\nb,2,Q,7:15,7:15\nb,2,R,7:20,7:20\n"
@@ -433,20 +432,15 @@ test "a row of only commas is skipped in both files, and counts as a line" with 
       1  7 out  07:10:00      2      3  yes     late pullout at P
 
       """
-    write_file("records.csv", small_records + ",,,,\nz,1,Mill,,7:01\n,1,,,\n")
-    expect run_command("timetable.csv records.csv")
+    write_day(trips, small_seen + ",,,,\nz,1,Mill,,7:01\n,1,,,\n")
+    expect run_on_day()
       == CommandResult { exit_code: 2, stderr: "bunched: records.csv:5: the trip is blank\n" }
   })
 }
 
-fn run_with_list(rows: Str, options: Str = "--brief") -> CommandResult {
-  write_file("cancelled.csv", "trip,depot\n{rows}")
-  run_command("timetable.csv records.csv --cancelled cancelled.csv {options}")
-}
-
 test "the first line counts the cancelled trips of the routes that are shown" with scenarios {
   with_tool(() => {
-    write_file("timetable.csv", small_timetable + "8,b,Mill,,7:10\n8,b,Park,7:15,\n")
+    write_day(small_trips + "8,out,b,Mill,,7:10\n8,out,b,Park,7:15,\n", small_seen)
     (rows, options, counts) = each(
       ("b,no\n", "", "1 of 2 timetabled trips recorded, 1 cancelled"),
       ("", "", "1 of 2 timetabled trips recorded, 0 cancelled"),
@@ -474,7 +468,7 @@ test "a cancellation that's set aside exits with 1, and a bad list with 2" with 
 }
 
 fn report_with_list(buses: [Bus], rows: Str) -> Text {
-  write_file("cancelled.csv", "trip,depot\n{rows}")
+  write_list(rows)
   report_on(buses, "--cancelled cancelled.csv")
 }
 
@@ -527,15 +521,13 @@ const punctual_a = "a,1,P,,7:00\na,1,Q,7:05,7:05\na,1,R,7:10,7:10\na,1,S,7:15,\n
 const c_caught_by_d = "c,3,P,,7:20\nc,3,Q,7:25,7:34\nc,3,R,7:39,7:39\nc,3,S,7:44,\n"
   + "d,4,P,,7:30\nd,4,Q,7:35,7:35\nd,4,R,7:40,7:40\nd,4,S,7:45,\n"
 
-fn write_four_trips(seen: Str, other_trips: Str = "") {
-  trips = List.filled_by(4, i => shuttle_trip(["a", "b", "c", "d"][i], "out", 10 * i)).join("")
-  write_file("timetable.csv", "route,direction,trip,stop,arrival,departure\n{trips}{other_trips}")
-  write_file("records.csv", fixtures.records_csv(seen))
+fn four_trips() -> Text {
+  List.filled_by(4, i => rows_along("7,out,{["a", "b", "c", "d"][i]}", "PQRS", 10 * i)).join("")
 }
 
 // The Depot? and Origin columns of the only episode.
 fn answer_without_b(seen: Str, rows: Str = "b,yes", other_trips: Str = "") -> Text {
-  write_four_trips(seen, other_trips)
+  write_day(four_trips() + other_trips, seen)
   result = run_with_list(rows)
   expect result.exit_code == 0 and result.stdout.starts_with("1 episode")
   result.stdout.lines()[4].words().list()[6..].join(" ")
@@ -543,7 +535,7 @@ fn answer_without_b(seen: Str, rows: Str = "b,yes", other_trips: Str = "") -> Te
 
 test "a bunch is traced back to a cancelled trip, and its chart doesn't change" with scenarios {
   with_tool(() => {
-    write_four_trips(punctual_a + c_caught_by_d)
+    write_day(four_trips(), punctual_a + c_caught_by_d)
     expect run_with_list("b,yes", options: "").stdout == """
       1 episode of bunching (3 of 4 timetabled trips recorded, 1 cancelled).
       The depot started 1.
@@ -599,7 +591,7 @@ test "a cover that's in doubt isn't named, and doesn't blame the depot" with sce
   with_tool(() => {
     seen = punctual_a + c_caught_by_d
     expect answer_without_b(seen.replace("7:05", "")) == "can't tell long stop at Q"
-    expect answer_without_b(seen, other_trips: shuttle_trip("e", "out", 15))
+    expect answer_without_b(seen, other_trips: rows_along("7,out,e", "PQRS", 15))
       == "can't tell long stop at Q"
     expect answer_without_b(seen.replace("7:25,7:34", ","))
       == "can't tell cause not established (between P and R)"
@@ -612,7 +604,7 @@ test "a listed trip that was recorded in service isn't blamed, but one on the st
   with_tool(() => {
     expect answer_without_b(punctual_a + c_caught_by_d + "b,2,P,7:05,\n")
       == "yes long stop at Q, after trip b was cancelled"
-    write_four_trips(punctual_a + c_caught_by_d + "b,2,P,,7:10\n")
+    write_day(four_trips(), punctual_a + c_caught_by_d + "b,2,P,,7:10\n")
     result = run_with_list("b,yes\nghost,no")
     expect result.exit_code == 1 and result.stdout.ends_with("  no      long stop at Q\n")
   })
@@ -652,25 +644,14 @@ test "a bus that crept late behind a cancelled trip takes that into its next" wi
   })
 }
 
-// Rows for either file. Each letter of `stops` is a stop, and they're `spacing` minutes apart.
-fn rows_along(first_cells: Str, stops: Str, minute: Int, spacing: Int) -> Text {
-  var rows = ""
-  for call, stop in stops.char_list() {
-    due = clock.show(7 * 3600 + (minute + spacing * call) * 60)
-    rows.add("{first_cells},{stop},{due},{due}\n")
-  }
-
-  rows
-}
-
 test "--stop gives the time and the buses at that stop, and the rest from the episode"
     with scenarios {
   with_tool(() => {
-    trips = rows_along("7,out,a", "PQRST", 0, 10)
-      + rows_along("7,out,b", "PQRST", 10, 10)
-      + rows_along("7,out,c", "PQRST", 20, 10)
-    seen = rows_along("a,1", "PQRST", 9, 10)
-      + rows_along("b,2", "PQRST", 10, 10)
+    trips = rows_along("7,out,a", "PQRST", 0, spacing: 10)
+      + rows_along("7,out,b", "PQRST", 10, spacing: 10)
+      + rows_along("7,out,c", "PQRST", 20, spacing: 10)
+    seen = rows_along("a,1", "PQRST", 9, spacing: 10)
+      + rows_along("b,2", "PQRST", 10, spacing: 10)
       + "c,3,P,7:20,7:20\nc,3,Q,7:30,7:30\nc,3,R,7:36,7:36\nc,3,S,7:41,7:41\nc,3,T,7:51,7:51\n"
     (stop, time, buses) = each(("R", "07:30:00", 2), ("T", "07:50:00", 3))
     expect report_on_rows(trips, seen, "--stop {stop} --brief") == """
@@ -686,18 +667,18 @@ test "--stop gives the time and the buses at that stop, and the rest from the ep
 
 // Each route has a bunch. Routes 7 and 9 cross at R.
 fn three_route_report(options: Str) -> Text {
-  trips = rows_along("7,out,a", "PQRS", 0, 10)
-    + rows_along("7,out,b", "PQRS", 10, 10)
-    + rows_along("9,out,c", "URV", 0, 5)
-    + rows_along("9,out,d", "URV", 10, 5)
-    + rows_along("5,out,e", "XYZ", 0, 5)
-    + rows_along("5,out,f", "XYZ", 10, 5)
-  seen = rows_along("a,1", "PQRS", 9, 10)
-    + rows_along("b,2", "PQRS", 10, 10)
+  trips = rows_along("7,out,a", "PQRS", 0, spacing: 10)
+    + rows_along("7,out,b", "PQRS", 10, spacing: 10)
+    + rows_along("9,out,c", "URV", 0)
+    + rows_along("9,out,d", "URV", 10)
+    + rows_along("5,out,e", "XYZ", 0)
+    + rows_along("5,out,f", "XYZ", 10)
+  seen = rows_along("a,1", "PQRS", 9, spacing: 10)
+    + rows_along("b,2", "PQRS", 10, spacing: 10)
     + "c,3,U,7:00,7:00\nc,3,R,7:05,7:14\nc,3,V,7:19,7:19\n"
-    + rows_along("d,4", "URV", 10, 5)
-    + rows_along("e,5", "XYZ", 8, 5)
-    + rows_along("f,6", "XYZ", 10, 5)
+    + rows_along("d,4", "URV", 10)
+    + rows_along("e,5", "XYZ", 8)
+    + rows_along("f,6", "XYZ", 10)
   report_on_rows(trips, seen, options)
 }
 
@@ -758,7 +739,7 @@ test "a stop with no bunch says so, and one that doesn't exist is refused" with 
       == "No bunching found at U (6 of 6 timetabled trips recorded).\n"
     expect three_route_report("--stop R --gap 59s")
       == "No bunching found at R (6 of 6 timetabled trips recorded).\n"
-    expect run_command("timetable.csv records.csv --stop r")
+    expect run_on_day("--stop r")
       == CommandResult { exit_code: 2, stderr: "bunched: stop r isn't in the timetable\n" }
   })
 }
@@ -768,13 +749,10 @@ test "with --route, a bunch has to be on that route as it passes the stop" with 
     expect three_route_report("--stop R --route 5")
       == "No bunching found at R (2 of 2 timetabled trips recorded).\n"
 
-    (a, b) = (bus("a", 0).waits_at(6, 540), bus("b", 10))
-    buses = [a, b, a.trip_back().starts_late(540), b.trip_back()]
-    write_file("timetable.csv", fixtures.timetable_csv(buses).replace("7,inbound", "8,inbound"))
-    write_file("records.csv", fixtures.records_csv(fixtures.record_rows(buses)))
-    expect run_command("timetable.csv records.csv --stop S2 --route 7").stdout
+    write_change_of_route()
+    expect run_on_day("--stop S2 --route 7").stdout
       == "No bunching found at S2 (2 of 2 timetabled trips recorded).\n"
-    expect run_command("timetable.csv records.csv --stop S6 --route 8 --brief").stdout
+    expect run_on_day("--stop S6 --route 8 --brief").stdout
       .ends_with("Origin\n1  8 inbound  07:55:00      2     10  no      long stop at S6\n")
   })
 }
@@ -782,12 +760,15 @@ test "with --route, a bunch has to be on that route as it passes the stop" with 
 test "a bunch that's estimated at a stop keeps a cancellation from the other direction"
     with scenarios {
   with_tool(() => {
-    seen = rows_along("a,1", "PQRS", 0, 5)
+    seen = rows_along("a,1", "PQRS", 0)
       + "c,3,P,7:20,7:20\nc,3,Q,7:25,7:25\nc,3,R,7:30,7:39\nc,3,S,7:44,7:44\n"
-      + rows_along("d,4", "PQRS", 30, 5)
-      + rows_along("e,3", "SRQP", 44, 5)
+      + rows_along("d,4", "PQRS", 30)
+      + rows_along("e,3", "SRQP", 44)
       + "f,4,S,7:45,7:45\nf,4,R,7:50,7:50\nf,4,P,8:00,8:00\n"
-    write_four_trips(seen, shuttle_trip("e", "in", 35) + shuttle_trip("f", "in", 45))
+    write_day(
+      four_trips() + rows_along("7,in,e", "SRQP", 35) + rows_along("7,in,f", "SRQP", 45),
+      seen,
+    )
     expect run_with_list("b,yes\n", "--stop Q --brief").stdout == """
       1 episode of bunching at Q (5 of 6 timetabled trips recorded, 1 cancelled).
       The depot started 1.
@@ -819,18 +800,18 @@ test "a bunch that passes a stop both ways has two rows, but counts once" with s
 
 // Bus A goes out, in and out again, and bus B is due ten minutes behind it.
 fn three_trips_each(route_of_b2: Str = "1") -> Text {
-  rows_along("1,out,a1", "PQR", 0, 5)
-    + rows_along("1,in,a2", "RQP", 12, 5)
-    + rows_along("1,out,a3", "PQR", 24, 5)
-    + rows_along("1,out,b1", "PQR", 10, 5)
-    + rows_along("{route_of_b2},in,b2", "RQP", 22, 5)
-    + rows_along("1,out,b3", "PQR", 34, 5)
+  rows_along("1,out,a1", "PQR", 0)
+    + rows_along("1,in,a2", "RQP", 12)
+    + rows_along("1,out,a3", "PQR", 24)
+    + rows_along("1,out,b1", "PQR", 10)
+    + rows_along("{route_of_b2},in,b2", "RQP", 22)
+    + rows_along("1,out,b3", "PQR", 34)
 }
 
 // The records of one of those trips for each bus, with A nine minutes late.
 fn close_on(trip: Int) -> (Text, Text) {
   (stops, minute) = (if trip == 2 { "RQP" } else { "PQR" }, 12 * (trip - 1))
-  (rows_along("a{trip},A", stops, minute + 9, 5), rows_along("b{trip},B", stops, minute + 10, 5))
+  (rows_along("a{trip},A", stops, minute + 9), rows_along("b{trip},B", stops, minute + 10))
 }
 
 fn one_late_pullout(coverage: Str) -> Text {
@@ -857,23 +838,23 @@ test "a bunch counts once across a trip that's unrecorded, or on another route" 
 test "and across a stray record between trips" with scenarios {
   with_tool(() => {
     ((a1, b1), (a2, b2)) = (close_on(1), close_on(2))
-    trips = three_trips_each() + rows_along("9,out,z", "RXY", 0, 5)
+    trips = three_trips_each() + rows_along("9,out,z", "RXY", 0)
     expect report_on_rows(trips, a1 + b1 + "z,B,R,,7:21\n" + a2 + b2) == one_late_pullout("5 of 7")
   })
 }
 
 test "buses that are apart after an unrecorded trip may bunch anew" with scenarios {
   with_tool(() => {
-    trips = rows_along("1,out,a1", "PQR", 0, 5)
-      + rows_along("1,in,a2", "RQP", 22, 5)
-      + rows_along("1,out,a3", "PQR", 40, 5)
-      + rows_along("1,out,b1", "PQR", 10, 5)
-      + rows_along("1,in,b2", "RQP", 32, 5)
-      + rows_along("1,out,b3", "PQR", 50, 5)
+    trips = rows_along("1,out,a1", "PQR", 0)
+      + rows_along("1,in,a2", "RQP", 22)
+      + rows_along("1,out,a3", "PQR", 40)
+      + rows_along("1,out,b1", "PQR", 10)
+      + rows_along("1,in,b2", "RQP", 32)
+      + rows_along("1,out,b3", "PQR", 50)
     (a1, b1) = close_on(1)
-    seen = rows_along("a2,A", "RQP", 22, 5)
+    seen = rows_along("a2,A", "RQP", 22)
       + "a3,A,P,7:40,7:40\na3,A,Q,7:45,7:54\na3,A,R,7:59,7:59\n"
-      + rows_along("b3,B", "PQR", 50, 5)
+      + rows_along("b3,B", "PQR", 50)
     expect report_on_rows(trips, a1 + b1 + seen) == """
       2 episodes of bunching (5 of 6 timetabled trips recorded).
       The depot started 1.
@@ -890,7 +871,7 @@ test "buses that are apart after an unrecorded trip may bunch anew" with scenari
 fn caught_at_q(a_leaves_q: Str, b_leaves_q: Str) -> Text {
   seen = "a1,A,P,7:07,7:07\na1,A,Q,7:14,{a_leaves_q}\na1,A,R,7:19,7:28\na1,A,S,7:33,7:33\n"
     + "b1,B,P,7:10,7:10\nb1,B,Q,7:15,{b_leaves_q}\nb1,B,R,7:29,7:29\nb1,B,S,7:34,7:34\n"
-  report_on_rows(shuttle_trip("a1", "out", 0) + shuttle_trip("b1", "out", 10), seen)
+  report_on_rows(rows_along("7,out,a1", "PQRS", 0) + rows_along("7,out,b1", "PQRS", 10), seen)
 }
 
 test "a missed departure doesn't put a bunch down to a stop that came after it" with scenarios {
@@ -911,8 +892,8 @@ test "a missed departure doesn't put a bunch down to a stop that came after it" 
 // Bus A works trip w, has only times on the stands on trip y, and then leaves nine minutes late.
 fn seen_on_stands(w_minute: Int, y_minute: Int, stand_rows: Str) -> Text {
   (a1, b1) = close_on(1)
-  trips = rows_along("1,out,w", "PQR", w_minute, 5) + rows_along("1,in,y", "RQP", y_minute, 5)
-  seen = rows_along("w,A", "PQR", w_minute, 5) + stand_rows + a1 + b1
+  trips = rows_along("1,out,w", "PQR", w_minute) + rows_along("1,in,y", "RQP", y_minute)
+  seen = rows_along("w,A", "PQR", w_minute) + stand_rows + a1 + b1
   report_on_rows(trips + three_trips_each(), seen)
 }
 
@@ -941,25 +922,23 @@ test "a missed first stop leaves in doubt only a depot that may be at fault" wit
     // The minutes at which A's earlier trip is due and recorded.
     (due, seen, answer) =
       each((-20, -20, "no    "), (-12, -6, "can't tell"), (-90, -90, "can't tell"))
-    trips = three_trips_each() + rows_along("1,in,x", "RQP", due, 5)
+    trips = three_trips_each() + rows_along("1,in,x", "RQP", due)
     rows = first_seen_at_q + close_on(1).1
-    expect report_on_rows(trips, rows_along("x,A", "RQP", seen, 5) + rows)
-      .ends_with(before_q(answer))
+    expect report_on_rows(trips, rows_along("x,A", "RQP", seen) + rows).ends_with(before_q(answer))
     expect report_on_rows(trips, rows).ends_with(before_q("can't tell"))
   })
 }
 
 test "on a trip that isn't a pullout, only a cancellation leaves it in doubt" with scenarios {
   with_tool(() => {
-    var trips = "route,direction,trip,stop,arrival,departure,pullout\n"
+    var trips = ""
     for (name, minute) in [("c", -20), ("d", -10), ("a1", 0), ("b1", 10)] {
       pullout = if name == "c" { "yes" } else { "" }
-      trips.add(rows_along("1,out,{name}", "PQR", minute, 5).replace("\n", ",{pullout}\n"))
+      trips.add(rows_along("1,out,{name}", "PQR", minute).replace("\n", ",{pullout}\n"))
     }
 
-    seen = rows_along("c,C", "PQR", -20, 5) + first_seen_at_q + close_on(1).1
-    write_file("timetable.csv", trips)
-    write_file("records.csv", fixtures.records_csv(seen))
+    seen = rows_along("c,C", "PQR", -20) + first_seen_at_q + close_on(1).1
+    write_day(trips, seen, has_pullouts: true)
     (rows, answer) =
       each(("", "no    "), ("d,no", "no    "), ("d,yes", "can't tell"), ("d,", "can't tell"))
     expect run_with_list(rows).stdout.ends_with(before_q(answer))
@@ -970,9 +949,10 @@ test "a shuttle that's one trip for over twelve hours has no invented bunch" wit
   with_tool(() => {
     laps = each(12, 13)
     stops = "PQR".repeat(laps)
-    trips = rows_along("1,out,a1", stops, 0, 20) + rows_along("1,out,b1", stops, 10, 20)
-    a1 = "a1,A,P,7:00,7:00\na1,A,Q,7:20,7:29\n" + rows_along("a1,A", stops[2..], 49, 20)
-    expect report_on_rows(trips, a1 + rows_along("b1,B", stops, 10, 20)) == """
+    trips =
+      rows_along("1,out,a1", stops, 0, spacing: 20) + rows_along("1,out,b1", stops, 10, spacing: 20)
+    a1 = "a1,A,P,7:00,7:00\na1,A,Q,7:20,7:29\n" + rows_along("a1,A", stops[2..], 49, spacing: 20)
+    expect report_on_rows(trips, a1 + rows_along("b1,B", stops, 10, spacing: 20)) == """
       1 episode of bunching (2 of 2 timetabled trips recorded).
       The depot started none.
 

@@ -131,7 +131,7 @@ fn is_row_of(row: Str, each: Bus, call: Int) -> Bool {
 fn origin_beside_express(stopping: Bus, express: Bus) -> Origin {
   buses = [stopping, express]
   day = fixtures.runs_from(
-    as_express(fixtures.timetable_csv(buses), express),
+    as_express(fixtures.timetable_csv(fixtures.timetable_rows(buses)), express),
     as_express(fixtures.record_rows(buses), express),
   )
   trace_back(episodes.find(day, 120)[0].first_gap(), day, 120)

@@ -48,7 +48,7 @@ fn cell(time: Int, edit rng: random.Rng) -> Text {
 
 fn files_of(buses: [Bus]) -> Files {
   Files {
-    timetable: fixtures.timetable_csv(buses),
+    timetable: fixtures.timetable_csv(fixtures.timetable_rows(buses)),
     records: fixtures.record_rows(buses).lines().map(row => "{row}"),
   }
 }
