@@ -132,6 +132,22 @@ pub fn rows_along(
   rows
 }
 
+// Bus A goes out, in and out again, and bus B is due ten minutes behind it.
+pub fn three_trips_each(route_of_b2: Str = "1") -> Text {
+  rows_along("1,out,a1", "PQR", 0)
+    + rows_along("1,in,a2", "RQP", 12)
+    + rows_along("1,out,a3", "PQR", 24)
+    + rows_along("1,out,b1", "PQR", 10)
+    + rows_along("{route_of_b2},in,b2", "RQP", 22)
+    + rows_along("1,out,b3", "PQR", 34)
+}
+
+// The records of one of those trips for each bus, with A nine minutes late.
+pub fn close_on(trip: Int) -> (Text, Text) {
+  (stops, minute) = (if trip == 2 { "RQP" } else { "PQR" }, 12 * (trip - 1))
+  (rows_along("a{trip},A", stops, minute + 9), rows_along("b{trip},B", stops, minute + 10))
+}
+
 pub fn timetable_csv(rows: Str, has_pullouts: Bool = false) -> Text {
   "route,direction,trip,stop,arrival,departure{if has_pullouts { ",pullout" } else { "" }}\n{rows}"
 }
