@@ -1,6 +1,6 @@
 // Runs the command, to see what it counts as one episode.
 import server/scenarios
-import ./fixtures { Bus, bus, close_on, rows_along, three_trips_each }
+import ./fixtures { Bus, bus, close_on, rows_along, three_trips_each, two_trips }
 import ./main { report_on, report_on_rows, with_tool }
 
 test "three buses at once are one episode, with the cause of each meeting" with scenarios {
@@ -152,12 +152,53 @@ test "buses that are apart after an unrecorded trip may bunch anew" with scenari
   })
 }
 
+test "trips that are scheduled together end a bunch only if it's recorded apart" with scenarios {
+  with_tool(() => {
+    // Each trip's stops, the minute at which it's due, and how late it runs on each route.
+    duties = [
+      ("a", "PQR", 0, [9, 9]),
+      ("b", "PQR", 10, [0, 0]),
+      ("c", "RQP", 21, [0, 0]),
+      ("d", "RQP", 22, [0, 5]),
+      ("e", "PQR", 33, [9, 9]),
+      ("f", "PQR", 43, [0, 0]),
+    ]
+    var trips = "", seen = ""
+    for route, buses in [["A", "B"], ["C", "D"]] {
+      for index, (name, stops, minute, late) in duties {
+        (trip, due) = ("{name}{route + 1}", 120 * route + minute)
+        direction = if stops == "PQR" { "out" } else { "in" }
+        trips.add(rows_along("{route + 1},{direction},{trip}", stops, due))
+        seen.add(rows_along("{trip},{buses[index % 2]}", stops, due + late[route]))
+      }
+    }
+
+    expect report_on_rows(trips, seen) == """
+      3 episodes of bunching (12 of 12 timetabled trips recorded).
+      The depot started 2.
+
+      #  Route  Bunched   Buses  Stops  Depot?  Origin
+      1  1 out  07:10:00      2      6  yes     late pullout at P
+      2  2 out  09:10:00      2      3  yes     late pullout at P
+      3  2 out  09:43:00      2      3  no      late start at P
+
+      """
+  })
+}
+
+test "two buses that are due to meet at their last stop aren't bunched before it" with scenarios {
+  with_tool(() => {
+    trips = rows_along("1,out,a1", "PQR", 0, spacing: 9) + rows_along("1,out,b1", "PQR", 10)
+    expect report_on_rows(trips, rows_along("a1,A", "PQR", 9) + rows_along("b1,B", "PQR", 10), "")
+      == "No bunching found (2 of 2 timetabled trips recorded).\n"
+  })
+}
+
 test "a shuttle that's one trip for over twelve hours has no invented bunch" with scenarios {
   with_tool(() => {
     laps = each(12, 13)
     stops = "PQR".repeat(laps)
-    trips =
-      rows_along("1,out,a1", stops, 0, spacing: 20) + rows_along("1,out,b1", stops, 10, spacing: 20)
+    trips = two_trips(stops, spacing: 20)
     a1 = "a1,A,P,7:00,7:00\na1,A,Q,7:20,7:29\n" + rows_along("a1,A", stops[2..], 49, spacing: 20)
     expect report_on_rows(trips, a1 + rows_along("b1,B", stops, 10, spacing: 20)) == """
       1 episode of bunching (2 of 2 timetabled trips recorded).

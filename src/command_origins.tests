@@ -1,7 +1,89 @@
 // Runs the command, to see which origin it names and what it answers for the depot.
-import server/scenarios
-import ./fixtures { Bus, close_on, rows_along, three_trips_each }
-import ./main { report_on_rows, run_with_list, with_tool, write_day }
+import server/scenarios { CommandResult }
+import ./fixtures { Bus, close_on, rows_along, three_trips_each, two_trips }
+import ./main { report_on_rows, run_on_day, run_with_list, with_tool, write_day }
+
+test "a small late pullout is the origin, and the long stop after it is named too" with scenarios {
+  with_tool(() => {
+    seen = "a1,A,P,7:02,7:02\na1,A,Q,7:07,7:14\na1,A,S,7:24,7:26\na1,A,T,7:31,7:31\n"
+      + rows_along("b1,B", "PQRST", 10)
+    expect report_on_rows(two_trips("PQRST"), seen, "") == """
+      1 episode of bunching (2 of 2 timetabled trips recorded).
+      The depot started 1.
+
+      #  Route  Bunched   Buses  Stops  Depot?  Origin
+      1  1 out  07:15:00      2      4  yes     late pullout at P
+
+      In a chart, the first bus to pass is on the left. = is a collapsed gap, + is a bus outside the
+      episode, and a small letter or ~ is an estimate.
+
+      Episode 1: route 1 out, 07:15:00 to 07:31:00
+
+        Bunched   bus B was 1m00s behind bus A at Q
+        Origin    late pullout at P
+                  Bus A on trip a1 left at 07:02:00, 2m00s late.
+                  The gap went from 10m00s to 8m00s.
+                  More was lost later: long stop at Q.
+                  Bus A on trip a1 stood from 07:07:00 to 07:14:00, 7m00s longer than timetabled.
+        Depot?    yes
+
+        Route 1 out
+        A is bus A on trip a1
+        B is bus B on trip b1
+
+        Stop  First bus  Spacing (20s a column)     Gaps
+        P     07:02:00   A.......................B  A 8m00s B   ORIGIN A: late pullout
+        Q     07:14:00   A==B                       A 1m00s B
+        R     07:19:00~  a==B                       a ~1m00s B
+        S     07:25:00   B==A                       B 1m00s A   B passes A
+        T     07:30:00   B==A                       B 1m00s A
+
+      """
+  })
+}
+
+test "a follower that gains time is early only if it gets ahead of its time" with scenarios {
+  with_tool(() => {
+    trips = two_trips("PQR", spacing: 15)
+      + rows_along("2,out,a2", "PQR", 60, spacing: 15)
+      + rows_along("2,out,b2", "PQR", 70, spacing: 15)
+    seen = rows_along("a1,A", "PQR", 9, spacing: 15)
+      + "b1,B,P,7:19,7:19\n"
+      + rows_along("b1,B", "QR", 25, spacing: 15)
+      + rows_along("a2,C", "PQR", 60, spacing: 15)
+      + "b2,D,P,8:10,8:10\n"
+      + rows_along("b2,D", "QR", 76, spacing: 15)
+    expect report_on_rows(trips, seen) == """
+      2 episodes of bunching (4 of 4 timetabled trips recorded).
+      The depot started none.
+
+      #  Route  Bunched   Buses  Stops  Depot?  Origin
+      1  1 out  07:25:00      2      2  no      follower making up time between P and Q
+      2  2 out  08:16:00      2      2  no      early follower between P and Q
+
+      """
+  })
+}
+
+test "two possible origins establish no cause, and nor do estimates alone" with scenarios {
+  with_tool(() => {
+    trips =
+      two_trips("PQRS") + rows_along("2,out,a2", "PQR", 60) + rows_along("2,out,b2", "PQR", 70)
+    seen = rows_along("a1,A", "PQRS", 5, waits: [0, 540])
+      + rows_along("b1,B", "RS", 25)
+      + "a2,C,P,8:00,8:00\na2,C,R,8:28,8:28\n"
+      + rows_along("b2,D", "PQR", 70)
+    expect report_on_rows(trips, seen) == """
+      2 episodes of bunching (4 of 4 timetabled trips recorded).
+      The depot started none. For 2, the records can't tell.
+
+      #  Route  Bunched   Buses  Stops  Depot?      Origin
+      1  1 out  07:25:00      2      2  can't tell  cause not established (at P)
+      2  2 out  08:15:00      2      1  can't tell  cause not established (seen only in estimated times)
+
+      """
+  })
+}
 
 // Bus 1 works trip a1 from P to S, a2 back again and perhaps a3. Bus 2 is due ten minutes behind it
 // on b2 or b3, and keeps to time.
@@ -259,6 +341,44 @@ test "a bus that was seen on the stands of another trip didn't come from the dep
   })
 }
 
+// Trip x ends at P nearly two hours before trip a leaves there, and its bus stands there in
+// between. Returns the timetable's rows, with their pullouts marked, and the records.
+fn long_stand(route: Int, buses: (Text, Text), is_a_marked: Bool) -> (Text, Text) {
+  minute = 60 * (route - 1)
+  trips = with_pullout(rows_along("{route},in,x{route}", "RQP", minute - 120), true)
+    + with_pullout(rows_along("{route},out,a{route}", "PQR", minute), is_a_marked)
+    + with_pullout(rows_along("{route},out,b{route}", "PQR", minute + 10), true)
+  seen = rows_along("x{route},{buses.0}", "RQP", minute - 120)
+    + rows_along("a{route},{buses.0}", "PQR", minute - 108, waits: [117 * 60])
+    + rows_along("b{route},{buses.1}", "PQR", minute + 10)
+  (trips, seen)
+}
+
+// Adds the pullout column to one trip's rows.
+fn with_pullout(rows: Str, is_marked: Bool) -> Text {
+  (first, rest) = rows.cut('\n')
+  "{first},{if is_marked { "yes" } else { "" }}\n{(rest else "").replace("\n", ",\n")}"
+}
+
+test "a long stand is taken for the depot's only before a marked pullout" with scenarios {
+  with_tool(() => {
+    marked = long_stand(1, ("A", "B"), is_a_marked: true)
+    unmarked = long_stand(2, ("C", "D"), is_a_marked: false)
+    write_day(marked.0 + unmarked.0, marked.1 + unmarked.1, has_pullouts: true)
+    expect run_on_day("--brief") == CommandResult {
+      stdout: """
+        2 episodes of bunching (6 of 6 timetabled trips recorded).
+        The depot started 1.
+
+        #  Route  Bunched   Buses  Stops  Depot?  Origin
+        1  1 out  07:10:00      2      3  yes     late pullout at P
+        2  2 out  08:10:00      2      3  no      late start at P
+
+        """,
+    }
+  })
+}
+
 // Bus A isn't recorded until Q, where it's nine minutes late and just ahead of bus B.
 const first_seen_at_q = "a1,A,Q,7:14,7:14\na1,A,R,7:19,7:19\n"
 
@@ -280,8 +400,7 @@ test "on a trip that isn't a pullout, only a cancellation leaves it in doubt" wi
   with_tool(() => {
     var trips = ""
     for (name, minute) in [("c", -20), ("d", -10), ("a1", 0), ("b1", 10)] {
-      pullout = if name == "c" { "yes" } else { "" }
-      trips.add(rows_along("1,out,{name}", "PQR", minute).replace("\n", ",{pullout}\n"))
+      trips.add(with_pullout(rows_along("1,out,{name}", "PQR", minute), name == "c"))
     }
 
     seen = rows_along("c,C", "PQR", -20) + first_seen_at_q + close_on(1).1

@@ -132,6 +132,11 @@ pub fn rows_along(
   rows
 }
 
+// Trips a1 and b1 of route 1, which are due to start at 07:00 and 07:10.
+pub fn two_trips(stops: Str, spacing: Int = 5) -> Text {
+  rows_along("1,out,a1", stops, 0, spacing) + rows_along("1,out,b1", stops, 10, spacing)
+}
+
 // Bus A goes out, in and out again, and bus B is due ten minutes behind it.
 pub fn three_trips_each(route_of_b2: Str = "1") -> Text {
   rows_along("1,out,a1", "PQR", 0)

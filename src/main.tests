@@ -1,7 +1,7 @@
 // These tests run the real main on a simulated machine, to try its files, options and exit codes.
 // The command_*.tests files use the same helpers to try what it reports.
 import server/scenarios { CommandResult, run_command, write_file }
-import ./fixtures { Bus, bus, record_rows, timetable_rows }
+import ./fixtures { Bus, bus, record_rows, rows_along, timetable_rows, two_trips }
 
 pub const small_trips = "7,out,a,Mill,,7:00\n7,out,a,Park,7:05,\n"
 pub const small_seen = "a,1,Mill,,7:01\n"
@@ -66,6 +66,38 @@ test "a record that's set aside is named, and the run goes on to exit with 1" wi
     result = run_on_day()
     expect result.exit_code == 1 and result.stdout.starts_with("No bunching")
     expect result.stderr == "bunched: records.csv:3: set aside: trip z isn't in the timetable\n"
+  })
+}
+
+test "a tracker's clock may wrap at midnight, and a wild time there is set aside" with scenarios {
+  with_tool(() => {
+    midnight = 17 * 60
+    trips = rows_along("1,out,a1", "PQRS", midnight - 10) + rows_along("1,out,b1", "PQRS", midnight)
+    seen = "a1,A,P,23:59,23:59\na1,A,Q,0:04,0:04\na1,A,R,0:09,0:09\na1,A,S,0:14,0:14\n"
+      + "b1,B,P,0:00,0:00\nb1,B,Q,0:05,0:05\nb1,B,R,0:10,3:10\nb1,B,S,0:15,0:15\n"
+    write_day(trips, seen)
+    result = run_on_day("--brief")
+    expect result.exit_code == 1 and result.stderr.starts_with("bunched: records.csv:8: set aside")
+    expect result.stdout == """
+      1 episode of bunching (2 of 2 timetabled trips recorded).
+      The depot started 1.
+
+      #  Route  Bunched   Buses  Stops  Depot?  Origin
+      1  1 out  24:00:00      2      4  yes     late pullout at P
+
+      """
+  })
+}
+
+test "records of two dates are refused at the first row of the second" with scenarios {
+  with_tool(() => {
+    write_day(two_trips("PQR"), "")
+    seen = "2027-01-07,a1,A,P,,7:09\n2027-01-08,b1,B,P,,7:10\n"
+    write_file("records.csv", "date,{fixtures.records_csv(seen)}")
+    expect run_on_day() == CommandResult {
+      exit_code: 2,
+      stderr: "bunched: records.csv:3: the date changes. Give one day at a time\n",
+    }
   })
 }
 

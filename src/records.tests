@@ -70,7 +70,7 @@ test "an unknown trip or stop is set aside" {
 }
 
 test "two days' records are refused" {
-  text = "date,trip,bus,stop,arrival,departure\nMon,a,1,Hub,,7:00\nTue,a,2,Hub,,7:00\n"
+  text = "date," + fixtures.records_csv("Mon,a,1,Hub,,7:00\nTue,a,2,Hub,,7:00\n")
   expect parse(text, timetable.parse(timetable_text)) fails BadLine { line: 3, .. }
 }
 
