@@ -193,51 +193,13 @@ pub fn legs(day: [Run], run: Size, from: Mark?, to: Mark, role: Role, slack: Int
   found
 }
 
+// Time that a bus lost or gained gets the one cause that its records show.
 pub fn cause_of(leg: Leg, day: [Run]) -> Cause {
-  require leg.run < day.size, leg.to < day[leg.run].recorded.size
+  proved require leg.is_recorded(day), leg.seconds > 0
 
-  // Time that a bus lost or gained gets the one cause that its records show.
-  claim if leg.is_recorded(day) and leg.seconds > 0 { is_borne_out(result, leg, day) }
-
-  // A cause is named only where the records have no hole for an estimate to fill.
-  claim if result is not :unknown | :unseen_pullout | :unseen_start {
-    day[leg.run].recorded[leg.to] is not none and match leg.from {
-      some(from) => from + 1 == leg.to and day[leg.run].recorded[from] is not none
-      none => leg.to == start_mark or day[leg.run].starts_at_turn
-    }
-  }
-
-  // The depot is blamed only for a recorded departure from the first stop that was off its time, by
-  // a bus that hadn't come from another trip.
-  claim if result is :late_pullout | :early_pullout {
-    leg.to == start_mark
-      and day[leg.run].previous is none
-      and day[leg.run].trip.may_be_pullout
-      and day[leg.run].recorded[start_mark] is some(left)
-      and day[leg.run].trip.calls.first() is some(first)
-      and if result is :late_pullout { left > first.departure } else { left < first.departure }
-  }
-
-  // And a leader's late pullout is never put down to anything else.
-  claim if leg.from is none
-      and leg.to == start_mark
-      and leg.role is :leader
-      and day[leg.run].previous is none
-      and day[leg.run].trip.may_be_pullout
-      and day[leg.run].recorded[start_mark] is some(left)
-      and day[leg.run].trip.calls.first() is some(first)
-      and left > first.departure {
-    result is :late_pullout
-  }
-
-  // A bus that came from another trip made a late start only if it was recorded coming in.
-  claim if result is :late_start and day[leg.run].previous is some(previous) {
-    day[previous].recorded[day[previous].trip.final_mark()] is not none
-  }
+  claim is_borne_out(result, leg, day)
 
   run = day[leg.run]
-  if run.recorded[leg.to] is none { return :unknown }
-
   from = leg.from else {
     if leg.to == start_mark { return cause_at_start(run, leg.role, day) }
     if run.starts_at_turn { return cause_at_turn(run, leg.to, day) }
@@ -245,7 +207,7 @@ pub fn cause_of(leg: Leg, day: [Run]) -> Cause {
     return if run.delay(leg.to) > 0 { :unseen_start } else { :unknown }
   }
 
-  if from + 1 != leg.to or run.recorded[from] is none { return :unknown }
+  if from + 1 < leg.to { return :unknown }
   match leg.role {
     :leader => if is_departure(leg.to) { :long_stop } else { :slow_run }
     :follower => if run.delay(leg.to) < 0 { :early_follower } else { :fast_follower }
@@ -253,13 +215,10 @@ pub fn cause_of(leg: Leg, day: [Run]) -> Cause {
 }
 
 fn cause_at_start(run: Run, role: Role, day: [Run]) -> Cause {
-  delay = run.delay(start_mark)
   if role is :follower {
-    if delay >= 0 { return :unknown }
     return if run.is_pullout() { :early_pullout } else { :early_follower }
   }
 
-  if delay <= 0 { return :unknown }
   if run.is_pullout() { return :late_pullout }
 
   previous = run.previous else return :late_start

@@ -327,7 +327,8 @@ pub spec fn Finding.is_fair_to_depot(self, day: [Run]) -> Bool {
 
 // The harm to rule out is a "yes" that the depot could disprove from the records. So whatever the
 // trace did, one of the two buses was recorded leaving a first stop off its time, on a trip that
-// may start from the depot, after an hour in which it was recorded nowhere.
+// may start from the depot, after an hour in which it wasn't recorded in service. It may have been
+// recorded on a stand in that hour.
 spec fn Meeting.is_fair_to_depot(self, day: [Run]) -> Bool {
   if @origin is some(origin)
       and (origin.inherited else origin.began).cause is :late_pullout | :early_pullout {

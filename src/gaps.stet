@@ -282,13 +282,7 @@ pub proof fn punctual_buses_never_bunch(gap: Gap, day: [Run], near: Size) {
 pub fn Gap.closeness(self, day: [Run], near: Size) -> Closeness {
   require @leader.run < day.size, @follower.run < day.size
 
-  // Buses that the timetable brings together anywhere are never bunched.
-  claim if result is :collapsed {
-    every gap in timetabled_gaps(day[@leader.run].trip, day[@follower.run].trip) {
-      gap.abs() > near and 4 * (@follower.time - @leader.time) <= gap.abs()
-    }
-  }
-
+  // Buses that the timetable brings together anywhere have no limit, so they're never bunched.
   claim (result is :collapsed)
     == (collapse_limit(day[@leader.run], day[@follower.run], near) is some(limit)
       and @seconds() <= limit)

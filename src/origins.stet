@@ -327,8 +327,9 @@ fn delays_before_missed_times(incident: Incident, day: [Run]) -> List<Source> {
 }
 
 fn explain(leg: Leg, day: [Run]) -> Incident {
-  claim result.leg == leg
-  claim if leg.is_recorded(day) and leg.seconds > 0 { result.is_borne_out(day) }
+  proved require leg.is_recorded(day), leg.seconds > 0
+
+  claim result.leg == leg and result.is_borne_out(day)
 
   Incident { leg, cause: causes.cause_of(leg, day) }
 }
