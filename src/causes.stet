@@ -1,28 +1,52 @@
 // Names what a bus did between two of its recorded times. Nothing here looks at an estimate.
+import ./doubts { Doubt }
 import ./runs { Run }
 import ./timetable { Mark, is_departure, start_mark }
+import ./verdicts { Verdict }
 
 // A gap closes when its leader loses time, or its follower gains some.
 pub type Role = leader | follower
 
-pub table Cause    | title: Str {
-  late_pullout     | "late pullout"
-  late_inbound     | "late from its last trip"
-  late_start       | "late start"
-  long_stop        | "long stop"
-  slow_run         | "slow running"
-  early_pullout    | "early follower from the depot"
-  early_follower   | "early follower"
-  fast_follower    | "follower making up time"
-  early_turnaround | "early turnaround"  // it rejoined early, or was held where it turned
-  late_into_turn   | "early turnaround"  // it rejoined late, because it reached the turn late
-  unseen_turn      | "early turnaround"  // it rejoined late, and the turn's records don't say why
-  gradual          | "gradual drift"
-  unseen_inbound   | "cause not established"  // it left late, and wasn't recorded coming in
-  unseen_pullout   | "cause not established"  // it came from the depot, and its start was missed
-  unseen_start     | "cause not established"  // any other trip's start was missed, and it was late
-  in_doubt         | "cause not established"  // it depends on when time was lost in a hole
-  unknown          | "cause not established"
+pub type Cause =
+  | late_pullout
+  | late_inbound
+  | late_start
+  | long_stop
+  | slow_run
+  | early_pullout
+  | early_follower
+  | fast_follower
+  | early_turnaround  // it rejoined early, or was held where it turned
+  | late_into_turn    // it rejoined late, because it reached the turn late
+  | unseen_turn       // it rejoined late, and the turn's records don't say why
+  | gradual
+  | unknown(Doubt)
+
+pub fn Cause.title(self) -> Str {
+  match self {
+    :late_pullout => "late pullout"
+    :late_inbound => "late from its last trip"
+    :late_start => "late start"
+    :long_stop => "long stop"
+    :slow_run => "slow running"
+    :early_pullout => "early follower from the depot"
+    :early_follower => "early follower"
+    :fast_follower => "follower making up time"
+    :early_turnaround | :late_into_turn | :unseen_turn => "early turnaround"
+    :gradual => "gradual drift"
+    :unknown(_) => doubts.title
+  }
+}
+
+// The depot's answer for this cause alone, whatever lies behind it.
+pub fn Cause.depot(self) -> Verdict {
+  match self {
+    :late_pullout | :early_pullout => :at_fault
+    :late_inbound | :late_start | :long_stop | :slow_run | :gradual => :not_at_fault
+    :early_follower | :fast_follower => :not_at_fault
+    :early_turnaround | :late_into_turn | :unseen_turn => :not_at_fault
+    :unknown(doubt) => doubt.depot
+  }
 }
 
 // Whether the records show that the bus brought its lateness from its last trip.
@@ -30,11 +54,10 @@ pub fn Cause.is_carried_over(self) -> Bool { self is :late_inbound | :late_into_
 
 // Whether it may have, but went unrecorded where that would show.
 pub fn Cause.may_be_carried_over(self) -> Bool {
-  self is :unseen_inbound | :unseen_turn | :unseen_start
+  self is :unseen_turn or (self is :unknown(doubt) and doubt.hides_last_trip)
 }
 
-// Whether the time went in a hole in the trip's own records, or before the first of them.
-pub fn Cause.is_in_hole(self) -> Bool { self is :unknown | :unseen_pullout | :unseen_start }
+pub fn Cause.is_in_hole(self) -> Bool { self is :unknown(doubt) and doubt.is_in_hole }
 
 // From one recorded time of a run to its next. The first leg has no `from`: it covers whatever
 // happened before the bus was first seen on the trip.
@@ -68,14 +91,19 @@ pub spec fn is_borne_out(cause: Cause, leg: Leg, day: [Run]) -> Bool {
     if leg.to == start_mark { return is_start_borne_out(cause, run, late, day) }
     if run.starts_at_turn { return is_turn_borne_out(cause, run, leg.to, day) }
     if run.previous is none and run.trip.may_be_pullout {
-      return late != 0 and cause is :unseen_pullout
+      return late != 0 and cause is :unknown(:unseen_pullout)
     }
 
-    return (late > 0 and cause is :unseen_start) or (late < 0 and cause is :unknown)
+    return (late > 0 and cause is :unknown(:unseen_late_start))
+      or (late < 0 and cause is :unknown(:unseen_early_start))
   }
 
   late_before = run.lateness(from) else return false
-  if from + 1 < leg.to { return cause is :unknown }
+  if from + 1 < leg.to {
+    return (late > late_before and cause is :unknown(:lost_in_hole))
+      or (late < late_before and cause is :unknown(:gained_in_hole))
+  }
+
   match cause {
     :long_stop => leg.to % 2 == 1 and late > late_before
     :slow_run => leg.to % 2 == 0 and late > late_before
@@ -97,7 +125,7 @@ spec fn is_start_borne_out(cause: Cause, run: Run, late: Int, day: [Run]) -> Boo
       and not is_from_depot
       and not is_held_up_by_last_trip(run, day)
       and not came_in_unseen(run, day)
-    :unseen_inbound =>
+    :unknown(:unseen_inbound) =>
       late > 0 and not is_held_up_by_last_trip(run, day) and came_in_unseen(run, day)
     else => false
   }
@@ -203,11 +231,14 @@ pub fn cause_of(leg: Leg, day: [Run]) -> Cause {
   from = leg.from else {
     if leg.to == start_mark { return cause_at_start(run, leg.role, day) }
     if run.starts_at_turn { return cause_at_turn(run, leg.to, day) }
-    if run.is_pullout() { return :unseen_pullout }
-    return if run.delay(leg.to) > 0 { :unseen_start } else { :unknown }
+    if run.is_pullout() { return :unknown(:unseen_pullout) }
+    return :unknown(if run.delay(leg.to) > 0 { :unseen_late_start } else { :unseen_early_start })
   }
 
-  if from + 1 < leg.to { return :unknown }
+  if from + 1 < leg.to {
+    return :unknown(if leg.role is :leader { :lost_in_hole } else { :gained_in_hole })
+  }
+
   match leg.role {
     :leader => if is_departure(leg.to) { :long_stop } else { :slow_run }
     :follower => if run.delay(leg.to) < 0 { :early_follower } else { :fast_follower }
@@ -223,7 +254,7 @@ fn cause_at_start(run: Run, role: Role, day: [Run]) -> Cause {
 
   previous = run.previous else return :late_start
   if is_late_from(day[previous], run, start_mark) { return :late_inbound }
-  if day[previous].ends_short() { :unseen_inbound } else { :late_start }
+  if day[previous].ends_short() { :unknown(:unseen_inbound) } else { :late_start }
 }
 
 // `mark` is the bus's first record after the turn.

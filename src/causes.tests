@@ -39,8 +39,21 @@ test "a bus that came from another trip doesn't pull out" {
 }
 
 test "a delay in a hole in the records has no cause" {
-  expect findings([bus("a", 0).starts_late(300).unseen_at(0, 0)], :leader) == [:unseen_pullout]
-  expect findings([bus("a", 0).waits_at(3, 300).unseen_at(3, 3)], :leader) == [:unknown]
-  expect findings([Bus { ..bus("a", 0).waits_at(3, 300), missing: [6] }], :leader) == [:unknown]
-  expect findings([Bus { ..bus("a", 0).waits_at(3, 300), missing: [7] }], :leader) == [:unknown]
+  expect findings([bus("a", 0).starts_late(300).unseen_at(0, 0)], :leader)
+    == [:unknown(:unseen_pullout)]
+  expect findings([bus("a", 0).waits_at(3, 300).unseen_at(3, 3)], :leader)
+    == [:unknown(:lost_in_hole)]
+  expect findings([Bus { ..bus("a", 0).waits_at(3, 300), missing: [6] }], :leader)
+    == [:unknown(:lost_in_hole)]
+  expect findings([Bus { ..bus("a", 0).waits_at(3, 300), missing: [7] }], :leader)
+    == [:unknown(:lost_in_hole)]
+}
+
+test "each other hole has a doubt of its own" {
+  expect findings([bus("a", 0).slow_to(3, -200).unseen_at(3, 3)], :follower)
+    == [:unknown(:gained_in_hole)]
+
+  (came, back) = (bus("a", 0), bus("a", 40).inbound().unseen_at(0, 0))
+  expect findings([came, back.starts_late(200)], :leader) == [:unknown(:unseen_late_start)]
+  expect findings([came, back.starts_late(-200)], :follower) == [:unknown(:unseen_early_start)]
 }

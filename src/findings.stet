@@ -1,11 +1,11 @@
 // Gives each episode its origin, and answers whether the depot was at fault.
 import ./cancellations { Cancelled }
-import ./causes { Leg }
+import ./causes { Cause, Leg }
 import ./covers { Cover, Service }
 import ./duties
 import ./episodes { Episode }
 import ./gaps { Gap }
-import ./origins { Incident, Origin }
+import ./origins { Origin }
 import ./runs { Run }
 import ./timetable { Timetable }
 import ./verdicts { Verdict }
@@ -38,12 +38,18 @@ pub spec fn Finding.is_borne_out(self, day: [Run], near: Int) -> Bool {
 // Whatever the estimates say, a delay that's named as an episode's cause is one by the first two
 // buses that were recorded in it.
 spec fn Meeting.may_stand_for(self, episode: Episode, day: [Run]) -> Bool {
-  if @origin is some(origin)
-      and origin.began.cause is not :unknown | :unseen_pullout | :unseen_start | :in_doubt
-        | :gradual {
+  if @origin is some(origin) and is_one_sure_delay(origin.began.cause) {
     any seen: Gap {
       is_first_recorded(seen, episode) and origins.leads_up_to(origin.began.leg, seen, day)
     }
+  }
+}
+
+spec fn is_one_sure_delay(cause: Cause) -> Bool {
+  match cause {
+    :gradual => false
+    :unknown(doubt) => doubt is :unseen_inbound
+    else => true
   }
 }
 
@@ -314,10 +320,10 @@ pub fn Meeting.depot_by_pullout(self) -> Verdict {
       and (traced.inherited else traced.began).cause is :late_pullout | :early_pullout)
 
   origin = @origin else return :unclear
-  verdict = depot_part(origin.inherited else origin.began)
+  verdict = (origin.inherited else origin.began).cause.depot()
 
   // What missing times may be hiding can only leave the depot in doubt.
-  is_suspected = origin.suspected.any(incident => depot_part(incident) is not :not_at_fault)
+  is_suspected = origin.suspected.any(incident => incident.cause.depot() is not :not_at_fault)
   if verdict is :not_at_fault and is_suspected { :unclear } else { verdict }
 }
 
@@ -348,15 +354,4 @@ proof fn borne_out_is_fair(meeting: Meeting, episode: Episode, day: [Run]) {
   require duties.is_linked(day), meeting.is_borne_out(episode, day)
 
   claim meeting.is_fair_to_depot(day)
-}
-
-fn depot_part(incident: Incident) -> Verdict {
-  match incident.cause {
-    :late_pullout | :early_pullout => :at_fault
-    :unseen_pullout => :unclear
-    :unknown | :unseen_start => :not_at_fault
-    :late_inbound | :late_start | :long_stop | :slow_run | :gradual | :in_doubt => :not_at_fault
-    :early_follower | :fast_follower | :unseen_inbound => :not_at_fault
-    :early_turnaround | :late_into_turn | :unseen_turn => :not_at_fault
-  }
 }

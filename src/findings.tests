@@ -57,7 +57,7 @@ test "a bus that joins without being recorded coming in has no cause established
   found = investigate(runs_of(buses), 120)
   expect found.size == 1 and found[0].buses == ["b", "c", "a"]
   join = found[0].joins[0]
-  expect join.origin?.began.cause == :unseen_inbound and join.depot() is :unclear
+  expect join.origin?.began.cause == :unknown(:unseen_inbound) and join.depot() is :unclear
 }
 
 // Bus a is delayed once, on its first trip, and never has time to spare again. It makes up five
@@ -232,7 +232,11 @@ test "whatever is missing, a cause that's named really happened there, and was r
   day = runs_of(buses)
   for finding in investigate(day, 120) {
     for origin in finding.meetings().filter_map(each => each.origin) {
-      if origin.began.cause is :unknown | :unseen_pullout | :in_doubt | :gradual { continue }
+      if origin.began.cause is :unknown(
+        :lost_in_hole | :gained_in_hole | :unseen_pullout | :two_origins
+      ) | :gradual {
+        continue
+      }
 
       mark = origin.began.leg.to
       culprit =
@@ -291,7 +295,7 @@ test "a bus that really turned early is the origin, and one that went round unse
   found = investigate(runs_of([left, joined, a]), 120)
   expect found.size == 1 and found[0].buses.size == 2
   began = found[0].first.origin?.began else panic("the bunch is recorded")
-  expect began.cause == if went_round { :unknown } else { :early_turnaround }
+  expect began.cause == if went_round { :unknown(:unseen_early_start) } else { :early_turnaround }
   expect began.leg.to / 2 == joins / 2
   expect found[0].first.depot() is :not_at_fault
 }

@@ -32,7 +32,7 @@ pub data Origin {
 // Whether an origin says only what the records of these two buses show.
 pub spec fn Origin.explains(self, gap: Gap, day: [Run]) -> Bool {
   leads_up_to(@began.leg, gap, day)
-    and (@began.cause is :gradual | :in_doubt or @began.is_borne_out(day))
+    and (@began.cause is :gradual | :unknown(:two_origins) or @began.is_borne_out(day))
     and (if @larger is some(larger) {
       leads_up_to(larger.leg, gap, day) and larger.is_borne_out(day)
     })
@@ -43,9 +43,8 @@ pub spec fn Origin.explains(self, gap: Gap, day: [Run]) -> Bool {
     })
     and @has_fair_spots(gap, day)
     and every suspected in @suspected {
-      (@inherited else @began).cause is :unseen_inbound | :unseen_turn | :unseen_pullout
-          | :unseen_start | :unknown | :in_doubt
-        and (suspected.cause is :gradual | :in_doubt or suspected.is_borne_out(day))
+      (@inherited else @began).cause is :unseen_turn | :unknown(_)
+        and (suspected.cause is :gradual | :unknown(:two_origins) or suspected.is_borne_out(day))
     }
 }
 
@@ -185,7 +184,7 @@ pub fn trace_back(gap: Gap, day: [Run], near: Size) -> Origin {
 
 // This origin, when missing times leave it open whether the real one was `rival`.
 pub fn Origin.in_doubt_with(self, rival: Origin) -> Origin {
-  cause: Cause = if @began.cause.is_in_hole() { @began.cause } else { :in_doubt }
+  cause: Cause = if @began.cause.is_in_hole() { @began.cause } else { :unknown(:two_origins) }
   Origin {
     ..self,
     began: Incident { leg: @began.leg, cause },
@@ -213,7 +212,7 @@ fn Incident.rank(self, day: [Run]) -> (Bool, Bool, Time) {
 fn Origin.roots(self) -> List<Incident> { [@inherited else @began] + @suspected }
 
 fn trace_with(timing: Timing, gap: Gap, day: [Run], near: Size) -> Origin {
-  claim result.explains(gap, day) and result.began.cause is not :in_doubt
+  claim result.explains(gap, day) and result.began.cause is not :unknown(:two_origins)
 
   a = gap.leader.run
   b = gap.follower.run

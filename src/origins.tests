@@ -12,7 +12,7 @@ fn origins(buses: [Bus]) -> List<Text> {
 }
 
 fn label(incident: Incident, day: [Run]) -> Text {
-  "{day[incident.leg.run].bus} {incident.cause.name} {incident.leg.to / 2}"
+  "{day[incident.leg.run].bus} {incident.cause} {incident.leg.to / 2}"
 }
 
 test "one incident that closes the whole gap" {
@@ -105,10 +105,10 @@ test "a bus that turned early and came in just ahead of another" {
 
 test "a hole in the delayed bus's records hides the cause, and one in the other's doesn't" {
   (a, b) = (bus("a", 0), bus("b", 10))
-  expect origins([a.starts_late(540).unseen_at(0, 0), b]) == ["a unseen_pullout 1"]
+  expect origins([a.starts_late(540).unseen_at(0, 0), b]) == ["a unknown(unseen_pullout) 1"]
   expect origins([a.starts_late(200).unseen_at(0, 0).waits_at(4, 340), b])
-    == ["a unseen_pullout 1, then a long_stop 4"]
-  expect origins([a.waits_at(3, 540).unseen_at(3, 3), b]) == ["a unknown 4"]
+    == ["a unknown(unseen_pullout) 1, then a long_stop 4"]
+  expect origins([a.waits_at(3, 540).unseen_at(3, 3), b]) == ["a unknown(lost_in_hole) 4"]
   expect origins([a.starts_late(540), b.unseen_at(0, 2)]) == ["a late_pullout 0"]
 }
 

@@ -13,7 +13,7 @@ pub fn collect(finding: Finding, names: Map<Size, Text>, day: [Run]) -> Remarks 
     began = meeting.origin?.began else continue
     name = names.get(began.leg.run) else continue
     heading = if index == 0 { "ORIGIN " } else { "" }
-    add(edit remarks, day[began.leg.run], began.leg.to, "{heading}{name}: {began.cause.title}")
+    add(edit remarks, day[began.leg.run], began.leg.to, "{heading}{name}: {began.cause.title()}")
   }
 
   for index, name in names {

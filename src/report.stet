@@ -66,7 +66,7 @@ fn headline(meeting: Meeting, episode: Episode, day: [Run]) -> Text {
   }
 
   seen = if episode.gaps().any(gap => gap.is_recorded()) { "first seen" } else { "seen only" }
-  "cause not established ({seen} in estimated times)"
+  wording.not_established("{seen} in estimated times")
 }
 
 pub fn account(number: Int, finding: Finding, day: [Run]) -> Text {

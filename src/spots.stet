@@ -27,8 +27,7 @@ pub fn of_delay(cause: Cause, leg: Leg, gap: Gap, day: [Run]) -> Spot? {
   spot = at(leg.run, leg.from else leg.to, day)
   match cause {
     :long_stop => spot
-    :unknown if leg.from is not none and leg.role is :leader => spot.in_doubt()
-    :unseen_start => spot.in_doubt()
+    :unknown(doubt) if doubt.hides_cover => spot.in_doubt()
     :gradual => Spot { place: spot.place, runs: [gap.leader.run, gap.follower.run] }
     else => none
   }

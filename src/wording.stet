@@ -1,6 +1,7 @@
 // Puts an incident into words.
 import ./clock
 import ./covers { Cover }
+import ./doubts
 import ./origins { Incident }
 import ./runs { Run }
 import ./timetable { call_of }
@@ -17,21 +18,22 @@ pub fn headline(incident: Incident, day: [Run]) -> Text {
   }
 
   match incident.cause {
-    :unknown | :unseen_pullout | :unseen_start | :unseen_inbound | :in_doubt =>
-      "{incident.cause.title} ({place})"
-    :gradual => "{incident.cause.title}, beginning {place}"
-    else => "{incident.cause.title} {place}"
+    :unknown(_) => not_established(place)
+    :gradual => "{incident.cause.title()}, beginning {place}"
+    else => "{incident.cause.title()} {place}"
   }
 }
+
+pub fn not_established(detail: Str) -> Text { "{doubts.title} ({detail})" }
 
 // Sentences that give the recorded times behind the headline.
 pub fn evidence(incident: Incident, day: [Run]) -> List<Text> {
   what_happened = recorded_times(incident, day)
-  if incident.cause is :in_doubt {
+  if incident.cause is :unknown(:two_origins) {
     return [what_happened, "Times are missing that would show whether that began it."]
   }
 
-  if incident.cause is not :unseen_inbound { return [what_happened] }
+  if incident.cause is not :unknown(:unseen_inbound) { return [what_happened] }
 
   previous = day[incident.leg.run].previous else panic("the bus came in from a trip")
   run = day[previous]
@@ -66,7 +68,7 @@ fn recorded_times(incident: Incident, day: [Run]) -> Text {
   }
 
   change = "{who} {if lost >= 0 { "lost" } else { "gained" }} {amount} from {start} to {end}"
-  if incident.cause is :unknown {
+  if incident.cause.is_in_hole() {
     "{change}, and times are missing in between."
   } else {
     "{change}."
