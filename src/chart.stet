@@ -95,7 +95,7 @@ fn stops_shown(
 ) -> Map<Place, Text> {
   var needed = Set.of(stretch.gaps.map(gap => day[gap.leader.run].trip.places[gap.leader.call]))
   for meeting in finding.meetings() {
-    leg = meeting.origin?.began.leg else continue
+    leg = meeting.origin()?.began.leg else continue
     if members.has(leg.run) {
       needed.add(day[leg.run].trip.places[timetable.call_of(leg.to)])
     }

@@ -25,4 +25,10 @@ pub table Doubt      | depot: Verdict | is_in_hole: Bool | hides_last_trip: Bool
 
   // The origin depends on when time was lost in a hole, or on which two buses met first.
   two_origins        | :not_at_fault  | false            | false                 | false
+
+  // The last two leave no origin at all. The pair's gap collapsed only in estimates.
+  only_estimated     | :unclear       | false            | false                 | false
+
+  // It collapsed first in an estimate, and the records show only a delay that came after that.
+  delay_came_after   | :unclear       | false            | false                 | false
 }

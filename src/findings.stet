@@ -2,6 +2,7 @@
 import ./cancellations { Cancelled }
 import ./causes { Cause, Leg }
 import ./covers { Cover, Service }
+import ./doubts { Doubt }
 import ./duties
 import ./episodes { Episode }
 import ./gaps { Gap }
@@ -10,12 +11,18 @@ import ./runs { Run }
 import ./timetable { Timetable }
 import ./verdicts { Verdict }
 
-// How two buses came together. There's no origin if their gap collapsed only on estimated times, or
-// did so first and the records show only a delay that came after.
+// What a collapsed gap was traced back to.
+pub type Trace = found(Origin) | unknown(Doubt)
+
+// How two buses came together.
 pub data Meeting {
   gap: Gap,
-  origin: Origin?,
+  trace: Trace,
   cover: Cover? = none,  // the cancelled trip that's behind the origin, or may be
+}
+
+pub fn Meeting.origin(self) -> read Origin? {
+  if @trace is :found(origin) { origin } else { none }
 }
 
 pub data Finding {
@@ -38,7 +45,7 @@ pub spec fn Finding.is_borne_out(self, day: [Run], near: Int) -> Bool {
 // Whatever the estimates say, a delay that's named as an episode's cause is one by the first two
 // buses that were recorded in it.
 spec fn Meeting.may_stand_for(self, episode: Episode, day: [Run]) -> Bool {
-  if @origin is some(origin) and is_one_sure_delay(origin.began.cause) {
+  if @trace is :found(origin) and is_one_sure_delay(origin.began.cause) {
     any seen: Gap {
       is_first_recorded(seen, episode) and origins.leads_up_to(origin.began.leg, seen, day)
     }
@@ -61,12 +68,12 @@ spec fn is_first_recorded(seen: Gap, episode: Episode) -> Bool {
 
 spec fn Meeting.is_borne_out(self, episode: Episode, day: [Run]) -> Bool {
   episode.has(@gap)
-    and if @origin is some(origin) {
+    and if @trace is :found(origin) {
       any seen: Gap {
         episode.has(seen) and is_record_of_pair(seen, @gap) and origin.explains(seen, day)
       }
     }
-    and if @origin is some(origin) { begins_no_later_than(origin.began.leg, @gap) }
+    and if @trace is :found(origin) { begins_no_later_than(origin.began.leg, @gap) }
 }
 
 // Whether a leg is by one of these two buses, and began before that bus left the stop with the gap.
@@ -130,22 +137,22 @@ fn as_start_of(episode: Episode, first: Meeting, day: [Run], near: Size) -> Meet
   claim result.is_borne_out(episode, day) and result.may_stand_for(episode, day)
   claim if first.cover is none { result.cover is none }
 
-  origin = first.origin else return first
+  origin = first.origin() else return first
   seen = episode.gaps().filter(gap => gap.is_recorded()).min_by(gap => gap.follower.time)
     else panic("an origin is traced from a recorded gap")
   rival = origins.trace_back(seen, day, near)
   if rival.began != origin.began or rival.suspected != origin.suspected {
     // If the other pair had bunched before that delay, nothing is known of how they met.
     if episode.gaps().any(gap => is_same_pair(gap, seen) and comes_after(rival, gap)) {
-      return Meeting { gap: first.gap, origin: none }
+      return Meeting { gap: first.gap, trace: :unknown(:delay_came_after) }
     }
 
-    return Meeting { gap: first.gap, origin: origin.in_doubt_with(rival) }
+    return Meeting { gap: first.gap, trace: :found(origin.in_doubt_with(rival)) }
   }
 
   // Two pairs can have the same drift, and yet a different bus ahead to cover a cancelled trip.
   if rival.departures(day) == origin.departures(day) { return first }
-  Meeting { gap: first.gap, origin: origin.with_spots_in_doubt() }
+  Meeting { gap: first.gap, trace: :found(origin.with_spots_in_doubt()) }
 }
 
 fn meeting(gap: Gap, collapsed: [Gap], day: [Run], near: Size) -> Meeting {
@@ -153,23 +160,28 @@ fn meeting(gap: Gap, collapsed: [Gap], day: [Run], near: Size) -> Meeting {
   claim result.cover is none
 
   // Estimated times alone give no origin, and nor does a recorded gap between other buses.
-  claim if result.origin is some(origin) {
+  claim if result.trace is :found(origin) {
     begins_no_later_than(origin.began.leg, gap)
       and any each in collapsed { is_record_of_pair(each, gap) and origin.explains(each, day) }
   }
 
   // A pair with a recorded gap gets one, unless what that's traced to came too late.
-  claim if result.origin is none and any each in collapsed { is_record_of_pair(each, gap) } {
-    any each in collapsed {
+  claim (result.trace is :unknown(:only_estimated))
+    == not any each in collapsed { is_record_of_pair(each, gap) }
+  claim if result.trace is :unknown(doubt) and doubt is not :only_estimated {
+    doubt is :delay_came_after and any each in collapsed {
       is_record_of_pair(each, gap)
         and not begins_no_later_than(origins.trace_back(each, day, near).began.leg, gap)
     }
   }
 
   recorded = collapsed.first_where(each => each.is_recorded() and is_same_pair(each, gap))
-    else return Meeting { gap, origin: none }
+    else return Meeting { gap, trace: :unknown(:only_estimated) }
   origin = origins.trace_back(recorded, day, near)
-  Meeting { gap, origin: if comes_after(origin, gap) { none } else { origin } }
+  Meeting {
+    gap,
+    trace: if comes_after(origin, gap) { :unknown(:delay_came_after) } else { :found(origin) },
+  }
 }
 
 // Whether an origin began only once its bus had left the stop with this gap.
@@ -210,7 +222,7 @@ spec fn Meeting.has_real_cover(
     cover.is_borne_out(cancelled, trips, day, near)
       and if not cover.is_in_doubt {
         @gap.has_bus_of(cover.departure.run, day)
-          and @origin is some(origin)
+          and @trace is :found(origin)
           and origin.ends_in_stop_or_drift()
       }
   }
@@ -269,17 +281,17 @@ pub fn Finding.with_covers(self, service: Service, near: Size) -> Finding {
 }
 
 spec fn Meeting.is_same_but_for_cover(self, other: Meeting) -> Bool {
-  @gap == other.gap and @origin == other.origin
+  @gap == other.gap and @trace == other.trace
 }
 
 fn Meeting.with_cover(self, service: Service, near: Size) -> Meeting {
   claim result.is_same_but_for_cover(self)
   claim if duties.is_linked(service.day)
-      and (if @origin is some(origin) { origin.has_fair_spots(@gap, service.day) }) {
+      and (if @trace is :found(origin) { origin.has_fair_spots(@gap, service.day) }) {
     result.has_real_cover(service.cancelled, service.trips, service.day, near)
   }
 
-  origin = @origin else return Meeting { ..self, cover: none }
+  origin = @origin() else return Meeting { ..self, cover: none }
   found = origin.spots.filter_map(
     spot => service.cover(try spot.departure(service.day), spot.is_in_doubt, near)
   )
@@ -316,10 +328,14 @@ pub fn Meeting.depot(self) -> Verdict {
 pub fn Meeting.depot_by_pullout(self) -> Verdict {
   // The depot is blamed only for a pullout, and never across an arrival that hides the cause.
   claim (result is :at_fault)
-    == (@origin is some(traced)
+    == (@trace is :found(traced)
       and (traced.inherited else traced.began).cause is :late_pullout | :early_pullout)
 
-  origin = @origin else return :unclear
+  origin = match @trace {
+    :found(origin) => origin
+    :unknown(doubt) => return doubt.depot
+  }
+
   verdict = (origin.inherited else origin.began).cause.depot()
 
   // What missing times may be hiding can only leave the depot in doubt.
@@ -336,7 +352,7 @@ pub spec fn Finding.is_fair_to_depot(self, day: [Run]) -> Bool {
 // may start from the depot, after an hour in which it wasn't recorded in service. It may have been
 // recorded on a stand in that hour.
 spec fn Meeting.is_fair_to_depot(self, day: [Run]) -> Bool {
-  if @origin is some(origin)
+  if @trace is :found(origin)
       and (origin.inherited else origin.began).cause is :late_pullout | :early_pullout {
     any run in day {
       (day.get(@gap.leader.run)?.bus == run.bus or day.get(@gap.follower.run)?.bus == run.bus)

@@ -57,7 +57,7 @@ test "a bus that joins without being recorded coming in has no cause established
   found = investigate(runs_of(buses), 120)
   expect found.size == 1 and found[0].buses == ["b", "c", "a"]
   join = found[0].joins[0]
-  expect join.origin?.began.cause == :unknown(:unseen_inbound) and join.depot() is :unclear
+  expect join.origin()?.began.cause == :unknown(:unseen_inbound) and join.depot() is :unclear
 }
 
 // Bus a is delayed once, on its first trip, and never has time to spare again. It makes up five
@@ -89,7 +89,7 @@ test "records that stop short never clear a late pullout, or blame one on time" 
     (false, _) => :not_at_fault
   }
 
-  origin = found[0].first.origin else panic("the bunch is recorded")
+  origin = found[0].first.origin() else panic("the bunch is recorded")
   expect origin.began.cause != :late_start and origin.inherited?.cause != :late_start
 }
 
@@ -150,13 +150,14 @@ test "a bus that joins with its first stop missed is judged in the same way" {
 test "a bunch that's seen only in estimates has no origin" {
   a = bus("a", 0).starts_late(300).waits_at(3, 600).unseen_at(1, 6)
   found = investigate(runs_of([a, bus("b", 10)]), 120)
-  expect found.size == 1 and found[0].first.origin is none and found[0].first.depot() is :unclear
+  expect found.size == 1 and found[0].first.trace is :unknown(:only_estimated)
+  expect found[0].first.depot() is :unclear
 }
 
 test "one that's estimated at first gets its origin from where it's recorded" {
   first =
     investigate(runs_of([bus("a", 0).waits_at(3, 540), bus("b", 10).unseen_at(3, 3)]), 120)[0].first
-  expect not first.gap.is_recorded() and first.origin?.began.cause == :long_stop
+  expect not first.gap.is_recorded() and first.origin()?.began.cause == :long_stop
 }
 
 // Bus a pulls out late and is caught at S1, where its departure is missed. It gets its gap back,
@@ -169,13 +170,16 @@ fn caught_again() -> List<Bus> {
 test "a delay that came after an estimated bunch isn't its origin, nor that of a bus that joins" {
   pair = caught_again()
   found = investigate(runs_of(pair), 120)
-  expect found.size == 1 and found[0].first.origin is none and found[0].first.depot() is :unclear
+  expect found.size == 1
+    and found[0].first.trace is :unknown(:delay_came_after)
+    and found[0].first.depot() is :unclear
 
   // Bus c has been with b from the start.
   c = bus("c", 20).starts_late(-540).slow_to(2, 540)
   joined = investigate(runs_of(pair + [c]), 120)[0]
   expect joined.buses == ["b", "c", "a"] and joined.first.depot() is :at_fault
-  expect joined.joins[0].origin is none and joined.joins[0].depot() is :unclear
+  expect joined.joins[0].trace is :unknown(:delay_came_after)
+    and joined.joins[0].depot() is :unclear
 }
 
 test "nor does it clear the depot when an estimate has another pair meet first" {
@@ -185,7 +189,7 @@ test "nor does it clear the depot when an estimate has another pair meet first" 
   z = bus("z", -10).slow_to(7, 1620).unseen_at(1, 6)
   found = investigate(runs_of([y, z] + caught_again()), 120)
   expect found.size == 1 and found[0].buses.first_items(2) == ["y", "z"]
-  expect found[0].first.origin is none and found[0].first.depot() is :unclear
+  expect found[0].first.trace is :unknown(:delay_came_after) and found[0].first.depot() is :unclear
 }
 
 test "whatever is missing, no origin lies beyond a stop where its two buses had bunched" (
@@ -196,7 +200,7 @@ test "whatever is missing, no origin lies beyond a stop where its two buses had 
     day = runs_of(fixtures.busy_day(u32(rng.below(1 << 32))))
     for finding in investigate(day, 120) {
       for each in finding.meetings() {
-        leg = each.origin?.began.leg else continue
+        leg = each.origin()?.began.leg else continue
         for gap in finding.episode.gaps().filter(gap => is_same_pair(gap, each.gap)) {
           expect (leg.from else 0) / 2 < gap.leader.call or (leg.from else 0) == 2 * gap.leader.call
         }
@@ -215,8 +219,8 @@ test "a third bus has a cause of its own" {
   c = bus("c", 20).slow_to(5, -270).slow_to(6, -270)
   found = investigate(runs_of([bus("a", 0).starts_late(540), bus("b", 10), c]), 120)
   expect found.size == 1 and found[0].buses == ["a", "b", "c"]
-  expect found[0].first.origin?.began.cause == :late_pullout
-  expect found[0].joins.size == 1 and found[0].joins[0].origin?.began.cause == :early_follower
+  expect found[0].first.origin()?.began.cause == :late_pullout
+  expect found[0].joins.size == 1 and found[0].joins[0].origin()?.began.cause == :early_follower
 }
 
 test "whatever is missing, a cause that's named really happened there, and was recorded" (
@@ -231,7 +235,7 @@ test "whatever is missing, a cause that's named really happened there, and was r
 
   day = runs_of(buses)
   for finding in investigate(day, 120) {
-    for origin in finding.meetings().filter_map(each => each.origin) {
+    for origin in finding.meetings().filter_map(each => each.origin()) {
       if origin.began.cause is :unknown(
         :lost_in_hole | :gained_in_hole | :unseen_pullout | :two_origins
       ) | :gradual {
@@ -273,7 +277,7 @@ test "a first trip that the timetable doesn't start from the depot isn't the dep
     + "7,b,P,,7:10,yes\n7,b,Q,7:15,,\n"
   seen = "a,1,P,,7:09\nb,2,P,,7:10\n"
   first = investigate(fixtures.runs_from(trips, seen), 120)[0].first
-  expect first.origin?.began.cause == :late_start and first.depot() is :not_at_fault
+  expect first.origin()?.began.cause == :late_start and first.depot() is :not_at_fault
 }
 
 // Bus t is due well behind bus a, but comes in beside it, partway along the route.
@@ -294,7 +298,7 @@ test "a bus that really turned early is the origin, and one that went round unse
 
   found = investigate(runs_of([left, joined, a]), 120)
   expect found.size == 1 and found[0].buses.size == 2
-  began = found[0].first.origin?.began else panic("the bunch is recorded")
+  began = found[0].first.origin()?.began else panic("the bunch is recorded")
   expect began.cause == if went_round { :unknown(:unseen_early_start) } else { :early_turnaround }
   expect began.leg.to / 2 == joins / 2
   expect found[0].first.depot() is :not_at_fault
@@ -361,8 +365,8 @@ test "a hole in which a bus lost and gained nothing changes no origin" (seed: u3
   var rng = random.new(seed)
   for _ in 0..10 {
     (whole, holed) = with_and_without_hole(edit rng, is_steady: true)
-    expect holed.origin?.began == whole.origin?.began and holed.depot() == whole.depot()
-    expect holed.origin?.larger == whole.origin?.larger
+    expect holed.origin()?.began == whole.origin()?.began and holed.depot() == whole.depot()
+    expect holed.origin()?.larger == whole.origin()?.larger
   }
 }
 

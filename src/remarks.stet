@@ -10,7 +10,7 @@ pub type Remarks = Map<Place, Set<Text>>
 pub fn collect(finding: Finding, names: Map<Size, Text>, day: [Run]) -> Remarks {
   var remarks = Remarks()
   for index, meeting in finding.meetings() {
-    began = meeting.origin?.began else continue
+    began = meeting.origin()?.began else continue
     name = names.get(began.leg.run) else continue
     heading = if index == 0 { "ORIGIN " } else { "" }
     add(edit remarks, day[began.leg.run], began.leg.to, "{heading}{name}: {began.cause.title()}")

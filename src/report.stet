@@ -59,12 +59,13 @@ fn stop_count(episode: Episode, day: [Run]) -> Int {
 }
 
 fn headline(meeting: Meeting, episode: Episode, day: [Run]) -> Text {
-  if meeting.origin is some(origin) {
+  if meeting.trace is :found(origin) {
     began = wording.headline(origin.began, day)
     cover = meeting.named_cover() else return began
     return "{began}, after trip {cover.missed.trip} was cancelled"
   }
 
+  // The words go by the whole episode, since other buses in it may have been recorded together.
   seen = if episode.gaps().any(gap => gap.is_recorded()) { "first seen" } else { "seen only" }
   wording.not_established("{seen} in estimated times")
 }
@@ -92,7 +93,7 @@ fn came_together(gap: Gap, day: [Run]) -> Text {
 
 fn story(meeting: Meeting, episode: Episode, day: [Run]) -> List<Text> {
   var lines: List<Text> = [headline(meeting, episode, day)]
-  origin = meeting.origin else return lines
+  origin = meeting.origin() else return lines
   lines.append(wording.evidence(origin.began, day))
   if origin.began.cause is not :gradual {
     before = clock.show_length(origin.gap_before)

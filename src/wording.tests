@@ -3,7 +3,7 @@ import ./fixtures { Bus, bus, runs_of }
 
 fn told(buses: [Bus]) -> Text {
   day = runs_of(buses)
-  origin = findings.investigate(day, 120)[0].first.origin else panic("the bunch is recorded")
+  origin = findings.investigate(day, 120)[0].first.origin() else panic("the bunch is recorded")
   "{headline(origin.began, day)}: {evidence(origin.began, day).join(" ")}"
 }
 
