@@ -4,6 +4,9 @@ import ./runs { Run }
 import ./timetable { Mark, is_departure, start_mark }
 import ./verdicts { Verdict }
 
+// Buses wander by this many seconds with nothing wrong.
+pub const usual_slack = 60
+
 // A gap closes when its leader loses time, or its follower gains some.
 pub type Role = leader | follower
 
@@ -78,6 +81,13 @@ pub spec fn Leg.is_recorded(self, day: [Run]) -> Bool {
   (@from else 0) < @to
     and (every mark in (@from else 0) + 1..@to { run.recorded[mark] is none })
     and @seconds == if @role is :leader { after - before } else { before - after }
+}
+
+pub data Incident { leg: Leg, cause: Cause }
+
+pub spec fn Incident.is_borne_out(self, day: [Run]) -> Bool {
+  opaque
+  is_borne_out(@cause, @leg, day)
 }
 
 // What the records have to show before a cause is named. A leg fits at most one cause, and it's
@@ -219,6 +229,14 @@ pub fn legs(day: [Run], run: Size, from: Mark?, to: Mark, role: Role, slack: Int
   }
 
   found
+}
+
+pub fn incident_on(leg: Leg, day: [Run]) -> Incident {
+  proved require leg.is_recorded(day), leg.seconds > 0
+
+  claim result.leg == leg and result.is_borne_out(day)
+
+  Incident { leg, cause: cause_of(leg, day) }
 }
 
 // Time that a bus lost or gained gets the one cause that its records show.

@@ -1,22 +1,13 @@
 // Traces a collapsed gap back to the place where it first began closing.
-import ./causes { Cause, Leg, Role }
+import ./causes { Cause, Incident, Leg, Role, usual_slack }
 import ./clock { Time }
 import ./duties
+import ./earlier_trips { Source }
 import ./episodes
 import ./gaps { Gap, Pass }
 import ./runs { Run }
 import ./spots { Spot }
 import ./timetable { Mark, start_mark }
-
-// Buses wander by this many seconds with nothing wrong.
-const usual_slack = 60
-
-pub data Incident { leg: Leg, cause: Cause }
-
-pub spec fn Incident.is_borne_out(self, day: [Run]) -> Bool {
-  opaque
-  causes.is_borne_out(@cause, @leg, day)
-}
 
 pub data Origin {
   began: Incident,
@@ -39,7 +30,7 @@ pub spec fn Origin.explains(self, gap: Gap, day: [Run]) -> Bool {
     and (if @inherited is some(inherited) {
       @began.cause is :late_inbound | :late_into_turn
         and not (inherited.cause is :late_inbound | :late_into_turn)
-        and inherited.is_carried_into(@began.leg.run, day)
+        and earlier_trips.is_carried_into(inherited, @began.leg.run, day)
     })
     and @has_fair_spots(gap, day)
     and every suspected in @suspected {
@@ -63,42 +54,6 @@ pub spec fn Origin.has_fair_spots(self, gap: Gap, day: [Run]) -> Bool {
 // Lateness that's carried over, with no one delay behind it, may be from drift.
 pub spec fn Origin.ends_in_stop_or_drift(self) -> Bool {
   (@inherited else @began).cause is :long_stop | :gradual | :late_inbound | :late_into_turn
-}
-
-// Whether an incident is on one of the trips before `run`, and its bus was late from there on.
-pub spec fn Incident.is_carried_into(self, run: Int, day: [Run]) -> Bool {
-  @is_borne_out(day)
-    and @leg.role is :leader
-    and @leg.seconds > 60
-    and day.get(@leg.run) is some(source)
-    and stays_late(source, @leg.to)
-    and any trips: Count { late_from(run, trips.count, day) == @leg.run }
-}
-
-spec data Count { count: Int }
-
-// The run that's so many trips before this one, if the bus was held up by its last trip and stayed
-// late on each of those in between.
-spec fn late_from(run: Int, trips_between: Int, day: [Run]) -> Int? {
-  claim if duties.is_linked(day) and result is some(source) {
-    0 <= run < day.size and 0 <= source < day.size and day[source].bus == day[run].bus
-  }
-
-  if trips_between <= 0 { return (try day.get(run)).previous }
-
-  index = try late_from(run, trips_between - 1, day)
-  between = try day.get(index)
-  if causes.is_held_up_by_last_trip(between, day) and stays_late(between, start_mark) {
-    between.previous
-  } else {
-    none
-  }
-}
-
-spec fn stays_late(run: Run, from: Int) -> Bool {
-  every mark in from..run.recorded.size {
-    if run.lateness(mark) is some(late) { late > 60 }
-  }
 }
 
 // Whether a leg is a recorded one of either bus, that was over when it left the stop with this gap.
@@ -132,33 +87,6 @@ spec fn Reading.is_no_later_than(self, gap: Gap) -> Bool {
 // It's over by the reading at `step`.
 data Suspect { leg: Leg, step: Size, closed_before: Int, closed: Int }
 
-// Where a trace ends.
-type Source =
-  | delay(Incident)
-  // On an earlier trip, no one delay was over a minute, but the bus stayed that late from this leg
-  // on.
-  | drift(Leg)
-
-fn Source.incident(self) -> Incident? {
-  if self is :delay(incident) { incident } else { none }
-}
-
-spec fn Source.is_by_bus_of(self, run: Int, day: [Run]) -> Bool {
-  leg = match self {
-    :delay(incident) => incident.leg
-    :drift(first) => first
-  }
-
-  day.get(leg.run) is some(source) and day.get(run)?.bus == source.bus
-}
-
-fn Source.spot(self, gap: Gap, day: [Run]) -> Spot? {
-  match self {
-    :delay(incident) => spots.of_delay(incident.cause, incident.leg, gap, day)
-    :drift(leg) => spots.at(leg.run, leg.to, day)
-  }
-}
-
 // `gap` has to be a collapsed one. A cause is established only if it's the same whichever end of a
 // hole the time was lost or gained at.
 pub fn trace_back(gap: Gap, day: [Run], near: Size) -> Origin {
@@ -175,7 +103,7 @@ pub fn trace_back(gap: Gap, day: [Run], near: Size) -> Origin {
     return Origin { ..one, larger: if one.larger == other.larger { one.larger } else { none } }
   }
 
-  if one.began.rank(day) <= other.began.rank(day) {
+  if rank(one.began, day) <= rank(other.began, day) {
     one.in_doubt_with(other)
   } else {
     other.in_doubt_with(one)
@@ -204,8 +132,9 @@ pub fn Origin.departures(self, day: [Run]) -> List<Pass?> {
 
 // Of two possible origins the earlier is shown, except that drift has no times to show, and a hole
 // says why there's doubt.
-fn Incident.rank(self, day: [Run]) -> (Bool, Bool, Time) {
-  (@cause is :gradual, not @cause.is_in_hole(), day[@leg.run].time(@leg.to))
+fn rank(incident: Incident, day: [Run]) -> (Bool, Bool, Time) {
+  (leg, cause) = (incident.leg, incident.cause)
+  (cause is :gradual, not cause.is_in_hole(), day[leg.run].time(leg.to))
 }
 
 // The incidents that the bunch may go back to.
@@ -242,22 +171,23 @@ fn trace_with(timing: Timing, gap: Gap, day: [Run], near: Size) -> Origin {
   largest = suspects.max_by(each => each.closed) else panic("each step has a leg")
   is_larger = largest.closed > max(first.closed, slack)
   began = Incident { leg: first.leg, cause }
-  carried = if cause.is_carried_over() { earlier_delay(first.leg.run, day) } else { none }
+  carried = if cause.is_carried_over() {
+    earlier_trips.delay_behind(first.leg.run, day)
+  } else {
+    none
+  }
+
   inherited = carried?.incident()
-  hidden = delays_before_missed_times(inherited else began, day)
-  doubtful_spots = hidden.filter_map(source => source.spot(gap, day)?.in_doubt())
+  hidden = earlier_trips.delays_before_missed_times(inherited else began, day)
   (gap_before, gap_after) = known_gaps_around(readings.size - closing.size + first.step, readings)
   Origin {
     began,
     gap_before,
     gap_after,
-    larger: if is_larger { explain(largest.leg, day) } else { none },
+    larger: if is_larger { causes.incident_on(largest.leg, day) } else { none },
     inherited,
     suspected: hidden.filter_map(source => source.incident()),
-    spots: match (carried else Source.delay(began)).spot(gap, day) {
-      some(spot) => [spot] + doubtful_spots
-      none => doubtful_spots
-    },
+    spots: spots.behind(carried else Source.delay(began), hidden, gap, day),
   }
 }
 
@@ -266,71 +196,6 @@ fn known_gaps_around(step: Int, readings: [Reading]) -> (Int, Int) {
   before = readings[..step].last_where(each => not each.is_in_hole) else panic("one is timetabled")
   after = readings[step..].first_where(each => not each.is_in_hole) else panic("one is recorded")
   (before.gap.abs(), after.gap.abs())
-}
-
-// Returns the largest delay that a bus carried into this run, from however many trips back, or else
-// the drift that made it late.
-fn earlier_delay(run: Size, day: [Run]) -> Source? {
-  claim if result is some(:delay(incident)) {
-    not incident.cause.is_carried_over() and incident.is_carried_into(run, day)
-  }
-
-  claim if duties.is_linked(day) and result is some(source) { source.is_by_bus_of(run, day) }
-
-  var current = run
-  spec var trips_between = 0
-  loop {
-    invariant if day.get(current) is some(later) {
-      late_from(run, trips_between, day) == later.previous
-    }
-
-    current = day[current].previous else panic("a bus that's late from its last trip had one")
-    if day[current].last_delay() <= usual_slack { return none }
-
-    legs = causes.legs(day, current, none, day[current].last_mark(), :leader, usual_slack)
-    largest = try legs.max_by(leg => leg.seconds)
-    if largest.seconds <= usual_slack { return :drift(legs[0]) }
-
-    incident = explain(largest, day)
-    prove stays_late(day[current], largest.to)
-    if not incident.cause.is_carried_over() { return :delay(incident) }
-
-    spec trips_between += 1
-  }
-}
-
-// If missed times at a terminal or a turn hide whether this incident came from an earlier trip,
-// returns what had made the bus late when it was last recorded there, and so on back.
-fn delays_before_missed_times(incident: Incident, day: [Run]) -> List<Source> {
-  claim every source in result {
-    incident.cause.may_be_carried_over()
-      and if source is :delay(earlier) { earlier.is_borne_out(day) }
-  }
-
-  claim if duties.is_linked(day) {
-    every source in result { source.is_by_bus_of(incident.leg.run, day) }
-  }
-
-  var found = List<Source>(), last = incident
-  while last.cause.may_be_carried_over() and day[last.leg.run].previous is not none {
-    invariant if duties.is_linked(day) {
-      last == incident or Source.delay(last).is_by_bus_of(incident.leg.run, day)
-    }
-
-    source = earlier_delay(last.leg.run, day) else break
-    found.push(source)
-    last = source.incident() else break
-  }
-
-  found
-}
-
-fn explain(leg: Leg, day: [Run]) -> Incident {
-  proved require leg.is_recorded(day), leg.seconds > 0
-
-  claim result.leg == leg and result.is_borne_out(day)
-
-  Incident { leg, cause: causes.cause_of(leg, day) }
 }
 
 // Returns the timetable's gap, the gap at each record since, and lastly the collapsed one.

@@ -1,5 +1,6 @@
 // Says where a delay may have come from picking up a cancelled trip's passengers.
-import ./causes { Cause, Leg }
+import ./causes { Incident }
+import ./earlier_trips { Source }
 import ./gaps { Gap, Pass }
 import ./runs { Run }
 import ./timetable { Mark, Place }
@@ -22,10 +23,24 @@ pub fn Spot.departure(self, day: [Run]) -> Pass? {
   left.min_by(pass => pass.order())
 }
 
-// The spot for a delay that `gap` was traced back to.
-pub fn of_delay(cause: Cause, leg: Leg, gap: Gap, day: [Run]) -> Spot? {
+// The spots behind `gap`, whose trace ended at `source`. Missed times may hide the other sources,
+// so their spots are in doubt.
+pub fn behind(source: Source, hidden: [Source], gap: Gap, day: [Run]) -> List<Spot> {
+  in_doubt = hidden.filter_map(each => of_source(each, gap, day)?.in_doubt())
+  if of_source(source, gap, day) is some(spot) { [spot] + in_doubt } else { in_doubt }
+}
+
+fn of_source(source: Source, gap: Gap, day: [Run]) -> Spot? {
+  match source {
+    :delay(incident) => of_delay(incident, gap, day)
+    :drift(leg) => at(leg.run, leg.to, day)
+  }
+}
+
+fn of_delay(incident: Incident, gap: Gap, day: [Run]) -> Spot? {
+  leg = incident.leg
   spot = at(leg.run, leg.from else leg.to, day)
-  match cause {
+  match incident.cause {
     :long_stop => spot
     :unknown(doubt) if doubt.hides_cover => spot.in_doubt()
     :gradual => Spot { place: spot.place, runs: [gap.leader.run, gap.follower.run] }
@@ -33,6 +48,6 @@ pub fn of_delay(cause: Cause, leg: Leg, gap: Gap, day: [Run]) -> Spot? {
   }
 }
 
-pub fn at(run: Size, mark: Mark, day: [Run]) -> Spot {
+fn at(run: Size, mark: Mark, day: [Run]) -> Spot {
   Spot { place: day[run].trip.places[timetable.call_of(mark)], runs: [run] }
 }

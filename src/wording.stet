@@ -1,8 +1,8 @@
 // Puts an incident into words.
+import ./causes { Incident }
 import ./clock
 import ./covers { Cover }
 import ./doubts
-import ./origins { Incident }
 import ./runs { Run }
 import ./timetable { call_of }
 
