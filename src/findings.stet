@@ -1,6 +1,7 @@
 // Gives each episode its origin, and answers whether the depot was at fault.
 import ./cancellations { Cancelled }
 import ./causes { Cause, Leg }
+import ./closings
 import ./covers { Cover, Service }
 import ./doubts { Doubt }
 import ./duties
@@ -47,7 +48,7 @@ pub spec fn Finding.is_borne_out(self, day: [Run], near: Int) -> Bool {
 spec fn Meeting.may_stand_for(self, episode: Episode, day: [Run]) -> Bool {
   if @trace is :found(origin) and is_one_sure_delay(origin.began.cause) {
     any seen: Gap {
-      is_first_recorded(seen, episode) and origins.leads_up_to(origin.began.leg, seen, day)
+      is_first_recorded(seen, episode) and closings.leads_up_to(origin.began.leg, seen, day)
     }
   }
 }

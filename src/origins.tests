@@ -1,4 +1,5 @@
 import random
+import ./episodes
 import ./fixtures { Bus, bus, runs_of }
 
 // For each episode, who began it, how, and at which call, as in "a long_stop 3".
