@@ -1,16 +1,13 @@
-// Gives each episode its origin, and answers whether the depot was at fault.
-import ./cancellations { Cancelled }
+// Gives each episode its origin, and a cause for each bus that joins it.
 import ./causes { Cause, Leg }
 import ./closings
-import ./covers { Cover, Service }
+import ./covers { Cover }
 import ./doubts { Doubt }
-import ./duties
 import ./episodes { Episode }
 import ./gaps { Gap }
 import ./origins { Origin }
 import ./runs { Run }
-import ./timetable { Timetable }
-import ./verdicts { Verdict }
+import ./timetable
 
 // What a collapsed gap was traced back to.
 pub type Trace = found(Origin) | unknown(Doubt)
@@ -24,6 +21,14 @@ pub data Meeting {
 
 pub fn Meeting.origin(self) -> read Origin? {
   if @trace is :found(origin) { origin } else { none }
+}
+
+// A cover that's in doubt can affect the answer, but isn't named.
+pub fn Meeting.named_cover(self) -> Cover? {
+  claim if result is some(cover) { @cover == cover and not cover.is_in_doubt }
+
+  cover = try @cover
+  if cover.is_in_doubt { none } else { cover }
 }
 
 pub data Finding {
@@ -67,7 +72,7 @@ spec fn is_first_recorded(seen: Gap, episode: Episode) -> Bool {
   }
 }
 
-spec fn Meeting.is_borne_out(self, episode: Episode, day: [Run]) -> Bool {
+pub spec fn Meeting.is_borne_out(self, episode: Episode, day: [Run]) -> Bool {
   episode.has(@gap)
     and if @trace is :found(origin) {
       any seen: Gap {
@@ -100,14 +105,11 @@ spec fn Finding.has_no_covers(self) -> Bool {
 pub fn investigate(day: [Run], near: Size) -> List<Finding> {
   claim every finding in result { finding.is_borne_out(day, near) }
   claim every finding in result { finding.has_no_covers() }
-  claim if duties.is_linked(day) {
-    every finding in result { finding.is_fair_to_depot(day) }
-  }
 
-  episodes.find(day, near).map(episode => explain(episode, day, near))
+  episodes.find(day, near).map(episode => finding_for(episode, day, near))
 }
 
-fn explain(episode: Episode, day: [Run], near: Size) -> Finding {
+fn finding_for(episode: Episode, day: [Run], near: Size) -> Finding {
   claim result.episode == episode
   claim result.has_no_covers()
   claim result.first.is_borne_out(episode, day)
@@ -197,178 +199,4 @@ fn comes_after(origin: Origin, gap: Gap) -> Bool {
 fn is_same_pair(a: Gap, b: Gap) -> Bool {
   pair = (a.leader.run, a.follower.run)
   pair == (b.leader.run, b.follower.run) or pair == (b.follower.run, b.leader.run)
-}
-
-// Whether each cancelled trip that's behind a finding was really covered, and by a bus of the pair
-// unless that's in doubt.
-pub spec fn Finding.has_real_covers(
-  self,
-  cancelled: Cancelled,
-  trips: Timetable,
-  day: [Run],
-  near: Int,
-) -> Bool {
-  @first.has_real_cover(cancelled, trips, day, near)
-    and every join in @joins { join.has_real_cover(cancelled, trips, day, near) }
-}
-
-spec fn Meeting.has_real_cover(
-  self,
-  cancelled: Cancelled,
-  trips: Timetable,
-  day: [Run],
-  near: Int,
-) -> Bool {
-  if @cover is some(cover) {
-    cover.is_borne_out(cancelled, trips, day, near)
-      and if not cover.is_in_doubt {
-        @gap.has_bus_of(cover.departure.run, day)
-          and @trace is :found(origin)
-          and origin.ends_in_stop_or_drift()
-      }
-  }
-}
-
-// Looks for a cancelled trip behind each of the findings' origins.
-pub fn with_cancellations(
-  found: [Finding],
-  cancelled: Cancelled,
-  trips: Timetable,
-  day: [Run],
-  near: Size,
-) -> List<Finding> {
-  proved require duties.is_linked(day), cancellations.are_unrecorded(cancelled, day)
-  proved require every finding in found { finding.is_borne_out(day, near) }
-
-  claim result.size == found.size
-    and every index, finding in result { finding.is_same_but_for_covers(found[index]) }
-  claim every finding in result {
-    finding.is_borne_out(day, near)
-      and finding.is_fair_to_depot(day)
-      and finding.has_real_covers(cancelled, trips, day, near)
-  }
-
-  service = Service(cancelled, trips, day)
-  var covered = List<Finding>()
-  for finding in found {
-    invariant every each in covered { each.has_real_covers(cancelled, trips, day, near) }
-
-    covered.push(finding.with_covers(service, near))
-  }
-
-  covered
-}
-
-spec fn Finding.is_same_but_for_covers(self, other: Finding) -> Bool {
-  @episode == other.episode
-    and @buses == other.buses
-    and @first.is_same_but_for_cover(other.first)
-    and @joins.size == other.joins.size
-    and every index, join in @joins { join.is_same_but_for_cover(other.joins[index]) }
-}
-
-pub fn Finding.with_covers(self, service: Service, near: Size) -> Finding {
-  claim result.is_same_but_for_covers(self)
-  claim if duties.is_linked(service.day) and @is_borne_out(service.day, near) {
-    result.is_borne_out(service.day, near)
-      and result.has_real_covers(service.cancelled, service.trips, service.day, near)
-  }
-
-  Finding {
-    ..self,
-    first: @first.with_cover(service, near),
-    joins: @joins.map(join => join.with_cover(service, near)),
-  }
-}
-
-spec fn Meeting.is_same_but_for_cover(self, other: Meeting) -> Bool {
-  @gap == other.gap and @trace == other.trace
-}
-
-fn Meeting.with_cover(self, service: Service, near: Size) -> Meeting {
-  claim result.is_same_but_for_cover(self)
-  claim if duties.is_linked(service.day)
-      and (if @trace is :found(origin) { origin.has_fair_spots(@gap, service.day) }) {
-    result.has_real_cover(service.cancelled, service.trips, service.day, near)
-  }
-
-  origin = @origin() else return Meeting { ..self, cover: none }
-  found = origin.spots.filter_map(
-    spot => service.cover(try spot.departure(service.day), spot.is_in_doubt, near)
-  )
-  Meeting { ..self, cover: found.max_by(cover => cover.depot().blame) }
-}
-
-// A cover that's in doubt can affect the answer, but isn't named.
-pub fn Meeting.named_cover(self) -> Cover? {
-  claim if result is some(cover) { @cover == cover and not cover.is_in_doubt }
-
-  cover = try @cover
-  if cover.is_in_doubt { none } else { cover }
-}
-
-pub fn Meeting.depot(self) -> Verdict {
-  // A cancellation blames the depot just when it's listed with "yes", and its cover isn't in doubt.
-  claim (result is :at_fault)
-    == (@depot_by_pullout() is :at_fault
-      or (@cover is some(found) and found.missed.depot is :at_fault and not found.is_in_doubt))
-
-  // It never moves an answer towards "no".
-  claim if result is :not_at_fault { @depot_by_pullout() is :not_at_fault }
-  claim if @cover is none { result == @depot_by_pullout() }
-
-  verdict = @depot_by_pullout()
-  if @cover is some(cover) and cover.depot().blame > verdict.blame {
-    cover.depot()
-  } else {
-    verdict
-  }
-}
-
-// The answer if no trip is known to have been cancelled.
-pub fn Meeting.depot_by_pullout(self) -> Verdict {
-  // The depot is blamed only for a pullout, and never across an arrival that hides the cause.
-  claim (result is :at_fault)
-    == (@trace is :found(traced)
-      and (traced.inherited else traced.began).cause is :late_pullout | :early_pullout)
-
-  origin = match @trace {
-    :found(origin) => origin
-    :unknown(doubt) => return doubt.depot
-  }
-
-  verdict = (origin.inherited else origin.began).cause.depot()
-
-  // What missing times may be hiding can only leave the depot in doubt.
-  is_suspected = origin.suspected.any(incident => incident.cause.depot() is not :not_at_fault)
-  if verdict is :not_at_fault and is_suspected { :unclear } else { verdict }
-}
-
-pub spec fn Finding.is_fair_to_depot(self, day: [Run]) -> Bool {
-  @first.is_fair_to_depot(day) and every join in @joins { join.is_fair_to_depot(day) }
-}
-
-// The harm to rule out is a "yes" that the depot could disprove from the records. So whatever the
-// trace did, one of the two buses was recorded leaving a first stop off its time, on a trip that
-// may start from the depot, after an hour in which it wasn't recorded in service. It may have been
-// recorded on a stand in that hour.
-spec fn Meeting.is_fair_to_depot(self, day: [Run]) -> Bool {
-  if @trace is :found(origin)
-      and (origin.inherited else origin.began).cause is :late_pullout | :early_pullout {
-    any run in day {
-      (day.get(@gap.leader.run)?.bus == run.bus or day.get(@gap.follower.run)?.bus == run.bus)
-        and run.trip.may_be_pullout
-        and run.recorded[1] is some(left)
-        and left != run.trip.calls[0].departure
-        and duties.is_unseen_in_hour_before(run.bus, left, day)
-    }
-  }
-}
-
-proof fn borne_out_is_fair(meeting: Meeting, episode: Episode, day: [Run]) {
-  about meeting.is_borne_out(episode, day)
-
-  require duties.is_linked(day), meeting.is_borne_out(episode, day)
-
-  claim meeting.is_fair_to_depot(day)
 }

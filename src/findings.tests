@@ -1,26 +1,30 @@
 import random
+import ./cover_search
+import ./covers { Service }
+import ./depot
 import ./fixtures { Bus, bus, busy_morning, runs_of, stop_count }
+import ./verdicts { Verdict }
 
-fn verdicts(buses: [Bus]) -> List<Verdict> {
-  investigate(runs_of(buses), 120).map(finding => finding.first.depot())
+fn answers(buses: [Bus]) -> List<Verdict> {
+  investigate(runs_of(buses), 120).map(finding => depot.verdict_on(finding.first))
 }
 
 test "the depot is blamed, cleared, or left in doubt" {
   (a, b) = (bus("a", 0), bus("b", 10))
-  expect verdicts([a.starts_late(540), b]) == [:at_fault]
-  expect verdicts([a, b.starts_late(-540)]) == [:at_fault]
-  expect verdicts([a.waits_at(3, 540), b]) == [:not_at_fault]
-  expect verdicts([a.waits_at(3, 540).unseen_at(3, 3), b]) == [:not_at_fault]
-  expect verdicts([a.starts_late(540).unseen_at(0, 0), b]) == [:unclear]
+  expect answers([a.starts_late(540), b]) == [:at_fault]
+  expect answers([a, b.starts_late(-540)]) == [:at_fault]
+  expect answers([a.waits_at(3, 540), b]) == [:not_at_fault]
+  expect answers([a.waits_at(3, 540).unseen_at(3, 3), b]) == [:not_at_fault]
+  expect answers([a.starts_late(540).unseen_at(0, 0), b]) == [:unclear]
 }
 
 test "a late start is followed back through the bus's earlier trips" {
   (first, second) = (bus("a", -80), bus("a", -40).inbound().starts_late(840))
   last = [second, bus("a", 0).starts_late(540), bus("b", 10)]
-  expect verdicts([first.starts_late(1140)] + last) == [:at_fault]
-  expect verdicts([first.waits_at(2, 1140)] + last) == [:not_at_fault]
-  expect verdicts([first.starts_late(1140).unseen_at(0, 0)] + last) == [:unclear]
-  expect verdicts([first] + last) == [:not_at_fault]
+  expect answers([first.starts_late(1140)] + last) == [:at_fault]
+  expect answers([first.waits_at(2, 1140)] + last) == [:not_at_fault]
+  expect answers([first.starts_late(1140).unseen_at(0, 0)] + last) == [:unclear]
+  expect answers([first] + last) == [:not_at_fault]
 }
 
 test "a late pullout that was down to a minute when the trip ended isn't passed on" {
@@ -29,26 +33,26 @@ test "a late pullout that was down to a minute when the trip ended isn't passed 
   // This trip is due to end five minutes into the next, so even on time it holds the bus up.
   came = bus("a", -30).inbound().starts_late(200)
   call = each(6, 7)
-  expect verdicts([came.slow_to(call, -139)] + last) == [:at_fault]
-  expect verdicts([came.slow_to(call, -140)] + last) == [:not_at_fault]
+  expect answers([came.slow_to(call, -139)] + last) == [:at_fault]
+  expect answers([came.slow_to(call, -140)] + last) == [:not_at_fault]
 
   unseen = Bus { ..bus("a", -40).inbound().starts_late(200), missing: [13, 14, 15] }
-  expect verdicts([unseen.slow_to(call - 1, -139)] + last) == [:unclear]
-  expect verdicts([unseen.slow_to(call - 1, -140)] + last) == [:not_at_fault]
+  expect answers([unseen.slow_to(call - 1, -139)] + last) == [:unclear]
+  expect answers([unseen.slow_to(call - 1, -140)] + last) == [:not_at_fault]
 }
 
 test "a bus that wasn't recorded coming in leaves only the doubt that its lateness did" {
   (came, b) = (bus("a", -40).inbound().unseen_at(7, 7), bus("b", 10))
   last = [bus("a", 0).starts_late(540), b]
-  expect verdicts([came.starts_late(300)] + last) == [:unclear]
-  expect verdicts([came.starts_late(300).unseen_at(0, 0)] + last) == [:unclear]
-  expect verdicts([came.starts_late(120).waits_at(3, 300)] + last) == [:not_at_fault]
-  expect verdicts([came.starts_late(each(-120, 0, 60))] + last) == [:not_at_fault]
+  expect answers([came.starts_late(300)] + last) == [:unclear]
+  expect answers([came.starts_late(300).unseen_at(0, 0)] + last) == [:unclear]
+  expect answers([came.starts_late(120).waits_at(3, 300)] + last) == [:not_at_fault]
+  expect answers([came.starts_late(each(-120, 0, 60))] + last) == [:not_at_fault]
 
   // A late pullout that was made good, even at the last recorded moment, left no lateness.
-  expect verdicts([came.starts_late(200).slow_to(3, -200)] + last) == [:not_at_fault]
+  expect answers([came.starts_late(200).slow_to(3, -200)] + last) == [:not_at_fault]
   just_arrived = Bus { ..came.starts_late(200).slow_to(6, -200), missing: [13, 14, 15] }
-  expect verdicts([just_arrived] + last) == [:not_at_fault]
+  expect answers([just_arrived] + last) == [:not_at_fault]
 }
 
 test "a bus that joins without being recorded coming in has no cause established" {
@@ -57,7 +61,8 @@ test "a bus that joins without being recorded coming in has no cause established
   found = investigate(runs_of(buses), 120)
   expect found.size == 1 and found[0].buses == ["b", "c", "a"]
   join = found[0].joins[0]
-  expect join.origin()?.began.cause == :unknown(:unseen_inbound) and join.depot() is :unclear
+  expect join.origin()?.began.cause == :unknown(:unseen_inbound)
+    and depot.verdict_on(join) is :unclear
 }
 
 // Bus a is delayed once, on its first trip, and never has time to spare again. It makes up five
@@ -83,7 +88,7 @@ test "records that stop short never clear a late pullout, or blame one on time" 
 
   found = investigate(runs_of(trips + [bus("a", 0).starts_late(540), bus("b", 10)]), 120)
   expect found.size == 1
-  expect found[0].first.depot() == match (is_late_pullout, is_each_handover_shown) {
+  expect depot.verdict_on(found[0].first) == match (is_late_pullout, is_each_handover_shown) {
     (true, true) => :at_fault
     (true, false) => :unclear
     (false, _) => :not_at_fault
@@ -151,7 +156,7 @@ test "a bunch that's seen only in estimates has no origin" {
   a = bus("a", 0).starts_late(300).waits_at(3, 600).unseen_at(1, 6)
   found = investigate(runs_of([a, bus("b", 10)]), 120)
   expect found.size == 1 and found[0].first.trace is :unknown(:only_estimated)
-  expect found[0].first.depot() is :unclear
+  expect depot.verdict_on(found[0].first) is :unclear
 }
 
 test "one that's estimated at first gets its origin from where it's recorded" {
@@ -172,14 +177,14 @@ test "a delay that came after an estimated bunch isn't its origin, nor that of a
   found = investigate(runs_of(pair), 120)
   expect found.size == 1
     and found[0].first.trace is :unknown(:delay_came_after)
-    and found[0].first.depot() is :unclear
+    and depot.verdict_on(found[0].first) is :unclear
 
   // Bus c has been with b from the start.
   c = bus("c", 20).starts_late(-540).slow_to(2, 540)
   joined = investigate(runs_of(pair + [c]), 120)[0]
-  expect joined.buses == ["b", "c", "a"] and joined.first.depot() is :at_fault
+  expect joined.buses == ["b", "c", "a"] and depot.verdict_on(joined.first) is :at_fault
   expect joined.joins[0].trace is :unknown(:delay_came_after)
-    and joined.joins[0].depot() is :unclear
+    and depot.verdict_on(joined.joins[0]) is :unclear
 }
 
 test "nor does it clear the depot when an estimate has another pair meet first" {
@@ -189,7 +194,8 @@ test "nor does it clear the depot when an estimate has another pair meet first" 
   z = bus("z", -10).slow_to(7, 1620).unseen_at(1, 6)
   found = investigate(runs_of([y, z] + caught_again()), 120)
   expect found.size == 1 and found[0].buses.first_items(2) == ["y", "z"]
-  expect found[0].first.trace is :unknown(:delay_came_after) and found[0].first.depot() is :unclear
+  expect found[0].first.trace is :unknown(:delay_came_after)
+    and depot.verdict_on(found[0].first) is :unclear
 }
 
 test "whatever is missing, no origin lies beyond a stop where its two buses had bunched" (
@@ -277,7 +283,7 @@ test "a first trip that the timetable doesn't start from the depot isn't the dep
     + "7,b,P,,7:10,yes\n7,b,Q,7:15,,\n"
   seen = "a,1,P,,7:09\nb,2,P,,7:10\n"
   first = investigate(fixtures.runs_from(trips, seen), 120)[0].first
-  expect first.origin()?.began.cause == :late_start and first.depot() is :not_at_fault
+  expect first.origin()?.began.cause == :late_start and depot.verdict_on(first) is :not_at_fault
 }
 
 // Bus t is due well behind bus a, but comes in beside it, partway along the route.
@@ -301,20 +307,20 @@ test "a bus that really turned early is the origin, and one that went round unse
   began = found[0].first.origin()?.began else panic("the bunch is recorded")
   expect began.cause == if went_round { :unknown(:unseen_early_start) } else { :early_turnaround }
   expect began.leg.to / 2 == joins / 2
-  expect found[0].first.depot() is :not_at_fault
+  expect depot.verdict_on(found[0].first) is :not_at_fault
 }
 
 test "a hole in the other bus's records doesn't blame the depot" {
   // Both pull out five minutes late, which closes no gap.
   (a, b) = (bus("a", 0).starts_late(300).waits_at(2, 540), bus("b", 10).starts_late(300))
-  expect verdicts([a, b]) == [:not_at_fault]
-  expect verdicts([a, b.unseen_at(0, 2)]) == [:unclear]
+  expect answers([a, b]) == [:not_at_fault]
+  expect answers([a, b.unseen_at(0, 2)]) == [:unclear]
 }
 
 test "nor does it clear the depot" {
   (a, b) = (bus("a", 0).starts_late(240), bus("b", 10).slow_to(1, -270))
-  expect verdicts([a, b]) == [:at_fault]
-  expect verdicts([a.unseen_at(0, 0), b]) == [:unclear]
+  expect answers([a, b]) == [:at_fault]
+  expect answers([a.unseen_at(0, 0), b]) == [:unclear]
 }
 
 // Two buses lose and gain time, and bunch only at the last stop. One of them also has a hole, in
@@ -357,7 +363,7 @@ test "a hole may leave the depot in doubt, but never reverses the answer" (seed:
   var rng = random.new(seed)
   for _ in 0..10 {
     (whole, holed) = with_and_without_hole(edit rng, is_steady: false)
-    expect holed.depot() == whole.depot() or holed.depot() is :unclear
+    expect depot.verdict_on(holed) == depot.verdict_on(whole) or depot.verdict_on(holed) is :unclear
   }
 }
 
@@ -365,7 +371,8 @@ test "a hole in which a bus lost and gained nothing changes no origin" (seed: u3
   var rng = random.new(seed)
   for _ in 0..10 {
     (whole, holed) = with_and_without_hole(edit rng, is_steady: true)
-    expect holed.origin()?.began == whole.origin()?.began and holed.depot() == whole.depot()
+    expect holed.origin()?.began == whole.origin()?.began
+      and depot.verdict_on(holed) == depot.verdict_on(whole)
     expect holed.origin()?.larger == whole.origin()?.larger
   }
 }
@@ -373,8 +380,8 @@ test "a hole in which a bus lost and gained nothing changes no origin" (seed: u3
 test "an estimate doesn't blame the depot by choosing which two buses met first" {
   a = bus("a", 0).starts_late(440).waits_at(5, 200)
   behind = [bus("b", 10), bus("c", 20).slow_to(3, -250).slow_to(4, -250)]
-  expect verdicts([a] + behind) == [:not_at_fault]
-  expect verdicts([a.unseen_at(1, 5)] + behind) == [:unclear]
+  expect answers([a] + behind) == [:not_at_fault]
+  expect answers([a.unseen_at(1, 5)] + behind) == [:unclear]
 }
 
 test "it doesn't matter which met first, if one delay brought both pairs together" {
@@ -382,13 +389,13 @@ test "it doesn't matter which met first, if one delay brought both pairs togethe
   b = Bus { ..bus("b", 10).starts_late(60).slow_to(1, 450), missing: [3, 5, 7] }
   found = investigate(runs_of([a, b, bus("c", 20).starts_late(90).slow_to(3, -90)]), 120)
   expect found.size == 1 and not found[0].first.gap.is_recorded()
-  expect found[0].first.depot() is :at_fault
+  expect depot.verdict_on(found[0].first) is :at_fault
 }
 
 test "a bus that's recorded standing at the terminal didn't come from the depot" {
   // It comes in at 06:05, and stands until 07:09.
   stood = bus("a", 0).starts_late(-55 * 60).waits_at(0, 64 * 60)
-  expect verdicts([bus("a", -90).inbound(), stood, bus("b", 10)]) == [:not_at_fault]
+  expect answers([bus("a", -90).inbound(), stood, bus("b", 10)]) == [:not_at_fault]
 }
 
 test "a bus that joins a bunch is traced through its turn, unless it rejoined early" {
@@ -398,7 +405,8 @@ test "a bus that joins a bunch is traced through its turn, unless it rejoined ea
   joined = bus("t", minute).seen_from(7).starts_late((21 - minute) * 60)
   found = investigate(runs_of([came, joined] + ahead), 120)
   expect found.size == 1 and found[0].buses == ["a", "b", "t"]
-  expect found[0].first.depot() is :not_at_fault and found[0].joins[0].depot() == verdict
+  expect depot.verdict_on(found[0].first) is :not_at_fault
+    and depot.verdict_on(found[0].joins[0]) == verdict
 }
 
 // Trips with no records are listed as the depot's fault. Returns each meeting's answer and the trip
@@ -409,10 +417,10 @@ fn with_list(buses: [Bus]) -> List<Text> {
     Map.of(buses.filter(each => each.marks().is_empty()), each => (each.trip(), Verdict.at_fault))
   service = Service(cancelled, trips, day)
   investigate(day, 120)
-    .flat_map(finding => finding.with_covers(service, 120).meetings())
+    .flat_map(finding => cover_search.with_covers(finding, service, 120).meetings())
     .map(each => match each.named_cover() {
-      some(cover) => "{each.depot().answer} {cover.missed.trip}"
-      none => "{each.depot().answer}"
+      some(cover) => "{depot.verdict_on(each).answer} {cover.missed.trip}"
+      none => "{depot.verdict_on(each).answer}"
     })
 }
 
@@ -428,8 +436,8 @@ fn cancelled_ahead(trip: Bus, call: Int) -> List<Bus> {
 fn calls_looked_at(trip: Bus, others: [Bus]) -> List<Text> {
   expect with_list([trip] + others) == ["no"]
   List.filled_by(stop_count, call => call).filter_map(call => {
-    answers = with_list(cancelled_ahead(trip, call) + [trip] + others).join(", ")
-    if answers == "no" { none } else { "{call}: {answers}" }
+    changed = with_list(cancelled_ahead(trip, call) + [trip] + others).join(", ")
+    if changed == "no" { none } else { "{call}: {changed}" }
   })
 }
 

@@ -4,6 +4,8 @@ import io
 import system
 import ./cancellations { Cancelled, Listing }
 import ./chart
+import ./cover_search
+import ./depot
 import ./duties
 import ./findings { Finding }
 import ./gaps
@@ -94,7 +96,7 @@ fn print_report(day: [Run], trips: Timetable, cancelled: Cancelled, options: Opt
   var found = findings.investigate(day, near)
     .filter(finding => finding.episode.gaps().any(gap => options.shows(day[gap.leader.run].trip)))
   if not cancelled.is_empty() {
-    found = findings.with_cancellations(found, cancelled, trips, day, near)
+    found = cover_search.with_cancellations(found, cancelled, trips, day, near)
   }
 
   shown = match options.stop {
@@ -124,8 +126,8 @@ spec fn is_fit_to_print(
   options: Options,
 ) -> Bool {
   finding.is_borne_out(day, options.gap.seconds())
-    and finding.is_fair_to_depot(day)
-    and finding.has_real_covers(cancelled, trips, day, options.gap.seconds())
+    and depot.is_treated_fairly(finding, day)
+    and cover_search.has_real_covers(finding, cancelled, trips, day, options.gap.seconds())
 }
 
 fn main() -> u8 {

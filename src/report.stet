@@ -1,6 +1,7 @@
 // Writes the report: the answer about the depot, a list of the episodes, and an account of each.
 import unicode
 import ./clock
+import ./depot
 import ./episodes { Episode }
 import ./findings { Finding, Meeting }
 import ./gaps { Gap }
@@ -33,7 +34,7 @@ pub fn summary(
       clock.show(sighting.gap.follower.time),
       "{sighting.bus_count}",
       "{stop_count(finding.episode, day)}",
-      finding.first.depot().answer,
+      depot.verdict_on(finding.first).answer,
       headline(finding.first, finding.episode, day),
     ])
   }
@@ -44,8 +45,8 @@ pub fn summary(
 }
 
 fn depot_tally(found: [Finding]) -> Text {
-  at_fault = found.count(finding => finding.first.depot() is :at_fault)
-  unclear = found.count(finding => finding.first.depot() is :unclear)
+  at_fault = found.count(finding => depot.verdict_on(finding.first) is :at_fault)
+  unclear = found.count(finding => depot.verdict_on(finding.first) is :unclear)
   doubt = if unclear == 0 { "" } else { " For {unclear.with_commas()}, the records can't tell." }
   "The depot started {if at_fault == 0 { "none" } else { at_fault.with_commas() }}.{doubt}"
 }
@@ -114,11 +115,12 @@ fn story(meeting: Meeting, episode: Episode, day: [Run]) -> List<Text> {
 }
 
 fn depot_answer(finding: Finding) -> Text {
-  verdict = finding.first.depot()
-  is_involved = verdict is not :at_fault and finding.joins.any(join => join.depot() is :at_fault)
+  verdict = depot.verdict_on(finding.first)
+  is_involved =
+    verdict is not :at_fault and finding.joins.any(join => depot.verdict_on(join) is :at_fault)
   if not is_involved { return verdict.answer }
 
-  is_pullout = finding.joins.any(join => join.depot_by_pullout() is :at_fault)
+  is_pullout = finding.joins.any(join => depot.verdict_by_pullout(join) is :at_fault)
   fault = if is_pullout { "pullout" } else { "cancellation" }
   "{verdict.answer}, but a {fault} did bring in another bus"
 }

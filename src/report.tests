@@ -3,6 +3,7 @@
 import random
 import ./cancellations
 import ./chart
+import ./cover_search
 import ./covers { Service }
 import ./fixtures { Bus, bus, runs_of }
 import ./gaps
@@ -119,7 +120,7 @@ fn check_with_list(files: Files, edit rng: random.Rng) -> Int {
   measured = gaps.measure(day)
   var named = 0
   for plain in findings.investigate(day, 120) {
-    finding = plain.with_covers(service, 120)
+    finding = cover_search.with_covers(plain, service, 120)
     expect chart.draw(finding, day, measured) == chart.draw(plain, day, measured)
 
     text = account(1, finding, day)
@@ -129,7 +130,8 @@ fn check_with_list(files: Files, edit rng: random.Rng) -> Int {
     }
 
     for index, meeting in finding.meetings() {
-      (before, after) = (plain.meetings()[index].depot().answer, meeting.depot().answer)
+      (before, after) =
+        (depot.verdict_on(plain.meetings()[index]).answer, depot.verdict_on(meeting).answer)
       if after == before { continue }
 
       expect after != "no" and before != "yes"
