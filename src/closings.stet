@@ -1,7 +1,6 @@
 // Finds the incident that began closing a gap, on the two buses' own trips.
 import ./causes { Cause, Incident, Leg, Role, usual_slack }
 import ./clock { Time }
-import ./episodes
 import ./gaps { Gap }
 import ./runs { Run }
 import ./timetable { Mark, start_mark }
@@ -162,7 +161,7 @@ fn record_for(mark: Mark, recorded: [Time?], timing: Timing) -> Mark? {
 // If the buses had bunched and parted before, this bunch began after that. They may never have got
 // their whole gap back, so the widest that they did get counts as normal.
 fn since_last_bunch(samples: [Sample], limit: Int) -> List<Sample> {
-  apart = samples.find_last_where(each => each.is_passing and episodes.has_opened(each.gap, limit))
+  apart = samples.find_last_where(each => each.is_passing and gaps.has_opened(each.gap, limit))
     else return copy samples
   together = samples[..apart].find_last_where(each => each.is_passing and each.gap.abs() <= limit)
     else return copy samples

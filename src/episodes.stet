@@ -1,7 +1,7 @@
 // Groups collapsed gaps into episodes, so that one bunch counts once.
 import graph
-import ./gaps { Gap, Pass }
-import ./pairings
+import ./gaps { Gap, Pass, has_opened }
+import ./pairings { Pair }
 import ./relays { Relay }
 import ./runs { Run }
 import ./timetable { Place }
@@ -35,9 +35,6 @@ pub spec fn Episode.has_only_bunches(self, day: [Run], near: Int) -> Bool {
 
 // Buses that went by one place nose to tail, and the collapsed gaps among them.
 data Bunch { passes: List<Pass> = [], collapsed: List<Gap> = [] }
-
-// A gap has to open well past its limit to end a bunch, or one that hovers would count many times.
-pub fn has_opened(seconds: Int, limit: Int) -> Bool { seconds.abs() > 2 * limit }
 
 // Returns the episodes in the order that they began.
 pub fn find(day: [Run], near: Size) -> List<Episode> {
@@ -173,58 +170,38 @@ fn Links.new(bunches: [Bunch], relay_from: [Relay], near: Size) -> Links {
 
 // Follows two buses on from a bunch, and then those that replace them.
 fn Links.follow(edit self, day: [Run], from: Size, first: Pass, second: Pass) {
-  a = @relay_from[first.run]
-  b = @relay_from[second.run]
-  @follow_relays(day, from, a, b, first.call)
+  pair = Pair { a: @relay_from[first.run], b: @relay_from[second.run] }
+  @follow_pair(day, from, pair, first.call)
 
   // The two may take the bunch with them if both turn short, or one takes over the other's trip.
   do_both_turn = day[first.run].ends_at_turn and day[second.run].ends_at_turn
-  if do_both_turn or relays.last_run(a, day).bus == relays.last_run(b, day).bus {
-    @follow_relays(day, from, [first.run], [second.run], first.call)
+  if do_both_turn or relays.last_run(pair.a, day).bus == relays.last_run(pair.b, day).bus {
+    @follow_pair(day, from, Pair { a: [first.run], b: [second.run] }, first.call)
   }
 }
 
 // Until the two are recorded apart, any bunch that either is in while the other is close by is
 // still the same one. It stops at the next bunch that has both, since they're followed on from
 // there.
-fn Links.follow_relays(
-  edit self,
-  day: [Run],
-  from: Size,
-  first: [Size],
-  second: [Size],
-  from_call: Size,
-) {
+fn Links.follow_pair(edit self, day: [Run], from: Size, first: Pair, from_call: Size) {
   relay_from = @relay_from
-  var a = first, b = second
+  var pair = first
 
   // The trips are counted because stray records can make a circle of replacements and next trips.
   for trips_since in 0..day.size {
-    limit = @limit(day, a[0], b[0]) else return
+    limit = @limit(day, pair.a[0], pair.b[0]) else return
     is_same_trip = trips_since == 0
-    places = day[a[0]].trip.places
-    for call in (if is_same_trip { from_call } else { 0 })..places.size {
-      other_call = day[b[0]].trip.call_at.get(places[call]) else continue
 
-      // Where a bus and its replacement both passed, it's the new one that decides.
-      var goes_on = true
-      for run in a {
-        pass = gaps.pass_at(day, run, call) else continue
-        for other_run in b {
-          other = gaps.pass_at(day, other_run, other_call) else continue
-          goes_on = @join_if_close(from, pass, other, limit, is_same_trip)
-        }
-      }
+    // Where a bus and its replacement both passed, it's the new one that decides.
+    start = if is_same_trip { from_call } else { 0 }
+    end = pair.walk(start, day, gap => not @join_if_close(from, gap, limit, is_same_trip))
+    if end is not none { return }
 
-      if not goes_on { return }
-    }
-
-    (next_a, next_b) = pairings.next_shared(a, b, relay_from, day, @near, (one, other) => {
+    (next_a, next_b) = pair.next_shared(relay_from, day, @near, (one, other) => {
       @limit(day, one, other) is not none
     }) else return
 
-    a = relay_from[next_a]
-    b = relay_from[next_b]
+    pair = Pair { a: relay_from[next_a], b: relay_from[next_b] }
   }
 }
 
@@ -233,25 +210,18 @@ fn Links.limit(edit self, day: [Run], a: Size, b: Size) -> Int? {
 }
 
 // Returns whether the two have to be followed any further.
-fn Links.join_if_close(
-  edit self,
-  from: Size,
-  pass: Pass,
-  other: Pass,
-  limit: Int,
-  is_same_trip: Bool,
-) -> Bool {
-  bunch: Size? = @bunch_at.get((pass.run, pass.call))
-  other_bunch: Size? = @bunch_at.get((other.run, other.call))
+fn Links.join_if_close(edit self, from: Size, gap: Gap, limit: Int, is_same_trip: Bool) -> Bool {
+  bunch: Size? = @bunch_at.get((gap.leader.run, gap.leader.call))
+  other_bunch: Size? = @bunch_at.get((gap.follower.run, gap.follower.call))
   is_shared = bunch is not none and bunch == other_bunch
   if is_shared and bunch == from { return true }
-  if not is_shared and has_opened(other.time - pass.time, limit) {
-    return not (pass.is_recorded and other.is_recorded)
-  }
+  if not is_shared and has_opened(gap.seconds(), limit) { return not gap.is_recorded() }
 
   @join(from, bunch, is_same_trip)
+  if is_shared { return false }
+
   @join(from, other_bunch, is_same_trip)
-  not is_shared
+  true
 }
 
 fn Links.join(edit self, from: Size, bunch: Size?, is_same_trip: Bool) {

@@ -252,6 +252,9 @@ fn limit_for(timetabled: [Int], near: Size) -> Int? {
   if closest > near { min(near, closest / 4) } else { none }
 }
 
+// A gap has to open well past its limit to end a bunch, or one that hovers would count many times.
+pub fn has_opened(seconds: Int, limit: Int) -> Bool { seconds.abs() > 2 * limit }
+
 pub type Closeness =
   | open
   | planned  // nose to tail, but meant to be

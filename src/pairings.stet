@@ -1,49 +1,92 @@
-// Finds the trips on which two buses next run together. They needn't be the next trip of each,
-// since one may have a stray record, go unrecorded for a trip, or work one on another line.
-import ./episodes { has_opened }
-import ./gaps { Gap, Pass }
+// Follows two buses side by side, along their trips and on to the next that they share.
+import ./gaps { Gap, has_opened }
 import ./relays { Relay }
 import ./runs { Run }
-import ./timetable { Place }
+import ./timetable
+
+// Two buses on a trip each, as the relays that work those trips.
+pub data Pair { a: [Size], b: [Size] }
+
+// Goes along the stops that both passed, from a call of a's trip, and returns the gap at which
+// `is_end` stops it. A gap's seconds are negative if b was ahead. Where a bus and its replacement
+// both passed, `is_end` sees each of their gaps, and its answer for the last stands.
+// It's inline because it's called for every two buses of every bunch.
+pub inline fn Pair.walk(self, from_call: Size, day: [Run], is_end: fn(Gap) -> Bool) -> Gap? {
+  places = day[@a[0]].trip.places
+  for call in from_call..places.size {
+    other_call = day[@b[0]].trip.call_at.get(places[call]) else continue
+    var end: Gap? = none
+    for run in @a {
+      leader = gaps.pass_at(day, run, call) else continue
+      for other_run in @b {
+        follower = gaps.pass_at(day, other_run, other_call) else continue
+        gap = Gap { leader, follower }
+        end = if is_end(gap) { gap } else { none }
+      }
+    }
+
+    if end is not none { return end }
+  }
+
+  none
+}
+
+// The relays are reversed, so that the bus that was on the trip first has the last word.
+fn Pair.first_gap_where(self, day: [Run], is_wanted: fn(Gap) -> Bool) -> Gap? {
+  Pair { a: @a.reversed(), b: @b.reversed() }.walk(0, day, is_wanted)
+}
+
+// A bunch is followed along a trip by its pair's own limit. But the next two functions choose among
+// trips, some of which are scheduled together and have no limit. So they measure them all by
+// `near`, which is the most that a limit can be.
+
+// Whether they're close at the first stop where both are recorded, or by an estimate before that.
+fn Pair.starts_close(self, day: [Run], near: Size) -> Bool {
+  first = @first_gap_where(day, gap => gap.is_recorded() or not has_opened(gap.seconds(), near))
+  first is some(gap) and not has_opened(gap.seconds(), near)
+}
+
+fn Pair.is_recorded_apart(self, day: [Run], near: Size) -> Bool {
+  @first_gap_where(day, gap => gap.is_recorded() and has_opened(gap.seconds(), near)) is not none
+}
 
 // A trip of each bus, by its position among those that are ahead of that bus.
-data Pairing {
+data Candidate {
   a: Size,
   b: Size,
   is_close: Bool,  // as they start
   overlap: Int,    // for how long both were being recorded, or if negative, the time in between
 }
 
-// Returns the runs that two buses next share after these relays, whether or not they're close then.
-pub fn next_shared(
-  a: [Size],
-  b: [Size],
+// Returns the runs that the two buses next share, whether or not they're close then. They needn't
+// be the next of each, since one may have a stray record, go unrecorded for a trip, or work one on
+// another line.
+pub fn Pair.next_shared(
+  self,
   relay_from: [Relay],
   day: [Run],
   near: Size,
   can_bunch: fn(Size, Size) -> Bool,
 ) -> (Size, Size)? {
-  ahead_a = runs_ahead(a, b, relay_from, day, near)
-  ahead_b = runs_ahead(b, a, relay_from, day, near)
-  var pairings = List<Pairing>()
+  ahead_a = runs_ahead(@a, @b, relay_from, day, near)
+  ahead_b = runs_ahead(@b, @a, relay_from, day, near)
+  var candidates = List<Candidate>()
   for i, run_a in ahead_a {
     for j, run_b in ahead_b {
       (one, other) = (day[run_a], day[run_b])
       if one.trip.line != other.trip.line { continue }
 
       // Trips that are scheduled together can't carry a bunch on, but may show that it's over.
-      (relay_a, relay_b) = (relay_from[run_a][..], relay_from[run_b][..])
-      if not (can_bunch(run_a, run_b) or are_recorded_apart(relay_a, relay_b, day, near)) {
-        continue
-      }
+      next = Pair { a: relay_from[run_a], b: relay_from[run_b] }
+      if not (can_bunch(run_a, run_b) or next.is_recorded_apart(day, near)) { continue }
 
       // Usually each bus's next trip is the one, and the rest needn't be looked at.
-      is_close = start_close(relay_a, relay_b, day, near)
+      is_close = next.starts_close(day, near)
       if i == 0 and j == 0 and is_close and not may_be_stray(one) and not may_be_stray(other) {
         return (run_a, run_b)
       }
 
-      pairings.push(Pairing {
+      candidates.push(Candidate {
         a: i,
         b: j,
         is_close,
@@ -55,9 +98,9 @@ pub fn next_shared(
 
   // On a circular route any two trips can be compared, so the best match is settled first, and then
   // the best that comes before it for both buses.
-  pairings.sort_by(each => (not each.is_close, -each.overlap))
-  var first = try pairings.first()
-  for each in pairings {
+  candidates.sort_by(each => (not each.is_close, -each.overlap))
+  var first = try candidates.first()
+  for each in candidates {
     if each.a < first.a and each.b < first.b { first = each }
   }
 
@@ -97,31 +140,4 @@ fn runs_ahead(
 
 fn may_be_stray(run: Run) -> Bool {
   timetable.call_of(run.first_mark()) == timetable.call_of(run.last_mark())
-}
-
-// Whether they're close at the first stop where both are recorded, or by an estimate before that.
-fn start_close(a: [Size], b: [Size], day: [Run], near: Size) -> Bool {
-  for place in day[a[0]].trip.places {
-    gap = gap_at(place, a, b, day) else continue
-    if not has_opened(gap.seconds(), near) { return true }
-    if gap.is_recorded() { break }
-  }
-
-  false
-}
-
-fn are_recorded_apart(a: [Size], b: [Size], day: [Run], near: Size) -> Bool {
-  day[a[0]].trip.places.any(place => {
-    gap_at(place, a, b, day) is some(gap) and gap.is_recorded() and has_opened(gap.seconds(), near)
-  })
-}
-
-// Its seconds are negative if b was ahead.
-fn gap_at(place: Place, a: [Size], b: [Size], day: [Run]) -> Gap? {
-  Gap { leader: try first_pass(a, place, day), follower: try first_pass(b, place, day) }
-}
-
-fn first_pass(relay: [Size], place: Place, day: [Run]) -> Pass? {
-  call = try day[relay[0]].trip.call_at.get(place)
-  relay.filter_map(run => gaps.pass_at(day, run, call)).first()
 }
