@@ -50,7 +50,7 @@ fn Pair.is_recorded_apart(self, day: [Run], near: Size) -> Bool {
   @first_gap_where(day, gap => gap.is_recorded() and has_opened(gap.seconds(), near)) is not none
 }
 
-// A trip of each bus, by its position among those that are ahead of that bus.
+// A trip of each bus, by its position among that bus's runs to try.
 data Candidate {
   a: Size,
   b: Size,
@@ -68,11 +68,11 @@ pub fn Pair.next_shared(
   near: Size,
   can_bunch: fn(Size, Size) -> Bool,
 ) -> (Size, Size)? {
-  ahead_a = runs_ahead(@a, @b, relay_from, day, near)
-  ahead_b = runs_ahead(@b, @a, relay_from, day, near)
+  runs_a = runs_to_try(@a, @b, relay_from, day, near)
+  runs_b = runs_to_try(@b, @a, relay_from, day, near)
   var candidates = List<Candidate>()
-  for i, run_a in ahead_a {
-    for j, run_b in ahead_b {
+  for i, run_a in runs_a {
+    for j, run_b in runs_b {
       (one, other) = (day[run_a], day[run_b])
       if one.trip.line != other.trip.line { continue }
 
@@ -104,11 +104,11 @@ pub fn Pair.next_shared(
     if each.a < first.a and each.b < first.b { first = each }
   }
 
-  (ahead_a[first.a], ahead_b[first.b])
+  (runs_a[first.a], runs_b[first.b])
 }
 
-// A bus's next two runs, or three if one of those may be a stray record.
-fn runs_ahead(
+// The runs on which the bus of `relay` may next be with that of `beside`, in order.
+fn runs_to_try(
   relay: [Size],
   beside: [Size],
   relay_from: [Relay],
@@ -116,28 +116,43 @@ fn runs_ahead(
   near: Size,
 ) -> List<Size> {
   last = relays.last_run(relay, day)
-  var ahead = List<Size>(), next = last.next
+  ahead = runs_after(last, relay_from, day)
+  if is_yet_to_be_shared(last, relays.last_run(beside, day), day, near) {
+    [relay[0]] + ahead
+  } else {
+    ahead
+  }
+}
+
+// A bus's next two runs, or three if one of those may be a stray record.
+fn runs_after(run: Run, relay_from: [Relay], day: [Run]) -> List<Size> {
+  var ahead = List<Size>(), next = run.next
   while next is some(index) {
     ahead.push(index)
     if ahead.size == 3 or ahead.count(each => not may_be_stray(day[each])) == 2 { break }
 
-    // The bus that really works a stray record's trip would seem to replace this one.
-    next = relays.last_run(relay_from[index], day).next
-    if may_be_stray(day[index]) and day[index].next is some(own) { next = own }
-  }
-
-  // If only a stray record was beside this trip, the other bus's real one begins well before its
-  // end.
-  other = relays.last_run(beside, day)
-  if may_be_stray(other)
-      and other.next is some(real)
-      and last.last_time() - day[real].first_time() > 2 * near {
-    ahead.insert(0, relay[0])
+    next = next_run(index, relay_from, day)
   }
 
   ahead
 }
 
+// A bunch goes on with a bus's replacement. But the bus that really works a stray record's trip
+// would seem to be one, so there it goes on with the same bus.
+fn next_run(run: Size, relay_from: [Relay], day: [Run]) -> Size? {
+  if may_be_stray(day[run]) and day[run].next is some(own) { return own }
+  relays.last_run(relay_from[run], day).next
+}
+
+// Whether only a stray record was beside this run, and that bus's real one began well before its
+// end.
+fn is_yet_to_be_shared(run: Run, beside: Run, day: [Run], near: Size) -> Bool {
+  may_be_stray(beside)
+    and beside.next is some(real)
+    and run.last_time() - day[real].first_time() > 2 * near
+}
+
+// A run with records at only one stop may be a record that was logged under the wrong trip.
 fn may_be_stray(run: Run) -> Bool {
   timetable.call_of(run.first_mark()) == timetable.call_of(run.last_mark())
 }
