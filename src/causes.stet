@@ -100,7 +100,7 @@ pub spec fn is_borne_out(cause: Cause, leg: Leg, day: [Run]) -> Bool {
   from = leg.from else {
     if leg.to == start_mark { return is_start_borne_out(cause, run, late, day) }
     if run.starts_at_turn { return is_turn_borne_out(cause, run, leg.to, day) }
-    if run.previous is none and run.trip.may_be_pullout {
+    if run.previous is none and run.trip.pullout is not :ruled_out {
       return late != 0 and cause is :unknown(:unseen_pullout)
     }
 
@@ -125,7 +125,7 @@ pub spec fn is_borne_out(cause: Cause, leg: Leg, day: [Run]) -> Bool {
 
 // The same, for a bus that was recorded leaving its first stop `late` seconds after it was due.
 spec fn is_start_borne_out(cause: Cause, run: Run, late: Int, day: [Run]) -> Bool {
-  is_from_depot = run.previous is none and run.trip.may_be_pullout
+  is_from_depot = run.previous is none and run.trip.pullout is not :ruled_out
   match cause {
     :late_pullout => late > 0 and is_from_depot
     :early_pullout => late < 0 and is_from_depot

@@ -134,13 +134,12 @@ fn passes_at(
   measured: Map<Place, List<Gap>>,
 ) -> List<Pass> {
   own = members.filter_map(run => gaps.pass_at(day, run, try day[run].trip.call_at.get(place)))
-  first = own.min_by(pass => (pass.time, pass.run)) else return []
-  last = own.max_by(pass => (pass.time, pass.run)) else return []
+  first = own.min_by(pass => pass.order()) else return []
+  last = own.max_by(pass => pass.order()) else return []
 
   here = measured[place]
   var passes: List<Pass> = [first]
-  var next =
-    here.partition_point(gap => (gap.leader.time, gap.leader.run) < (first.time, first.run))
+  var next = here.partition_point(gap => gap.leader.order() < first.order())
   while passes[passes.size - 1] != last {
     passes.push(here[next].follower)
     next += 1

@@ -58,7 +58,7 @@ spec fn is_fair(meeting: Meeting, day: [Run]) -> Bool {
     any run in day {
       (day.get(meeting.gap.leader.run)?.bus == run.bus
           or day.get(meeting.gap.follower.run)?.bus == run.bus)
-        and run.trip.may_be_pullout
+        and run.trip.pullout is not :ruled_out
         and run.recorded[1] is some(left)
         and left != run.trip.calls[0].departure
         and duties.is_unseen_in_hour_before(run.bus, left, day)

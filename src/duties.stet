@@ -208,7 +208,7 @@ fn is_layover(earlier: Run, later: Run, on_stand: StandTimes) -> Bool {
 
   from = earlier.left_stand else earlier.last_time()
   until = later.reached_stand else later.first_time()
-  not later.trip.is_marked_pullout and stays_in_sight(later.bus, from, until, on_stand)
+  later.trip.pullout is not :marked and stays_in_sight(later.bus, from, until, on_stand)
 }
 
 fn stays_in_sight(bus: Str, from: Time, until: Time, on_stand: StandTimes) -> Bool {

@@ -93,7 +93,7 @@ fn Entry.at(self, time: Time) -> Reading { Reading { line: @line, time, marks: @
 
 // The entry's time if it's of its stop's first visit, and if it's of the last. On a long loop,
 // those may be on different days.
-fn Entry.days(self, trip: Trip) -> (Time, Time) {
+fn Entry.times_by_visit(self, trip: Trip) -> (Time, Time) {
   (
     clock.on_nearest_day(@written, trip.due(@marks[0])),
     clock.on_nearest_day(@written, trip.due(@marks[@marks.size - 1])),
@@ -101,8 +101,8 @@ fn Entry.days(self, trip: Trip) -> (Time, Time) {
 }
 
 fn place_on_their_days(trip: Trip, found: [Entry]) -> Placing {
-  if found.all(each => each.days(trip).0 == each.days(trip).1) {
-    return place_readings(trip, found.map(each => each.at(each.days(trip).0)))
+  if found.all(each => each.times_by_visit(trip).0 == each.times_by_visit(trip).1) {
+    return place_readings(trip, found.map(each => each.at(each.times_by_visit(trip).0)))
   }
 
   // A trip's two ends may be minutes apart by the clock. The bus's delay at the stops in between
@@ -123,10 +123,10 @@ fn place_on_their_days(trip: Trip, found: [Entry]) -> Placing {
 
 // Takes the day that puts it nearer to a visit, for a bus with these delays at the trip's two ends.
 fn Entry.on_nearer_day(self, trip: Trip, at_start: Int, at_end: Int) -> Reading {
-  (early, late) = @days(trip)
-  is_early = delay_at_nearest(@marks, trip, early - at_start).abs()
-    <= delay_at_nearest(@marks, trip, late - at_end).abs()
-  @at(if is_early { early } else { late })
+  (if_first, if_last) = @times_by_visit(trip)
+  is_first_nearer = delay_at_nearest(@marks, trip, if_first - at_start).abs()
+    <= delay_at_nearest(@marks, trip, if_last - at_end).abs()
+  @at(if is_first_nearer { if_first } else { if_last })
 }
 
 // How late a bus would be at this time, at whichever of the marks is due nearest to it.
@@ -136,8 +136,8 @@ fn delay_at_nearest(marks: [Mark], trip: Trip, time: Int) -> Int {
 }
 
 fn Entry.as_written(self, trip: Trip) -> Reading {
-  (early, late) = @days(trip)
-  @at(Int(@written).clamp(early, late))
+  (if_first, if_last) = @times_by_visit(trip)
+  @at(Int(@written).clamp(if_first, if_last))
 }
 
 // In order of time, a trip's marks have to rise. That one rule finds a wrong clock, finds two

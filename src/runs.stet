@@ -46,7 +46,7 @@ pub data Run {
 
 pub spec fn Run.is_recorded_coming_in(self) -> Bool { @recorded[@recorded.size - 2] is not none }
 
-pub fn Run.is_pullout(self) -> Bool { @previous is none and @trip.may_be_pullout }
+pub fn Run.is_pullout(self) -> Bool { @previous is none and @trip.pullout is not :ruled_out }
 
 pub fn Run.first_mark(self) -> Mark {
   @recorded.find_where(time => time is not none) else panic("a run has a recorded time")

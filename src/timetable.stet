@@ -23,12 +23,16 @@ pub data Approach {
   earlier_visits: Int,
 }
 
+// What the timetable says of whether a trip starts from the depot.
+pub type Pullout =
+  | marked
+  | ruled_out  // it marks its pullouts, and this isn't one
+  | unstated   // it has no column for them
+
 pub type Trip {
   pub readonly name: Text,
   pub readonly line: Line,
-  // false if the timetable marks its pullouts, and this isn't one
-  pub readonly may_be_pullout: Bool,
-  pub readonly is_marked_pullout: Bool,
+  pub readonly pullout: Pullout,
   pub readonly calls: List<Call>,
   pub readonly places: List<Place>,              // the place of each call
   pub readonly call_at: Map<Place, Size>,        // the reverse of `places`
@@ -138,11 +142,7 @@ pub fn Trip.meeting_calls(self, other: Trip) -> List<(Size, Size)> {
 pub type Timetable = Map<Text, Frozen<Trip>>
 
 // A trip as it's written, before its places are numbered.
-data Draft {
-  line: Line,
-  is_pullout: Bool?,  // none if the timetable doesn't say
-  calls: List<Call>,
-}
+data Draft { line: Line, pullout: Pullout, calls: List<Call> }
 
 pub fn parse(text: Str) -> Timetable {
   var rows = Sheet(text, ["route", "trip", "stop", "arrival", "departure"])
@@ -153,8 +153,8 @@ pub fn parse(text: Str) -> Timetable {
     name = rows.name("trip")
     line = Line { route: rows.name("route"), direction: rows.text("direction") }
     call = read_call(rows)
-    is_pullout: Bool? = if rows.has("pullout") { rows.is_yes("pullout") } else { none }
-    edit draft = drafts.get_or_insert_by(name, () => Draft { line, is_pullout, calls: [] })
+    pullout = read_pullout(rows)
+    edit draft = drafts.get_or_insert_by(name, () => Draft { line, pullout, calls: [] })
     if draft.line != line {
       fail rows.error("trip {name} changes its route or direction")
     }
@@ -181,6 +181,11 @@ fn read_call(rows: Sheet) -> Call {
   departure = written_departure else arrival
   if departure < arrival { fail rows.error("the departure is before the arrival") }
   Call { stop: rows.name("stop"), arrival, departure }
+}
+
+fn read_pullout(rows: Sheet) -> Pullout {
+  if not rows.has("pullout") { return :unstated }
+  if rows.is_yes("pullout") { :marked } else { :ruled_out }
 }
 
 fn served_twice(drafts: Map<Text, Draft>) -> Set<(Line, Text)> {
@@ -242,8 +247,7 @@ fn Numbering.trip(edit self, name: Str, draft: Draft) -> Trip {
   Trip {
     name,
     line: draft.line,
-    may_be_pullout: draft.is_pullout else true,
-    is_marked_pullout: draft.is_pullout else false,
+    pullout: draft.pullout,
     calls: draft.calls,
     places,
     call_at,
