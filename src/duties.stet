@@ -7,8 +7,18 @@ import ./timetable { Mark, is_departure, start_mark }
 // A bus that's out of sight for longer than this is taken to have gone back to the depot.
 const longest_layover = 3600
 
-// When each bus was recorded on a stand, even for a trip on which it has no time in service.
-pub type StandTimes = Map<Text, List<Time>>
+// A bus's times on the stands at either end of a trip.
+pub data Stand {
+  reached: Time? = none,  // its arrival at the first stop
+  left: Time? = none,     // its departure from the last
+}
+
+// By bus, and then by trip. That may be a trip on which it has no time in service, and so no run.
+pub type StandTimes = Map<Text, Map<Text, Stand>>
+
+fn stand_of(run: Run, on_stand: StandTimes) -> Stand {
+  on_stand.get(run.bus)?.get(run.trip.name) else Stand {}
+}
 
 // What the rest of the program relies on. A bus comes only from a trip of its own, and from none
 // only if it had been out of sight. It turned early only if its records stop short and resume
@@ -73,7 +83,7 @@ pub fn link(edit all_runs: [Run], on_stand: StandTimes) {
 
     all_runs[earlier].next = later
     all_runs[later].previous = earlier
-    if is_early_turnaround(all_runs[earlier], all_runs[later]) {
+    if is_early_turnaround(all_runs[earlier], all_runs[later], on_stand) {
       end_at_turn(edit all_runs[earlier])
       start_at_turn(edit all_runs[later])
     }
@@ -131,8 +141,8 @@ spec fn came_from(day: [Run], on_stand: StandTimes, earlier: Int, later: Int) ->
     and (day[later].start() <= day[earlier].end() + 3600
       or is_seen_hourly(
         day[later].bus,
-        day[earlier].left_stand else day[earlier].end(),
-        day[later].reached_stand else day[later].start(),
+        on_stand.get(day[earlier].bus)?.get(day[earlier].trip.name)?.left else day[earlier].end(),
+        on_stand.get(day[later].bus)?.get(day[later].trip.name)?.reached else day[later].start(),
         on_stand,
       ))
     and every other in day {
@@ -145,7 +155,10 @@ spec fn came_from(day: [Run], on_stand: StandTimes, earlier: Int, later: Int) ->
 // Whether a bus that was seen at both of two times never went over an hour unseen in between.
 spec fn is_seen_hourly(bus: Str, from: Int, until: Int, on_stand: StandTimes) -> Bool {
   every moment in from..until - 3600 {
-    on_stand.get(bus) is some(times) and any time in times { moment < time <= moment + 3600 }
+    on_stand.get(bus) is some(stands) and any _, stand in stands {
+      (stand.reached is some(reached) and moment < reached <= moment + 3600)
+        or (stand.left is some(left) and moment < left <= moment + 3600)
+    }
   }
 }
 
@@ -206,8 +219,8 @@ fn handovers(all_runs: [Run], on_stand: StandTimes) -> List<(Size, Size)> {
 fn is_layover(earlier: Run, later: Run, on_stand: StandTimes) -> Bool {
   if later.first_time() - earlier.last_time() <= longest_layover { return true }
 
-  from = earlier.left_stand else earlier.last_time()
-  until = later.reached_stand else later.first_time()
+  from = stand_of(earlier, on_stand).left else earlier.last_time()
+  until = stand_of(later, on_stand).reached else later.first_time()
   later.trip.pullout is not :marked and stays_in_sight(later.bus, from, until, on_stand)
 }
 
@@ -218,11 +231,16 @@ fn stays_in_sight(bus: Str, from: Time, until: Time, on_stand: StandTimes) -> Bo
   while until - seen > longest_layover {
     invariant seen >= from and is_seen_hourly(bus, from, seen + 3600, on_stand)
 
-    times = on_stand.get(bus) else return false
+    times = times_on_stands(bus, on_stand)
     seen = times.filter(time => seen < time <= seen + longest_layover).max() else return false
   }
 
   true
+}
+
+fn times_on_stands(bus: Str, on_stand: StandTimes) -> List<Time> {
+  stands = on_stand.get(bus) else return []
+  stands.filter_map((_, stand) => stand.reached) + stands.filter_map((_, stand) => stand.left)
 }
 
 // Returns each run's index once, with each bus's together and in the order that it started them.
@@ -250,9 +268,11 @@ fn by_bus_and_start(all_runs: [Run]) -> List<Size> {
 
 // Records that stop short and resume partway may just be a silent tracker. It was a turnaround if
 // the bus was back well before it could have run the part that's missing.
-fn is_early_turnaround(earlier: Run, later: Run) -> Bool {
+fn is_early_turnaround(earlier: Run, later: Run, on_stand: StandTimes) -> Bool {
   if not earlier.ends_short() or not later.starts_short() { return false }
-  if earlier.left_stand is not none or later.reached_stand is not none { return false }
+  if stand_of(earlier, on_stand).left is not none or stand_of(later, on_stand).reached is not none {
+    return false
+  }
 
   rest_of_trip = earlier.trip.due(earlier.trip.final_mark()) - earlier.trip.due(earlier.last_mark())
   start_of_trip = later.trip.due(later.first_mark()) - later.trip.due(start_mark)

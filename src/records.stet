@@ -1,7 +1,7 @@
 // Reads the stop records, and matches each time in them to its place in a trip.
 import ./chain
 import ./clock { Time, WrittenTime }
-import ./duties
+import ./duties { Stand }
 import ./runs { Run }
 import ./sheet { BadLine, Sheet }
 import ./timetable { Mark, Timetable, Trip }
@@ -62,15 +62,9 @@ pub fn parse(text: Str, trips: Timetable) -> Day {
     var recorded = placing.recorded
 
     // Time on the stand before and after the trip isn't time in service.
-    reached_stand = recorded[0].take()
-    left_stand = recorded[recorded.size - 1].take()
-    for stand in [reached_stand, left_stand] {
-      if stand is some(time) { on_stand.get_or_insert(bus, []).push(time) }
-    }
-
-    if recorded.any(time => time is not none) {
-      all_runs.push(Run { trip, bus, recorded, reached_stand, left_stand })
-    }
+    stand = Stand { reached: recorded[0].take(), left: recorded[recorded.size - 1].take() }
+    if stand != Stand {} { on_stand.get_or_insert(bus, Map())[name] = stand }
+    if recorded.any(time => time is not none) { all_runs.push(Run { trip, bus, recorded }) }
   }
 
   // Sorted, so that the report doesn't depend on the order of the rows.

@@ -35,10 +35,8 @@ spec fn never_go_back(times: [Time?]) -> Bool {
 pub data Run {
   trip: Frozen<Trip>,
   bus: Text,
-  recorded: Times,              // not all none
-  reached_stand: Time? = none,  // its arrival at the first stop
-  left_stand: Time? = none,     // its departure from the last
-  previous: Size? = none,       // the run that this bus came from, by its index in the day's runs
+  recorded: Times,         // not all none
+  previous: Size? = none,  // the run that this bus came from, by its index in the day's runs
   next: Size? = none,
   starts_at_turn: Bool = false,  // the bus turned early, and joined this trip partway
   ends_at_turn: Bool = false,
