@@ -13,3 +13,8 @@ grep -q 'no such file' errors
 example=$(dirname "$0")/../example
 "$PROGRAM" "$example/timetable.csv" "$example/records.csv" > report.txt
 diff "$example/report.txt" report.txt
+
+# README.md shows each line of the example's list.
+"$PROGRAM" "$example/timetable.csv" "$example/records.csv" --brief > brief.txt
+[ -s brief.txt ]
+[ -z "$(grep -vxF -f "$example/../README.md" brief.txt)" ]
